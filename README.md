@@ -1,0 +1,3 @@
+# Referral Search Call Guide
+
+An HTTP service for an executive search firm. SPEC.md says what it's for.
