@@ -1,4 +1,5 @@
 // Helpers for the scenes, which call the real server.
+import json
 import server/scenarios { TestClient, anonymous, as_user }
 
 pub const server_settings: List<Text> = ["OWNER_NAME=owner", "OWNER_PASSWORD=owner password"]
@@ -6,4 +7,15 @@ pub const server_settings: List<Text> = ["OWNER_NAME=owner", "OWNER_PASSWORD=own
 pub fn log_in(name: Str) -> TestClient {
   as_user(name)
     .with_login(anonymous().post("/login", "name={name}&password={name}+password", :form))
+}
+
+// Adds an account, and returns its id.
+pub fn add_colleague(partner: TestClient, name: Str, role: Str) -> Text {
+  body = json.object().put("name", name).put("password", "{name} password").put("role", role)
+  partner.post("/colleagues", body.finish()).text_at("id")
+}
+
+pub fn hire(partner: TestClient, name: Str, role: Str) -> TestClient {
+  _ = add_colleague(partner, name, role)
+  log_in(name)
 }

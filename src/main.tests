@@ -1,6 +1,8 @@
 // These tests run the real server on a simulated network, disk and clock.
-import server/scenarios { anonymous }
-import ./client { log_in, server_settings }
+import server/access_test { Customer }
+import server/request_search
+import server/scenarios { anonymous, as_user }
+import ./client { add_colleague, hire, log_in, server_settings }
 
 fn with_server(scene: fn()) { scenarios.run(main, settings: server_settings, scene) }
 
@@ -12,4 +14,52 @@ test "only someone who has logged in can add a person, who needs a name" with sc
     added = owner.post("/people", `{"name":"Ada Quill"}`)
     expect added.status() == 201 and added.text_at("name") == "Ada Quill"
   })
+}
+
+test "partners add and remove researchers, and only the owner removes a partner" with scenarios {
+  with_server(() => {
+    owner = log_in("owner")
+    (pat_id, rae_id) =
+      (add_colleague(owner, "pat", "partner"), add_colleague(owner, "rae", "researcher"))
+    (pat, rae) = (log_in("pat"), log_in("rae"))
+    expect rae.get("/colleagues").text_at("colleagues.1.role") == "partner"
+    expect rae.post("/colleagues", `{"name":"x","password":"x password","role":"partner"}`).status()
+      == 403
+
+    expect pat.delete("/colleagues/{rae_id}").status() == 204
+    expect rae.get("/colleagues").status() == 401
+    expect hire(owner, "pia", "partner").delete("/colleagues/{pat_id}").status() == 403
+    expect owner.delete("/colleagues/{pat_id}").status() == 204
+  })
+}
+
+test "a new password ends the old sessions" with scenarios {
+  with_server(() => {
+    owner = log_in("owner")
+    changed =
+      owner.post("/password", `{"old_password":"owner password","new_password":"a better one"}`)
+    expect owner.get("/colleagues").status() == 401
+    expect as_user("owner").with_login(changed).get("/colleagues").status() == 200
+  })
+}
+
+// Adds a partner and a researcher. The next two tests find each route by themselves. If one of them
+// can't make a request work, send that route one here.
+fn set_up_team(name: Str) -> Customer {
+  owner = log_in("owner")
+  (partner, researcher) =
+    (hire(owner, "{name}-partner", "partner"), hire(owner, name, "researcher"))
+  Customer { people: [partner, researcher], refused: [(researcher, "POST DELETE /colleagues/*")] }
+}
+
+// The firm shares everything, so this is about strangers and roles.
+test "no route lets in a stranger, or lets a researcher do a partner's job" with scenarios {
+  set_time_limit(5m)
+  access_test.run(with_server, set_up_team, [:shared("/*")])
+}
+
+test "no sequence of requests breaks a rule or gets a 500" (seed: request_search.Seed)
+    with scenarios {
+  set_time_limit(5m)
+  request_search.run(with_server, seed, set_up_team)
 }
