@@ -19,3 +19,9 @@ pub fn hire(partner: TestClient, name: Str, role: Str) -> TestClient {
   _ = add_colleague(partner, name, role)
   log_in(name)
 }
+
+// Adds a search in the sectors "ports" and "rail", and returns its path.
+pub fn add_search(partner: TestClient) -> Text {
+  body = `{"title":"CFO","sectors":["ports","rail"],"experience":["audit","mergers"]}`
+  "/searches/{partner.post("/searches", body).text_at("id")}"
+}

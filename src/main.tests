@@ -2,7 +2,7 @@
 import server/access_test { Customer }
 import server/request_search
 import server/scenarios { anonymous, as_user }
-import ./client { add_colleague, hire, log_in, server_settings }
+import ./client { add_colleague, add_search, hire, log_in, server_settings }
 
 fn with_server(scene: fn()) { scenarios.run(main, settings: server_settings, scene) }
 
@@ -43,13 +43,38 @@ test "a new password ends the old sessions" with scenarios {
   })
 }
 
+test "a partner defines a search, and can change it later" with scenarios {
+  with_server(() => {
+    owner = log_in("owner")
+    (search, rae) = (add_search(owner), hire(owner, "rae", "researcher"))
+    expect rae.get(search).text_at("sectors.1") == "rail"
+
+    changed = `{"title":"COO","sectors":["air"],"experience":["safety"]}`
+    expect rae.put(search, changed).status() == 403
+    expect owner.put("/searches/nothing", changed).status() == 404
+    expect owner.put(search, changed).status() == 200
+    expect rae.get("/searches").text_at("searches.0.title") == "COO"
+
+    for sectors in [`[]`, `["air","Air "]`, `[""]`] {
+      expect owner.post("/searches", changed.replace(`["air"]`, sectors)).status() == 400
+    }
+  })
+}
+
 // Adds a partner and a researcher. The next two tests find each route by themselves. If one of them
 // can't make a request work, send that route one here.
 fn set_up_team(name: Str) -> Customer {
   owner = log_in("owner")
   (partner, researcher) =
     (hire(owner, "{name}-partner", "partner"), hire(owner, name, "researcher"))
-  Customer { people: [partner, researcher], refused: [(researcher, "POST DELETE /colleagues/*")] }
+  _ = add_search(partner)
+  Customer {
+    people: [partner, researcher],
+    refused: [
+      (researcher, "POST DELETE /colleagues/*"),
+      (researcher, "POST PUT /searches /searches/:id"),
+    ],
+  }
 }
 
 // The firm shares everything, so this is about strangers and roles.

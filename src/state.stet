@@ -3,8 +3,10 @@ import json { Json }
 import unicode
 import server/saved_state { Tx }
 import server/store
+import ./accounts { partner_role }
 
 pub const max_entries = 200_000
+pub const max_searches = 10_000
 
 pub type Name = Text
   where it.char_count() <= 120 and not unicode.trim(it).is_empty(), "must have 1 to 120 characters"
@@ -22,7 +24,21 @@ pub data Details is Json {
 // An entry in the firm's directory of people, which all searches share.
 pub data Entry { details: Details }
 
-pub type State { pub entries: store.Table<Text, Entry> = store.Table() }
+// The names of a search's sectors, or of the kinds of experience that it wants.
+pub type Labels = List<Name>
+  where 1 <= it.size <= 20 and are_distinct(it), "must have 1 to 20 different names"
+
+fn are_distinct(names: [Name]) -> Bool {
+  Set.of(names.map(name => unicode.name_key(name))).size == names.size
+}
+
+pub data Search is Json { title: Name, sectors: Labels, experience: Labels }
+
+pub type State {
+  pub entries: store.Table<Text, Entry> = store.Table(),
+  pub searches: store.Table<Text, Search> = store.Table(),
+}
+
 pub State is store.Tables
 
 pub const database = saved_state.Database<State>.new()
@@ -30,14 +46,24 @@ pub const database = saved_state.Database<State>.new()
 pub State is saved_state.Stored {
   keeps_members = true
 
-  fn rules(_before: State, after: State, edit tx: Tx) {
+  fn rules(before: State, after: State, edit tx: Tx) {
     // A new table won't compile until it's listed here.
-    State { entries } = after
+    State { entries, searches } = after
+
+    is_partner = tx.role >= partner_role
+    only_partners = searches.all_changes(before.searches, (_, _, _) => is_partner)
+    tx.guard_rule("only a partner says what a search wants", only_partners)
 
     tx.guard_rule(
       "the directory has at most 200,000 entries",
       entries.size() <= max_entries,
       message: "The directory is full.",
+    )
+
+    tx.guard_rule(
+      "there are at most 10,000 searches",
+      searches.size() <= max_searches,
+      message: "There are too many searches.",
     )
   }
 }
