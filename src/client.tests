@@ -25,3 +25,13 @@ pub fn add_search(partner: TestClient) -> Text {
   body = `{"title":"CFO","sectors":["ports","rail"],"experience":["audit","mergers"]}`
   "/searches/{partner.post("/searches", body).text_at("id")}"
 }
+
+// Adds a person to the directory, and returns their id.
+pub fn add_person(client: TestClient, name: Str) -> Text {
+  client.post("/people", json.object().put("name", name).finish()).text_at("id")
+}
+
+pub fn merge(client: TestClient, duplicate: Str, into: Str) {
+  body = json.object().put("into", into).finish()
+  expect client.post("/people/{duplicate}/merge", body).status() == 200
+}

@@ -1,8 +1,9 @@
 // These tests run the real server on a simulated network, disk and clock.
+import tasks
 import server/access_test { Customer }
 import server/request_search
 import server/scenarios { anonymous, as_user }
-import ./client { add_colleague, add_search, hire, log_in, server_settings }
+import ./client { add_colleague, add_person, add_search, hire, log_in, merge, server_settings }
 
 fn with_server(scene: fn()) { scenarios.run(main, settings: server_settings, scene) }
 
@@ -61,6 +62,43 @@ test "a partner defines a search, and can change it later" with scenarios {
   })
 }
 
+test "people are found by the start of their name, and can be corrected" with scenarios {
+  with_server(() => {
+    owner = log_in("owner")
+    ids = ["Bo Wren", "Ada Quill", "Adam Vale"].map(name => add_person(owner, name))
+    found = owner.get("/people?name=ADA&limit=1")
+    expect found.text_at("people.0.id") == ids[1]
+    rest = owner.get("/people?name=ADA&from={found.text_at("next")}")
+    expect rest.int_at("people.size") == 1 and rest.text_at("people.0.id") == ids[2]
+
+    expect owner.put("/people/{ids[0]}", `{"name":"Bo Wren","title":"CFO"}`).status() == 200
+    expect owner.get("/people/{ids[0]}").text_at("title") == "CFO"
+    expect owner.get("/people/nobody").status() == 404
+  })
+}
+
+test "every id of a merged person leads to the entry that was kept" with scenarios {
+  with_server(() => {
+    owner = log_in("owner")
+    ids = ["A Quill", "Ada Q", "Ada Quill"].map(name => add_person(owner, name))
+    merge(owner, ids[0], into: ids[1])
+    merge(owner, ids[0], into: ids[2])
+    merge(owner, ids[2], into: ids[0])  // They're already one person, so this changes nothing.
+    for id in ids { expect owner.get("/people/{id}").text_at("id") == ids[2] }
+    expect owner.get("/people").int_at("people.size") == 1
+    expect owner.post("/people/{ids[0]}/merge", `{"into":"nobody"}`).status() == 400
+  })
+}
+
+test "two entries that are merged into each other at once become one person" with scenarios {
+  with_server(() => {
+    owner = log_in("owner")
+    ids = ["A Quill", "Ada Quill"].map(name => add_person(owner, name))
+    _ = simulate(only: [], () => tasks.map_index(2, i => merge(owner, ids[i], into: ids[1 - i])))
+    expect owner.get("/people/{ids[0]}").body == owner.get("/people/{ids[1]}").body
+  })
+}
+
 // Adds a partner and a researcher. The next two tests find each route by themselves. If one of them
 // can't make a request work, send that route one here.
 fn set_up_team(name: Str) -> Customer {
@@ -68,6 +106,8 @@ fn set_up_team(name: Str) -> Customer {
   (partner, researcher) =
     (hire(owner, "{name}-partner", "partner"), hire(owner, name, "researcher"))
   _ = add_search(partner)
+  people = ["Ada", "Bo", "Cy", "Di"].map(first => add_person(researcher, "{first} {name}"))
+  merge(researcher, people[3], into: people[2])
   Customer {
     people: [partner, researcher],
     refused: [

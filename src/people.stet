@@ -1,18 +1,66 @@
-// The routes for the directory of people.
+// The routes for the directory of people. Each accepts the id of any of a person's entries.
+import error
 import format
 import json { Json }
+import unicode
 import server/http { Created, Reply, Request, Response, SignedIn }
 import server/verbs { Verbs }
-import ./state { database, Details, Entry }
+import ./directory
+import ./paging { Paging }
+import ./state { database, Details, Line, State }
 
-pub fn add_routes(edit router: http.Router<Text>) { router.write("POST /people", create) }
+pub fn add_routes(edit router: http.Router<Text>) {
+  router.read("GET /people", list)
+  router.write("POST /people", create)
+  router.read("GET /people/:id", show)
+  router.write("PUT /people/:id", correct)
+  router.write("POST /people/:id/merge", merge)
+}
 
 data PersonView is Json { id: Text, details: format.Flat<Details> }
+
+fn view(state: State, person: Str) -> PersonView {
+  PersonView { id: person, details: format.Flat(directory.entry(state, person).details) }
+}
+
+data NamePrefix is http.Query { name: Line = "" }
+data PersonPage is Json { people: List<PersonView>, next: Text? }
+
+fn list(_: SignedIn<Text>, request: Request, prefix: NamePrefix, paging: Paging) -> PersonPage {
+  database.read(request, state => {
+    named = state.entries.all_by(it => it.name).with_prefix(unicode.name_key(prefix.name))
+    page = named.page(paging.from, paging.limit, (id, _) => view(state, id))
+    PersonPage { people: page.items, next: page.next }
+  })
+}
 
 fn create(caller: SignedIn<Text>, request: Request, details: Details) -> Response {
   database.write(request, caller, (state, tx) => {
     id = tx.new_id()
-    state.entries.insert(id, Entry { details })
-    Created(PersonView { id, details: format.Flat(details) }).respond()
+    directory.add(edit state, id, details)
+    Created(view(state, id)).respond()
+  })
+}
+
+fn show(_: SignedIn<Text>, request: Request, id: Str) -> PersonView {
+  database.read(request, state => view(state, error.found(directory.find(state, id))))
+}
+
+fn correct(caller: SignedIn<Text>, request: Request, id: Str, details: Details) -> Response {
+  database.write(request, caller, (state, _) => {
+    person = error.found(directory.find(state, id))
+    _ = state.entries.update(person, entry => { entry.details = details })
+    http.json_of(200, view(state, person))
+  })
+}
+
+data Merge is Json { into: Text }
+
+fn merge(caller: SignedIn<Text>, request: Request, id: Str, wanted: Merge) -> Response {
+  database.write(request, caller, (state, _) => {
+    duplicate = error.found(directory.find(state, id))
+    kept = directory.find_in_field(state, wanted.into, "into")
+    directory.merge(edit state, duplicate, kept)
+    http.json_of(200, view(state, kept))
   })
 }

@@ -21,8 +21,19 @@ pub data Details is Json {
   phone: Line = "",
 }
 
-// An entry in the firm's directory of people, which all searches share.
-pub data Entry { details: Details }
+// An entry in the firm's directory of people, which all searches share. `person` is the id of the
+// entry that stands for this one, which is its own until it's merged into another. Entries are
+// never removed, so an id works for good.
+pub data Entry { details: Details, person: Text }
+
+pub data EntryIndexes { person: store.Index<Text>, name: store.Index<Text> }
+
+pub EntryIndexes is store.Indexes<Text, Entry> {
+  fn add_keys(edit self, id: Text, entry: Entry) {
+    @person.add(entry.person)
+    if entry.person == id { @name.add(unicode.name_key(entry.details.name)) }
+  }
+}
 
 // The names of a search's sectors, or of the kinds of experience that it wants.
 pub type Labels = List<Name>
@@ -35,7 +46,7 @@ fn are_distinct(names: [Name]) -> Bool {
 pub data Search is Json { title: Name, sectors: Labels, experience: Labels }
 
 pub type State {
-  pub entries: store.Table<Text, Entry> = store.Table(),
+  pub entries: store.Table<Text, Entry, store.InMemory, EntryIndexes> = store.Table(),
   pub searches: store.Table<Text, Search> = store.Table(),
 }
 
@@ -49,6 +60,15 @@ pub State is saved_state.Stored {
   fn rules(before: State, after: State, edit tx: Tx) {
     // A new table won't compile until it's listed here.
     State { entries, searches } = after
+
+    // So finding the person for an entry always takes one step.
+    is_flat = entries.all_changes(before.entries, (id, _, new) => {
+      entry = new else return false
+      entries.get(entry.person)?.person == entry.person
+        and (entry.person == id or entries.count_by(it => it.person, id) == 0)
+    })
+
+    tx.guard_rule("an entry stays, and leads straight to one that isn't merged", is_flat)
 
     is_partner = tx.role >= partner_role
     only_partners = searches.all_changes(before.searches, (_, _, _) => is_partner)

@@ -9,10 +9,24 @@ fn is_allowed(before: State, make_edit: fn(edit State)) -> Bool {
   tx.broken_rule is none
 }
 
-fn entry(name: Name) -> Entry { Entry { details: Details { name } } }
+fn entry(person: Str) -> Entry { Entry { details: Details { name: "Ada" }, person } }
+
+// Has the people "a" and "b", and a duplicate "a2" that was merged into "a".
+fn directory() -> State {
+  var state = State {}
+  for (id, person) in [("a", "a"), ("a2", "a"), ("b", "b")] { state.entries.put(id, entry(person)) }
+  state
+}
 
 test "a researcher can add a person, but not a search" {
   search = Search { title: "CFO", sectors: ["ports"], experience: ["audit"] }
-  expect is_allowed(State {}, state => state.entries.insert("a", entry("Ada")))
+  expect is_allowed(State {}, state => state.entries.insert("a", entry("a")))
   expect not is_allowed(State {}, state => state.searches.insert("s", search))
+}
+
+test "an entry stays, and leads straight to one that isn't merged" {
+  expect is_allowed(directory(), state => state.entries.put("b", entry("a")))
+  expect not is_allowed(directory(), state => state.entries.put("b", entry("a2")))
+  expect not is_allowed(directory(), state => state.entries.put("a", entry("b")))
+  expect not is_allowed(directory(), state => state.entries.remove("b"))
 }

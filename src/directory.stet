@@ -1,0 +1,41 @@
+// Who is who in the directory. A person has one entry, or several once duplicates are merged, and
+// goes by the id of the one that was kept.
+import error
+import ./state { Details, Entry, State }
+
+const max_entries_per_person = 100
+
+pub fn add(edit state: State, id: Str, details: Details) {
+  state.entries.insert(id, Entry { details, person: id })
+}
+
+// Returns the person for an id that came from a client.
+pub fn find(state: State, id: Str) -> Text? { state.entries.get(id)?.person }
+
+// The same, for an id in a request's body.
+pub fn find_in_field(state: State, id: Str, field: Str) -> Text {
+  error.check_field(field, find(state, id), "isn't in the directory")
+}
+
+// Returns the entry for an id that came from the store.
+pub fn entry(state: State, id: Str) -> Entry {
+  state.entries.get(id) else panic("entries are never removed")
+}
+
+// Returns the ids of all of a person's entries.
+pub fn entries_of(state: State, person: Str) -> List<Text> {
+  state.entries.all_with_key(it => it.person, person).keys()
+}
+
+// Makes two people one, who keeps the id and details of `kept`.
+pub fn merge(edit state: State, duplicate: Str, kept: Str) {
+  if duplicate == kept { return }
+  moved = entries_of(state, duplicate)
+  if moved.size + entries_of(state, kept).size > max_entries_per_person {
+    fail error.conflict("A person can have at most 100 entries.", code: "too_many_entries")
+  }
+
+  for id in moved {
+    _ = state.entries.update(id, row => { row.person = kept })
+  }
+}
