@@ -35,3 +35,7 @@ pub fn merge(client: TestClient, duplicate: Str, into: Str) {
   body = json.object().put("into", into).finish()
   expect client.post("/people/{duplicate}/merge", body).status() == 200
 }
+
+pub fn decline(client: TestClient, person: Str) {
+  expect client.post("/people/{person}/decline", "").status() == 200
+}

@@ -27,7 +27,22 @@ pub fn entries_of(state: State, person: Str) -> List<Text> {
   state.entries.all_with_key(it => it.person, person).keys()
 }
 
-// Makes two people one, who keeps the id and details of `kept`.
+pub fn correct(edit state: State, person: Str, details: Details) {
+  if entry(state, person).has_declined {
+    fail error.conflict("They declined contact, so their entry is kept as it is.", code: "declined")
+  }
+
+  _ = state.entries.update(person, row => { row.details = details })
+}
+
+pub fn decline(edit state: State, person: Str) {
+  for id in entries_of(state, person) {
+    _ = state.entries.update(id, row => { row.has_declined = true })
+  }
+}
+
+// Makes two people one, who keeps the id and details of `kept`. If either had declined contact,
+// that person has.
 pub fn merge(edit state: State, duplicate: Str, kept: Str) {
   if duplicate == kept { return }
   moved = entries_of(state, duplicate)
@@ -35,7 +50,10 @@ pub fn merge(edit state: State, duplicate: Str, kept: Str) {
     fail error.conflict("A person can have at most 100 entries.", code: "too_many_entries")
   }
 
+  has_declined = entry(state, duplicate).has_declined or entry(state, kept).has_declined
   for id in moved {
     _ = state.entries.update(id, row => { row.person = kept })
   }
+
+  if has_declined { decline(edit state, kept) }
 }

@@ -3,7 +3,9 @@ import tasks
 import server/access_test { Customer }
 import server/request_search
 import server/scenarios { anonymous, as_user }
-import ./client { add_colleague, add_person, add_search, hire, log_in, merge, server_settings }
+import ./client {
+  add_colleague, add_person, add_search, decline, hire, log_in, merge, server_settings,
+}
 
 fn with_server(scene: fn()) { scenarios.run(main, settings: server_settings, scene) }
 
@@ -99,6 +101,22 @@ test "two entries that are merged into each other at once become one person" wit
   })
 }
 
+test "a decline outlasts a merge in either direction, even one at the same moment" with scenarios {
+  with_server(() => {
+    owner = log_in("owner")
+    ids = ["A Quill", "Ada Quill"].map(name => add_person(owner, name))
+    declining = ids[each(0, 1)]
+    _ = simulate(only: [], () => tasks.map_index(2, i => {
+      if i == 0 { decline(owner, declining) } else { merge(owner, ids[0], into: ids[1]) }
+    }))
+
+    for id in ids {
+      expect owner.get("/people/{id}").json_at("has_declined") == "true"
+      expect owner.put("/people/{id}", `{"name":"Bo Wren"}`).status() == 409
+    }
+  })
+}
+
 // Adds a partner and a researcher. The next two tests find each route by themselves. If one of them
 // can't make a request work, send that route one here.
 fn set_up_team(name: Str) -> Customer {
@@ -108,6 +126,7 @@ fn set_up_team(name: Str) -> Customer {
   _ = add_search(partner)
   people = ["Ada", "Bo", "Cy", "Di"].map(first => add_person(researcher, "{first} {name}"))
   merge(researcher, people[3], into: people[2])
+  decline(researcher, people[3])
   Customer {
     people: [partner, researcher],
     refused: [

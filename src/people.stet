@@ -15,12 +15,14 @@ pub fn add_routes(edit router: http.Router<Text>) {
   router.read("GET /people/:id", show)
   router.write("PUT /people/:id", correct)
   router.write("POST /people/:id/merge", merge)
+  router.write("POST /people/:id/decline", decline)
 }
 
-data PersonView is Json { id: Text, details: format.Flat<Details> }
+data PersonView is Json { id: Text, details: format.Flat<Details>, has_declined: Bool }
 
 fn view(state: State, person: Str) -> PersonView {
-  PersonView { id: person, details: format.Flat(directory.entry(state, person).details) }
+  entry = directory.entry(state, person)
+  PersonView { id: person, details: format.Flat(entry.details), has_declined: entry.has_declined }
 }
 
 data NamePrefix is http.Query { name: Line = "" }
@@ -49,7 +51,7 @@ fn show(_: SignedIn<Text>, request: Request, id: Str) -> PersonView {
 fn correct(caller: SignedIn<Text>, request: Request, id: Str, details: Details) -> Response {
   database.write(request, caller, (state, _) => {
     person = error.found(directory.find(state, id))
-    _ = state.entries.update(person, entry => { entry.details = details })
+    directory.correct(edit state, person, details)
     http.json_of(200, view(state, person))
   })
 }
@@ -62,5 +64,14 @@ fn merge(caller: SignedIn<Text>, request: Request, id: Str, wanted: Merge) -> Re
     kept = directory.find_in_field(state, wanted.into, "into")
     directory.merge(edit state, duplicate, kept)
     http.json_of(200, view(state, kept))
+  })
+}
+
+fn decline(caller: SignedIn<Text>, request: Request, id: Str) -> Response {
+  database.write(request, caller, (state, tx) => {
+    tx.allow_when_full()  // Otherwise a full server would go on offering them.
+    person = error.found(directory.find(state, id))
+    directory.decline(edit state, person)
+    http.json_of(200, view(state, person))
   })
 }

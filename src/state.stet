@@ -24,7 +24,7 @@ pub data Details is Json {
 // An entry in the firm's directory of people, which all searches share. `person` is the id of the
 // entry that stands for this one, which is its own until it's merged into another. Entries are
 // never removed, so an id works for good.
-pub data Entry { details: Details, person: Text }
+pub data Entry { details: Details, person: Text, has_declined: Bool = false }
 
 pub data EntryIndexes { person: store.Index<Text>, name: store.Index<Text> }
 
@@ -69,6 +69,25 @@ pub State is saved_state.Stored {
     })
 
     tx.guard_rule("an entry stays, and leads straight to one that isn't merged", is_flat)
+
+    // The details stay too, so that the entry can't be turned into someone else's.
+    declines_stay = entries.all_changes(before.entries, (_, was, now) => {
+      if was is some(earlier) and earlier.has_declined {
+        now is some(later) and later.has_declined and later.details == earlier.details
+      } else {
+        true
+      }
+    })
+
+    kept_declines_stay = tx.keeps_rule("a decline is never undone", declines_stay)
+    proved require kept_declines_stay
+
+    declines_follow = entries.all_changes(before.entries, (_, _, now) => {
+      entry = now else return true
+      not entry.has_declined or entries.get(entry.person)?.has_declined == true
+    })
+
+    tx.guard_rule("a decline follows its entry through a merge", declines_follow)
 
     is_partner = tx.role >= partner_role
     only_partners = searches.all_changes(before.searches, (_, _, _) => is_partner)

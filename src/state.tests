@@ -30,3 +30,18 @@ test "an entry stays, and leads straight to one that isn't merged" {
   expect not is_allowed(directory(), state => state.entries.put("a", entry("b")))
   expect not is_allowed(directory(), state => state.entries.remove("b"))
 }
+
+fn declined(person: Str) -> Entry { Entry { ..entry(person), has_declined: true } }
+
+test "a decline is never undone, and follows its entry through a merge" {
+  var before = directory()
+  before.entries.put("b", declined("b"))
+  renamed = Entry { ..declined("b"), details: Details { name: "Bo" } }
+  expect not is_allowed(before, state => state.entries.put("b", entry("b")))
+  expect not is_allowed(before, state => state.entries.put("b", renamed))
+  expect not is_allowed(before, state => state.entries.put("b", declined("a")))
+  expect is_allowed(
+    before,
+    state => for id in ["a", "a2", "b"] { state.entries.put(id, declined("a")) },
+  )
+}
