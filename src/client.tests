@@ -1,8 +1,12 @@
 // Helpers for the scenes, which call the real server.
 import json
 import server/scenarios { TestClient, anonymous, as_user }
+import ./fieldwork { Outcome }
+import ./main
 
-pub const server_settings: List<Text> = ["OWNER_NAME=owner", "OWNER_PASSWORD=owner password"]
+pub fn with_server(scene: fn()) {
+  scenarios.run(main.main, settings: ["OWNER_NAME=owner", "OWNER_PASSWORD=owner password"], scene)
+}
 
 pub fn log_in(name: Str) -> TestClient {
   as_user(name)
@@ -38,4 +42,28 @@ pub fn merge(client: TestClient, duplicate: Str, into: Str) {
 
 pub fn decline(client: TestClient, person: Str) {
   expect client.post("/people/{person}/decline", "").status() == 200
+}
+
+// Adds a person as a starting source for "ports", and returns their id.
+pub fn add_starter(client: TestClient, search: Str, name: Str) -> Text {
+  id = add_person(client, name)
+  expect client.put("{search}/sources/{id}", `{"sectors":["ports"]}`).status() == 204
+  id
+}
+
+data Named is json.Json { person: Text, experience: List<Text> }
+
+// A call about "ports", in which everyone who's named is said to know "audit".
+pub fn call_body(source: Str, named: [Text], outcome: Outcome = :answered) -> Text {
+  suggestions = named.map(person => Named { person, experience: ["audit"] })
+  json.object()
+    .put("source", source)
+    .put("sector", "ports")
+    .put("outcome", outcome.name)
+    .put("suggestions", suggestions)
+    .finish()
+}
+
+pub fn record(client: TestClient, search: Str, source: Str, named: [Text]) {
+  expect client.post("{search}/calls", call_body(source, named)).status() == 201
 }

@@ -1,6 +1,7 @@
 // Who is who in the directory. A person has one entry, or several once duplicates are merged, and
 // goes by the id of the one that was kept.
 import error
+import ./fieldwork { Call, Suggestion }
 import ./state { Details, Entry, State }
 
 const max_entries_per_person = 100
@@ -20,6 +21,21 @@ pub fn find_in_field(state: State, id: Str, field: Str) -> Text {
 // Returns the entry for an id that came from the store.
 pub fn entry(state: State, id: Str) -> Entry {
   state.entries.get(id) else panic("entries are never removed")
+}
+
+pub fn person_of(state: State, id: Str) -> Text { entry(state, id).person }
+
+// Returns a recorded call as it stands now, with a person's id in place of each entry's.
+pub fn with_merges(state: State, call: Call) -> Call {
+  suggestions =
+    call.suggestions.map(named => Suggestion { ..named, person: person_of(state, named.person) })
+  Call {
+    source: person_of(state, call.source),
+    sector: call.sector,
+    outcome: call.outcome,
+    suggestions,
+    at: call.at,
+  }
 }
 
 // Returns the ids of all of a person's entries.

@@ -4,10 +4,9 @@ import server/access_test { Customer }
 import server/request_search
 import server/scenarios { anonymous, as_user }
 import ./client {
-  add_colleague, add_person, add_search, decline, hire, log_in, merge, server_settings,
+  add_colleague, add_person, add_search, add_starter, decline, hire, log_in, merge, record,
+  with_server,
 }
-
-fn with_server(scene: fn()) { scenarios.run(main, settings: server_settings, scene) }
 
 test "only someone who has logged in can add a person, who needs a name" with scenarios {
   with_server(() => {
@@ -123,8 +122,10 @@ fn set_up_team(name: Str) -> Customer {
   owner = log_in("owner")
   (partner, researcher) =
     (hire(owner, "{name}-partner", "partner"), hire(owner, name, "researcher"))
-  _ = add_search(partner)
+  search = add_search(partner)
   people = ["Ada", "Bo", "Cy", "Di"].map(first => add_person(researcher, "{first} {name}"))
+  record(researcher, search, add_starter(researcher, search, "Eve {name}"), people)
+  record(researcher, search, people[0], people[1..])
   merge(researcher, people[3], into: people[2])
   decline(researcher, people[3])
   Customer {

@@ -4,9 +4,12 @@ import unicode
 import server/saved_state { Tx }
 import server/store
 import ./accounts { partner_role }
+import ./fieldwork { Call }
 
 pub const max_entries = 200_000
 pub const max_searches = 10_000
+pub const max_starters_per_search = 500
+pub const max_calls_per_search = 2_000
 
 pub type Name = Text
   where it.char_count() <= 120 and not unicode.trim(it).is_empty(), "must have 1 to 120 characters"
@@ -45,9 +48,20 @@ fn are_distinct(names: [Name]) -> Bool {
 
 pub data Search is Json { title: Name, sectors: Labels, experience: Labels }
 
+pub type Notes = Text where it.char_count() <= 4_000, "must have at most 4,000 characters"
+
+// A call keeps the ids that it was recorded with. Merges are applied as it's read.
+pub data LoggedCall { call: Call, notes: Notes, recorded_by: Text }
+
 pub type State {
   pub entries: store.Table<Text, Entry, store.InMemory, EntryIndexes> = store.Table(),
   pub searches: store.Table<Text, Search> = store.Table(),
+
+  // The sectors that each starting source knows, by search and entry.
+  pub starters: store.Table<(Text, Text), List<Name>> = store.Table(),
+
+  // By search and id, which is the order that they were recorded in.
+  pub calls: store.Table<(Text, Text), LoggedCall> = store.Table(),
 }
 
 pub State is store.Tables
@@ -59,7 +73,7 @@ pub State is saved_state.Stored {
 
   fn rules(before: State, after: State, edit tx: Tx) {
     // A new table won't compile until it's listed here.
-    State { entries, searches } = after
+    State { entries, searches, starters, calls } = after
 
     // So finding the person for an entry always takes one step.
     is_flat = entries.all_changes(before.entries, (id, _, new) => {
@@ -103,6 +117,24 @@ pub State is saved_state.Stored {
       "there are at most 10,000 searches",
       searches.size() <= max_searches,
       message: "There are too many searches.",
+    )
+
+    tx.guard_rule(
+      "a search has at most 500 starting sources",
+      starters.all_changes(
+        before.starters,
+        ((search, _), _, _) => starters.count_under(search) <= max_starters_per_search,
+      ),
+      message: "This search has too many starting sources.",
+    )
+
+    tx.guard_rule(
+      "a search has at most 2,000 calls",
+      calls.all_changes(
+        before.calls,
+        ((search, _), _, _) => calls.count_under(search) <= max_calls_per_search,
+      ),
+      message: "This search has too many calls.",
     )
   }
 }

@@ -1,0 +1,138 @@
+// The routes that record a search's starting sources and its calls.
+import error
+import format
+import json { Json }
+import server/http { Created, Reply, Request, Response, SignedIn }
+import server/verbs { Verbs }
+import ./directory
+import ./fieldwork { Call, Outcome, Suggestion }
+import ./paging { Paging }
+import ./state { database, LoggedCall, Name, Notes, Search, State }
+
+pub fn add_routes(edit router: http.Router<Text>) {
+  router.write("PUT /searches/:id/sources/:person", put_starter)
+  router.read("GET /searches/:id/calls", list)
+  router.write("POST /searches/:id/calls", create)
+}
+
+fn check_sector(search: Search, sector: Str, field: Str) {
+  _ = error.check_field(field, search.sectors.find(sector), "isn't one of this search's sectors")
+}
+
+data KnownSectors is Json { sectors: List<Name> }
+
+fn put_starter(
+  caller: SignedIn<Text>,
+  request: Request,
+  id: Str,
+  person: Str,
+  known: KnownSectors,
+) -> Response {
+  database.write(request, caller, (state, _) => {
+    search = error.found(state.searches.get(id))
+    source = error.found(directory.find(state, person))
+    for at, sector in known.sectors { check_sector(search, sector, "sectors[{at}]") }
+    for entry in directory.entries_of(state, source) { state.starters.remove((id, entry)) }
+    state.starters.put((id, source), search.sectors.filter(sector => known.sectors.has(sector)))
+    http.empty(204)
+  })
+}
+
+// The sector defaults to the one that the call was about.
+data NewSuggestion is Json { person: Text, sector: Name? = none, experience: List<Name> = [] }
+
+type NewSuggestions = List<NewSuggestion> where it.size <= 50, "must have at most 50 suggestions"
+
+data NewCall is Json {
+  source: Text,
+  sector: Name,
+  outcome: Outcome,
+  suggestions: NewSuggestions = [],
+  notes: Notes = "",
+}
+
+fn NewSuggestion.checked(
+  self,
+  state: State,
+  search: Search,
+  call_sector: Str,
+  field: Str,
+) -> Suggestion {
+  person = directory.find_in_field(state, @person, "{field}.person")
+  sector = @sector else call_sector
+  check_sector(search, sector, "{field}.sector")
+  for at, kind in @experience {
+    _ = error.check_field(
+      "{field}.experience[{at}]",
+      search.experience.find(kind),
+      "isn't experience that this search wants",
+    )
+  }
+
+  Suggestion { person, sector, experience: search.experience.filter(kind => @experience.has(kind)) }
+}
+
+fn NewCall.checked(self, state: State, search: Search, at: Moment) -> Call {
+  source = directory.find_in_field(state, @source, "source")
+  check_sector(search, @sector, "sector")
+  error.check(
+    @outcome is not :no_answer or @suggestions.is_empty(),
+    "A call that nobody answered has no suggestions.",
+  )
+
+  var suggestions = List<Suggestion>()
+  for index, suggestion in @suggestions {
+    suggestions.push(suggestion.checked(state, search, @sector, "suggestions[{index}]"))
+  }
+
+  Call { source, sector: @sector, outcome: @outcome, suggestions, at }
+}
+
+// Whether this person is a starting source, or was named in one of the search's calls. A call to
+// anyone else is refused, since it would look like the start of an independent chain, when it's
+// likelier that the call in which they were named hasn't been recorded yet.
+fn is_known(state: State, search: Str, person: Str) -> Bool {
+  entries = Set.of(directory.entries_of(state, person))
+  if entries.any(entry => state.starters.has((search, entry))) { return true }
+  for row in state.calls.all().under(search).reversed() {
+    if row.value().call.suggestions.any(named => entries.has(named.person)) { return true }
+  }
+
+  false
+}
+
+data CallView is Json { id: Text, call: format.Flat<Call>, notes: Text, recorded_by: Text }
+data CallPage is Json { calls: List<CallView>, next: Text? }
+
+fn view(state: State, id: Str, logged: LoggedCall) -> CallView {
+  call = format.Flat(directory.with_merges(state, logged.call))
+  CallView { id, call, notes: logged.notes, recorded_by: logged.recorded_by }
+}
+
+fn create(caller: SignedIn<Text>, request: Request, id: Str, new: NewCall) -> Response {
+  database.write(request, caller, (state, tx) => {
+    call = new.checked(state, error.found(state.searches.get(id)), tx.now)
+    if not is_known(state, id, call.source) {
+      fail error.conflict(
+        "Record the call in which this source was named, or add them as a starting source.",
+        code: "unknown_source",
+      )
+    }
+
+    if call.outcome is :declined { directory.decline(edit state, call.source) }
+    (call_id, logged) =
+      (tx.new_id(), LoggedCall { call, notes: new.notes, recorded_by: tx.user_id })
+    state.calls.insert((id, call_id), logged)
+    Created(view(state, call_id, logged)).respond()
+  })
+}
+
+fn list(_: SignedIn<Text>, request: Request, id: Str, paging: Paging) -> CallPage {
+  database.read(request, state => {
+    if not state.searches.has(id) { fail error.not_found() }
+    rows = state.calls.all().under(id)
+    page =
+      rows.page(paging.from, paging.limit, ((_, call_id), logged) => view(state, call_id, logged))
+    CallPage { calls: page.items, next: page.next }
+  })
+}

@@ -1,0 +1,81 @@
+import tasks
+import server/scenarios { TestClient }
+import ./client {
+  add_person, add_search, add_starter, call_body, log_in, merge, record, with_server,
+}
+
+test "a call is recorded with a starting source, or with someone who has been named"
+    with scenarios {
+  with_server(() => {
+    owner = log_in("owner")
+    (search, other_search) = (add_search(owner), add_search(owner))
+    (ada, bo) = (add_starter(owner, search, "Ada"), add_person(owner, "Bo"))
+    expect owner.post("{search}/calls", call_body(bo, [])).text_at("error") == "unknown_source"
+
+    record(owner, search, ada, [bo])
+    robert = add_person(owner, "Robert")
+    merge(owner, bo, into: robert)
+    record(owner, search, robert, [])
+    expect owner.post("{other_search}/calls", call_body(bo, [])).status() == 409
+
+    listed = owner.get("{search}/calls")
+    expect listed.int_at("calls.size") == 2
+    expect listed.text_at("calls.0.suggestions.0.person") == robert
+  })
+}
+
+test "a call has to fit its search" with scenarios {
+  with_server(() => {
+    owner = log_in("owner")
+    search = add_search(owner)
+    (ada, bo) = (add_starter(owner, search, "Ada"), add_person(owner, "Bo"))
+    mistakes = [
+      (ada, "nobody", "source"),
+      (bo, "nobody", "suggestions[0].person"),
+      ("ports", "air", "sector"),
+      ("audit", "juggling", "suggestions[0].experience[0]"),
+    ]
+
+    body = call_body(ada, [bo])
+    for (right, wrong, field) in mistakes {
+      expect owner.post("{search}/calls", body.replace(right, wrong)).text_at("field") == field
+    }
+
+    expect owner.post("{search}/calls", body.replace("answered", "no_answer")).status() == 400
+    expect owner.put("{search}/sources/{bo}", `{"sectors":["air"]}`).status() == 400
+    expect owner.get("{search}/calls").int_at("calls.size") == 0
+  })
+}
+
+test "a call that ends in a decline is a decline" with scenarios {
+  with_server(() => {
+    owner = log_in("owner")
+    search = add_search(owner)
+    ada = add_starter(owner, search, "Ada")
+    expect owner.post("{search}/calls", call_body(ada, [], :declined)).status() == 201
+    expect owner.get("/people/{ada}").json_at("has_declined") == "true"
+  })
+}
+
+fn record_once(client: TestClient, search: Str, source: Str, number: Int) -> scenarios.Reply {
+  client.with_header("idempotency-key", "key-{number}")
+    .post("{search}/calls", call_body(source, []))
+}
+
+test "whatever fails, an accepted call is kept and a retry doesn't record it twice" with scenarios {
+  with_server(() => {
+    owner = log_in("owner")
+    search = add_search(owner)
+    ada = add_starter(owner, search, "Ada")
+    replies = simulate(() => tasks.map_index(3, i => record_once(owner, search, ada, i)))
+
+    saved = owner.get("{search}/calls")
+    for reply in replies {
+      if reply.end is :status(201) { expect saved.contains(reply.text_at("id")) }
+    }
+
+    retries = tasks.map_index(3, i => record_once(owner, search, ada, i))
+    expect retries.all(reply => reply.status() == 201)
+    expect owner.get("{search}/calls").int_at("calls.size") == 3
+  })
+}

@@ -1,0 +1,17 @@
+// What has been heard in a search, as plain values.
+import json { Json }
+
+// Someone who `:declined` wants no more contact, though they may have given names first.
+pub type Outcome = answered | no_answer | declined
+
+// `experience` is what the source says that this person has, out of what the search wants.
+pub data Suggestion { person: Text, sector: Text, experience: List<Text> }
+
+// `sector` is what the source was asked about, and `at` is when the call was recorded.
+pub data Call is Json {
+  source: Text,
+  sector: Text,
+  outcome: Outcome,
+  suggestions: List<Suggestion>,
+  at: Moment,
+}
