@@ -66,10 +66,20 @@ pub fn merge(edit state: State, duplicate: Str, kept: Str) {
     fail error.conflict("A person can have at most 100 entries.", code: "too_many_entries")
   }
 
-  has_declined = entry(state, duplicate).has_declined or entry(state, kept).has_declined
+  either_declined = entry(state, duplicate).has_declined or entry(state, kept).has_declined
   for id in moved {
     _ = state.entries.update(id, row => { row.person = kept })
   }
 
-  if has_declined { decline(edit state, kept) }
+  if either_declined { decline(edit state, kept) }
+}
+
+pub fn may_contact(state: State, person: Str) -> Bool {
+  claim if result { not has_declined(state, person) }
+
+  not entry(state, person).has_declined
+}
+
+pub spec fn has_declined(state: State, person: Str) -> Bool {
+  state.entries.row(person) is some(row) and row.has_declined
 }

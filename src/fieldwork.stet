@@ -15,3 +15,16 @@ pub data Call is Json {
   suggestions: List<Suggestion>,
   at: Moment,
 }
+
+// Someone whom the firm knew without a referral, and the sectors that they can be asked about.
+pub data Starter { person: Text, sectors: List<Text> }
+
+// One search. Every id here is a person's, with duplicate entries already merged, and the calls are
+// in the order that they were recorded. Nobody may be offered unless they're `contactable`.
+pub data Fieldwork {
+  sectors: List<Text>,
+  experience: List<Text>,
+  starters: List<Starter>,
+  calls: List<Call>,
+  contactable: Set<Text>,
+}

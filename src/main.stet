@@ -10,6 +10,7 @@ import server/saved_state
 import ./accounts
 import ./call_log
 import ./people
+import ./reports
 import ./searches
 import ./state { database }
 
@@ -18,6 +19,7 @@ fn add_routes(edit router: http.Router<Text>) {
   people.add_routes(edit router)
   searches.add_routes(edit router)
   call_log.add_routes(edit router)
+  reports.add_routes(edit router)
   router.health("/healthz", () => true)
 }
 

@@ -1,0 +1,26 @@
+import ./sketch { search }
+
+fn listed(work: Fieldwork) -> Text {
+  ranked(work).map(candidate => "{candidate.person}{candidate.recommendations}").join(" ")
+}
+
+test "a source counts once for a person, and not at all for themselves" {
+  expect listed(search("ab", "a>xxxya a>x b>y")) == "y2 x1"
+  expect listed(search("a", "")) == ""
+}
+
+test "having more of the experience comes before being recommended more" {
+  var work = search("ab", "a>xyz b>xy")
+  work.experience.push("mergers")
+  work.calls[0].suggestions[2].experience.push("mergers")
+  work.calls[1].suggestions[1].experience = ["mergers"]
+  expect listed(work) == "y2 z1 x2"
+}
+
+test "someone with none of the wanted experience, or in a dropped sector, isn't a candidate" {
+  var work = search("a", "a>wxyz")
+  work.calls[0].suggestions[0].experience = []
+  work.calls[0].suggestions[1].experience = ["no longer wanted"]
+  work.calls[0].suggestions[2].sector = "dropped"
+  expect listed(work) == "z1"
+}

@@ -1,0 +1,80 @@
+// The routes that say what a search has found. Each works its answer out afresh, so that a merge or
+// a decline shows at once.
+import error
+import format
+import json { Json }
+import server/http { Request, SignedIn }
+import server/verbs { Verbs }
+import ./candidates { Candidate }
+import ./directory { has_declined }
+import ./fieldwork { Fieldwork, Starter }
+import ./paging { PageSize }
+import ./state { database, Details, State }
+
+pub fn add_routes(edit router: http.Router<Text>) {
+  router.read("GET /searches/:id/candidates", show_candidates)
+}
+
+fn load(state: State, id: Str) -> Fieldwork {
+  claim if succeeds {
+    every person in result.contactable { not has_declined(state, person) }
+  }
+
+  search = error.found(state.searches.get(id))
+  starters = state.starters.all().under(id).to_list().map((((_, entry), sectors)) => {
+    Starter {
+      person: directory.person_of(state, entry),
+      sectors: sectors.map(sector => Text(sector)),
+    }
+  })
+
+  calls =
+    state.calls.all().under(id).values().map(logged => directory.with_merges(state, logged.call))
+  var people = Set.of(starters.map(starter => starter.person))
+  for call in calls {
+    for named in call.suggestions { people.add(named.person) }
+  }
+
+  Fieldwork {
+    sectors: search.sectors,
+    experience: search.experience,
+    starters,
+    calls,
+    contactable: people.filter(person => directory.may_contact(state, person)),
+  }
+}
+
+// Someone who is put forward, as a candidate or as a source.
+data Offered is Json { id: Text, details: format.Flat<Details> }
+
+fn offer(state: State, person: Str) -> Offered {
+  proved require not has_declined(state, person)
+
+  Offered { id: person, details: format.Flat(directory.entry(state, person).details) }
+}
+
+data CandidateView is Json {
+  person: Offered,
+  recommendations: Int,
+  sectors: List<Text>,
+  experience: List<Text>,
+}
+
+data CandidateList is Json { total: Int, candidates: List<CandidateView> }
+
+data Window is http.Query { skip: Size = 0, limit: PageSize = 50 }
+
+fn show_candidates(_: SignedIn<Text>, request: Request, id: Str, window: Window) -> CandidateList {
+  database.read(request, state => candidate_list(state, id, window))
+}
+
+fn candidate_list(state: State, id: Str, window: Window) -> CandidateList {
+  ranked = candidates.ranked(load(state, id))
+  var views = List<CandidateView>()
+  for candidate in ranked[min(window.skip, ranked.size)..].first_items(window.limit) {
+    Candidate { person, recommendations, sectors, experience } = candidate
+    views.push(CandidateView { person: offer(state, person), recommendations, sectors, experience })
+  }
+
+  CandidateList { total: ranked.size, candidates: views }
+}

@@ -1,0 +1,36 @@
+import server/scenarios
+import ./client { add_person, add_search, add_starter, decline, log_in, merge, record, with_server }
+
+test "a source counts once after duplicates are merged, on either side of the call" with scenarios {
+  with_server(() => {
+    owner = log_in("owner")
+    search = add_search(owner)
+    (ada, adaline) = (add_starter(owner, search, "Ada"), add_starter(owner, search, "Adaline"))
+    (bo, robert) = (add_person(owner, "Bo"), add_person(owner, "Robert"))
+    record(owner, search, ada, [bo, robert])
+    record(owner, search, adaline, [robert, ada])
+    expect owner.get("{search}/candidates").int_at("total") == 3
+    expect owner.get("{search}/candidates?skip=2").text_at("candidates.0.person.name") == "Ada"
+    expect owner.get("{search}/candidates?skip=9").int_at("candidates.size") == 0
+
+    merge(owner, bo, into: robert)
+    expect owner.get("{search}/candidates").int_at("candidates.0.recommendations") == 2
+
+    merge(owner, ada, into: adaline)
+    listed = owner.get("{search}/candidates")
+    expect listed.int_at("total") == 1 and listed.text_at("candidates.0.person.name") == "Robert"
+    expect listed.int_at("candidates.0.recommendations") == 1
+  })
+}
+
+test "someone who declined isn't a candidate, even when a later search names them" with scenarios {
+  with_server(() => {
+    owner = log_in("owner")
+    (bo, cy) = (add_person(owner, "Bo"), add_person(owner, "Cy"))
+    decline(owner, bo)
+    search = add_search(owner)
+    record(owner, search, add_starter(owner, search, "Ada"), [bo, cy])
+    listed = owner.get("{search}/candidates")
+    expect listed.contains(cy) and not listed.contains(bo)
+  })
+}
