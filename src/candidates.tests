@@ -24,3 +24,7 @@ test "someone with none of the wanted experience, or in a dropped sector, isn't 
   work.calls[0].suggestions[2].sector = "dropped"
   expect listed(work) == "z1"
 }
+
+test "being heard from two chains counts for more than being popular in one" {
+  expect listed(search("ae", "a>xbcy b>x c>x e>y")) == "y2 x3 b1 c1"
+}

@@ -1,21 +1,25 @@
 // Who recommended whom.
+import ./chains
 import ./fieldwork { Call, Fieldwork }
 
-// One time that a source named someone else. There may be many for the same two people.
-pub data Referral { source: Text, person: Text, sector: Text, experience: List<Text> }
+// One time that a source named someone else. There may be many for the same two people. `chain` is
+// the source's.
+pub data Referral { source: Text, chain: Text, person: Text, sector: Text, experience: List<Text> }
 
 // Leaves out people who name themselves, as a merge can reveal, and sectors that were dropped.
 pub fn of(work: Fieldwork) -> List<Referral> {
   claim every referral in result { referral.source != referral.person }
 
-  work.calls.flat_map(call => in_call(call)).filter(referral => {
+  chain_of = chains.of(work.calls)
+  work.calls.flat_map(call => in_call(call, chain_of)).filter(referral => {
     referral.source != referral.person and work.sectors.has(referral.sector)
   })
 }
 
-fn in_call(call: Call) -> List<Referral> {
+fn in_call(call: Call, chain_of: Map<Text, Text>) -> List<Referral> {
   call.suggestions.map(named => Referral {
     source: call.source,
+    chain: chain_of.get(call.source) else panic("whoever names someone has a chain"),
     person: named.person,
     sector: named.sector,
     experience: named.experience,
@@ -33,4 +37,8 @@ pub fn sources(referrals: [Referral]) -> Set<Text> {
   }
 
   Set.of(referrals.map(referral => referral.source))
+}
+
+pub fn count_chains(referrals: [Referral]) -> Size {
+  Set.of(referrals.map(referral => referral.chain)).size
 }

@@ -56,6 +56,7 @@ fn offer(state: State, person: Str) -> Offered {
 data CandidateView is Json {
   person: Offered,
   recommendations: Int,
+  chains: Int,
   sectors: List<Text>,
   experience: List<Text>,
 }
@@ -72,8 +73,14 @@ fn candidate_list(state: State, id: Str, window: Window) -> CandidateList {
   ranked = candidates.ranked(load(state, id))
   var views = List<CandidateView>()
   for candidate in ranked[min(window.skip, ranked.size)..].first_items(window.limit) {
-    Candidate { person, recommendations, sectors, experience } = candidate
-    views.push(CandidateView { person: offer(state, person), recommendations, sectors, experience })
+    Candidate { person, recommendations, chains, sectors, experience } = candidate
+    views.push(CandidateView {
+      person: offer(state, person),
+      recommendations,
+      chains,
+      sectors,
+      experience,
+    })
   }
 
   CandidateList { total: ranked.size, candidates: views }
