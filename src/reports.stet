@@ -6,6 +6,7 @@ import json { Json }
 import server/http { Request, SignedIn }
 import server/verbs { Verbs }
 import ./candidates { Candidate }
+import ./coverage { Coverage }
 import ./directory { has_declined }
 import ./fieldwork { Fieldwork, Starter }
 import ./paging { PageSize }
@@ -13,6 +14,7 @@ import ./state { database, Details, State }
 
 pub fn add_routes(edit router: http.Router<Text>) {
   router.read("GET /searches/:id/candidates", show_candidates)
+  router.read("GET /searches/:id/coverage", show_coverage)
 }
 
 fn load(state: State, id: Str) -> Fieldwork {
@@ -84,4 +86,10 @@ fn candidate_list(state: State, id: Str, window: Window) -> CandidateList {
   }
 
   CandidateList { total: ranked.size, candidates: views }
+}
+
+data CoverageReport is Json { sectors: List<Coverage> }
+
+fn show_coverage(_: SignedIn<Text>, request: Request, id: Str) -> CoverageReport {
+  database.read(request, state => CoverageReport { sectors: coverage.report(load(state, id)) })
 }

@@ -34,3 +34,22 @@ test "someone who declined isn't a candidate, even when a later search names the
     expect listed.contains(cy) and not listed.contains(bo)
   })
 }
+
+test "a sector stops being well covered when a merge shows that it had one chain" with scenarios {
+  with_server(() => {
+    owner = log_in("owner")
+    search = add_search(owner)
+    named = ["Bo", "Cy", "Di", "Ed", "Flo"].map(name => add_person(owner, name))
+    record(owner, search, add_starter(owner, search, "Ada"), named)
+    for source in named[..4] { record(owner, search, source, named) }
+    florence = add_starter(owner, search, "Florence")
+    record(owner, search, florence, named[..4])
+
+    report = owner.get("{search}/coverage")
+    expect report.text_at("sectors.0.status") == "well_covered"
+    expect report.text_at("sectors.1.status") == "unexplored"
+
+    merge(owner, named[4], into: florence)
+    expect owner.get("{search}/coverage").text_at("sectors.0.shortfalls.0") == "single_chain"
+  })
+}

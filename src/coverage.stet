@@ -1,0 +1,89 @@
+// How much of a sector has been explored, judging by how often the same names come up.
+import json { Json }
+import ./fieldwork { Fieldwork }
+import ./referrals { Referral }
+
+// NOTES.md has the open question about these figures.
+pub const enough_sources = 5
+const enough_names = 5
+const enough_percent = 80
+
+// What was heard in one sector. A name is heard once for each source who gave it.
+pub data Tally {
+  sources: Size = 0,
+  chains: Size = 0,
+  names: Size = 0,
+  heard_once: Size = 0,
+  heard_twice: Size = 0,
+  heard_across_chains: Size = 0,
+}
+
+pub data Estimate { unheard_names: Int, percent_heard: Int }
+
+pub type Shortfall = few_sources | few_names | many_unheard | single_chain | little_overlap
+pub type Status = unexplored | partly_covered | well_covered
+
+pub data Coverage is Json {
+  sector: Text,
+  status: Status,
+  shortfalls: List<Shortfall>,
+  tally: Tally,
+  estimate: Estimate?,
+}
+
+pub fn report(work: Fieldwork) -> List<Coverage> {
+  all = referrals.of(work)
+  work.sectors.map(sector => assess(sector, all.filter(referral => referral.sector == sector)))
+}
+
+fn assess(sector: Str, heard: [Referral]) -> Coverage {
+  counts = tally(heard)
+  missing = shortfalls(counts)
+  status: Status = if counts.names == 0 {
+    :unexplored
+  } else if missing.is_empty() {
+    :well_covered
+  } else {
+    :partly_covered
+  }
+
+  Coverage { sector, status, shortfalls: missing, tally: counts, estimate: estimate(counts) }
+}
+
+fn tally(heard: [Referral]) -> Tally {
+  names = referrals.by_person(heard).values()
+  times_heard = names.map(theirs => referrals.sources(theirs).size)
+  Tally {
+    sources: referrals.sources(heard).size,
+    chains: referrals.count_chains(heard),
+    names: names.size,
+    heard_once: times_heard.count(times => times == 1),
+    heard_twice: times_heard.count(times => times == 2),
+    heard_across_chains: names.count(theirs => referrals.count_chains(theirs) >= 2),
+  }
+}
+
+// This is the bias-corrected Chao estimate of unseen species: many names heard once, and few heard
+// twice, mean that many more haven't been heard at all. Both figures are rounded toward caution.
+// There's no estimate until two sources have had the chance to repeat each other.
+fn estimate(counts: Tally) -> Estimate? {
+  if counts.sources < 2 or counts.names == 0 { return none }
+  once: Int = counts.heard_once
+  unheard_names = (once * (once - 1)).ceil_div(2 * (counts.heard_twice + 1))
+  Estimate { unheard_names, percent_heard: 100 * counts.names / (counts.names + unheard_names) }
+}
+
+fn shortfalls(counts: Tally) -> List<Shortfall> {
+  Shortfall.all.filter(shortfall => falls_short(counts, shortfall))
+}
+
+fn falls_short(counts: Tally, shortfall: Shortfall) -> Bool {
+  match shortfall {
+    :few_sources => counts.sources < enough_sources
+    :few_names => counts.names < enough_names
+    :many_unheard => estimate(counts) is some(found) and found.percent_heard < enough_percent
+    :single_chain => counts.chains == 1
+    // A second chain that adds a name or two mustn't vouch for all that the first one repeats.
+    :little_overlap => 2 * counts.heard_across_chains < counts.names
+  }
+}
