@@ -6,10 +6,12 @@ import json { Json }
 import server/http { Request, SignedIn }
 import server/verbs { Verbs }
 import ./candidates { Candidate }
+import ./circles
 import ./coverage { Coverage }
 import ./directory { has_declined }
 import ./fieldwork { Fieldwork, Starter }
 import ./paging { PageSize }
+import ./referrals
 import ./state { database, Details, State }
 
 pub fn add_routes(edit router: http.Router<Text>) {
@@ -88,8 +90,26 @@ fn candidate_list(state: State, id: Str, window: Window) -> CandidateList {
   CandidateList { total: ranked.size, candidates: views }
 }
 
-data CoverageReport is Json { sectors: List<Coverage> }
+// `members` leaves out those who can't be contacted, and `size` doesn't.
+data CircleView is Json {
+  size: Int,
+  members: List<Text>,
+  recommendations_inside: Int,
+  recommendations_outside: Int,
+}
+
+data CoverageReport is Json { sectors: List<Coverage>, circles: List<CircleView> }
 
 fn show_coverage(_: SignedIn<Text>, request: Request, id: Str) -> CoverageReport {
-  database.read(request, state => CoverageReport { sectors: coverage.report(load(state, id)) })
+  database.read(request, state => {
+    work = load(state, id)
+    views = circles.find(referrals.of(work)).map(circle => CircleView {
+      size: circle.members.size,
+      members: circle.members.filter(member => work.contactable.has(member)),
+      recommendations_inside: circle.inside,
+      recommendations_outside: circle.outside,
+    })
+
+    CoverageReport { sectors: coverage.report(work), circles: views }
+  })
 }

@@ -48,6 +48,7 @@ test "a sector stops being well covered when a merge shows that it had one chain
     report = owner.get("{search}/coverage")
     expect report.text_at("sectors.0.status") == "well_covered"
     expect report.text_at("sectors.1.status") == "unexplored"
+    expect report.int_at("circles.size") == 1 and report.int_at("circles.0.size") == 4
 
     merge(owner, named[4], into: florence)
     expect owner.get("{search}/coverage").text_at("sectors.0.shortfalls.0") == "single_chain"

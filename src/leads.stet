@@ -1,0 +1,114 @@
+// Who could still be called about each sector, and in what order.
+import ./chains
+import ./circles
+import ./coverage { Coverage, enough_sources }
+import ./fieldwork { Call, Fieldwork }
+import ./referrals
+
+const rest_between_calls = 24h
+const max_unanswered = 3
+
+// Someone who hasn't yet been asked about a sector that they're known in. They're `from_circle` if
+// they're in one, or if only members of circles have named them.
+pub data Lead {
+  person: Text,
+  sector: Text,
+  chain: Text,
+  from_circle: Bool,
+  recommendations: Size,
+  history: History,
+}
+
+// `unanswered` counts the calls since they last picked up.
+pub data History { asked_about: Set<Text> = Set(), unanswered: Int = 0, last_call: Moment? = none }
+
+pub fn Lead.is_resting(self, now: Moment) -> Bool {
+  @history.last_call is some(last) and now - last < rest_between_calls
+}
+
+fn histories(calls: [Call]) -> Map<Text, History> {
+  var found = Map<Text, History>()
+  for call in calls {
+    edit history = found.get_or_insert(call.source, History {})
+    history.last_call = call.at
+    if call.outcome is :no_answer {
+      history.unanswered += 1
+    } else {
+      history.unanswered = 0
+      history.asked_about.add(call.sector)
+    }
+  }
+
+  found
+}
+
+// Returns the leads in these sectors: the starting sources, and then the rest as they were heard.
+pub fn find(work: Fieldwork, sectors: [Text]) -> List<Lead> {
+  claim every lead in result { work.contactable.has(lead.person) }
+
+  heard = referrals.of(work)
+  var known = Set<(Text, Text)>()
+  for starter in work.starters {
+    for sector in starter.sectors { known.add((starter.person, sector)) }
+  }
+
+  for referral in heard { known.add((referral.person, referral.sector)) }
+
+  (chain_of, history_of) = (chains.of(work.calls), histories(work.calls))
+  named = referrals.by_person(heard)
+  in_circles = Set.of(circles.find(heard).flat_map(circle => circle.members))
+  var found = List<Lead>()
+  for (person, sector) in known {
+    if not (work.contactable.has(person) and sectors.has(sector)) { continue }
+    history = history_of.get(person) else History {}
+    if history.asked_about.has(sector) or history.unanswered >= max_unanswered { continue }
+
+    sources = if named.get(person) is some(theirs) {
+      referrals.sources(theirs)
+    } else {
+      Set<Text>()
+    }
+
+    found.push(Lead {
+      person,
+      sector,
+      chain: chain_of.get(person) else person,  // If they have none yet, they'd begin their own.
+      from_circle: in_circles.has(person)
+        or (not sources.is_empty() and in_circles.has_all(sources)),
+      recommendations: sources.size,
+      history,
+    })
+  }
+
+  found
+}
+
+// Puts the leads that are likeliest to open new ground first. Those from circles come last. Before
+// that it goes by the sector that's least explored, by who has missed the fewest calls, by the
+// chain that has said the least about that sector, and by who is least well known.
+pub fn in_order(leads: [Lead], work: Fieldwork, report: [Coverage]) -> List<Lead> {
+  chain_of = chains.of(work.calls)
+  var conversations = Map<(Text, Text), Int>()
+  for call in work.calls {
+    if call.outcome is not :no_answer and chain_of.get(call.source) is some(chain) {
+      conversations.increment((call.sector, chain))
+    }
+  }
+
+  progress = Map.of(report, found => (found.sector, progress_of(found)))
+  sorted = leads.sorted_by(
+    lead => (
+      progress[lead.sector],
+      lead.history.unanswered,
+      conversations.get((lead.sector, lead.chain)) else 0,
+      lead.recommendations,
+    )
+  )
+
+  sorted.filter(lead => not lead.from_circle) + sorted.filter(lead => lead.from_circle)
+}
+
+// An estimate means little until there are enough sources, so their number comes first.
+fn progress_of(found: Coverage) -> (Int, Int) {
+  (min(found.tally.sources, enough_sources), found.estimate?.percent_heard else 0)
+}
