@@ -1,5 +1,5 @@
-// The routes that say what a search has found. Each works its answer out afresh, so that a merge or
-// a decline shows at once.
+// The routes that say what a search has found, and whom to call next. Each works its answer out
+// afresh, so that a merge or a decline shows at once.
 import error
 import format
 import json { Json }
@@ -10,11 +10,14 @@ import ./circles
 import ./coverage { Coverage }
 import ./directory { has_declined }
 import ./fieldwork { Fieldwork, Starter }
+import ./guide { Advice, Question }
+import ./leads { Lead }
 import ./paging { PageSize }
 import ./referrals
 import ./state { database, Details, State }
 
 pub fn add_routes(edit router: http.Router<Text>) {
+  router.read("GET /searches/:id/next", show_next)
   router.read("GET /searches/:id/candidates", show_candidates)
   router.read("GET /searches/:id/coverage", show_coverage)
 }
@@ -55,6 +58,49 @@ fn offer(state: State, person: Str) -> Offered {
   proved require not has_declined(state, person)
 
   Offered { id: person, details: format.Flat(directory.entry(state, person).details) }
+}
+
+data StepView is Json {
+  source: Offered,
+  sector: Text,
+  question: Question,
+  recommendations: Int,
+  from_circle: Bool,
+}
+
+data AdviceView is Json {
+  calls: List<StepView>,
+  resting: Int,
+  needs_new_sources: List<Text>,
+  is_finished: Bool,
+}
+
+type StepCount = Int where 1 <= it <= 20
+data HowMany is http.Query { limit: StepCount = 1 }
+
+// This is a read, and not a write that reserves a source, because a write's response is kept for
+// retries, and a retry could then offer someone who has since declined.
+fn show_next(_: SignedIn<Text>, request: Request, id: Str, wanted: HowMany) -> AdviceView {
+  now = Clock.now()
+  database.read(request, state => next_calls(state, id, now, wanted.limit))
+}
+
+fn next_calls(state: State, id: Str, now: Moment, limit: StepCount) -> AdviceView {
+  Advice { steps, resting, needs_new_sources, is_finished } =
+    guide.advise(load(state, id), now, limit)
+  var calls = List<StepView>()
+  for step in steps {
+    Lead { person, sector, recommendations, from_circle, .. } = step.lead
+    calls.push(StepView {
+      source: offer(state, person),
+      sector,
+      question: step.question,
+      recommendations,
+      from_circle,
+    })
+  }
+
+  AdviceView { calls, resting, needs_new_sources, is_finished }
 }
 
 data CandidateView is Json {

@@ -1,5 +1,7 @@
 import server/scenarios
-import ./client { add_person, add_search, add_starter, decline, log_in, merge, record, with_server }
+import ./client {
+  add_person, add_search, add_starter, call_body, decline, log_in, merge, record, with_server,
+}
 
 test "a source counts once after duplicates are merged, on either side of the call" with scenarios {
   with_server(() => {
@@ -52,5 +54,39 @@ test "a sector stops being well covered when a merge shows that it had one chain
 
     merge(owner, named[4], into: florence)
     expect owner.get("{search}/coverage").text_at("sectors.0.shortfalls.0") == "single_chain"
+  })
+}
+
+test "the next source is never someone who declined, whatever is merged or restarted"
+    with scenarios {
+  with_server(() => {
+    owner = log_in("owner")
+    search = add_search(owner)
+    (ada, bo) = (add_starter(owner, search, "Ada"), add_starter(owner, search, "Bo"))
+    expect owner.get("{search}/next").text_at("calls.0.source.id") == ada
+
+    expect owner.post("{search}/calls", call_body(ada, [], :declined)).status() == 201
+    expect owner.get("{search}/next").text_at("calls.0.source.id") == bo
+
+    adaline = add_person(owner, "Adaline")
+    record(owner, search, bo, [adaline])
+    expect owner.put("{search}/sources/{adaline}", `{"sectors":["rail"]}`).status() == 204
+    merge(owner, ada, into: adaline)
+    scenarios.power_loss()
+    scenarios.start([])
+    scenarios.wait(48h)
+    expect owner.get("{search}/next?limit=20").int_at("calls.size") == 0
+  })
+}
+
+test "a source who didn't pick up is offered again the next day" with scenarios {
+  with_server(() => {
+    owner = log_in("owner")
+    search = add_search(owner)
+    ada = add_starter(owner, search, "Ada")
+    expect owner.post("{search}/calls", call_body(ada, [], :no_answer)).status() == 201
+    expect owner.get("{search}/next").int_at("resting") == 1
+    scenarios.wait(24h)
+    expect owner.get("{search}/next").text_at("calls.0.source.id") == ada
   })
 }

@@ -1,0 +1,94 @@
+// Chooses whom to call next, and what to ask.
+import json { Json }
+import ./coverage
+import ./fieldwork { Fieldwork }
+import ./leads { Lead }
+import ./referrals { Referral }
+
+// A sector has a gap while fewer people than this have one of the wanted kinds of experience.
+const enough_with_experience = 3
+
+pub type QuestionKind = open | fill_gap | leave_circle
+pub data Question is Json { kind: QuestionKind, text: Text }
+pub data Step { lead: Lead, question: Question }
+
+pub data Advice {
+  steps: List<Step>,              // the best first, and one for each person
+  resting: Size,                  // how many more people can be called once a day has passed
+  needs_new_sources: List<Text>,  // the sectors that the known people can't finish
+  is_finished: Bool,
+}
+
+pub fn advise(work: Fieldwork, now: Moment, limit: Size) -> Advice {
+  claim every step in result.steps { work.contactable.has(step.lead.person) }
+
+  report = coverage.report(work)
+  open_sectors =
+    report.filter(found => found.status is not :well_covered).map(found => found.sector)
+  all = leads.find(work, open_sectors)
+  ready = leads.in_order(all.filter(lead => not lead.is_resting(now)), work, report)
+  heard = referrals.of(work)
+
+  var steps = List<Step>()
+  for lead in ready {
+    if steps.size == limit { break }
+    if steps.any(step => step.lead.person == lead.person) { continue }
+    steps.push(Step { lead, question: question_for(lead, work, heard) })
+  }
+
+  Advice {
+    steps,
+    resting: Set.of(all.filter(lead => lead.is_resting(now)).map(lead => lead.person)).size,
+    needs_new_sources: open_sectors.filter(sector => needs_new_source(sector, all, heard)),
+    is_finished: open_sectors.is_empty(),
+  }
+}
+
+// True if nobody is left to ask, or if all who have been or could be asked are in one chain.
+fn needs_new_source(sector: Str, all: [Lead], heard: [Referral]) -> Bool {
+  var chains = Set<Text>()
+  for lead in all {
+    if lead.sector == sector { chains.add(lead.chain) }
+  }
+
+  if chains.is_empty() { return true }
+  for referral in heard {
+    if referral.sector == sector { chains.add(referral.chain) }
+  }
+
+  chains.size == 1
+}
+
+// A question never mentions who has been named already. That would prompt repeats or discourage
+// them, and the coverage estimate depends on their coming up by themselves.
+fn question_for(lead: Lead, work: Fieldwork, heard: [Referral]) -> Question {
+  sector = lead.sector
+  supply = work.experience.map(kind => (kind, count_with(kind, sector, work, heard)))
+  (scarcest, count) =
+    supply.min_by(((_, people)) => people) else panic("a search wants some experience")
+  if lead.from_circle {
+    text =
+      "Outside the people you usually work with, whom should we call in {sector} about {scarcest}?"
+    return Question { kind: :leave_circle, text }
+  }
+
+  if count < enough_with_experience and heard.any(referral => referral.sector == sector) {
+    return Question { kind: :fill_gap, text: "Who in {sector} has experience of {scarcest}?" }
+  }
+
+  Question { kind: :open, text: "Who stands out in {sector}, and whom else should we call?" }
+}
+
+// Counts the people in a sector who have this experience and can be contacted.
+fn count_with(kind: Str, sector: Str, work: Fieldwork, heard: [Referral]) -> Size {
+  var people = Set<Text>()
+  for referral in heard {
+    if referral.sector == sector
+        and referral.experience.has(kind)
+        and work.contactable.has(referral.person) {
+      people.add(referral.person)
+    }
+  }
+
+  people.size
+}

@@ -1,0 +1,45 @@
+import ./fieldwork { Call, Starter }
+import ./sketch { call, search }
+
+fn next_day(work: Fieldwork) -> Advice { advise(work, Moment.epoch() + 24h, 10) }
+fn first_question(work: Fieldwork) -> Question { next_day(work).steps[0].question }
+
+test "the question is open at first, and then asks for the experience that's scarcest" {
+  expect first_question(search("a", "")).kind == :open
+
+  var work = search("a", "a>xyz")
+  expect first_question(work).kind == :open
+
+  work.experience.push("mergers")
+  expect first_question(work).text == "Who in ports has experience of mergers?"
+}
+
+test "when only a circle's leads are left, the question looks outside it" {
+  expect first_question(search("a", "a>b b>ax")).kind == :leave_circle
+}
+
+test "someone who was just called rests for a day" {
+  var work = search("a", "")
+  work.calls.push(Call { ..call("a"), outcome: :no_answer })
+  early = advise(work, Moment.epoch() + 24h - 1ms, 10)
+  expect early.steps.is_empty() and early.resting == 1
+  expect next_day(work).steps.size == 1
+}
+
+test "someone who knows two sectors is offered once" {
+  var work = search("a", "")
+  work.sectors.push("rail")
+  work.starters.push(Starter { person: "a", sectors: ["rail"] })
+  expect next_day(work).steps.size == 1
+}
+
+test "a sector needs a new source if it has no leads, or only one chain" {
+  expect next_day(search("ab", "a> b>")).needs_new_sources == ["ports"]
+  expect next_day(search("a", "a>xy")).needs_new_sources == ["ports"]
+  expect next_day(search("ab", "a>xy")).needs_new_sources.is_empty()
+}
+
+test "the calls stop once every sector is well covered" {
+  advice = next_day(search("abcde", "a>vwx b>wxy c>xyz d>yzv e>zvw"))
+  expect advice.is_finished and advice.steps.is_empty() and advice.needs_new_sources.is_empty()
+}
