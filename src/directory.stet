@@ -77,7 +77,31 @@ pub fn merge(edit state: State, duplicate: Str, kept: Str) {
 pub fn may_contact(state: State, person: Str) -> Bool {
   claim if result { not has_declined(state, person) }
 
-  not entry(state, person).has_declined
+  not entry(state, person).has_declined and declined_lookalike(state, person) is none
+}
+
+// Returns someone else who declined contact, and has this person's name or email address. They may
+// be one person with two entries, so this one isn't offered until somebody has said which it is.
+pub fn declined_lookalike(state: State, person: Str) -> Text? {
+  own = entries_of(state, person)
+  var settled = Set<Text>()
+  settled.add(person)
+  for id in own {
+    for (_, other) in state.namesakes.all().under(id).keys() {
+      settled.add(person_of(state, other))
+    }
+  }
+
+  for id in own {
+    for mark in entry(state, id).details.marks() {
+      for row in state.entries.all_with_key(it => it.declined_mark, mark) {
+        other = row.value().person
+        if not settled.has(other) { return other }
+      }
+    }
+  }
+
+  none
 }
 
 pub spec fn has_declined(state: State, person: Str) -> Bool {

@@ -1,4 +1,5 @@
 // These tests run the real server on a simulated network, disk and clock.
+import json
 import tasks
 import server/access_test { Customer }
 import server/request_search
@@ -128,6 +129,8 @@ fn set_up_team(name: Str) -> Customer {
   record(researcher, search, people[0], people[1..])
   merge(researcher, people[3], into: people[2])
   decline(researcher, people[3])
+  namesake = add_person(researcher, "Di {name}")
+  _ = researcher.post("/people/{namesake}/namesake", json.object().put("of", people[2]).finish())
   Customer {
     people: [partner, researcher],
     refused: [

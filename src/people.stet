@@ -16,13 +16,24 @@ pub fn add_routes(edit router: http.Router<Text>) {
   router.write("PUT /people/:id", correct)
   router.write("POST /people/:id/merge", merge)
   router.write("POST /people/:id/decline", decline)
+  router.write("POST /people/:id/namesake", mark_namesake)
 }
 
-data PersonView is Json { id: Text, details: format.Flat<Details>, has_declined: Bool }
+data PersonView is Json {
+  id: Text,
+  details: format.Flat<Details>,
+  has_declined: Bool,
+  resembles_declined: Text?,
+}
 
 fn view(state: State, person: Str) -> PersonView {
   entry = directory.entry(state, person)
-  PersonView { id: person, details: format.Flat(entry.details), has_declined: entry.has_declined }
+  PersonView {
+    id: person,
+    details: format.Flat(entry.details),
+    has_declined: entry.has_declined,
+    resembles_declined: directory.declined_lookalike(state, person),
+  }
 }
 
 data NamePrefix is http.Query { name: Line = "" }
@@ -72,6 +83,27 @@ fn decline(caller: SignedIn<Text>, request: Request, id: Str) -> Response {
     tx.allow_when_full()  // Otherwise a full server would go on offering them.
     person = error.found(directory.find(state, id))
     directory.decline(edit state, person)
+    http.json_of(200, view(state, person))
+  })
+}
+
+data Namesake is Json { of: Text }
+
+// Says that this person isn't the one who declined, though their entries look alike.
+fn mark_namesake(
+  caller: SignedIn<Text>,
+  request: Request,
+  id: Str,
+  namesake: Namesake,
+) -> Response {
+  database.write(request, caller, (state, tx) => {
+    person = error.found(directory.find(state, id))
+    other = directory.find_in_field(state, namesake.of, "of")
+    if directory.declined_lookalike(state, person) != other {
+      fail error.conflict("That isn't who this person resembles.", code: "not_alike")
+    }
+
+    state.namesakes.put((person, other), tx.user_id)
     http.json_of(200, view(state, person))
   })
 }

@@ -90,3 +90,29 @@ test "a source who didn't pick up is offered again the next day" with scenarios 
     expect owner.get("{search}/next").text_at("calls.0.source.id") == ada
   })
 }
+
+test "an entry that looks like someone who declined is held back until that's settled"
+    with scenarios {
+  with_server(() => {
+    owner = log_in("owner")
+    search = add_search(owner)
+    ada = owner.post("/people", `{"name":"Ada Quill","email":"ada@example.com"}`).text_at("id")
+    same_name = add_starter(owner, search, " ada  QUILL")
+    decline(owner, ada)
+    added = owner.post("/people", `{"name":"A. Vale","email":"Ada@Example.com"}`)
+    expect added.text_at("resembles_declined") == ada
+
+    // The name still counts after its entry has been merged into one with another name.
+    merge(owner, ada, into: add_person(owner, "Adaline Quill"))
+    record(owner, search, add_starter(owner, search, "Bo"), [added.text_at("id")])
+    expect owner.get("{search}/next").int_at("calls.size") == 0
+    expect owner.get("{search}/candidates").int_at("total") == 0
+
+    of_ada = json.object().put("of", ada).finish()
+    expect owner.post("/people/{ada}/namesake", of_ada).status() == 409
+    expect owner.post("/people/{same_name}/namesake", of_ada).status() == 200
+    merge(owner, ada, into: add_person(owner, "Lady Quill"))
+    offered = owner.get("{search}/next?limit=20")
+    expect offered.int_at("calls.size") == 1 and offered.contains(same_name)
+  })
+}

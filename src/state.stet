@@ -24,17 +24,32 @@ pub data Details is Json {
   phone: Line = "",
 }
 
+// What would give away another entry as the same person's. A phone number isn't among them, since
+// colleagues often share one.
+pub fn Details.marks(self) -> List<Text> {
+  name = "name {unicode.name_key(@name).words().list().join(" ")}"
+  email = unicode.name_key(@email)
+  if email.is_empty() { [name] } else { [name, "email {email}"] }
+}
+
 // An entry in the firm's directory of people, which all searches share. `person` is the id of the
 // entry that stands for this one, which is its own until it's merged into another. Entries are
 // never removed, so an id works for good.
 pub data Entry { details: Details, person: Text, has_declined: Bool = false }
 
-pub data EntryIndexes { person: store.Index<Text>, name: store.Index<Text> }
+pub data EntryIndexes {
+  person: store.Index<Text>,
+  name: store.Index<Text>,
+  declined_mark: store.Index<Text>,
+}
 
 pub EntryIndexes is store.Indexes<Text, Entry> {
   fn add_keys(edit self, id: Text, entry: Entry) {
     @person.add(entry.person)
     if entry.person == id { @name.add(unicode.name_key(entry.details.name)) }
+    if entry.has_declined {
+      for mark in entry.details.marks() { @declined_mark.add(mark) }
+    }
   }
 }
 
@@ -55,6 +70,11 @@ pub data LoggedCall { call: Call, notes: Notes, recorded_by: Text }
 
 pub type State {
   pub entries: store.Table<Text, Entry, store.InMemory, EntryIndexes> = store.Table(),
+
+  // Who said that an entry is a different person from a declined one that it resembles, by their
+  // two ids.
+  pub namesakes: store.Table<(Text, Text), Text> = store.Table(),
+
   pub searches: store.Table<Text, Search> = store.Table(),
 
   // The sectors that each starting source knows, by search and entry.
@@ -73,7 +93,7 @@ pub State is saved_state.Stored {
 
   fn rules(before: State, after: State, edit tx: Tx) {
     // A new table won't compile until it's listed here.
-    State { entries, searches, starters, calls } = after
+    State { entries, namesakes: _, searches, starters, calls } = after
 
     // So finding the person for an entry always takes one step.
     is_flat = entries.all_changes(before.entries, (id, _, new) => {
