@@ -13,6 +13,8 @@ pub fn add_routes(edit router: http.Router<Text>) {
   router.write("PUT /searches/:id/sources/:person", put_starter)
   router.read("GET /searches/:id/calls", list)
   router.write("POST /searches/:id/calls", create)
+  router.write("PUT /searches/:id/calls/:call_id", correct)
+  router.write("DELETE /searches/:id/calls/:call_id", delete)
 }
 
 fn check_sector(search: Search, sector: Str, field: Str) {
@@ -135,4 +137,49 @@ fn list(_: SignedIn<Text>, request: Request, id: Str, paging: Paging) -> CallPag
       rows.page(paging.from, paging.limit, ((_, call_id), logged) => view(state, call_id, logged))
     CallPage { calls: page.items, next: page.next }
   })
+}
+
+// The call keeps its place in the order, on which the chains depend.
+fn correct(
+  caller: SignedIn<Text>,
+  request: Request,
+  id: Str,
+  call_id: Str,
+  new: NewCall,
+) -> Response {
+  database.write(request, caller, (state, tx) => {
+    earlier = error.found(state.calls.get((id, call_id)))
+    call = new.checked(state, error.found(state.searches.get(id)), earlier.call.at)
+    if call.outcome is :declined { directory.decline(edit state, call.source) }
+    logged = LoggedCall { call, notes: new.notes, recorded_by: tx.user_id }
+    state.calls.put((id, call_id), logged)
+    check_all_sources_known(state, id)
+    http.json_of(200, view(state, call_id, logged))
+  })
+}
+
+fn delete(caller: SignedIn<Text>, request: Request, id: Str, call_id: Str) -> Response {
+  database.write(request, caller, (state, _) => {
+    if not state.calls.has((id, call_id)) { fail error.not_found() }
+    state.calls.remove((id, call_id))
+    check_all_sources_known(state, id)
+    http.empty(204)
+  })
+}
+
+// Fails if any call's source wasn't known by then, as `is_known` would have said.
+fn check_all_sources_known(state: State, search: Str) {
+  var known_entries = Set.of(state.starters.all().under(search).keys().map(key => key.1))
+  for row in state.calls.all().under(search) {
+    call = row.value().call
+    entries = directory.entries_of(state, directory.person_of(state, call.source))
+    if not entries.any(entry => known_entries.has(entry)) {
+      fail error.conflict(
+        "That would leave a call with someone whom no earlier call had named.",
+        code: "unknown_source",
+      )
+    }
+
+    for named in call.suggestions { known_entries.add(named.person) }
+  }
 }

@@ -57,6 +57,46 @@ test "a call that ends in a decline is a decline" with scenarios {
   })
 }
 
+test "a call can be corrected or deleted, unless that cuts a later call off from its chain"
+    with scenarios {
+  with_server(() => {
+    owner = log_in("owner")
+    search = add_search(owner)
+    (ada, bo, cy) =
+      (add_starter(owner, search, "Ada"), add_person(owner, "Bo"), add_person(owner, "Cy"))
+    first = record(owner, search, ada, [bo, cy])
+    second = record(owner, search, bo, [])
+    expect owner.delete(first).status() == 409
+    expect owner.put(first, call_body(ada, [cy])).status() == 409
+    expect owner.put(first, call_body(cy, [bo, cy])).status() == 409
+    expect owner.get("{search}/candidates").int_at("total") == 2
+
+    expect owner.put(first, call_body(ada, [bo])).status() == 200
+    expect owner.get("{search}/candidates").int_at("total") == 1
+    expect owner.put(second, call_body(bo, [], :declined)).status() == 200
+    expect owner.delete(second).status() == 204 and owner.delete(second).status() == 404
+    expect owner.get("/people/{bo}").json_at("has_declined") == "true"
+  })
+}
+
+test "a call isn't deleted while another that depends on it is being recorded" with scenarios {
+  with_server(() => {
+    owner = log_in("owner")
+    search = add_search(owner)
+    bo = add_person(owner, "Bo")
+    first = record(owner, search, add_starter(owner, search, "Ada"), [bo])
+    statuses = simulate(only: [], () => tasks.map_index(2, i => {
+      if i == 0 {
+        owner.delete(first).status()
+      } else {
+        owner.post("{search}/calls", call_body(bo, [])).status()
+      }
+    }))
+
+    expect statuses == [204, 409] or statuses == [409, 201]
+  })
+}
+
 fn record_once(client: TestClient, search: Str, source: Str, number: Int) -> scenarios.Reply {
   client.with_header("idempotency-key", "key-{number}")
     .post("{search}/calls", call_body(source, []))

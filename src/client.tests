@@ -64,6 +64,7 @@ pub fn call_body(source: Str, named: [Text], outcome: Outcome = :answered) -> Te
     .finish()
 }
 
-pub fn record(client: TestClient, search: Str, source: Str, named: [Text]) {
-  expect client.post("{search}/calls", call_body(source, named)).status() == 201
+// Records a call, and returns its path.
+pub fn record(client: TestClient, search: Str, source: Str, named: [Text]) -> ignorable Text {
+  "{search}/calls/{client.post("{search}/calls", call_body(source, named)).text_at("id")}"
 }
