@@ -3,6 +3,7 @@ import error
 import format
 import json { Json }
 import server/http { Created, Reply, Request, Response, SignedIn }
+import server/saved_state { Tx }
 import server/verbs { Verbs }
 import ./directory
 import ./fieldwork { Call, Outcome, Suggestion }
@@ -18,10 +19,14 @@ pub fn add_routes(edit router: http.Router<Text>) {
 }
 
 fn check_sector(search: Search, sector: Str, field: Str) {
-  _ = error.check_field(field, search.sectors.find(sector), "isn't one of this search's sectors")
+  _ = error.check_field(
+    field,
+    search.sectors.find_where(known => known == sector),
+    "isn't one of this search's sectors",
+  )
 }
 
-data KnownSectors is Json { sectors: List<Name> }
+data KnownSectors is Json { sectors: List<Text> }
 
 fn put_starter(
   caller: SignedIn<Text>,
@@ -31,21 +36,29 @@ fn put_starter(
   known: KnownSectors,
 ) -> Response {
   database.write(request, caller, (state, _) => {
-    search = error.found(state.searches.get(id))
-    source = error.found(directory.find(state, person))
-    for at, sector in known.sectors { check_sector(search, sector, "sectors[{at}]") }
-    for entry in directory.entries_of(state, source) { state.starters.remove((id, entry)) }
-    state.starters.put((id, source), search.sectors.filter(sector => known.sectors.has(sector)))
+    set_starter(edit state, id, person, known.sectors)
     http.empty(204)
   })
 }
 
+pub fn set_starter(edit state: State, id: Str, person: Str, sectors: [Text]) {
+  search = error.found(state.searches.get(id))
+  source = error.found(directory.find(state, person))
+  for at, sector in sectors { check_sector(search, sector, "sectors[{at}]") }
+  for entry in directory.entries_of(state, source) { state.starters.remove((id, entry)) }
+  state.starters.put(
+    (id, source),
+    search.sectors.filter(sector => sectors.any(each => each == sector)),
+  )
+}
+
 // The sector defaults to the one that the call was about.
-data NewSuggestion is Json { person: Text, sector: Name? = none, experience: List<Name> = [] }
+pub data NewSuggestion is Json { person: Text, sector: Name? = none, experience: List<Name> = [] }
 
-type NewSuggestions = List<NewSuggestion> where it.size <= 50, "must have at most 50 suggestions"
+pub type NewSuggestions = List<NewSuggestion>
+  where it.size <= 50, "must have at most 50 suggestions"
 
-data NewCall is Json {
+pub data NewCall is Json {
   source: Text,
   sector: Name,
   outcome: Outcome,
@@ -113,20 +126,25 @@ fn view(state: State, id: Str, logged: LoggedCall) -> CallView {
 
 fn create(caller: SignedIn<Text>, request: Request, id: Str, new: NewCall) -> Response {
   database.write(request, caller, (state, tx) => {
-    call = new.checked(state, error.found(state.searches.get(id)), tx.now)
-    if not is_known(state, id, call.source) {
-      fail error.conflict(
-        "Record the call in which this source was named, or add them as a starting source.",
-        code: "unknown_source",
-      )
-    }
-
-    if call.outcome is :declined { directory.decline(edit state, call.source) }
-    (call_id, logged) =
-      (tx.new_id(), LoggedCall { call, notes: new.notes, recorded_by: tx.user_id })
-    state.calls.insert((id, call_id), logged)
+    (call_id, logged) = add_call(edit state, edit tx, id, new)
     Created(view(state, call_id, logged)).respond()
   })
+}
+
+// Returns the call's id and its row.
+pub fn add_call(edit state: State, edit tx: Tx, id: Str, new: NewCall) -> (Text, LoggedCall) {
+  call = new.checked(state, error.found(state.searches.get(id)), tx.now)
+  if not is_known(state, id, call.source) {
+    fail error.conflict(
+      "Record the call in which this source was named, or add them as a starting source.",
+      code: "unknown_source",
+    )
+  }
+
+  if call.outcome is :declined { directory.decline(edit state, call.source) }
+  (call_id, logged) = (tx.new_id(), LoggedCall { call, notes: new.notes, recorded_by: tx.user_id })
+  state.calls.insert((id, call_id), logged)
+  (call_id, logged)
 }
 
 fn list(_: SignedIn<Text>, request: Request, id: Str, paging: Paging) -> CallPage {

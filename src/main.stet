@@ -11,6 +11,7 @@ import ./accounts
 import ./call_log
 import ./people
 import ./reports
+import ./sample
 import ./searches
 import ./state { database }
 
@@ -20,6 +21,7 @@ fn add_routes(edit router: http.Router<Text>) {
   searches.add_routes(edit router)
   call_log.add_routes(edit router)
   reports.add_routes(edit router)
+  sample.add_routes(edit router)
   router.health("/healthz", () => true)
 }
 

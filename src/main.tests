@@ -135,7 +135,7 @@ fn set_up_team(name: Str) -> Customer {
     people: [partner, researcher],
     refused: [
       (researcher, "POST DELETE /colleagues/*"),
-      (researcher, "POST PUT /searches /searches/:id"),
+      (researcher, "POST PUT /searches /searches/:id /sample"),
     ],
   }
 }
@@ -149,5 +149,7 @@ test "no route lets in a stranger, or lets a researcher do a partner's job" with
 test "no sequence of requests breaks a rule or gets a 500" (seed: request_search.Seed)
     with scenarios {
   set_time_limit(5m)
-  request_search.run(with_server, seed, set_up_team)
+
+  // The sample needs an empty directory, so sample.tests covers it.
+  request_search.run(with_server, seed, set_up_team, except: ["POST /sample"])
 }
