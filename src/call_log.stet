@@ -1,14 +1,13 @@
 // The routes that record a search's starting sources and its calls.
 import error
-import format
 import json { Json }
 import server/http { Created, Reply, Request, Response, SignedIn }
 import server/saved_state { Tx }
 import server/verbs { Verbs }
 import ./directory
-import ./fieldwork { Call, Outcome, Suggestion }
+import ./fieldwork { Outcome }
 import ./paging { Paging }
-import ./state { database, LoggedCall, Name, Notes, Search, State }
+import ./state { database, LoggedCall, LoggedSuggestion, Name, Notes, Search, State }
 
 pub fn add_routes(edit router: http.Router<Text>) {
   router.write("PUT /searches/:id/sources/:person", put_starter)
@@ -72,7 +71,7 @@ fn NewSuggestion.checked(
   search: Search,
   call_sector: Str,
   field: Str,
-) -> Suggestion {
+) -> LoggedSuggestion {
   person = directory.find_in_field(state, @person, "{field}.person")
   sector = @sector else call_sector
   check_sector(search, sector, "{field}.sector")
@@ -84,10 +83,14 @@ fn NewSuggestion.checked(
     )
   }
 
-  Suggestion { person, sector, experience: search.experience.filter(kind => @experience.has(kind)) }
+  LoggedSuggestion {
+    person,
+    sector,
+    experience: search.experience.filter(kind => @experience.has(kind)),
+  }
 }
 
-fn NewCall.checked(self, state: State, search: Search, at: Moment) -> Call {
+fn NewCall.checked(self, state: State, search: Search, at: Moment, recorded_by: Str) -> LoggedCall {
   source = directory.find_in_field(state, @source, "source")
   check_sector(search, @sector, "sector")
   error.check(
@@ -95,12 +98,20 @@ fn NewCall.checked(self, state: State, search: Search, at: Moment) -> Call {
     "A call that nobody answered has no suggestions.",
   )
 
-  var suggestions = List<Suggestion>()
+  var suggestions = List<LoggedSuggestion>()
   for index, suggestion in @suggestions {
     suggestions.push(suggestion.checked(state, search, @sector, "suggestions[{index}]"))
   }
 
-  Call { source, sector: @sector, outcome: @outcome, suggestions, at }
+  LoggedCall {
+    source,
+    sector: @sector,
+    outcome: @outcome,
+    suggestions,
+    notes: @notes,
+    at,
+    recorded_by,
+  }
 }
 
 // Whether this person is a starting source, or was named in one of the search's calls. A call to
@@ -110,18 +121,46 @@ fn is_known(state: State, search: Str, person: Str) -> Bool {
   entries = Set.of(directory.entries_of(state, person))
   if entries.any(entry => state.starters.has((search, entry))) { return true }
   for row in state.calls.all().under(search).reversed() {
-    if row.value().call.suggestions.any(named => entries.has(named.person)) { return true }
+    if row.value().suggestions.any(named => entries.has(named.person)) { return true }
   }
 
   false
 }
 
-data CallView is Json { id: Text, call: format.Flat<Call>, notes: Text, recorded_by: Text }
+data SuggestionView is Json { person: Text, sector: Text, experience: List<Text> }
+
+data CallView is Json {
+  id: Text,
+  source: Text,
+  sector: Text,
+  outcome: Outcome,
+  suggestions: List<SuggestionView>,
+  notes: Text,
+  at: Moment,
+  recorded_by: Text,
+}
+
 data CallPage is Json { calls: List<CallView>, next: Text? }
 
-fn view(state: State, id: Str, logged: LoggedCall) -> CallView {
-  call = format.Flat(directory.with_merges(state, logged.call))
-  CallView { id, call, notes: logged.notes, recorded_by: logged.recorded_by }
+// Shows a call as it stands now, with a person's id in place of each entry's.
+fn view(state: State, id: Str, call: LoggedCall) -> CallView {
+  LoggedCall { sector, outcome, notes, at, recorded_by, .. } = call
+  suggestions = call.suggestions.map(named => SuggestionView {
+    person: directory.person_of(state, named.person),
+    sector: named.sector,
+    experience: named.experience,
+  })
+
+  CallView {
+    id,
+    source: directory.person_of(state, call.source),
+    sector,
+    outcome,
+    suggestions,
+    notes,
+    at,
+    recorded_by,
+  }
 }
 
 fn create(caller: SignedIn<Text>, request: Request, id: Str, new: NewCall) -> Response {
@@ -133,7 +172,7 @@ fn create(caller: SignedIn<Text>, request: Request, id: Str, new: NewCall) -> Re
 
 // Returns the call's id and its row.
 pub fn add_call(edit state: State, edit tx: Tx, id: Str, new: NewCall) -> (Text, LoggedCall) {
-  call = new.checked(state, error.found(state.searches.get(id)), tx.now)
+  call = new.checked(state, error.found(state.searches.get(id)), tx.now, tx.user_id)
   if not is_known(state, id, call.source) {
     fail error.conflict(
       "Record the call in which this source was named, or add them as a starting source.",
@@ -142,9 +181,9 @@ pub fn add_call(edit state: State, edit tx: Tx, id: Str, new: NewCall) -> (Text,
   }
 
   if call.outcome is :declined { directory.decline(edit state, call.source) }
-  (call_id, logged) = (tx.new_id(), LoggedCall { call, notes: new.notes, recorded_by: tx.user_id })
-  state.calls.insert((id, call_id), logged)
-  (call_id, logged)
+  call_id = tx.new_id()
+  state.calls.insert((id, call_id), call)
+  (call_id, call)
 }
 
 fn list(_: SignedIn<Text>, request: Request, id: Str, paging: Paging) -> CallPage {
@@ -167,12 +206,11 @@ fn correct(
 ) -> Response {
   database.write(request, caller, (state, tx) => {
     earlier = error.found(state.calls.get((id, call_id)))
-    call = new.checked(state, error.found(state.searches.get(id)), earlier.call.at)
+    call = new.checked(state, error.found(state.searches.get(id)), earlier.at, tx.user_id)
     if call.outcome is :declined { directory.decline(edit state, call.source) }
-    logged = LoggedCall { call, notes: new.notes, recorded_by: tx.user_id }
-    state.calls.put((id, call_id), logged)
+    state.calls.put((id, call_id), call)
     check_all_sources_known(state, id)
-    http.json_of(200, view(state, call_id, logged))
+    http.json_of(200, view(state, call_id, call))
   })
 }
 
@@ -189,7 +227,7 @@ fn delete(caller: SignedIn<Text>, request: Request, id: Str, call_id: Str) -> Re
 fn check_all_sources_known(state: State, search: Str) {
   var known_entries = Set.of(state.starters.all().under(search).keys().map(key => key.1))
   for row in state.calls.all().under(search) {
-    call = row.value().call
+    call = row.value()
     entries = directory.entries_of(state, directory.person_of(state, call.source))
     if not entries.any(entry => known_entries.has(entry)) {
       fail error.conflict(

@@ -1,13 +1,14 @@
 // The candidate list: those who were said to have some of the experience that's wanted.
 import ./fieldwork { Fieldwork }
+import ./places { Places }
 import ./referrals { Referral }
 
 pub data Candidate {
   person: Text,
   recommendations: Int,
   chains: Int,
-  sectors: List<Text>,
-  experience: List<Text>,
+  sectors: Places,
+  experience: Places,
 }
 
 // The best fit comes first, then whoever was heard from the most chains, and then the most
@@ -18,23 +19,22 @@ pub fn ranked(work: Fieldwork) -> List<Candidate> {
   var found = List<Candidate>()
   for person, theirs in referrals.by_person(referrals.of(work)) {
     if not work.contactable.has(person) { continue }
-    candidate = describe(work, person, theirs)
-    if not candidate.experience.is_empty() { found.push(candidate) }
+    candidate = describe(person, theirs)
+    if candidate.experience.count() > 0 { found.push(candidate) }
   }
 
   found.sorted_by(
-    candidate => (-candidate.experience.size, -candidate.chains, -candidate.recommendations)
+    candidate => (-candidate.experience.count(), -candidate.chains, -candidate.recommendations)
   )
 }
 
-fn describe(work: Fieldwork, person: Str, theirs: [Referral]) -> Candidate {
-  Candidate {
-    person,
-    recommendations: referrals.sources(theirs).size,
-    chains: referrals.count_chains(theirs),
-    sectors: work.sectors.filter(sector => theirs.any(referral => referral.sector == sector)),
-    experience: work.experience.filter(
-      kind => theirs.any(referral => referral.experience.has(kind))
-    ),
+fn describe(person: Str, theirs: [Referral]) -> Candidate {
+  var sectors = Places(), experience = Places()
+  for referral in theirs {
+    sectors.add(referral.sector)
+    experience.add_all(referral.experience)
   }
+
+  recommendations = referrals.sources(theirs).size
+  Candidate { person, recommendations, chains: referrals.count_chains(theirs), sectors, experience }
 }

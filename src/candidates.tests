@@ -1,4 +1,4 @@
-import ./sketch { search }
+import ./sketch { at, search }
 
 fn listed(work: Fieldwork) -> Text {
   ranked(work).map(candidate => "{candidate.person}{candidate.recommendations}").join(" ")
@@ -12,16 +12,16 @@ test "a source counts once for a person, and not at all for themselves" {
 test "having more of the experience comes before being recommended more" {
   var work = search("ab", "a>xyz b>xy")
   work.experience.push("mergers")
-  work.calls[0].suggestions[2].experience.push("mergers")
-  work.calls[1].suggestions[1].experience = ["mergers"]
+  work.calls[0].suggestions[2].experience.add(1)
+  work.calls[1].suggestions[1].experience = at([1])
   expect listed(work) == "y2 z1 x2"
 }
 
 test "someone with none of the wanted experience, or in a dropped sector, isn't a candidate" {
   var work = search("a", "a>wxyz")
-  work.calls[0].suggestions[0].experience = []
-  work.calls[0].suggestions[1].experience = ["no longer wanted"]
-  work.calls[0].suggestions[2].sector = "dropped"
+  work.calls[0].suggestions[0].experience = at([])
+  work.calls[0].suggestions[1].experience = Places.of(["no longer wanted"], work.experience)
+  work.calls[0].suggestions[2].sector = places.find("dropped", work.sectors)
   expect listed(work) == "z1"
 }
 

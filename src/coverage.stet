@@ -1,6 +1,7 @@
 // How much of a sector has been explored, judging by how often the same names come up.
 import json { Json }
 import ./fieldwork { Fieldwork }
+import ./places
 import ./referrals { Referral }
 
 // NOTES.md has the open question about these figures.
@@ -31,9 +32,11 @@ pub data Coverage is Json {
   estimate: Estimate?,
 }
 
+// Returns each sector's coverage, in the search's order.
 pub fn report(work: Fieldwork) -> List<Coverage> {
   all = referrals.of(work)
-  work.sectors.map(sector => assess(sector, all.filter(referral => referral.sector == sector)))
+  places.all(work.sectors)
+    .map(sector => assess(work.sectors[sector], all.filter(referral => referral.sector == sector)))
 }
 
 fn assess(sector: Str, heard: [Referral]) -> Coverage {

@@ -50,6 +50,6 @@ test "a second chain has to confirm half of the names" {
 test "a name counts in the sector where the source placed it" {
   var work = search("", "a>xy")
   work.sectors.push("rail")
-  work.calls[0].suggestions[1].sector = "rail"
+  work.calls[0].suggestions[1].sector = 1
   expect report(work).map(found => found.tally.names) == [1, 1]
 }

@@ -1,7 +1,6 @@
 // Who is who in the directory. A person has one entry, or several once duplicates are merged, and
 // goes by the id of the one that was kept.
 import error
-import ./fieldwork { Call, Suggestion }
 import ./state { Details, Entry, State }
 
 const max_entries_per_person = 100
@@ -24,19 +23,6 @@ pub fn entry(state: State, id: Str) -> Entry {
 }
 
 pub fn person_of(state: State, id: Str) -> Text { entry(state, id).person }
-
-// Returns a recorded call as it stands now, with a person's id in place of each entry's.
-pub fn with_merges(state: State, call: Call) -> Call {
-  suggestions =
-    call.suggestions.map(named => Suggestion { ..named, person: person_of(state, named.person) })
-  Call {
-    source: person_of(state, call.source),
-    sector: call.sector,
-    outcome: call.outcome,
-    suggestions,
-    at: call.at,
-  }
-}
 
 // Returns the ids of all of a person's entries.
 pub fn entries_of(state: State, person: Str) -> List<Text> {

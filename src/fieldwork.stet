@@ -1,23 +1,24 @@
 // What has been heard in a search, as plain values.
-import json { Json }
+import ./places { Place, Places }
 
 // Someone who `:declined` wants no more contact, though they may have given names first.
 pub type Outcome = answered | no_answer | declined
 
-// `experience` is what the source says that this person has, out of what the search wants.
-pub data Suggestion { person: Text, sector: Text, experience: List<Text> }
+// `experience` is what the source says that this person has, out of what the search wants. A
+// `sector` is none if it has since been dropped from the search.
+pub data Suggestion { person: Text, sector: Place?, experience: Places }
 
 // `sector` is what the source was asked about, and `at` is when the call was recorded.
-pub data Call is Json {
+pub data Call {
   source: Text,
-  sector: Text,
+  sector: Place?,
   outcome: Outcome,
   suggestions: List<Suggestion>,
   at: Moment,
 }
 
 // Someone whom the firm knew without a referral, and the sectors that they can be asked about.
-pub data Starter { person: Text, sectors: List<Text> }
+pub data Starter { person: Text, sectors: Places }
 
 // One search. Every id here is a person's, with duplicate entries already merged, and the calls are
 // in the order that they were recorded. Nobody may be offered unless they're `contactable`.

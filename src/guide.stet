@@ -3,6 +3,7 @@ import json { Json }
 import ./coverage
 import ./fieldwork { Fieldwork }
 import ./leads { Lead }
+import ./places { Place }
 import ./referrals { Referral }
 
 // A sector has a gap while fewer people than this have one of the wanted kinds of experience.
@@ -24,7 +25,7 @@ pub fn advise(work: Fieldwork, now: Moment, limit: Size) -> Advice {
 
   report = coverage.report(work)
   open_sectors =
-    report.filter(found => found.status is not :well_covered).map(found => found.sector)
+    places.all(work.sectors).filter(sector => report[sector].status is not :well_covered)
   all = leads.find(work, open_sectors)
   ready = leads.in_order(all.filter(lead => not lead.is_resting(now)), work, report)
   heard = referrals.of(work)
@@ -39,13 +40,15 @@ pub fn advise(work: Fieldwork, now: Moment, limit: Size) -> Advice {
   Advice {
     steps,
     resting: Set.of(all.filter(lead => lead.is_resting(now)).map(lead => lead.person)).size,
-    needs_new_sources: open_sectors.filter(sector => needs_new_source(sector, all, heard)),
+    needs_new_sources: open_sectors
+      .filter(sector => needs_new_source(sector, all, heard))
+      .map(sector => work.sectors[sector]),
     is_finished: open_sectors.is_empty(),
   }
 }
 
 // True if nobody is left to ask, or if all who have been or could be asked are in one chain.
-fn needs_new_source(sector: Str, all: [Lead], heard: [Referral]) -> Bool {
+fn needs_new_source(sector: Place, all: [Lead], heard: [Referral]) -> Bool {
   var chains = Set<Text>()
   for lead in all {
     if lead.sector == sector { chains.add(lead.chain) }
@@ -62,8 +65,10 @@ fn needs_new_source(sector: Str, all: [Lead], heard: [Referral]) -> Bool {
 // A question never mentions who has been named already. That would prompt repeats or discourage
 // them, and the coverage estimate depends on their coming up by themselves.
 fn question_for(lead: Lead, work: Fieldwork, heard: [Referral]) -> Question {
-  sector = lead.sector
-  supply = work.experience.map(kind => (kind, count_with(kind, sector, work, heard)))
+  sector = work.sectors[lead.sector]
+  in_sector = heard.filter(referral => referral.sector == lead.sector)
+  supply = places.all(work.experience)
+    .map(kind => (work.experience[kind], count_with(kind, in_sector, work)))
   (scarcest, count) =
     supply.min_by(((_, people)) => people) else panic("a search wants some experience")
   if lead.from_circle {
@@ -72,20 +77,18 @@ fn question_for(lead: Lead, work: Fieldwork, heard: [Referral]) -> Question {
     return Question { kind: :leave_circle, text }
   }
 
-  if count < enough_with_experience and heard.any(referral => referral.sector == sector) {
+  if count < enough_with_experience and not in_sector.is_empty() {
     return Question { kind: :fill_gap, text: "Who in {sector} has experience of {scarcest}?" }
   }
 
   Question { kind: :open, text: "Who stands out in {sector}, and whom else should we call?" }
 }
 
-// Counts the people in a sector who have this experience and can be contacted.
-fn count_with(kind: Str, sector: Str, work: Fieldwork, heard: [Referral]) -> Size {
+// Counts the people who were said to have this experience and can be contacted.
+fn count_with(kind: Place, heard: [Referral], work: Fieldwork) -> Size {
   var people = Set<Text>()
   for referral in heard {
-    if referral.sector == sector
-        and referral.experience.has(kind)
-        and work.contactable.has(referral.person) {
+    if referral.experience.has(kind) and work.contactable.has(referral.person) {
       people.add(referral.person)
     }
   }

@@ -1,5 +1,5 @@
 import ./fieldwork { Call, Starter }
-import ./sketch { call, search }
+import ./sketch { at, call, search }
 
 fn next_day(work: Fieldwork) -> Advice { advise(work, Moment.epoch() + 24h, 10) }
 fn first_question(work: Fieldwork) -> Question { next_day(work).steps[0].question }
@@ -29,7 +29,7 @@ test "someone who was just called rests for a day" {
 test "someone who knows two sectors is offered once" {
   var work = search("a", "")
   work.sectors.push("rail")
-  work.starters.push(Starter { person: "a", sectors: ["rail"] })
+  work.starters.push(Starter { person: "a", sectors: at([1]) })
   expect next_day(work).steps.size == 1
 }
 

@@ -3,6 +3,7 @@ import ./chains
 import ./circles
 import ./coverage { Coverage, enough_sources }
 import ./fieldwork { Call, Fieldwork }
+import ./places { Place, Places }
 import ./referrals
 
 const rest_between_calls = 24h
@@ -12,7 +13,7 @@ const max_unanswered = 3
 // they're in one, or if only members of circles have named them.
 pub data Lead {
   person: Text,
-  sector: Text,
+  sector: Place,
   chain: Text,
   from_circle: Bool,
   recommendations: Size,
@@ -20,7 +21,7 @@ pub data Lead {
 }
 
 // `unanswered` counts the calls since they last picked up.
-pub data History { asked_about: Set<Text> = Set(), unanswered: Int = 0, last_call: Moment? = none }
+pub data History { asked_about: Places = Places(), unanswered: Int = 0, last_call: Moment? = none }
 
 pub fn Lead.is_resting(self, now: Moment) -> Bool {
   @history.last_call is some(last) and now - last < rest_between_calls
@@ -35,7 +36,7 @@ fn histories(calls: [Call]) -> Map<Text, History> {
       history.unanswered += 1
     } else {
       history.unanswered = 0
-      history.asked_about.add(call.sector)
+      if call.sector is some(sector) { history.asked_about.add(sector) }
     }
   }
 
@@ -43,13 +44,15 @@ fn histories(calls: [Call]) -> Map<Text, History> {
 }
 
 // Returns the leads in these sectors: the starting sources, and then the rest as they were heard.
-pub fn find(work: Fieldwork, sectors: [Text]) -> List<Lead> {
+pub fn find(work: Fieldwork, sectors: [Place]) -> List<Lead> {
   claim every lead in result { work.contactable.has(lead.person) }
 
   heard = referrals.of(work)
-  var known = Set<(Text, Text)>()
+  var known = Set<(Text, Place)>()
   for starter in work.starters {
-    for sector in starter.sectors { known.add((starter.person, sector)) }
+    for sector in sectors {
+      if starter.sectors.has(sector) { known.add((starter.person, sector)) }
+    }
   }
 
   for referral in heard { known.add((referral.person, referral.sector)) }
@@ -88,14 +91,15 @@ pub fn find(work: Fieldwork, sectors: [Text]) -> List<Lead> {
 // chain that has said the least about that sector, and by who is least well known.
 pub fn in_order(leads: [Lead], work: Fieldwork, report: [Coverage]) -> List<Lead> {
   chain_of = chains.of(work.calls)
-  var conversations = Map<(Text, Text), Int>()
+  var conversations = Map<(Place, Text), Int>()
   for call in work.calls {
+    sector = call.sector else continue
     if call.outcome is not :no_answer and chain_of.get(call.source) is some(chain) {
-      conversations.increment((call.sector, chain))
+      conversations.increment((sector, chain))
     }
   }
 
-  progress = Map.of(report, found => (found.sector, progress_of(found)))
+  progress = report.map(found => progress_of(found))
   sorted = leads.sorted_by(
     lead => (
       progress[lead.sector],

@@ -1,8 +1,10 @@
 import ./fieldwork { Starter }
-import ./sketch { call, search }
+import ./sketch { at, call, search }
 
 fn order(work: Fieldwork) -> Text {
-  in_order(find(work, work.sectors), work, coverage.report(work)).map(lead => lead.person).join("")
+  in_order(find(work, places.all(work.sectors)), work, coverage.report(work))
+    .map(lead => lead.person)
+    .join("")
 }
 
 test "a starting source whom nobody has named comes first, and nobody is asked twice" {
@@ -21,7 +23,7 @@ test "a quiet chain comes before a busy one, and a fresh name before a familiar 
 test "the sector that has had the fewest sources comes first" {
   var work = search("ab", "a>x")
   work.sectors.push("rail")
-  work.starters.push(Starter { person: "x", sectors: ["rail"] })
+  work.starters.push(Starter { person: "x", sectors: at([1]) })
   expect order(work) == "xbx"
 }
 

@@ -1,29 +1,35 @@
 // Who recommended whom.
 import ./chains
 import ./fieldwork { Call, Fieldwork }
+import ./places { Place, Places }
 
 // One time that a source named someone else. There may be many for the same two people. `chain` is
 // the source's.
-pub data Referral { source: Text, chain: Text, person: Text, sector: Text, experience: List<Text> }
+pub data Referral { source: Text, chain: Text, person: Text, sector: Place, experience: Places }
 
 // Leaves out people who name themselves, as a merge can reveal, and sectors that were dropped.
 pub fn of(work: Fieldwork) -> List<Referral> {
   claim every referral in result { referral.source != referral.person }
 
   chain_of = chains.of(work.calls)
-  work.calls.flat_map(call => in_call(call, chain_of)).filter(referral => {
-    referral.source != referral.person and work.sectors.has(referral.sector)
-  })
-}
+  var found = List<Referral>()
+  for call in work.calls {
+    source = call.source
+    for named in call.suggestions {
+      sector = named.sector else continue
+      if named.person == source { continue }
+      chain = chain_of.get(source) else panic("whoever names someone has a chain")
+      found.push(Referral {
+        source,
+        chain,
+        person: named.person,
+        sector,
+        experience: named.experience,
+      })
+    }
+  }
 
-fn in_call(call: Call, chain_of: Map<Text, Text>) -> List<Referral> {
-  call.suggestions.map(named => Referral {
-    source: call.source,
-    chain: chain_of.get(call.source) else panic("whoever names someone has a chain"),
-    person: named.person,
-    sector: named.sector,
-    experience: named.experience,
-  })
+  found
 }
 
 // Returns each person who was named, in the order that they were first heard, with their referrals.

@@ -1,6 +1,5 @@
 // The routes that say what a search has found, and whom to call next. Each works its answer out
 // afresh, so that a merge or a decline shows at once.
-import error
 import format
 import json { Json }
 import server/http { Request, SignedIn }
@@ -9,9 +8,9 @@ import ./candidates { Candidate }
 import ./circles
 import ./coverage { Coverage }
 import ./directory { has_declined }
-import ./fieldwork { Fieldwork, Starter }
 import ./guide { Advice, Question }
 import ./leads { Lead }
+import ./loading { load }
 import ./paging { PageSize }
 import ./referrals
 import ./state { database, Details, State }
@@ -20,35 +19,6 @@ pub fn add_routes(edit router: http.Router<Text>) {
   router.read("GET /searches/:id/next", show_next)
   router.read("GET /searches/:id/candidates", show_candidates)
   router.read("GET /searches/:id/coverage", show_coverage)
-}
-
-fn load(state: State, id: Str) -> Fieldwork {
-  claim if succeeds {
-    every person in result.contactable { not has_declined(state, person) }
-  }
-
-  search = error.found(state.searches.get(id))
-  starters = state.starters.all().under(id).to_list().map((((_, entry), sectors)) => {
-    Starter {
-      person: directory.person_of(state, entry),
-      sectors: sectors.map(sector => Text(sector)),
-    }
-  })
-
-  calls =
-    state.calls.all().under(id).values().map(logged => directory.with_merges(state, logged.call))
-  var people = Set.of(starters.map(starter => starter.person))
-  for call in calls {
-    for named in call.suggestions { people.add(named.person) }
-  }
-
-  Fieldwork {
-    sectors: search.sectors,
-    experience: search.experience,
-    starters,
-    calls,
-    contactable: people.filter(person => directory.may_contact(state, person)),
-  }
 }
 
 // Someone who is put forward, as a candidate or as a source.
@@ -86,14 +56,14 @@ fn show_next(_: SignedIn<Text>, request: Request, id: Str, wanted: HowMany) -> A
 }
 
 fn next_calls(state: State, id: Str, now: Moment, limit: StepCount) -> AdviceView {
-  Advice { steps, resting, needs_new_sources, is_finished } =
-    guide.advise(load(state, id), now, limit)
+  work = load(state, id)
+  Advice { steps, resting, needs_new_sources, is_finished } = guide.advise(work, now, limit)
   var calls = List<StepView>()
   for step in steps {
     Lead { person, sector, recommendations, from_circle, .. } = step.lead
     calls.push(StepView {
       source: offer(state, person),
-      sector,
+      sector: work.sectors[sector],
       question: step.question,
       recommendations,
       from_circle,
@@ -120,7 +90,8 @@ fn show_candidates(_: SignedIn<Text>, request: Request, id: Str, window: Window)
 }
 
 fn candidate_list(state: State, id: Str, window: Window) -> CandidateList {
-  ranked = candidates.ranked(load(state, id))
+  work = load(state, id)
+  ranked = candidates.ranked(work)
   var views = List<CandidateView>()
   for candidate in ranked[min(window.skip, ranked.size)..].first_items(window.limit) {
     Candidate { person, recommendations, chains, sectors, experience } = candidate
@@ -128,8 +99,8 @@ fn candidate_list(state: State, id: Str, window: Window) -> CandidateList {
       person: offer(state, person),
       recommendations,
       chains,
-      sectors,
-      experience,
+      sectors: sectors.names(work.sectors),
+      experience: experience.names(work.experience),
     })
   }
 

@@ -116,3 +116,19 @@ test "an entry that looks like someone who declined is held back until that's se
     expect offered.int_at("calls.size") == 1 and offered.contains(same_name)
   })
 }
+
+test "a sector that's dropped leaves the reports, and returns with it wherever it's listed"
+    with scenarios {
+  with_server(() => {
+    owner = log_in("owner")
+    search = add_search(owner)
+    record(owner, search, add_starter(owner, search, "Ada"), [add_person(owner, "Bo")])
+    _ = owner.put(search, `{"title":"CFO","sectors":["rail"],"experience":["audit"]}`)
+    expect owner.get("{search}/candidates").int_at("total") == 0
+    expect owner.get("{search}/next").int_at("calls.size") == 0
+
+    _ = owner.put(search, `{"title":"CFO","sectors":["rail","ports"],"experience":["tax","audit"]}`)
+    expect owner.get("{search}/candidates").json_at("candidates.0.experience") == `["audit"]`
+    expect owner.get("{search}/next").text_at("calls.0.sector") == "ports"
+  })
+}

@@ -6,10 +6,11 @@ import server/saved_state { Tx }
 import server/verbs { Verbs }
 import ./call_log { NewCall }
 import ./directory
-import ./fieldwork { Starter }
 import ./state { database, Details, Search, State }
 
 pub fn add_routes(edit router: http.Router<Text>) { router.write("POST /sample", create) }
+
+data Starter { person: Text, sectors: List<Text> }
 
 // The starters and the calls have people's names in place of their ids.
 data Sample is Json {

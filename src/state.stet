@@ -4,7 +4,7 @@ import unicode
 import server/saved_state { Tx }
 import server/store
 import ./accounts { partner_role }
-import ./fieldwork { Call }
+import ./fieldwork { Outcome }
 
 pub const max_entries = 200_000
 pub const max_searches = 10_000
@@ -65,8 +65,18 @@ pub data Search is Json { title: Name, sectors: Labels, experience: Labels }
 
 pub type Notes = Text where it.char_count() <= 4_000, "must have at most 4,000 characters"
 
+pub data LoggedSuggestion { person: Text, sector: Text, experience: List<Text> }
+
 // A call keeps the ids that it was recorded with. Merges are applied as it's read.
-pub data LoggedCall { call: Call, notes: Notes, recorded_by: Text }
+pub data LoggedCall {
+  source: Text,
+  sector: Text,
+  outcome: Outcome,
+  suggestions: List<LoggedSuggestion>,
+  notes: Notes,
+  at: Moment,
+  recorded_by: Text,
+}
 
 pub type State {
   pub entries: store.Table<Text, Entry, store.InMemory, EntryIndexes> = store.Table(),
@@ -78,7 +88,7 @@ pub type State {
   pub searches: store.Table<Text, Search> = store.Table(),
 
   // The sectors that each starting source knows, by search and entry.
-  pub starters: store.Table<(Text, Text), List<Name>> = store.Table(),
+  pub starters: store.Table<(Text, Text), List<Text>> = store.Table(),
 
   // By search and id, which is the order that they were recorded in.
   pub calls: store.Table<(Text, Text), LoggedCall> = store.Table(),
