@@ -3,7 +3,7 @@ import json { Json }
 import ./coverage
 import ./fieldwork { Fieldwork }
 import ./leads { Lead }
-import ./places { Place }
+import ./places { Place, Places }
 import ./referrals { Referral }
 
 // A sector has a gap while fewer people than this have one of the wanted kinds of experience.
@@ -66,32 +66,31 @@ fn needs_new_source(sector: Place, all: [Lead], heard: [Referral]) -> Bool {
 // them, and the coverage estimate depends on their coming up by themselves.
 fn question_for(lead: Lead, work: Fieldwork, heard: [Referral]) -> Question {
   sector = work.sectors[lead.sector]
-  in_sector = heard.filter(referral => referral.sector == lead.sector)
-  supply = places.all(work.experience)
-    .map(kind => (work.experience[kind], count_with(kind, in_sector, work)))
-  (scarcest, count) =
-    supply.min_by(((_, people)) => people) else panic("a search wants some experience")
+  (kind, count) = scarcest_experience(lead.sector, work, heard)
+  scarcest = work.experience[kind]
   if lead.from_circle {
     text =
       "Outside the people you usually work with, whom should we call in {sector} about {scarcest}?"
     return Question { kind: :leave_circle, text }
   }
 
-  if count < enough_with_experience and not in_sector.is_empty() {
+  if count < enough_with_experience and heard.any(referral => referral.sector == lead.sector) {
     return Question { kind: :fill_gap, text: "Who in {sector} has experience of {scarcest}?" }
   }
 
   Question { kind: :open, text: "Who stands out in {sector}, and whom else should we call?" }
 }
 
-// Counts the people who were said to have this experience and can be contacted.
-fn count_with(kind: Place, heard: [Referral], work: Fieldwork) -> Size {
-  var people = Set<Text>()
+// Returns the kind of experience that the fewest of a sector's candidates have, and how many do.
+fn scarcest_experience(sector: Place, work: Fieldwork, heard: [Referral]) -> (Place, Int) {
+  var experience_of = Map<Str, Places>()
   for referral in heard {
-    if referral.experience.has(kind) and work.contactable.has(referral.person) {
-      people.add(referral.person)
+    if referral.sector == sector and work.contactable.has(referral.person) {
+      experience_of.get_or_insert(referral.person, Places()).add_all(referral.experience)
     }
   }
 
-  people.size
+  supply = places.all(work.experience)
+    .map(kind => (kind, experience_of.count((_, theirs) => theirs.has(kind))))
+  supply.min_by(((_, count)) => count) else panic("a search wants some experience")
 }

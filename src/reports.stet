@@ -16,9 +16,12 @@ import ./referrals
 import ./state { database, Details, State }
 
 pub fn add_routes(edit router: http.Router<Text>) {
-  router.read("GET /searches/:id/next", show_next)
-  router.read("GET /searches/:id/candidates", show_candidates)
-  router.read("GET /searches/:id/coverage", show_coverage)
+  // A search at its limits takes about a second.
+  router.with(http.Options { slow: :cut }, group => {
+    group.read("GET /searches/:id/next", show_next)
+    group.read("GET /searches/:id/candidates", show_candidates)
+    group.read("GET /searches/:id/coverage", show_coverage)
+  })
 }
 
 // Someone who is put forward, as a candidate or as a source.

@@ -1,0 +1,90 @@
+#!/usr/bin/env python3
+"""Fills a search to its limits on the built server, and runs each route on it after a kill."""
+import http.client, json, os, random, subprocess, sys, time
+
+CALLS, SUGGESTIONS, STARTERS = 2000, 50, 500
+PEOPLE = int(os.environ.get("PEOPLE", 5000))  # Set it to 199999 to fill the directory too.
+LABEL_SIZE = 50  # This brings each call close to the largest body.
+SECTORS = [f"sector {n}".ljust(LABEL_SIZE, ".") for n in range(20)]
+EXPERIENCE = [f"experience {n}".ljust(LABEL_SIZE, ".") for n in range(20)]
+OWNER = {"name": "owner", "password": "a long password"}
+token = ""
+
+
+def start():
+    global connection
+    env = dict(os.environ, OWNER_NAME=OWNER["name"], OWNER_PASSWORD=OWNER["password"])
+    started = subprocess.Popen(
+        [env["PROGRAM"]], env=env, stdout=subprocess.PIPE, stderr=open("server.log", "a"))
+    assert started.stdout.readline(), "the server didn't start"
+    connection = http.client.HTTPConnection("127.0.0.1", int(env["PORT"]), timeout=60)
+    return started
+
+
+def send(method, path, body=None, status=200):
+    headers = {"content-type": "application/json"}
+    if token:
+        headers["authorization"] = f"Bearer {token}"
+    connection.request(method, path, None if body is None else json.dumps(body), headers)
+    response = connection.getresponse()
+    text = response.read()
+    assert response.status == status, (method, path, response.status, text)
+    return json.loads(text) if text else None
+
+
+def timed(method, path, body=None, status=200):
+    began = time.monotonic()
+    reply = send(method, path, body, status)
+    print(f"{time.monotonic() - began:6.2f} s  {method} {path.split('/')[3]}", file=sys.stderr)
+    return reply
+
+
+def new_call(source, number):
+    named = [
+        {"person": person, "experience": EXPERIENCE} for person in rng.sample(people, SUGGESTIONS)]
+    sector = SECTORS[0] if number % 4 else rng.choice(SECTORS)
+    return {"source": source, "sector": sector, "outcome": "answered",
+            "suggestions": named, "notes": "n" * 4000}
+
+
+rng = random.Random(1)
+server = start()
+try:
+    token = send("POST", "/login", OWNER)["token"]
+    wanted = {"title": "CFO", "sectors": SECTORS, "experience": EXPERIENCE}
+    search = "/searches/" + send("POST", "/searches", wanted, 201)["id"]
+    people = [send("POST", "/people", {"name": f"Person {n}"}, 201)["id"] for n in range(PEOPLE)]
+    for person in people[:STARTERS]:
+        send("PUT", f"{search}/sources/{person}", {"sectors": SECTORS}, 204)
+    send("PUT", f"{search}/sources/{people[STARTERS]}", {"sectors": SECTORS}, 409)
+
+    sources_of, source = {}, people[0]
+    for number in range(CALLS):
+        call = new_call(source, number)
+        last = send("POST", f"{search}/calls", call, 201)["id"]
+        for named in call["suggestions"]:
+            if named["person"] != source:
+                sources_of.setdefault(named["person"], set()).add(source)
+        source = people[number + 1] if number < 40 else call["suggestions"][0]["person"]
+    timed("POST", f"{search}/calls", new_call(people[0], 0), 409)
+
+    server.kill()
+    server.wait()
+    server = start()
+
+    listed = timed("GET", f"{search}/candidates?limit=200")
+    assert listed["total"] == len(sources_of)
+    for candidate in listed["candidates"]:
+        assert candidate["recommendations"] == len(sources_of[candidate["person"]["id"]])
+    assert len(timed("GET", f"{search}/coverage")["sectors"]) == 20
+    assert len(timed("GET", f"{search}/next?limit=20")["calls"]) == 20
+    assert timed("GET", f"{search}/calls?limit=200")["calls"]
+    timed("PUT", f"{search}/calls/{last}", call)
+    timed("DELETE", f"{search}/calls/{last}", status=204)
+    stranger = send("POST", "/people", {"name": "A stranger"}, 201)["id"]
+    timed("POST", f"{search}/calls", new_call(stranger, 0), 409)
+
+    server.terminate()
+    assert server.wait(20) == 0, "the server didn't stop cleanly"
+finally:
+    server.kill()
