@@ -1,4 +1,5 @@
-import ./fieldwork { Call, Starter }
+import random
+import ./fieldwork { Call, Starter, Suggestion }
 import ./sketch { at, call, search }
 
 fn next_day(work: Fieldwork) -> Advice { advise(work, Moment.epoch() + 24h, 10) }
@@ -42,4 +43,43 @@ test "a sector needs a new source if it has no leads, or only one chain" {
 test "the calls stop once every sector is well covered" {
   advice = next_day(search("abcde", "a>vwx b>wxy c>xyz d>yzv e>zvw"))
   expect advice.is_finished and advice.steps.is_empty() and advice.needs_new_sources.is_empty()
+}
+
+// Follows the guide through an invented field of 60 people in four cliques. Each source gives five
+// names, mostly from their own clique. Returns how many people had been heard of when it stopped.
+fn explore(seed: u64) -> Int {
+  var rng = random.new(seed), work = search("", ""), heard = Set<Int>(), now = Moment.epoch()
+  for person in 0..60 { work.contactable.add("{person}") }
+  for clique in 0..3 {
+    work.starters.push(Starter { person: "{clique * 15}", sectors: at([0]) })
+  }
+
+  while advise(work, now, 1).steps.first() is some(step) {
+    source = step.lead.person.to_int() else panic("everyone here has a number")
+    named = List.filled_by(5, _ => if rng.below(4) == 0 {
+      rng.below(60)
+    } else {
+      source / 15 * 15 + rng.below(15)
+    })
+
+    heard.extend(named.filter(person => person != source))
+    suggestions =
+      named.map(person => Suggestion { person: "{person}", sector: 0, experience: at([0]) })
+    work.calls.push(Call {
+      source: "{source}",
+      sector: 0,
+      outcome: :answered,
+      suggestions,
+      at: now,
+    })
+
+    now += 1h
+  }
+
+  heard.size
+}
+
+test "a team that follows the guide has heard of most of a field when it stops" {
+  heard = List.filled_by(40, seed => explore(u64(seed))).sorted()
+  expect heard[heard.size / 10] >= 48  // In nine runs of ten, it has heard of 80%.
 }
