@@ -5,7 +5,7 @@ import ./referrals { Referral }
 
 pub data Candidate {
   person: Text,
-  recommendations: Int,
+  recommended_by: Set<Text>,
   chains: Int,
   sectors: Places,
   experience: Places,
@@ -16,6 +16,14 @@ pub data Candidate {
 pub fn ranked(work: Fieldwork) -> List<Candidate> {
   claim every candidate in result { work.contactable.has(candidate.person) }
 
+  // They're a set, so each source counts once.
+  claim every candidate in result {
+    every source: Text {
+      candidate.recommended_by.has(source)
+        == referrals.recommended(work.calls, source, candidate.person)
+    }
+  }
+
   var found = List<Candidate>()
   for person, theirs in referrals.by_person(referrals.of(work)) {
     if not work.contactable.has(person) { continue }
@@ -24,17 +32,22 @@ pub fn ranked(work: Fieldwork) -> List<Candidate> {
   }
 
   found.sorted_by(
-    candidate => (-candidate.experience.count(), -candidate.chains, -candidate.recommendations)
+    candidate => (-candidate.experience.count(), -candidate.chains, -candidate.recommended_by.size)
   )
 }
 
 fn describe(person: Str, theirs: [Referral]) -> Candidate {
+  claim result.person == person
+  claim every source: Text {
+    result.recommended_by.has(source) == theirs.any(referral => referral.source == source)
+  }
+
   var sectors = Places(), experience = Places()
   for referral in theirs {
     sectors.add(referral.sector)
     experience.add_all(referral.experience)
   }
 
-  recommendations = referrals.sources(theirs).size
-  Candidate { person, recommendations, chains: referrals.count_chains(theirs), sectors, experience }
+  recommended_by = referrals.sources(theirs)
+  Candidate { person, recommended_by, chains: referrals.count_chains(theirs), sectors, experience }
 }

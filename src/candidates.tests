@@ -1,7 +1,7 @@
 import ./sketch { at, search }
 
 fn listed(work: Fieldwork) -> Text {
-  ranked(work).map(candidate => "{candidate.person}{candidate.recommendations}").join(" ")
+  ranked(work).map(candidate => "{candidate.person}{candidate.recommended_by.size}").join(" ")
 }
 
 test "a source counts once for a person, and not at all for themselves" {

@@ -30,6 +30,12 @@ pub fn load(state: State, id: Str) -> Fieldwork {
 }
 
 fn load_call(state: State, call: LoggedCall, sectors: [Text], experience: [Text]) -> Call {
+  claim is_kept_as(state, call.source, result.source)
+  claim result.suggestions.size == call.suggestions.size
+  claim every at, named in call.suggestions {
+    is_kept_as(state, named.person, result.suggestions[at].person)
+  }
+
   Call {
     source: person_of(state, call.source),
     sector: places.find(call.sector, sectors),
@@ -41,4 +47,8 @@ fn load_call(state: State, call: LoggedCall, sectors: [Text], experience: [Text]
     }),
     at: call.at,
   }
+}
+
+spec fn is_kept_as(state: State, entry: Str, person: Str) -> Bool {
+  state.entries.row(entry) is some(row) and row.person == person
 }

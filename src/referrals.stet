@@ -7,33 +7,69 @@ import ./places { Place, Places }
 // the source's.
 pub data Referral { source: Text, chain: Text, person: Text, sector: Place, experience: Places }
 
+// Whether `source` named someone else, `person`, in any call and in a sector that's still wanted.
+pub spec fn recommended(calls: [Call], source: Str, person: Str) -> Bool {
+  any call in calls { recommended_in(call, source, person) }
+}
+
+spec fn recommended_in(call: Call, source: Str, person: Str) -> Bool {
+  source != person
+    and call.source == source
+    and any named in call.suggestions { named.person == person and named.sector is not none }
+}
+
+pub spec fn has_pair(referrals: [Referral], source: Str, person: Str) -> Bool {
+  any referral in referrals { referral.source == source and referral.person == person }
+}
+
 // Leaves out people who name themselves, as a merge can reveal, and sectors that were dropped.
 pub fn of(work: Fieldwork) -> List<Referral> {
-  claim every referral in result { referral.source != referral.person }
+  claim every source: Text, person: Text {
+    has_pair(result, source, person) == recommended(work.calls, source, person)
+  }
 
   chain_of = chains.of(work.calls)
   var found = List<Referral>()
-  for call in work.calls {
-    source = call.source
-    for named in call.suggestions {
-      sector = named.sector else continue
-      if named.person == source { continue }
-      chain = chain_of.get(source) else panic("whoever names someone has a chain")
-      found.push(Referral {
-        source,
-        chain,
-        person: named.person,
-        sector,
-        experience: named.experience,
-      })
+  for at, call in work.calls {
+    invariant every source: Text, person: Text {
+      has_pair(found, source, person) == recommended(work.calls[..at], source, person)
     }
+
+    if call.suggestions.is_empty() { continue }
+    chain = chain_of.get(call.source) else panic("whoever names someone has a chain")
+    found.append(in_call(call, chain))
   }
 
   found
 }
 
+fn in_call(call: Call, chain: Str) -> List<Referral> {
+  claim every source: Text, person: Text {
+    has_pair(result, source, person) == recommended_in(call, source, person)
+  }
+
+  claim every referral in result { referral.chain == chain }
+
+  call.suggestions.filter_map(named => {
+    if named.person == call.source { return none }
+    Referral {
+      source: call.source,
+      chain,
+      person: named.person,
+      sector: try named.sector,
+      experience: named.experience,
+    }
+  })
+}
+
 // Returns each person who was named, in the order that they were first heard, with their referrals.
 pub fn by_person(referrals: [Referral]) -> Map<Text, List<Referral>> {
+  claim every person, theirs in result {
+    every source: Text {
+      theirs.any(referral => referral.source == source) == has_pair(referrals, source, person)
+    }
+  }
+
   referrals.group_by(referral => referral.person)
 }
 

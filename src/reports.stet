@@ -97,10 +97,10 @@ fn candidate_list(state: State, id: Str, window: Window) -> CandidateList {
   ranked = candidates.ranked(work)
   var views = List<CandidateView>()
   for candidate in ranked[min(window.skip, ranked.size)..].first_items(window.limit) {
-    Candidate { person, recommendations, chains, sectors, experience } = candidate
+    Candidate { person, recommended_by, chains, sectors, experience } = candidate
     views.push(CandidateView {
       person: offer(state, person),
-      recommendations,
+      recommendations: recommended_by.size,
       chains,
       sectors: sectors.names(work.sectors),
       experience: experience.names(work.experience),
