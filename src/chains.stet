@@ -2,18 +2,48 @@
 // and it goes by that source's id.
 import ./fieldwork { Call }
 
+// Whether the calls are a single chain: each is with `first`, or with someone who was named
+// earlier.
+pub spec fn all_lead_back_to(calls: [Call], first: Str) -> Bool {
+  every at, call in calls { call.source == first or was_named(calls[..at], call.source) }
+}
+
+spec fn was_named(calls: [Call], person: Str) -> Bool {
+  any call in calls {
+    any named in call.suggestions { named.person == person }
+  }
+}
+
 // Returns the chain of everyone who has named someone, or has been named. A person joins the chain
 // of whoever names them first, unless they have already begun their own by giving names.
 //
 // Chains don't fuse when they meet. In a field that's well explored everyone names everyone, and
 // that would leave it with a single chain.
 pub fn of(calls: [Call]) -> Map<Text, Text> {
+  claim every first: Text {
+    if all_lead_back_to(calls, first) {
+      every _, chain in result { chain == first }
+    }
+  }
+
   var chains = Map<Text, Text>()
-  for call in calls {
+  for at, call in calls {
+    invariant every person: Text {
+      if was_named(calls[..at], person) { chains.has(person) }
+    }
+
+    invariant every first: Text {
+      if all_lead_back_to(calls, first) {
+        every _, each in chains { each == first }
+      }
+    }
+
     if call.suggestions.is_empty() { continue }
     chain: Text = chains.get(call.source) else call.source
     chains[call.source] = chain
-    for named in call.suggestions {
+    for done, named in call.suggestions {
+      invariant every earlier in call.suggestions[..done] { chains.has(earlier.person) }
+
       if not chains.has(named.person) { chains[named.person] = chain }
     }
   }

@@ -1,5 +1,6 @@
 // How much of a sector has been explored, judging by how often the same names come up.
 import json { Json }
+import ./chains
 import ./fieldwork { Fieldwork }
 import ./places
 import ./referrals { Referral }
@@ -34,12 +35,28 @@ pub data Coverage is Json {
 
 // Returns each sector's coverage, in the search's order.
 pub fn report(work: Fieldwork) -> List<Coverage> {
+  // Calls that all lead back to one person cover nothing, whatever was said in them.
+  claim every first: Text {
+    if chains.all_lead_back_to(work.calls, first) {
+      every found in result { found.status is not :well_covered }
+    }
+  }
+
+  // Nor can a sector borrow a second chain from another sector.
+  claim every sector, found in result {
+    if found.status is :well_covered {
+      referrals.has_two_chains(referrals.of(work).filter(referral => referral.sector == sector))
+    }
+  }
+
   all = referrals.of(work)
   places.all(work.sectors)
     .map(sector => assess(work.sectors[sector], all.filter(referral => referral.sector == sector)))
 }
 
 fn assess(sector: Str, heard: [Referral]) -> Coverage {
+  claim if result.status is :well_covered { referrals.has_two_chains(heard) }
+
   counts = tally(heard)
   missing = shortfalls(counts)
   status: Status = if counts.names == 0 {

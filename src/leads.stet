@@ -90,6 +90,11 @@ pub fn find(work: Fieldwork, sectors: [Place]) -> List<Lead> {
 // that it goes by the sector that's least explored, by who has missed the fewest calls, by the
 // chain that has said the least about that sector, and by who is least well known.
 pub fn in_order(leads: [Lead], work: Fieldwork, report: [Coverage]) -> List<Lead> {
+  claim every lead in result { leads.has(lead) }
+  claim if leads.any(lead => not lead.from_circle) {
+    result.first() is some(first) and not first.from_circle
+  }
+
   chain_of = chains.of(work.calls)
   var conversations = Map<(Place, Text), Int>()
   for call in work.calls {

@@ -28,6 +28,12 @@ pub fn of(work: Fieldwork) -> List<Referral> {
     has_pair(result, source, person) == recommended(work.calls, source, person)
   }
 
+  claim every first: Text {
+    if chains.all_lead_back_to(work.calls, first) {
+      every referral in result { referral.chain == first }
+    }
+  }
+
   chain_of = chains.of(work.calls)
   var found = List<Referral>()
   for at, call in work.calls {
@@ -81,6 +87,15 @@ pub fn sources(referrals: [Referral]) -> Set<Text> {
   Set.of(referrals.map(referral => referral.source))
 }
 
+pub spec fn has_two_chains(referrals: [Referral]) -> Bool {
+  any one in referrals {
+    any other in referrals { one.chain != other.chain }
+  }
+}
+
 pub fn count_chains(referrals: [Referral]) -> Size {
+  claim (result == 0) == referrals.is_empty()
+  claim if result >= 2 { has_two_chains(referrals) }
+
   Set.of(referrals.map(referral => referral.chain)).size
 }
