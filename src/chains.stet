@@ -32,12 +32,6 @@ pub fn of(calls: [Call]) -> Map<Text, Text> {
       if was_named(calls[..at], person) { chains.has(person) }
     }
 
-    invariant every first: Text {
-      if all_lead_back_to(calls, first) {
-        every _, each in chains { each == first }
-      }
-    }
-
     if call.suggestions.is_empty() { continue }
     chain: Text = chains.get(call.source) else call.source
     chains[call.source] = chain

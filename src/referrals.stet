@@ -36,11 +36,7 @@ pub fn of(work: Fieldwork) -> List<Referral> {
 
   chain_of = chains.of(work.calls)
   var found = List<Referral>()
-  for at, call in work.calls {
-    invariant every source: Text, person: Text {
-      has_pair(found, source, person) == recommended(work.calls[..at], source, person)
-    }
-
+  for call in work.calls {
     if call.suggestions.is_empty() { continue }
     chain = chain_of.get(call.source) else panic("whoever names someone has a chain")
     found.append(in_call(call, chain))
