@@ -35,6 +35,8 @@ pub data Coverage is Json {
 
 // Returns each sector's coverage, in the search's order.
 pub fn report(work: Fieldwork) -> List<Coverage> {
+  claim result.map(found => found.sector) == work.sectors
+
   // Calls that all lead back to one person cover nothing, whatever was said in them.
   claim every first: Text {
     if chains.all_lead_back_to(work.calls, first) {
