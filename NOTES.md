@@ -13,3 +13,19 @@
 4. While there's anyone else worth calling, we aren't sent back into a circle that recommends itself.
 5. A call that the service accepted is never lost, and a retry doesn't record it twice.
 6. Only the firm's own people see its data, and only a partner says what a search wants.
+
+## Other rules
+- A call is refused unless its source is a starting source or was named in an earlier call, and so is a correction or a deletion that would break that. Chains go by the order in which calls are recorded.
+- A call with someone who has declined can still be recorded, since it may have been logged late. Their suggestions count, and so does their name in the coverage figures.
+- Correcting or deleting a call doesn't undo its decline. A declined entry can't be edited.
+- An entry with the name or email address of someone who declined isn't offered, until it's marked as a namesake or corrected. Case and spacing don't matter, but another spelling isn't recognized until the two are merged.
+- A merge can't be undone, and the ids of merged entries go on working. People and searches can't be deleted.
+- A candidate is someone who was said to have at least one wanted kind of experience. They're ranked by how many kinds, then by chains, then by recommendations.
+- A suggestion is in the call's sector unless it names another. Sectors and experience are spelled exactly as in the search.
+- A sector or a kind of experience that's dropped or renamed leaves the reports, and its history returns if the old name does.
+- Apart from circles, leads go by the least explored sector, then the fewest missed calls, then the chain that has said least about the sector, then the fewest recommendations.
+- Within a search, nobody is offered for 24 hours after a call, or at all after three unanswered calls in a row.
+- Asking for the next source reserves nobody. Researchers who work at the same time can share out a longer list.
+- A question asks for the scarcest experience once a sector has names and fewer than three candidates have it, and asks a circle's lead to look outside. It never mentions anyone.
+- A starting source is retired by giving them no sectors.
+- Limits: 200,000 entries, 100 for one person; 10,000 searches, each with 20 sectors, 20 kinds of experience, 500 starting sources and 2,000 calls; 50 suggestions in a call; 64 KiB in a request.
