@@ -16,8 +16,9 @@ import ./referrals
 import ./state { database, Details, State }
 
 pub fn add_routes(edit router: http.Router<Text>) {
-  // A search at its limits takes about a second.
-  router.with(http.Options { slow: :cut }, group => {
+  // A search at its limits takes about a second. `slow` isn't enough for that, since on a busy
+  // machine such a report is still sometimes stopped at the usual CPU limit.
+  router.with(http.Options { cpu: 10s }, group => {
     group.read("GET /searches/:id/next", show_next)
     group.read("GET /searches/:id/candidates", show_candidates)
     group.read("GET /searches/:id/coverage", show_coverage)

@@ -1,6 +1,7 @@
 #!/usr/bin/env python3
 """Fills a search to its limits on the built server, and runs each route on it after a kill."""
-import http.client, json, os, random, subprocess, sys, time
+import http.client, json, os, random, subprocess, sys, time, urllib.request
+from concurrent.futures import ThreadPoolExecutor
 
 CALLS, SUGGESTIONS, STARTERS = 2000, 50, 500
 PEOPLE = int(os.environ.get("PEOPLE", 5000))  # Set it to 199999 to fill the directory too.
@@ -37,6 +38,14 @@ def timed(method, path, body=None, status=200):
     reply = send(method, path, body, status)
     print(f"{time.monotonic() - began:6.2f} s  {method} {path.split('/')[3]}", file=sys.stderr)
     return reply
+
+
+def get_alone(path):
+    """Uses a connection of its own, so that several can run at once."""
+    request = urllib.request.Request(
+        f"http://127.0.0.1:{os.environ['PORT']}{path}", headers={"authorization": f"Bearer {token}"})
+    with urllib.request.build_opener(urllib.request.ProxyHandler({})).open(request) as response:
+        return json.load(response)
 
 
 def new_call(source, number):
@@ -78,6 +87,9 @@ try:
         assert candidate["recommendations"] == len(sources_of[candidate["person"]["id"]])
     assert len(timed("GET", f"{search}/coverage")["sectors"]) == 20
     assert len(timed("GET", f"{search}/next?limit=20")["calls"]) == 20
+    with ThreadPoolExecutor(4) as researchers:
+        advice = list(researchers.map(get_alone, [f"{search}/next"] * 4))
+    assert all(each == advice[0] for each in advice)
     assert timed("GET", f"{search}/calls?limit=200")["calls"]
     timed("PUT", f"{search}/calls/{last}", call)
     timed("DELETE", f"{search}/calls/{last}", status=204)
