@@ -3,7 +3,7 @@
 ## Open questions
 - **Does one service hold one firm?** Assumed so. Everyone with an account sees every search, and one directory of people serves them all.
 - **Is a decline for one search, or for all?** Assumed all, and for good. Nothing undoes one, even if it was recorded by mistake.
-- **What is a referral chain?** Assumed: a starting source, and everyone whom the search reached through them. Someone who was named before they first gave a name belongs to the chain of whoever named them first, even if the firm already knew them.
+- **What is a referral chain?** Assumed: a starting source, and everyone whom the search reached through them. Someone who was named before they first gave a name belongs to the chain of whoever named them first, even if the firm already knew them. Their own name doesn't count as one, but a name in any sector does, even one that has since been dropped.
 - **How much is "well covered"?** The spec gives no figures. Assumed: at least 5 sources and 5 names, an estimated 80% of the names heard, and half of the names heard from two chains or more.
 
 ## Rules that must always hold

@@ -2,20 +2,28 @@
 // and it goes by that source's id.
 import ./fieldwork { Call }
 
-// Whether the calls are a single chain: each is with `first`, or with someone who was named
-// earlier.
+// Whether the calls are a single chain: whoever gives a name is `first`, or was named earlier. Any
+// number of other people may have been called, if they gave no name but their own.
 pub spec fn all_lead_back_to(calls: [Call], first: Str) -> Bool {
-  every at, call in calls { call.source == first or was_named(calls[..at], call.source) }
-}
-
-spec fn was_named(calls: [Call], person: Str) -> Bool {
-  any call in calls {
-    any named in call.suggestions { named.person == person }
+  every at, call in calls {
+    if names_anyone(call) { call.source == first or was_named(calls[..at], call.source) }
   }
 }
 
-// Returns the chain of everyone who has named someone, or has been named. A person joins the chain
-// of whoever names them first, unless they have already begun their own by giving names.
+spec fn names(call: Call, person: Str) -> Bool {
+  person != call.source and any named in call.suggestions { named.person == person }
+}
+
+spec fn names_anyone(call: Call) -> Bool {
+  any named in call.suggestions { named.person != call.source }
+}
+
+spec fn was_named(calls: [Call], person: Str) -> Bool {
+  any call in calls { names(call, person) }
+}
+
+// Returns the chain of everyone who has named someone else, or has been named. A person joins the
+// chain of whoever names them first, unless they have already begun their own by giving names.
 //
 // Chains don't fuse when they meet. In a field that's well explored everyone names everyone, and
 // that would leave it with a single chain.
@@ -32,7 +40,7 @@ pub fn of(calls: [Call]) -> Map<Text, Text> {
       if was_named(calls[..at], person) { chains.has(person) }
     }
 
-    if call.suggestions.is_empty() { continue }
+    if not call.gave_a_name() { continue }
     chain: Text = chains.get(call.source) else call.source
     chains[call.source] = chain
     for done, named in call.suggestions {

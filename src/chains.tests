@@ -15,3 +15,9 @@ test "someone who is named before they give any names doesn't begin a chain" {
   expect traced("a>b b>x") == "aa ba xa"
   expect traced("b> a>b b>x") == "aa ba xa"
 }
+
+test "naming yourself doesn't begin a chain" {
+  expect traced("b>b") == ""
+  expect traced("b>b a>b b>x") == "aa ba xa"
+  expect traced("b>by a>b b>x") == "bb yb aa xb"
+}

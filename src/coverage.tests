@@ -42,6 +42,12 @@ test "one chain never covers a sector, however much it repeats itself" {
   expect covered(one_chain).shortfalls == [:single_chain, :little_overlap]
 }
 
+test "a source who has only named themselves hasn't begun a second chain" {
+  calls = "a>pqrst p>pqrst q>pqrst r>pqrst s>pqrst"
+  expect covered(calls).shortfalls == [:single_chain, :little_overlap]
+  expect covered("{each("p>", "p>p", "p>pp")} {calls}") == covered(calls)
+}
+
 test "a second chain has to confirm half of the names" {
   expect covered("{one_chain} z>ab").shortfalls == [:little_overlap]
   expect covered("{one_chain} z>abc").status == :well_covered

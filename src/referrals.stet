@@ -37,7 +37,7 @@ pub fn of(work: Fieldwork) -> List<Referral> {
   chain_of = chains.of(work.calls)
   var found = List<Referral>()
   for call in work.calls {
-    if call.suggestions.is_empty() { continue }
+    if not call.gave_a_name() { continue }
     chain = chain_of.get(call.source) else panic("whoever names someone has a chain")
     found.append(in_call(call, chain))
   }

@@ -57,6 +57,22 @@ test "a sector stops being well covered when a merge shows that it had one chain
   })
 }
 
+test "a source who turns out to have named only their own duplicate began no chain" with scenarios {
+  with_server(() => {
+    owner = log_in("owner")
+    search = add_search(owner)
+    (pia, duplicate) = (add_starter(owner, search, "Pia"), add_person(owner, "P. Lark"))
+    named = [pia] + ["Quin", "Ros", "Sam", "Tam"].map(name => add_person(owner, name))
+    record(owner, search, pia, [duplicate])
+    record(owner, search, add_starter(owner, search, "Ada"), named)
+    for source in named[..4] { record(owner, search, source, named) }
+    expect owner.get("{search}/coverage").text_at("sectors.0.status") == "well_covered"
+
+    merge(owner, duplicate, into: pia)
+    expect owner.get("{search}/coverage").text_at("sectors.0.shortfalls.0") == "single_chain"
+  })
+}
+
 test "the next source is never someone who declined, whatever is merged or restarted"
     with scenarios {
   with_server(() => {
