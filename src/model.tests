@@ -1,116 +1,195 @@
-// Runs generated work through the server and through a slow, plain model, and compares what they
-// report. The model is written from the spec's words, and calls none of the server's code.
+// Runs generated work through the server and through the model in plain.tests, and compares all
+// that they report.
+import json { Json }
 import server/scenarios { TestClient }
-import ./client {
-  add_person, add_search, add_starter, call_body, decline, log_in, merge, with_server,
-}
+import ./client { add_person, add_search, decline, log_in, merge, with_server }
+import ./plain { Call, everyone, Kind, Logged, Sector, Who }
 
-// There are few entries, so that the actions overlap. The first three are starting sources.
-const entry_count = 7
-type Who = Int where 0 <= it < entry_count
-type Named = List<Who> where it.size <= 6
-type Action = call(Who, Named) | merged(Who, Who) | declined(Who)
+// Which of the firm's two searches.
+type Which = Int where 0 <= it < 2
+
+type Action = call(Which, Call) | merged(Who, Who) | declined(Who) | hours_pass
 type Actions = List<Action> where it.size <= 20
 
-type Model {
-  person_of: List<Int> = List.filled_by(entry_count, entry => entry),
-  calls: List<(Int, List<Int>)> = [],
-  declined: List<Int> = [],
+// The model, beside the server's ids for the things in it.
+type Firm {
+  owner: TestClient,
+  ids: List<Text>,
+  paths: List<Text>,
+  searches: List<plain.Search> = [plain.Search {}, plain.Search {}],
+  person_of: List<Who> = everyone(),
+  declined: List<Who> = [],
+  hour: Int = 0,
 }
 
-fn everyone() -> List<Int> { List.filled_by(entry_count, entry => entry) }
+// The first three entries are starting sources.
+fn Firm.new() -> Firm {
+  owner = log_in("owner")
+  ids = everyone().map(entry => add_person(owner, "P{entry}"))
+  var firm = Firm { owner, ids, paths: [add_search(owner), add_search(owner)] }
+  for which in 0..2 {
+    firm.set_starter(which, 0, [:ports, :rail])
+    firm.set_starter(which, 1, [:ports])
+    firm.set_starter(which, 2, [Sector.all[which]])
+  }
 
-fn Model.is_among(self, person: Int, entries: [Int]) -> Bool {
-  entries.any(entry => @person_of[entry] == person)
+  firm
 }
 
-fn Model.is_known(self, person: Int) -> Bool {
-  @is_among(person, [0, 1, 2]) or @calls.any(((_, named)) => @is_among(person, named))
+fn Firm.set_starter(edit self, which: Which, entry: Who, sectors: [Sector]) {
+  body = json.object().put("sectors", sectors).finish()
+  expect @owner.put("{@paths[which]}/sources/{@ids[entry]}", body).status() == 204
+  @searches[which].starters.push((entry, sectors))
 }
 
-fn Model.recommenders(self, person: Int) -> List<Int> {
+fn Firm.contactable(self) -> List<Who> {
   everyone().filter(
-    other => other != person and @calls.any(((source, named)) => {
-      @person_of[source] == other and @is_among(person, named)
-    })
+    person => @person_of[person] == person and not @declined.any(who => @person_of[who] == person)
   )
 }
 
-// Follows the referrals back to someone whom nobody had named when they first gave names.
-fn Model.origin(self, person: Int) -> Int {
-  for (source, named) in @calls {
-    if @person_of[source] == person and not named.is_empty() { break }
-    if @is_among(person, named) { return @origin(@person_of[source]) }
-  }
+data Suggestion is Json { person: Text, sector: Sector?, experience: List<Kind> }
 
-  person
+fn Firm.body_of(self, call: Call) -> Text {
+  suggestions = call.named.map(named => {
+    Suggestion { person: @ids[named.person], sector: named.sector, experience: named.experience }
+  })
+
+  json.object()
+    .put("source", @ids[call.source])
+    .put("sector", call.sector.name)
+    .put("outcome", call.outcome.name)
+    .put("suggestions", suggestions)
+    .finish()
 }
 
-fn Model.count_chains(self, sources: [Int]) -> Int {
-  Set.of(sources.map(source => @origin(source))).size
+fn Firm.record(edit self, which: Which, call: Call) {
+  reply = @owner.post("{@paths[which]}/calls", @body_of(call))
+  if call.outcome is :no_answer and not call.named.is_empty() {
+    expect reply.status() == 400
+    return
+  }
+
+  var after = copy @searches[which]
+  after.log.push(Logged { call, hour: @hour })
+  for entry, person in @person_of { after.replace(entry, person) }
+  expect reply.status() == if after.knows_every_source() { 201 } else { 409 }
+  if reply.status() == 201 {
+    @searches[which] = after
+    if call.outcome is :declined { @declined.push(call.source) }
+  }
 }
 
-fn Model.expect_reports(self, client: TestClient, search: Str, ids: [Text]) {
-  named = everyone().filter(person => not @recommenders(person).is_empty())
-  listed = client.get("{search}/candidates")
-  expect listed.int_at("total") == named.count(person => not @is_among(person, @declined))
-  for at in 0..listed.int_at("total") {
-    person = ids.find(listed.text_at("candidates.{at}.person.id")) else panic("an unknown id")
-    expect named.has(person) and not @is_among(person, @declined)
-    expect listed.int_at("candidates.{at}.recommendations") == @recommenders(person).size
-    expect listed.int_at("candidates.{at}.chains") == @count_chains(@recommenders(person))
+fn Firm.act(edit self, action: Action) {
+  match action {
+    :call(which, call) => @record(which, call)
+    :merged(duplicate, kept) => {
+      merge(@owner, @ids[duplicate], into: @ids[kept])
+      (from, to) = (@person_of[duplicate], @person_of[kept])
+      @person_of = @person_of.map(person => if person == from { to } else { person })
+      for edit search in @searches { search.replace(from, to) }
+    }
+    :declined(who) => {
+      decline(@owner, @ids[who])
+      @declined.push(who)
+    }
+    :hours_pass => {
+      scenarios.wait(13h)
+      @hour += 13
+    }
   }
 
-  report = client.get("{search}/coverage")
-  expected = [
-    ("names", named.size),
-    ("heard_once", named.count(person => @recommenders(person).size == 1)),
-    ("heard_twice", named.count(person => @recommenders(person).size == 2)),
-    ("heard_across_chains", named.count(person => @count_chains(@recommenders(person)) > 1)),
-    ("chains", @count_chains(named.flat_map(person => @recommenders(person)))),
-  ]
-
-  for (field, count) in expected { expect report.int_at("sectors.0.tally.{field}") == count }
-
-  is_open = report.text_at("sectors.0.status") != "well_covered"
-  next = client.get("{search}/next?limit=20")
-  for person in everyone() {
-    was_called = @is_among(person, @calls.map(call => call.0))
-    is_lead = @is_known(person) and not was_called and not @is_among(person, @declined)
-    expect next.contains(ids[person]) == (is_open and is_lead)
+  for which in 0..2 {
+    @expect_candidates(which)
+    @expect_coverage(which)
+    @expect_advice(which)
   }
+}
+
+fn Firm.who(self, id: Str) -> Who { Who(@ids.find(id) else panic("an unknown id")) }
+
+fn Firm.get(self, which: Which, route: Str) -> json.Doc {
+  reply = @owner.get("{@paths[which]}/{route}")
+  expect reply.status() == 200
+  json.parse(reply.body)
+}
+
+fn Firm.expect_candidates(self, which: Which) {
+  reply = @get(which, "candidates")
+  listed = reply.at("candidates").items().map(item => plain.Candidate {
+    person: @who(item.at("person").at("id").text()),
+    recommendations: item.at("recommendations").int(),
+    chains: item.at("chains").int(),
+    sectors: item.at("sectors").decode<List<Sector>>(),
+    experience: item.at("experience").decode<List<Kind>>(),
+  })
+
+  expect listed.sorted_by(one => one.person) == @searches[which].candidates(@contactable())
+  expect listed.map(one => one.rank()).is_sorted() and reply.at("total").int() == listed.size
+}
+
+fn Firm.expect_coverage(self, which: Which) {
+  (reply, search) = (@get(which, "coverage"), @searches[which])
+  expect reply.at("sectors").decode<List<plain.Coverage>>()
+    == search.sectors.map(sector => search.coverage(sector))
+
+  listed = reply.at("circles")
+    .items()
+    .map(
+      item => (
+        item.at("size").int(),
+        item.at("members").items().map(id => @who(id.text())).sorted(),
+        item.at("recommendations_inside").int(),
+        item.at("recommendations_outside").int(),
+      )
+    )
+
+  expected = search.circles().map(
+    circle => (
+      Int(circle.members.size),
+      @contactable().filter(person => circle.members.has(person)),
+      circle.inside,
+      circle.outside,
+    )
+  )
+
+  expect listed.sorted() == expected.sorted() and listed.map(circle => -circle.0).is_sorted()
+}
+
+fn Firm.expect_advice(self, which: Which) {
+  (reply, search) = (@get(which, "next?limit=20"), @searches[which])
+  leads = search.leads(@contactable(), @hour)
+  resting = Set.of(leads.filter(lead => lead.is_resting).map(lead => lead.person))
+  expect reply.at("resting").int() == resting.size
+  expect reply.at("is_finished").bool() == search.open_sectors().is_empty()
+  expect reply.at("needs_new_sources").decode<List<Sector>>() == search.needs_new_sources(leads)
+
+  // Each call is one of the best that are left. Ties may go either way.
+  var left = leads.filter(lead => not lead.is_resting)
+  for item in reply.at("calls").items() {
+    (person, sector) = (@who(item.at("source").at("id").text()), item.at("sector").decode<Sector>())
+    lead = copy left.first_where(one => one.person == person and one.sector == sector)
+      else panic("P{person} shouldn't be offered for {sector}")
+    expect left.all(other => lead.rank <= other.rank)
+    expect item.at("recommendations").int() == lead.recommendations
+    expect item.at("from_circle").bool() == lead.from_circle
+
+    (kind, experience) = search.question(lead, @contactable())
+    text = item.at("question").at("text").text()
+    expect item.at("question").at("kind").text() == kind and text.contains(sector.name)
+    expect Kind.all.first_where(one => text.contains(one.name)) == experience
+    left.retain(other => other.person != person)
+  }
+
+  expect left.is_empty()
+  expect @get(which, "next").at("calls").items().map(item => item.json())
+    == reply.at("calls").items().map(item => item.json()).first_items(1)
 }
 
 test "the reports agree with a plain model" (actions: Actions) with scenarios {
   set_time_limit(2m)
   with_server(() => {
-    owner = log_in("owner")
-    search = add_search(owner)
-    ids = everyone().map(entry => {
-      if entry < 3 { add_starter(owner, search, "P{entry}") } else { add_person(owner, "P{entry}") }
-    })
-
-    var model = Model {}
-    for action in actions {
-      match action {
-        :call(source, named) => {
-          reply = owner.post("{search}/calls", call_body(ids[source], named.map(who => ids[who])))
-          is_known = model.is_known(model.person_of[source])
-          expect reply.status() == if is_known { 201 } else { 409 }
-          if is_known { model.calls.push((source, named.map(who => Int(who)))) }
-        }
-        :merged(duplicate, kept) => {
-          merge(owner, ids[duplicate], into: ids[kept])
-          (from, to) = (model.person_of[duplicate], model.person_of[kept])
-          model.person_of = model.person_of.map(person => if person == from { to } else { person })
-        }
-        :declined(who) => {
-          decline(owner, ids[who])
-          model.declined.push(who)
-        }
-      }
-
-      model.expect_reports(owner, search, ids)
-    }
+    var firm = Firm()
+    for action in actions { firm.act(action) }
   })
 }
