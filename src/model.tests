@@ -8,7 +8,33 @@ import ./plain { Call, everyone, Kind, Logged, Sector, Who }
 // Which of the firm's two searches.
 type Which = Int where 0 <= it < 2
 
-type Action = call(Which, Call) | merged(Who, Who) | declined(Who) | hours_pass
+type Sectors = List<Sector> where it.size <= 2
+
+// A call is picked by how many from the end of the log it is.
+type Recent = Int where 0 <= it < 20
+
+// One or both of a search's two sectors, or of its two kinds of experience, in some order.
+type Choice = first | second | both | swapped
+
+fn Choice.pick<T: Copy>(self, all: [T]) -> List<T> {
+  match self {
+    :first => [all[0]]
+    :second => [all[1]]
+    :both => [all[0], all[1]]
+    :swapped => [all[1], all[0]]
+  }
+}
+
+type Action =
+  | call(Which, Call)
+  | corrected(Which, Recent, Call)
+  | deleted(Which, Recent)
+  | starter(Which, Who, Sectors)
+  | revised(Which, Choice, Choice)
+  | merged(Who, Who)
+  | declined(Who)
+  | hours_pass
+
 type Actions = List<Action> where it.size <= 20
 
 // The model, beside the server's ids for the things in it.
@@ -38,8 +64,14 @@ fn Firm.new() -> Firm {
 
 fn Firm.set_starter(edit self, which: Which, entry: Who, sectors: [Sector]) {
   body = json.object().put("sectors", sectors).finish()
-  expect @owner.put("{@paths[which]}/sources/{@ids[entry]}", body).status() == 204
-  @searches[which].starters.push((entry, sectors))
+  status = @owner.put("{@paths[which]}/sources/{@ids[entry]}", body).status()
+  person = @person_of[entry]
+  edit search = @searches[which]
+  expect status == if sectors.all(sector => search.sectors.has(sector)) { 204 } else { 400 }
+  if status == 204 {
+    search.starters.retain(starter => starter.0 != person)
+    search.starters.push((person, sectors))
+  }
 }
 
 fn Firm.contactable(self) -> List<Who> {
@@ -63,26 +95,58 @@ fn Firm.body_of(self, call: Call) -> Text {
     .finish()
 }
 
-fn Firm.record(edit self, which: Which, call: Call) {
-  reply = @owner.post("{@paths[which]}/calls", @body_of(call))
-  if call.outcome is :no_answer and not call.named.is_empty() {
-    expect reply.status() == 400
-    return
+// Records a new call, or else corrects the one at `place`.
+fn Firm.record(edit self, which: Which, call: Call, place: Int? = none) {
+  var after = copy @searches[which]
+  reply = if place is some(at) {
+    after.log[at].call = call
+    @owner.put("{@paths[which]}/calls/{after.log[at].id}", @body_of(call))
+  } else {
+    posted = @owner.post("{@paths[which]}/calls", @body_of(call))
+    id = if posted.status() == 201 { posted.text_at("id") } else { "" }
+    after.log.push(Logged { id, call, hour: @hour })
+    posted
   }
 
-  var after = copy @searches[which]
-  after.log.push(Logged { call, hour: @hour })
   for entry, person in @person_of { after.replace(entry, person) }
-  expect reply.status() == if after.knows_every_source() { 201 } else { 409 }
-  if reply.status() == 201 {
+  if not after.fits(call) {
+    expect reply.status() == 400
+  } else if not after.knows_every_source() {
+    expect reply.status() == 409
+  } else {
+    expect reply.status() == if place is none { 201 } else { 200 }
     @searches[which] = after
     if call.outcome is :declined { @declined.push(call.source) }
   }
 }
 
+fn Firm.delete(edit self, which: Which, place: Int) {
+  var after = copy @searches[which]
+  status = @owner.delete("{@paths[which]}/calls/{after.log.remove(place).id}").status()
+  expect status == if after.knows_every_source() { 204 } else { 409 }
+  if status == 204 { @searches[which] = after }
+}
+
+fn Firm.revise(edit self, which: Which, sectors: [Sector], wanted: [Kind]) {
+  body = json.object().put("title", "CFO").put("sectors", sectors).put("experience", wanted)
+  expect @owner.put(@paths[which], body.finish()).status() == 200
+  @searches[which].sectors = sectors
+  @searches[which].wanted = wanted
+}
+
+fn Firm.place_of(self, which: Which, recent: Recent) -> Int? {
+  size = @searches[which].log.size
+  if size == 0 { none } else { size - 1 - recent % size }
+}
+
 fn Firm.act(edit self, action: Action) {
   match action {
     :call(which, call) => @record(which, call)
+    :corrected(which, recent, call) => @record(which, call, @place_of(which, recent) else return)
+    :deleted(which, recent) => @delete(which, @place_of(which, recent) else return)
+    :starter(which, who, sectors) => @set_starter(which, who, sectors)
+    :revised(which, sectors, kinds) =>
+      @revise(which, sectors.pick(Sector.all), kinds.pick(Kind.all))
     :merged(duplicate, kept) => {
       merge(@owner, @ids[duplicate], into: @ids[kept])
       (from, to) = (@person_of[duplicate], @person_of[kept])

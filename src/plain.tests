@@ -17,7 +17,7 @@ pub type Kinds = List<Kind> where it.size <= 2
 pub data Named { person: Who, sector: Sector?, experience: Kinds }
 pub type Names = List<Named> where it.size <= 6
 pub data Call { source: Who, sector: Sector, outcome: Outcome, named: Names }
-pub data Logged { call: Call, hour: Int }
+pub data Logged { id: Text, call: Call, hour: Int }
 
 pub data Search {
   sectors: List<Sector> = Sector.all,
@@ -38,6 +38,13 @@ pub fn Search.replace(edit self, duplicate: Who, kept: Who) {
       if named.person == duplicate { named.person = kept }
     }
   }
+}
+
+pub fn Search.fits(self, call: Call) -> Bool {
+  @sectors.has(call.sector)
+    and (call.outcome is not :no_answer or call.named.is_empty())
+    and call.named.all(named => @sectors.has(named.sector else call.sector))
+    and call.named.all(named => named.experience.all(kind => @wanted.has(kind)))
 }
 
 pub fn Search.knows_every_source(self) -> Bool {
