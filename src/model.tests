@@ -25,6 +25,21 @@ fn Choice.pick<T: Copy>(self, all: [T]) -> List<T> {
   }
 }
 
+// What an entry may be corrected to. Those with the same `mark` are spellings of one name, or of
+// one address.
+table Name   | typed: Str    | mark: Str {
+  ada        | "Ada Quill"   | "ada"
+  ada_spaced | " ada  QUILL" | "ada"
+  bo         | "Bo Wren"     | "bo"
+}
+
+table Email   | typed: Str         | mark: Str? {
+  blank       | ""                 | none
+  spaces      | " "                | none
+  cfo         | "cfo@example.com"  | "cfo"
+  cfo_shouted | "CFO@Example.com " | "cfo"
+}
+
 type Action =
   | call(Which, Call)
   | corrected(Which, Recent, Call)
@@ -33,7 +48,10 @@ type Action =
   | revised(Which, Choice, Choice)
   | merged(Who, Who)
   | declined(Who)
+  | edited(Who, Name, Email)
+  | namesake(Who)
   | hours_pass
+  | power_cut
 
 type Actions = List<Action> where it.size <= 20
 
@@ -45,6 +63,8 @@ type Firm {
   searches: List<plain.Search> = [plain.Search {}, plain.Search {}],
   person_of: List<Who> = everyone(),
   declined: List<Who> = [],
+  marks: List<List<Text>> = everyone().map(entry => ["P{entry}"]),
+  namesakes: List<(Who, Who)> = [],
   hour: Int = 0,
 }
 
@@ -74,10 +94,50 @@ fn Firm.set_starter(edit self, which: Which, entry: Who, sectors: [Sector]) {
   }
 }
 
+fn Firm.has_declined(self, person: Who) -> Bool { @declined.any(who => @person_of[who] == person) }
+
+fn Firm.marks_of(self, person: Who) -> List<Text> {
+  everyone().filter(entry => @person_of[entry] == person).flat_map(entry => @marks[entry])
+}
+
+fn Firm.lookalikes(self, person: Who) -> List<Who> {
+  everyone().filter(other => {
+    @has_declined(other)
+      and @marks_of(other).any(mark => @marks_of(person).has(mark))
+      and not @namesakes.any(((one, of)) => @person_of[one] == person and @person_of[of] == other)
+  })
+}
+
 fn Firm.contactable(self) -> List<Who> {
-  everyone().filter(
-    person => @person_of[person] == person and not @declined.any(who => @person_of[who] == person)
-  )
+  everyone().filter(person => {
+    @person_of[person] == person and not @has_declined(person) and @lookalikes(person).is_empty()
+  })
+}
+
+fn Firm.edit_entry(edit self, entry: Who, name: Name, email: Email) {
+  body = json.object().put("name", name.typed).put("email", email.typed).finish()
+  (status, person) = (@owner.put("/people/{@ids[entry]}", body).status(), @person_of[entry])
+  expect status == if @has_declined(person) { 409 } else { 200 }
+  if status == 200 {
+    @marks[person] = [name.mark]
+    if email.mark is some(mark) { @marks[person].push(mark) }
+  }
+}
+
+fn Firm.mark_namesake(edit self, entry: Who) {
+  shown = json.parse(@owner.get("/people/{@ids[entry]}").body)
+  person = @person_of[entry]
+  expect @who(shown.at("id").text()) == person
+  expect shown.at("has_declined").bool() == @has_declined(person)
+  if @has_declined(person) { return }
+
+  resembled = shown.at("resembles_declined").opt_text()
+  expect (resembled is none) == @lookalikes(person).is_empty()
+  other = resembled else return
+  expect @lookalikes(person).has(@who(other))
+  body = json.object().put("of", other).finish()
+  expect @owner.post("/people/{@ids[entry]}/namesake", body).status() == 200
+  @namesakes.push((person, @who(other)))
 }
 
 data Suggestion is Json { person: Text, sector: Sector?, experience: List<Kind> }
@@ -156,6 +216,12 @@ fn Firm.act(edit self, action: Action) {
     :declined(who) => {
       decline(@owner, @ids[who])
       @declined.push(who)
+    }
+    :edited(who, name, email) => @edit_entry(who, name, email)
+    :namesake(who) => @mark_namesake(who)
+    :power_cut => {
+      scenarios.power_loss()
+      scenarios.start([])
     }
     :hours_pass => {
       scenarios.wait(13h)
