@@ -133,6 +133,25 @@ test "an entry that looks like someone who declined is held back until that's se
   })
 }
 
+test "no kind of spacing gets a declined name offered again" with scenarios {
+  with_server(() => {
+    owner = log_in("owner")
+    search = add_search(owner)
+    decline(owner, add_person(owner, "Ada De Vries"))
+
+    // Text that's pasted from a page or a mail often has a no-break or an invisible space.
+    spellings = ["Ada\u{a0}De Vries", "Ada\u{3000}De\tVries", "Ada De Vries\u{200b}", "Ada DeVries"]
+
+    for name in spellings {
+      _ = add_starter(owner, search, name)
+      expect owner.get("{search}/next").int_at("calls.size") == 0
+    }
+
+    _ = add_starter(owner, search, "Ida De Vries")
+    expect owner.get("{search}/next?limit=20").int_at("calls.size") == 1
+  })
+}
+
 test "a sector that's dropped leaves the reports, and returns with it wherever it's listed"
     with scenarios {
   with_server(() => {

@@ -27,9 +27,14 @@ pub data Details is Json {
 // What would give away another entry as the same person's. A phone number isn't among them, since
 // colleagues often share one.
 pub fn Details.marks(self) -> List<Text> {
-  name = "name {unicode.name_key(@name).words().list().join(" ")}"
-  email = unicode.name_key(@email)
+  (name, email) = ("name {bare(@name)}", bare(@email))
   if email.is_empty() { [name] } else { [name, "email {email}"] }
+}
+
+// Leaves out case and spacing. Pasted text often has spaces that aren't ASCII, or can't be seen.
+fn bare(text: Str) -> Text {
+  visible = unicode.split_where(text, c => c.is_space() or unicode.is_default_ignorable(c))
+  unicode.name_key(visible.join(""))
 }
 
 // An entry in the firm's directory of people, which all searches share. `person` is the id of the
