@@ -1,6 +1,7 @@
 // Runs generated work through the server and through the model in plain.tests, and compares all
 // that they report.
 import json { Json }
+import random { Rng }
 import server/scenarios { TestClient }
 import ./client { add_person, add_search, decline, log_in, merge, with_server }
 import ./plain { Call, everyone, Kind, Logged, Sector, Who }
@@ -322,4 +323,86 @@ test "the reports agree with a plain model" (actions: Actions) with scenarios {
     var firm = Firm()
     for action in actions { firm.act(action) }
   })
+}
+
+fn one_of<T: Copy>(edit rng: Rng, choices: [T]) -> T { choices[rng.below(choices.size)] }
+
+// Most calls are answered and about ports, so that it comes to be well covered.
+fn likely_call(edit rng: Rng) -> Call {
+  outcome: plain.Outcome = match rng.below(40) {
+    0 => :declined
+    1..=8 => :no_answer
+    else => :answered
+  }
+
+  var named = List<plain.Named>()
+  for _ in 0..if outcome is :no_answer { 0 } else { rng.below(4) } {
+    named.push(plain.Named {
+      person: one_of(edit rng, everyone()),
+      sector: if rng.below(5) == 0 { one_of(edit rng, Sector.all) } else { none },
+      experience: rng.sample(Kind.all, rng.below(3)),
+    })
+  }
+
+  sector: Sector = if rng.below(4) == 0 { :rail } else { :ports }
+  Call { source: one_of(edit rng, everyone()), sector, outcome, named }
+}
+
+fn likely_action(edit rng: Rng) -> Action {
+  (which, who) = (Which(rng.below(6) / 5), one_of(edit rng, everyone()))
+  match rng.below(100) {
+    0 => :merged(who, one_of(edit rng, everyone()))
+    1 => :declined(who)
+    2 => :power_cut
+    3..=4 => :revised(which, one_of(edit rng, Choice.all), one_of(edit rng, Choice.all))
+    5..=8 => :revised(which, :swapped, :both)
+    9..=12 => :edited(who, one_of(edit rng, Name.all), one_of(edit rng, Email.all))
+    13..=16 => :namesake(who)
+    17..=22 => :starter(which, who, rng.sample(Sector.all, rng.below(3)))
+    23..=27 => :corrected(which, rng.below(20), likely_call(edit rng))
+    28..=31 => :deleted(which, rng.below(20))
+    32..=46 => :hours_pass
+    else => :call(which, likely_call(edit rng))
+  }
+}
+
+// Names what's worth checking about the first search as it stands.
+fn Firm.situations(self) -> List<Text> {
+  search = @searches[0]
+  coverage = search.coverage(:ports)
+  ready = search.leads(@contactable(), @hour).filter(lead => not lead.is_resting)
+  var found = [coverage.status] + coverage.shortfalls
+  if Set.of(ready.map(lead => lead.from_circle)).size == 2 { found.push("circle and other leads") }
+  if not @namesakes.is_empty() { found.push("namesake") }
+  found + ready.map(lead => search.question(lead, @contactable()).0)
+}
+
+const with_lookalike: List<Action> = [
+  :edited(6, :ada, :blank),
+  :edited(7, :ada_spaced, :cfo),
+  :declined(7),
+]
+
+// Generated actions are too few and too even to explore a sector.
+test "the reports agree with the model through long searches" with scenarios {
+  set_time_limit(5m)
+  var reached = Set<Text>()
+  for seed in 0..20 {
+    with_server(() => {
+      var firm = Firm(), rng = random.new(u64(seed))
+      if seed % 2 == 1 {
+        for action in with_lookalike { firm.act(action) }
+      }
+
+      for _ in 0..80 {
+        firm.act(likely_action(edit rng))
+        reached.extend(firm.situations())
+      }
+    })
+  }
+
+  statuses = ["unexplored", "partly_covered", "well_covered"]
+  shortfalls = ["few_sources", "few_names", "many_unheard", "single_chain", "little_overlap"]
+  others = ["open", "fill_gap", "leave_circle", "circle and other leads", "namesake"]
+  for situation in statuses[..] + shortfalls + others { expect reached.has(situation) }
 }
