@@ -22,12 +22,24 @@ spec fn was_named(calls: [Call], person: Str) -> Bool {
   any call in calls { names(call, person) }
 }
 
+spec fn takes_part(call: Call, person: Str) -> Bool {
+  names(call, person) or (call.source == person and names_anyone(call))
+}
+
+// NOTES.md's definition. Find the first call in which this person gave a name or was named. If they
+// gave one, they began a chain, and otherwise they're in the chain of whoever named them.
+pub spec fn traced(calls: [Call], person: Str) -> Text {
+  at = calls.find_where(call => takes_part(call, person)) else return person
+  if calls[at].source == person { person } else { traced(calls[..at], calls[at].source) }
+}
+
 // Returns the chain of everyone who has named someone else, or has been named. A person joins the
 // chain of whoever names them first, unless they have already begun their own by giving names.
 //
 // Chains don't fuse when they meet. In a field that's well explored everyone names everyone, and
 // that would leave it with a single chain.
 pub fn of(calls: [Call]) -> Map<Text, Text> {
+  claim every person: Text { (result.get(person) else person) == traced(calls, person) }
   claim every first: Text {
     if all_lead_back_to(calls, first) {
       every _, chain in result { chain == first }
@@ -37,18 +49,52 @@ pub fn of(calls: [Call]) -> Map<Text, Text> {
   var chains = Map<Text, Text>()
   for at, call in calls {
     invariant every person: Text {
-      if was_named(calls[..at], person) { chains.has(person) }
+      chains.has(person) == any earlier in calls[..at] { takes_part(earlier, person) }
     }
 
-    if not call.gave_a_name() { continue }
-    chain: Text = chains.get(call.source) else call.source
-    chains[call.source] = chain
-    for done, named in call.suggestions {
-      invariant every earlier in call.suggestions[..done] { chains.has(earlier.person) }
-
-      if not chains.has(named.person) { chains[named.person] = chain }
+    invariant every person: Text {
+      (chains.get(person) else person) == traced(calls[..at], person)
     }
+
+    invariant every first: Text {
+      if all_lead_back_to(calls, first) {
+        every _, chain in chains { chain == first }
+      }
+    }
+
+    proof one_more_call(calls, at)
+    if call.gave_a_name() { add_call(edit chains, call) }
   }
 
   chains
+}
+
+fn add_call(edit chains: Map<Text, Text>, call: Call) {
+  claim every person: Text {
+    chains.get(person)
+      == if (old chains).has(person) {
+        (old chains).get(person)
+      } else if person == call.source or names(call, person) {
+        some((old chains).get(call.source) else call.source)
+      } else {
+        none
+      }
+  }
+
+  chain: Text = chains.get(call.source) else call.source
+  chains[call.source] = chain
+  for named in call.suggestions {
+    if not chains.has(named.person) { chains[named.person] = chain }
+  }
+}
+
+proof fn one_more_call(calls: [Call], at: Int) {
+  require 0 <= at < calls.size
+  claim every person: Text {
+    is_new = every earlier in calls[..at] { not takes_part(earlier, person) }
+    traced(calls[..at + 1], person) == traced(
+      calls[..at],
+      if is_new and names(calls[at], person) { calls[at].source } else { person },
+    )
+  }
 }

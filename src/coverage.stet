@@ -1,9 +1,9 @@
 // How much of a sector has been explored, judging by how often the same names come up.
 import json { Json }
 import ./chains
-import ./fieldwork { Fieldwork }
-import ./places
-import ./referrals { Referral }
+import ./fieldwork { Call, Fieldwork }
+import ./places { Place }
+import ./referrals { named_in, Referral }
 
 // NOTES.md has the open question about these figures.
 pub const enough_sources = 5
@@ -33,6 +33,15 @@ pub data Coverage is Json {
   estimate: Estimate?,
 }
 
+// Whether everyone who gave a name in this sector traces back to the same person.
+spec fn has_one_chain(calls: [Call], sector: Int) -> Bool {
+  any first: Text {
+    every source: Text, person: Text {
+      if named_in(calls, sector, source, person) { chains.traced(calls, source) == first }
+    }
+  }
+}
+
 // Returns each sector's coverage, in the search's order.
 pub fn report(work: Fieldwork) -> List<Coverage> {
   claim result.map(found => found.sector) == work.sectors
@@ -44,20 +53,22 @@ pub fn report(work: Fieldwork) -> List<Coverage> {
     }
   }
 
-  // Nor can a sector borrow a second chain from another sector.
+  // However many chains the search has, a sector isn't covered if its own names all came from one.
   claim every sector, found in result {
-    if found.status is :well_covered {
-      referrals.has_two_chains(referrals.of(work).filter(referral => referral.sector == sector))
-    }
+    if found.status is :well_covered { not has_one_chain(work.calls, sector) }
   }
 
   all = referrals.of(work)
-  places.all(work.sectors)
-    .map(sector => assess(work.sectors[sector], all.filter(referral => referral.sector == sector)))
+  places.all(work.sectors).map(sector => assess(work, sector, referrals.in_sector(all, sector)))
 }
 
-fn assess(sector: Str, heard: [Referral]) -> Coverage {
+fn assess(work: Fieldwork, sector: Place, heard: [Referral]) -> Coverage {
+  proved require referrals.is_all_heard_in(heard, work.calls, sector)
   claim if result.status is :well_covered { referrals.has_two_chains(heard) }
+  claim if result.status is :well_covered { not has_one_chain(work.calls, sector) }
+
+  prove every one in heard { named_in(work.calls, sector, one.source, one.person) }
+  prove if has_one_chain(work.calls, sector) { not referrals.has_two_chains(heard) }
 
   counts = tally(heard)
   missing = shortfalls(counts)
@@ -69,7 +80,13 @@ fn assess(sector: Str, heard: [Referral]) -> Coverage {
     :partly_covered
   }
 
-  Coverage { sector, status, shortfalls: missing, tally: counts, estimate: estimate(counts) }
+  Coverage {
+    sector: work.sectors[sector],
+    status,
+    shortfalls: missing,
+    tally: counts,
+    estimate: estimate(counts),
+  }
 }
 
 fn tally(heard: [Referral]) -> Tally {

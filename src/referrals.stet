@@ -22,10 +22,31 @@ pub spec fn has_pair(referrals: [Referral], source: Str, person: Str) -> Bool {
   any referral in referrals { referral.source == source and referral.person == person }
 }
 
+// The same, in one sector.
+pub spec fn named_in(calls: [Call], sector: Int, source: Str, person: Str) -> Bool {
+  any call in calls { names_in(call, sector, source, person) }
+}
+
+spec fn names_in(call: Call, sector: Int, source: Str, person: Str) -> Bool {
+  source != person and call.source == source and any named in call.suggestions {
+    named.person == person and named.sector is some(place) and place == sector
+  }
+}
+
+pub spec fn has_pair_in(referrals: [Referral], sector: Int, source: Str, person: Str) -> Bool {
+  any referral in referrals {
+    referral.sector == sector and referral.source == source and referral.person == person
+  }
+}
+
 // Leaves out people who name themselves, as a merge can reveal, and sectors that were dropped.
 pub fn of(work: Fieldwork) -> List<Referral> {
   claim every source: Text, person: Text {
     has_pair(result, source, person) == recommended(work.calls, source, person)
+  }
+
+  claim every sector: Place, source: Text, person: Text {
+    has_pair_in(result, sector, source, person) == named_in(work.calls, sector, source, person)
   }
 
   claim every first: Text {
@@ -33,6 +54,8 @@ pub fn of(work: Fieldwork) -> List<Referral> {
       every referral in result { referral.chain == first }
     }
   }
+
+  claim every referral in result { referral.chain == chains.traced(work.calls, referral.source) }
 
   chain_of = chains.of(work.calls)
   var found = List<Referral>()
@@ -50,7 +73,11 @@ fn in_call(call: Call, chain: Str) -> List<Referral> {
     has_pair(result, source, person) == recommended_in(call, source, person)
   }
 
-  claim every referral in result { referral.chain == chain }
+  claim every sector: Place, source: Text, person: Text {
+    has_pair_in(result, sector, source, person) == names_in(call, sector, source, person)
+  }
+
+  claim every referral in result { referral.source == call.source and referral.chain == chain }
 
   call.suggestions.filter_map(named => {
     if named.person == call.source { return none }
@@ -62,6 +89,23 @@ fn in_call(call: Call, chain: Str) -> List<Referral> {
       experience: named.experience,
     }
   })
+}
+
+// Whether `heard` is just what the calls said about a sector, with each source's true chain.
+pub spec fn is_all_heard_in(heard: [Referral], calls: [Call], sector: Int) -> Bool {
+  (every referral in heard { referral.chain == chains.traced(calls, referral.source) })
+    and every source: Text, person: Text {
+      has_pair(heard, source, person) == named_in(calls, sector, source, person)
+    }
+}
+
+pub fn in_sector(referrals: [Referral], sector: Place) -> List<Referral> {
+  claim every referral in result { referrals.has(referral) }
+  claim every source: Text, person: Text {
+    has_pair(result, source, person) == has_pair_in(referrals, sector, source, person)
+  }
+
+  referrals.filter(referral => referral.sector == sector)
 }
 
 // Returns each person who was named, in the order that they were first heard, with their referrals.
