@@ -22,6 +22,9 @@ pub data Advice {
 
 pub fn advise(work: Fieldwork, now: Moment, limit: Size) -> Advice {
   claim every step in result.steps { work.contactable.has(step.lead.person) }
+  claim every step in result.steps {
+    step.lead.recommendations == referrals.recommendations(work.calls, step.lead.person)
+  }
 
   report = coverage.report(work)
   open_sectors =

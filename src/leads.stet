@@ -46,6 +46,9 @@ fn histories(calls: [Call]) -> Map<Text, History> {
 // Returns the leads in these sectors: the starting sources, and then the rest as they were heard.
 pub fn find(work: Fieldwork, sectors: [Place]) -> List<Lead> {
   claim every lead in result { work.contactable.has(lead.person) }
+  claim every lead in result {
+    lead.recommendations == referrals.recommendations(work.calls, lead.person)
+  }
 
   heard = referrals.of(work)
   var known = Set<(Text, Place)>()
@@ -72,6 +75,7 @@ pub fn find(work: Fieldwork, sectors: [Place]) -> List<Lead> {
       Set<Text>()
     }
 
+    proof referrals.each_counts_once(sources, work.calls, person)
     found.push(Lead {
       person,
       sector,

@@ -1,11 +1,30 @@
 // Who recommended whom.
 import ./chains
+import ./counting
 import ./fieldwork { Call, Fieldwork }
 import ./places { Place, Places }
 
 // One time that a source named someone else. There may be many for the same two people. `chain` is
 // the source's.
 pub data Referral { source: Text, chain: Text, person: Text, sector: Place, experience: Places }
+
+// Each person who was called or named, once. The claims count people by going through this list.
+pub spec fn everyone(calls: [Call]) -> [Text] {
+  opaque
+
+  claim result.all_distinct(person => person)
+  claim every call in calls {
+    result.has(call.source) and every named in call.suggestions { result.has(named.person) }
+  }
+
+  all = calls.flat_map(call => [call.source] + call.suggestions.map(named => named.person))
+  SpecSet.of(all).keys()
+}
+
+// How many different people recommended this one.
+pub spec fn recommendations(calls: [Call], person: Str) -> Int {
+  everyone(calls).count(source => recommended(calls, source, person))
+}
 
 // Whether `source` named someone else, `person`, in any call and in a sector that's still wanted.
 pub spec fn recommended(calls: [Call], source: Str, person: Str) -> Bool {
@@ -116,6 +135,8 @@ pub fn by_person(referrals: [Referral]) -> Map<Text, List<Referral>> {
     }
   }
 
+  claim every referral in referrals { result.has(referral.person) }
+
   referrals.group_by(referral => referral.person)
 }
 
@@ -125,6 +146,13 @@ pub fn sources(referrals: [Referral]) -> Set<Text> {
   }
 
   Set.of(referrals.map(referral => referral.source))
+}
+
+pub proof fn each_counts_once(sources: Set<Text>, calls: [Call], person: Str) {
+  require every source: Text { sources.has(source) == recommended(calls, source, person) }
+  claim sources.size == recommendations(calls, person)
+
+  counting.size_of_set(sources, everyone(calls), source => recommended(calls, source, person))
 }
 
 pub spec fn has_two_chains(referrals: [Referral]) -> Bool {

@@ -60,6 +60,12 @@ fn show_next(_: SignedIn<Text>, request: Request, id: Str, wanted: HowMany) -> A
 }
 
 fn next_calls(state: State, id: Str, now: Moment, limit: StepCount) -> AdviceView {
+  claim if succeeds {
+    every call in result.calls {
+      call.recommendations == referrals.recommendations(load(state, id).calls, call.source.id)
+    }
+  }
+
   work = load(state, id)
   Advice { steps, resting, needs_new_sources, is_finished } = guide.advise(work, now, limit)
   var calls = List<StepView>()
@@ -94,11 +100,18 @@ fn show_candidates(_: SignedIn<Text>, request: Request, id: Str, window: Window)
 }
 
 fn candidate_list(state: State, id: Str, window: Window) -> CandidateList {
+  claim if succeeds {
+    every listed in result.candidates {
+      listed.recommendations == referrals.recommendations(load(state, id).calls, listed.person.id)
+    }
+  }
+
   work = load(state, id)
   ranked = candidates.ranked(work)
   var views = List<CandidateView>()
   for candidate in ranked[min(window.skip, ranked.size)..].first_items(window.limit) {
     Candidate { person, recommended_by, chains, sectors, experience } = candidate
+    proof referrals.each_counts_once(recommended_by, work.calls, person)
     views.push(CandidateView {
       person: offer(state, person),
       recommendations: recommended_by.size,

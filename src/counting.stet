@@ -1,0 +1,23 @@
+// Lemmas for showing that the code counts each person once. The claims count over a list that has
+// everyone once, and the code counts the members of a Set or a Map.
+
+pub proof fn same_people(found: [Text], everyone: [Text], test: fn(Text) -> Bool) {
+  require found.all_distinct(person => person), everyone.all_distinct(person => person)
+  require every person in found { everyone.has(person) }
+  require every person in everyone { found.has(person) or not test(person) }
+  claim found.count(test) == everyone.count(test)
+
+  prove found.filter(test).all_distinct(person => person)
+  prove everyone.filter(test).all_distinct(person => person)
+
+  pigeonhole(found.filter(test), person => person, everyone.filter(test))
+  pigeonhole(everyone.filter(test), person => person, found.filter(test))
+}
+
+pub proof fn size_of_set(found: Set<Text>, everyone: [Text], test: fn(Text) -> Bool) {
+  require everyone.all_distinct(person => person)
+  require every person: Text { found.has(person) == (everyone.has(person) and test(person)) }
+  claim found.size == everyone.count(test)
+
+  same_people(found.keys(), everyone, test)
+}
