@@ -21,3 +21,18 @@ pub proof fn size_of_set(found: Set<Text>, everyone: [Text], test: fn(Text) -> B
 
   same_people(found.keys(), everyone, test)
 }
+
+pub proof fn in_step(
+  counts: [Size],
+  passes: fn(Size) -> Bool,
+  people: [Text],
+  test: fn(Text) -> Bool,
+) {
+  require counts.size == people.size
+  require every at, person in people { passes(counts[at]) == test(person) }
+  claim counts.count(passes) == people.count(test)
+
+  if people.size > 0 {
+    in_step(counts[..counts.size - 1], passes, people[..people.size - 1], test)
+  }
+}

@@ -1,9 +1,12 @@
 // How much of a sector has been explored, judging by how often the same names come up.
+part proofs/coverage
+
 import json { Json }
 import ./chains
+import ./counting
 import ./fieldwork { Call, Fieldwork }
 import ./places { Place }
-import ./referrals { named_in, Referral }
+import ./referrals { everyone, named_in, Referral }
 
 // NOTES.md has the open question about these figures.
 pub const enough_sources = 5
@@ -42,9 +45,41 @@ spec fn has_one_chain(calls: [Call], sector: Int) -> Bool {
   }
 }
 
+// How many different people named this one in a sector.
+spec fn times_heard(calls: [Call], sector: Int, person: Str) -> Int {
+  everyone(calls).count(source => named_in(calls, sector, source, person))
+}
+
+spec fn gave_names(calls: [Call], sector: Int, source: Str) -> Bool {
+  any person in everyone(calls) { named_in(calls, sector, source, person) }
+}
+
+spec fn is_heard_across_chains(calls: [Call], sector: Int, person: Str) -> Bool {
+  any one in everyone(calls) {
+    any other in everyone(calls) {
+      named_in(calls, sector, one, person)
+        and named_in(calls, sector, other, person)
+        and chains.traced(calls, one) != chains.traced(calls, other)
+    }
+  }
+}
+
+// Each figure is a count of people, so no repeat of a call or of a name can change it.
+spec fn Tally.is_right(self, calls: [Call], sector: Int) -> Bool {
+  people = everyone(calls)
+  @sources == people.count(source => gave_names(calls, sector, source))
+    and @names == people.count(person => times_heard(calls, sector, person) > 0)
+    and @heard_once == people.count(person => times_heard(calls, sector, person) == 1)
+    and @heard_twice == people.count(person => times_heard(calls, sector, person) == 2)
+    and @heard_across_chains
+      == people.count(person => is_heard_across_chains(calls, sector, person))
+}
+
 // Returns each sector's coverage, in the search's order.
 pub fn report(work: Fieldwork) -> List<Coverage> {
   claim result.map(found => found.sector) == work.sectors
+
+  claim every sector, found in result { found.tally.is_right(work.calls, sector) }
 
   // Calls that all lead back to one person cover nothing, whatever was said in them.
   claim every first: Text {
@@ -64,13 +99,14 @@ pub fn report(work: Fieldwork) -> List<Coverage> {
 
 fn assess(work: Fieldwork, sector: Place, heard: [Referral]) -> Coverage {
   proved require referrals.is_all_heard_in(heard, work.calls, sector)
+  claim result.tally.is_right(work.calls, sector)
   claim if result.status is :well_covered { referrals.has_two_chains(heard) }
   claim if result.status is :well_covered { not has_one_chain(work.calls, sector) }
 
   prove every one in heard { named_in(work.calls, sector, one.source, one.person) }
   prove if has_one_chain(work.calls, sector) { not referrals.has_two_chains(heard) }
 
-  counts = tally(heard)
+  counts = tally(work, sector, heard)
   missing = shortfalls(counts)
   status: Status = if counts.names == 0 {
     :unexplored
@@ -89,16 +125,42 @@ fn assess(work: Fieldwork, sector: Place, heard: [Referral]) -> Coverage {
   }
 }
 
-fn tally(heard: [Referral]) -> Tally {
-  names = referrals.by_person(heard).values()
-  times_heard = names.map(theirs => referrals.sources(theirs).size)
+// Only the proof reads `work` and `sector`.
+fn tally(work: Fieldwork, sector: Place, heard: [Referral]) -> Tally {
+  proved require referrals.is_all_heard_in(heard, work.calls, sector)
+  claim result.is_right(work.calls, sector)
+  claim (result.chains == 0) == heard.is_empty() and (result.names == 0) == heard.is_empty()
+  claim if result.chains >= 2 { referrals.has_two_chains(heard) }
+
+  (sources, named) = (referrals.sources(heard), referrals.by_person(heard))
+  names = named.values()
+  times = names.map(theirs => referrals.sources(theirs).size)
+  chain_counts = names.map(theirs => referrals.count_chains(theirs))
+  spec calls = work.calls
+  spec keys = named.keys()
+
+  proof sources_add_up(sources, heard, calls, sector)
+  prove every at, person in keys { times[at] == times_heard(calls, sector, person) } by {
+    times_add_up(referrals.sources(names[at]), calls, sector, person)
+  }
+
+  prove every at, person in keys {
+    (chain_counts[at] >= 2) == is_heard_across_chains(calls, sector, person)
+  } by {
+    chains_cross(names[at], heard, calls, sector, person)
+  }
+
+  prove keys.all_distinct(person => person)
+  prove every person: Text { keys.has(person) == named.has(person) }
+  prove every person: Text { keys.has(person) == heard.any(one => one.person == person) }
+  proof names_add_up(keys, times, chain_counts, heard, calls, sector)
   Tally {
-    sources: referrals.sources(heard).size,
+    sources: sources.size,
     chains: referrals.count_chains(heard),
     names: names.size,
-    heard_once: times_heard.count(times => times == 1),
-    heard_twice: times_heard.count(times => times == 2),
-    heard_across_chains: names.count(theirs => referrals.count_chains(theirs) >= 2),
+    heard_once: times.count(count => count == 1),
+    heard_twice: times.count(count => count == 2),
+    heard_across_chains: chain_counts.count(count => count >= 2),
   }
 }
 

@@ -135,7 +135,13 @@ pub fn by_person(referrals: [Referral]) -> Map<Text, List<Referral>> {
     }
   }
 
-  claim every referral in referrals { result.has(referral.person) }
+  claim every person: Text {
+    result.has(person) == referrals.any(referral => referral.person == person)
+  }
+
+  claim every person, theirs in result {
+    theirs == referrals.filter(referral => referral.person == person)
+  }
 
   referrals.group_by(referral => referral.person)
 }
@@ -163,7 +169,7 @@ pub spec fn has_two_chains(referrals: [Referral]) -> Bool {
 
 pub fn count_chains(referrals: [Referral]) -> Size {
   claim (result == 0) == referrals.is_empty()
-  claim if result >= 2 { has_two_chains(referrals) }
+  claim (result >= 2) == has_two_chains(referrals)
 
   Set.of(referrals.map(referral => referral.chain)).size
 }

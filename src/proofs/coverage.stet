@@ -1,0 +1,113 @@
+// Shows that what `tally` counts, in its Sets and Maps, is what `Tally.is_right` counts in the
+// calls.
+part of coverage
+
+proof fn sources_add_up(sources: Set<Text>, heard: [Referral], calls: [Call], sector: Int) {
+  require referrals.is_all_heard_in(heard, calls, sector)
+  require every source: Text {
+    sources.has(source) == heard.any(one => one.source == source)
+  }
+
+  claim sources.size == everyone(calls).count(source => gave_names(calls, sector, source))
+
+  prove every one in heard { named_in(calls, sector, one.source, one.person) }
+  prove every one in heard {
+    everyone(calls).has(one.source) and everyone(calls).has(one.person)
+  }
+
+  counting.size_of_set(sources, everyone(calls), source => gave_names(calls, sector, source))
+}
+
+proof fn times_add_up(sources: Set<Text>, calls: [Call], sector: Int, person: Str) {
+  require every source: Text {
+    sources.has(source) == named_in(calls, sector, source, person)
+  }
+
+  claim sources.size == times_heard(calls, sector, person)
+
+  counting.size_of_set(sources, everyone(calls), source => named_in(calls, sector, source, person))
+}
+
+proof fn chains_cross(
+  theirs: [Referral],
+  heard: [Referral],
+  calls: [Call],
+  sector: Int,
+  person: Str,
+) {
+  require referrals.is_all_heard_in(heard, calls, sector)
+  require every one in theirs { heard.has(one) and one.person == person }
+  require every one in heard { one.person != person or theirs.has(one) }
+  claim referrals.has_two_chains(theirs) == is_heard_across_chains(calls, sector, person)
+
+  prove every one in theirs { named_in(calls, sector, one.source, person) }
+  prove every one in theirs {
+    everyone(calls).has(one.source) and one.chain == chains.traced(calls, one.source)
+  }
+}
+
+proof fn names_add_up(
+  names: [Text],
+  times: [Size],
+  chain_counts: [Size],
+  heard: [Referral],
+  calls: [Call],
+  sector: Int,
+) {
+  require referrals.is_all_heard_in(heard, calls, sector)
+  require names.all_distinct(person => person)
+  require every person: Text { names.has(person) == heard.any(one => one.person == person) }
+  require times.size == names.size and chain_counts.size == names.size
+  require every at, person in names { times[at] == times_heard(calls, sector, person) }
+  require every at, person in names {
+    (chain_counts[at] >= 2) == is_heard_across_chains(calls, sector, person)
+  }
+
+  claim names.size == everyone(calls).count(person => times_heard(calls, sector, person) > 0)
+  claim times.count(count => count == 1)
+    == everyone(calls).count(person => times_heard(calls, sector, person) == 1)
+  claim times.count(count => count == 2)
+    == everyone(calls).count(person => times_heard(calls, sector, person) == 2)
+  claim chain_counts.count(count => count >= 2)
+    == everyone(calls).count(person => is_heard_across_chains(calls, sector, person))
+
+  people = everyone(calls)
+  prove every one in heard { named_in(calls, sector, one.source, one.person) }
+  prove every one in heard { people.has(one.source) and people.has(one.person) }
+  prove every one in heard { times_heard(calls, sector, one.person) > 0 }
+  prove every person in names {
+    people.has(person) and times_heard(calls, sector, person) > 0
+  }
+
+  prove every person in people {
+    names.has(person) or every source in people { not named_in(calls, sector, source, person) }
+  }
+
+  prove every person in people { names.has(person) or times_heard(calls, sector, person) == 0 }
+  prove every person in people {
+    names.has(person) or not is_heard_across_chains(calls, sector, person)
+  }
+
+  counting.same_people(names, people, person => times_heard(calls, sector, person) > 0)
+  counting.same_people(names, people, person => times_heard(calls, sector, person) == 1)
+  counting.same_people(names, people, person => times_heard(calls, sector, person) == 2)
+  counting.same_people(names, people, person => is_heard_across_chains(calls, sector, person))
+  counting.in_step(
+    times,
+    count => count == 1,
+    names,
+    person => times_heard(calls, sector, person) == 1,
+  )
+  counting.in_step(
+    times,
+    count => count == 2,
+    names,
+    person => times_heard(calls, sector, person) == 2,
+  )
+  counting.in_step(
+    chain_counts,
+    count => count >= 2,
+    names,
+    person => is_heard_across_chains(calls, sector, person),
+  )
+}
