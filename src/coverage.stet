@@ -75,11 +75,21 @@ spec fn Tally.is_right(self, calls: [Call], sector: Int) -> Bool {
       == people.count(person => is_heard_across_chains(calls, sector, person))
 }
 
+// NOTES.md's figures, written out again so that a slip in the code's own can't change them. 80%
+// have been heard if the estimate of those unheard is at most a quarter of those heard.
+spec fn Tally.is_enough(self) -> Bool {
+  @sources >= 5
+    and @names >= 5
+    and @heard_once * (@heard_once - 1) <= (@names / 4) * 2 * (@heard_twice + 1)
+    and 2 * @heard_across_chains >= @names
+}
+
 // Returns each sector's coverage, in the search's order.
 pub fn report(work: Fieldwork) -> List<Coverage> {
   claim result.map(found => found.sector) == work.sectors
 
   claim every sector, found in result { found.tally.is_right(work.calls, sector) }
+  claim every found in result { (found.status is :well_covered) == found.tally.is_enough() }
 
   // Calls that all lead back to one person cover nothing, whatever was said in them.
   claim every first: Text {
@@ -100,6 +110,7 @@ pub fn report(work: Fieldwork) -> List<Coverage> {
 fn assess(work: Fieldwork, sector: Place, heard: [Referral]) -> Coverage {
   proved require referrals.is_all_heard_in(heard, work.calls, sector)
   claim result.tally.is_right(work.calls, sector)
+  claim (result.status is :well_covered) == result.tally.is_enough()
   claim if result.status is :well_covered { referrals.has_two_chains(heard) }
   claim if result.status is :well_covered { not has_one_chain(work.calls, sector) }
 
@@ -130,6 +141,7 @@ fn tally(work: Fieldwork, sector: Place, heard: [Referral]) -> Tally {
   proved require referrals.is_all_heard_in(heard, work.calls, sector)
   claim result.is_right(work.calls, sector)
   claim (result.chains == 0) == heard.is_empty() and (result.names == 0) == heard.is_empty()
+  claim if result.heard_across_chains > 0 { result.chains >= 2 }
   claim if result.chains >= 2 { referrals.has_two_chains(heard) }
 
   (sources, named) = (referrals.sources(heard), referrals.by_person(heard))
@@ -168,6 +180,14 @@ fn tally(work: Fieldwork, sector: Place, heard: [Referral]) -> Tally {
 // twice, mean that many more haven't been heard at all. Both figures are rounded toward caution.
 // There's no estimate until two sources have had the chance to repeat each other.
 fn estimate(counts: Tally) -> Estimate? {
+  claim (result is none) == (counts.sources < 2 or counts.names == 0)
+  claim if result is some(found) {
+    pairs = counts.heard_once * (counts.heard_once - 1)
+    share = 2 * (counts.heard_twice + 1)
+    (found.unheard_names - 1) * share < pairs <= found.unheard_names * share
+      and (found.percent_heard >= 80) == (pairs <= (counts.names / 4) * share)
+  }
+
   if counts.sources < 2 or counts.names == 0 { return none }
   once: Int = counts.heard_once
   unheard_names = (once * (once - 1)).ceil_div(2 * (counts.heard_twice + 1))
@@ -175,6 +195,8 @@ fn estimate(counts: Tally) -> Estimate? {
 }
 
 fn shortfalls(counts: Tally) -> List<Shortfall> {
+  claim result.is_empty() == (counts.is_enough() and counts.chains != 1)
+
   Shortfall.all.filter(shortfall => falls_short(counts, shortfall))
 }
 
