@@ -1,6 +1,6 @@
 // Chooses whom to call next, and what to ask.
 import json { Json }
-import ./coverage
+import ./coverage { Coverage }
 import ./fieldwork { Fieldwork }
 import ./leads { Lead }
 import ./places { Place, Places }
@@ -20,25 +20,39 @@ pub data Advice {
   is_finished: Bool,
 }
 
+spec fn ready_leads(work: Fieldwork, now: Moment) -> [Lead] {
+  leads.find(work, still_open(work, coverage.report(work))).filter(lead => not lead.is_resting(now))
+}
+
+// Whether `picked` only has a circle's lead after everyone else who's `ready`, and only falls short
+// of the limit if nobody is left.
+spec fn is_fair_pick(picked: [Lead], ready: [Lead], limit: Int) -> Bool {
+  (every lead in picked { ready.has(lead) })
+    and leads.has_circles_last(picked)
+    and every lead in ready {
+      picked.any(one => one.person == lead.person and (lead.from_circle or not one.from_circle))
+        or (picked.size == limit and (lead.from_circle or picked.all(one => not one.from_circle)))
+    }
+}
+
 pub fn advise(work: Fieldwork, now: Moment, limit: Size) -> Advice {
   claim every step in result.steps { work.contactable.has(step.lead.person) }
   claim every step in result.steps {
     step.lead.recommendations == referrals.recommendations(work.calls, step.lead.person)
   }
 
+  claim is_fair_pick(result.steps.map(step => step.lead), ready_leads(work, now), limit)
+
   report = coverage.report(work)
-  open_sectors =
-    places.all(work.sectors).filter(sector => report[sector].status is not :well_covered)
+  open_sectors = still_open(work, report)
   all = leads.find(work, open_sectors)
   ready = leads.in_order(all.filter(lead => not lead.is_resting(now)), work, report)
   heard = referrals.of(work)
 
-  var steps = List<Step>()
-  for lead in ready {
-    if steps.size == limit { break }
-    if steps.any(step => step.lead.person == lead.person) { continue }
-    steps.push(Step { lead, question: question_for(lead, work, heard) })
-  }
+  picked = first_of_each(ready, limit)
+  steps = picked.map(lead => Step { lead, question: question_for(lead, work, heard) })
+  prove steps.map(step => step.lead) == picked
+  prove is_fair_pick(picked, ready_leads(work, now), limit)
 
   Advice {
     steps,
@@ -48,6 +62,27 @@ pub fn advise(work: Fieldwork, now: Moment, limit: Size) -> Advice {
       .map(sector => work.sectors[sector]),
     is_finished: open_sectors.is_empty(),
   }
+}
+
+fn still_open(work: Fieldwork, report: [Coverage]) -> List<Place> {
+  places.all(work.sectors).filter(sector => report[sector].status is not :well_covered)
+}
+
+// Takes each person's best lead, up to the limit.
+fn first_of_each(ranked: [Lead], limit: Size) -> List<Lead> {
+  proved require leads.has_circles_last(ranked)
+  claim is_fair_pick(result, ranked, limit)
+
+  var picked = List<Lead>()
+  for done, lead in ranked {
+    invariant every earlier in ranked[..done] { picked.any(one => one.person == earlier.person) }
+    invariant every one in picked { ranked[..done].has(one) }
+
+    if picked.size == limit { break }
+    if not picked.any(one => one.person == lead.person) { picked.push(lead) }
+  }
+
+  picked
 }
 
 // True if nobody is left to ask, or if all who have been or could be asked are in one chain.

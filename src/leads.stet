@@ -90,14 +90,19 @@ pub fn find(work: Fieldwork, sectors: [Place]) -> List<Lead> {
   found
 }
 
+pub spec fn has_circles_last(leads: [Lead]) -> Bool {
+  every later in 0..leads.size {
+    every earlier in 0..later { leads[later].from_circle or not leads[earlier].from_circle }
+  }
+}
+
 // Puts the leads that are likeliest to open new ground first. Those from circles come last. Before
 // that it goes by the sector that's least explored, by who has missed the fewest calls, by the
 // chain that has said the least about that sector, and by who is least well known.
 pub fn in_order(leads: [Lead], work: Fieldwork, report: [Coverage]) -> List<Lead> {
   claim every lead in result { leads.has(lead) }
-  claim if leads.any(lead => not lead.from_circle) {
-    result.first() is some(first) and not first.from_circle
-  }
+  claim every lead in leads { result.has(lead) }
+  claim has_circles_last(result)
 
   chain_of = chains.of(work.calls)
   var conversations = Map<(Place, Text), Int>()

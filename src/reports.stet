@@ -66,6 +66,14 @@ fn next_calls(state: State, id: Str, now: Moment, limit: StepCount) -> AdviceVie
     }
   }
 
+  // It's the guide's own list, in the guide's order.
+  claim if succeeds {
+    chosen = guide.advise(load(state, id), now, limit).steps
+    result.calls.size == chosen.size and every at, call in result.calls {
+      call.source.id == chosen[at].lead.person and call.from_circle == chosen[at].lead.from_circle
+    }
+  }
+
   work = load(state, id)
   Advice { steps, resting, needs_new_sources, is_finished } = guide.advise(work, now, limit)
   var calls = List<StepView>()
