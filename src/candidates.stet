@@ -16,6 +16,15 @@ pub data Candidate {
 pub fn ranked(work: Fieldwork) -> List<Candidate> {
   claim every candidate in result { work.contactable.has(candidate.person) }
 
+  claim result.all_distinct(candidate => candidate.person)
+
+  // Nobody who was said to have some of the experience is left out.
+  claim every person in work.contactable {
+    if referrals.is_credited(work.calls, person) {
+      result.any(candidate => candidate.person == person)
+    }
+  }
+
   // They're a set, so each source counts once.
   claim every candidate in result {
     every source: Text {
@@ -25,10 +34,21 @@ pub fn ranked(work: Fieldwork) -> List<Candidate> {
   }
 
   var found = List<Candidate>()
-  for person, theirs in referrals.by_person(referrals.of(work)) {
+  named = referrals.by_person(referrals.of(work))
+  for person, theirs in named {
+    invariant found.all_distinct(candidate => candidate.person)
+    invariant every candidate in found { not _rest.has(candidate.person) }
+    invariant every other, others in named {
+      if not _rest.has(other)
+          and work.contactable.has(other)
+          and others.any(one => not one.experience.is_empty()) {
+        found.any(candidate => candidate.person == other)
+      }
+    }
+
     if not work.contactable.has(person) { continue }
     candidate = describe(person, theirs)
-    if candidate.experience.count() > 0 { found.push(candidate) }
+    if not candidate.experience.is_empty() { found.push(candidate) }
   }
 
   found.sorted_by(
@@ -38,6 +58,7 @@ pub fn ranked(work: Fieldwork) -> List<Candidate> {
 
 fn describe(person: Str, theirs: [Referral]) -> Candidate {
   claim result.person == person
+  claim result.experience.is_empty() == theirs.all(referral => referral.experience.is_empty())
   claim every source: Text {
     result.recommended_by.has(source) == theirs.any(referral => referral.source == source)
   }

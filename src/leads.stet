@@ -4,7 +4,7 @@ import ./circles
 import ./coverage { Coverage, enough_sources }
 import ./fieldwork { Call, Fieldwork }
 import ./places { Place, Places }
-import ./referrals
+import ./referrals { Referral }
 
 const rest_between_calls = 24h
 const max_unanswered = 3
@@ -28,6 +28,8 @@ pub fn Lead.is_resting(self, now: Moment) -> Bool {
 }
 
 fn histories(calls: [Call]) -> Map<Text, History> {
+  claim every person, _ in result { calls.any(call => call.source == person) }
+
   var found = Map<Text, History>()
   for call in calls {
     edit history = found.get_or_insert(call.source, History {})
@@ -43,6 +45,11 @@ fn histories(calls: [Call]) -> Map<Text, History> {
   found
 }
 
+spec fn is_known_in(work: Fieldwork, sector: Place, person: Str) -> Bool {
+  work.starters.any(starter => starter.person == person and starter.sectors.has(sector))
+    or any source: Text { referrals.named_in(work.calls, sector, source, person) }
+}
+
 // Returns the leads in these sectors: the starting sources, and then the rest as they were heard.
 pub fn find(work: Fieldwork, sectors: [Place]) -> List<Lead> {
   claim every lead in result { work.contactable.has(lead.person) }
@@ -50,21 +57,49 @@ pub fn find(work: Fieldwork, sectors: [Place]) -> List<Lead> {
     lead.recommendations == referrals.recommendations(work.calls, lead.person)
   }
 
-  heard = referrals.of(work)
-  var known = Set<(Text, Place)>()
-  for starter in work.starters {
-    for sector in sectors {
-      if starter.sectors.has(sector) { known.add((starter.person, sector)) }
+  // Nobody who has yet to be called is overlooked.
+  claim every sector in sectors {
+    every person in work.contactable {
+      if is_known_in(work, sector, person) and work.calls.all(call => call.source != person) {
+        any lead in result {
+          lead.person == person and lead.sector == sector and lead.history.last_call is none
+        }
+      }
     }
   }
 
-  for referral in heard { known.add((referral.person, referral.sector)) }
+  heard = referrals.of(work)
+  known = known_people(work, sectors, heard)
+  prove every sector in sectors {
+    every person in work.contactable {
+      if is_known_in(work, sector, person) { known.has((person, sector)) }
+    }
+  }
 
   (chain_of, history_of) = (chains.of(work.calls), histories(work.calls))
   named = referrals.by_person(heard)
   in_circles = Set.of(circles.find(heard).flat_map(circle => circle.members))
   var found = List<Lead>()
-  for (person, sector) in known {
+  pairs = known.keys()
+  prove every sector in sectors {
+    every person in work.contactable {
+      if is_known_in(work, sector, person) { pairs.has((person, sector)) }
+    }
+  }
+
+  prove every person in work.contactable {
+    if work.calls.all(call => call.source != person) { not history_of.has(person) }
+  }
+
+  for done, (person, sector) in pairs {
+    invariant every pair in pairs[..done] {
+      if work.contactable.has(pair.0) and sectors.has(pair.1) and not history_of.has(pair.0) {
+        any lead in found {
+          lead.person == pair.0 and lead.sector == pair.1 and lead.history.last_call is none
+        }
+      }
+    }
+
     if not (work.contactable.has(person) and sectors.has(sector)) { continue }
     history = history_of.get(person) else History {}
     if history.asked_about.has(sector) or history.unanswered >= max_unanswered { continue }
@@ -88,6 +123,26 @@ pub fn find(work: Fieldwork, sectors: [Place]) -> List<Lead> {
   }
 
   found
+}
+
+fn known_people(work: Fieldwork, sectors: [Place], heard: [Referral]) -> Set<(Text, Place)> {
+  claim every starter in work.starters {
+    every sector in sectors {
+      result.has((starter.person, sector)) or not starter.sectors.has(sector)
+    }
+  }
+
+  claim every referral in heard { result.has((referral.person, referral.sector)) }
+
+  var known = Set<(Text, Place)>()
+  for starter in work.starters {
+    for sector in sectors {
+      if starter.sectors.has(sector) { known.add((starter.person, sector)) }
+    }
+  }
+
+  for referral in heard { known.add((referral.person, referral.sector)) }
+  known
 }
 
 pub spec fn has_circles_last(leads: [Lead]) -> Bool {

@@ -24,6 +24,7 @@ pub fn find(name: Str, list: [Text]) -> Place? { Place(try list.find(name)) }
 pub fn Places.add(edit self, place: Place) { @bits |= u32(1) << place }
 pub fn Places.add_all(edit self, other: Places) { @bits |= other.bits }
 pub fn Places.has(self, place: Place) -> Bool { ((@bits >> place) & 1) == 1 }
+pub fn Places.is_empty(self) -> Bool { @bits == 0 }
 pub fn Places.count(self) -> Int { @bits.count_ones() }
 
 pub fn all(list: [Text]) -> List<Place> { List.filled_by(list.size, at => Place(at)) }

@@ -58,6 +58,23 @@ pub spec fn has_pair_in(referrals: [Referral], sector: Int, source: Str, person:
   }
 }
 
+// Whether someone else named this person, in a current sector, as having some wanted experience.
+pub spec fn is_credited(calls: [Call], person: Str) -> Bool {
+  any call in calls { credits(call, person) }
+}
+
+spec fn credits(call: Call, person: Str) -> Bool {
+  call.source != person and any named in call.suggestions {
+    named.person == person and named.sector is not none and not named.experience.is_empty()
+  }
+}
+
+spec fn has_credit(referrals: [Referral], person: Str) -> Bool {
+  any referral in referrals {
+    referral.person == person and not referral.experience.is_empty()
+  }
+}
+
 // Leaves out people who name themselves, as a merge can reveal, and sectors that were dropped.
 pub fn of(work: Fieldwork) -> List<Referral> {
   claim every source: Text, person: Text {
@@ -66,6 +83,10 @@ pub fn of(work: Fieldwork) -> List<Referral> {
 
   claim every sector: Place, source: Text, person: Text {
     has_pair_in(result, sector, source, person) == named_in(work.calls, sector, source, person)
+  }
+
+  claim every person: Text {
+    has_credit(result, person) == is_credited(work.calls, person)
   }
 
   claim every first: Text {
@@ -96,6 +117,7 @@ fn in_call(call: Call, chain: Str) -> List<Referral> {
     has_pair_in(result, sector, source, person) == names_in(call, sector, source, person)
   }
 
+  claim every person: Text { has_credit(result, person) == credits(call, person) }
   claim every referral in result { referral.source == call.source and referral.chain == chain }
 
   call.suggestions.filter_map(named => {
