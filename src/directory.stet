@@ -26,6 +26,8 @@ pub fn person_of(state: State, id: Str) -> Text { entry(state, id).person }
 
 // Returns the ids of all of a person's entries.
 pub fn entries_of(state: State, person: Str) -> List<Text> {
+  claim every id: Text { result.has(id) == (state.entries.row(id)?.person == person) }
+
   state.entries.all_with_key(it => it.person, person).keys()
 }
 
@@ -37,8 +39,21 @@ pub fn correct(edit state: State, person: Str, details: Details) {
   _ = state.entries.update(person, row => { row.details = details })
 }
 
+// Marks all of this person's entries, and changes nothing else.
 pub fn decline(edit state: State, person: Str) {
-  for id in entries_of(state, person) {
+  claim identical(state, State { ..old state, entries: state.entries })
+  claim every id: Text {
+    was = (old state).entries.row(id)
+    state.entries.row(id) == if was?.person == person { marked(was) } else { was }
+  }
+
+  ids = entries_of(state, person)
+  for done, id in ids {
+    invariant every other: Text {
+      was = (old state).entries.row(other)
+      state.entries.row(other) == if ids[..done].has(other) { marked(was) } else { was }
+    }
+
     _ = state.entries.update(id, row => { row.has_declined = true })
   }
 }
@@ -46,6 +61,23 @@ pub fn decline(edit state: State, person: Str) {
 // Makes two people one, who keeps the id and details of `kept`. If either had declined contact,
 // that person has.
 pub fn merge(edit state: State, duplicate: Str, kept: Str) {
+  claim identical(state, State { ..old state, entries: state.entries })
+
+  // Every entry of either person ends up with `kept`, and nobody else's is touched.
+  claim if succeeds and duplicate != kept {
+    every id: Text {
+      was = (old state).entries.row(id)
+      state.entries.row(id)
+        == if was?.person != duplicate and was?.person != kept {
+          was
+        } else if has_declined(old state, duplicate) or has_declined(old state, kept) {
+          marked(moved_to(was, kept))
+        } else {
+          moved_to(was, kept)
+        }
+    }
+  }
+
   if duplicate == kept { return }
   moved = entries_of(state, duplicate)
   if moved.size + entries_of(state, kept).size > max_entries_per_person {
@@ -53,12 +85,20 @@ pub fn merge(edit state: State, duplicate: Str, kept: Str) {
   }
 
   either_declined = entry(state, duplicate).has_declined or entry(state, kept).has_declined
-  for id in moved {
+  for done, id in moved {
+    invariant every other: Text {
+      was = (old state).entries.row(other)
+      state.entries.row(other) == if moved[..done].has(other) { moved_to(was, kept) } else { was }
+    }
+
     _ = state.entries.update(id, row => { row.person = kept })
   }
 
   if either_declined { decline(edit state, kept) }
 }
+
+spec fn marked(row: Entry?) -> Entry? { Entry { ..try row, has_declined: true } }
+spec fn moved_to(row: Entry?, person: Str) -> Entry? { Entry { ..try row, person } }
 
 pub fn may_contact(state: State, person: Str) -> Bool {
   claim if result { not has_declined(state, person) }

@@ -92,6 +92,20 @@ test "every id of a merged person leads to the entry that was kept" with scenari
   })
 }
 
+test "a person can have 100 entries, and a merge that would give them more changes nothing"
+    with scenarios {
+  with_server(() => {
+    owner = log_in("owner")
+    ids = List.filled_by(101, at => add_person(owner, "Ada {at}"))
+    for id in ids[1..100] { merge(owner, id, into: ids[0]) }
+    decline(owner, ids[100])
+    refused = owner.post("/people/{ids[100]}/merge", json.object().put("into", ids[1]).finish())
+    expect refused.text_at("error") == "too_many_entries"
+    expect owner.get("/people/{ids[100]}").text_at("id") == ids[100]
+    expect owner.get("/people/{ids[99]}").json_at("has_declined") == "false"
+  })
+}
+
 test "two entries that are merged into each other at once become one person" with scenarios {
   with_server(() => {
     owner = log_in("owner")

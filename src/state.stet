@@ -50,6 +50,10 @@ pub data EntryIndexes {
 
 pub EntryIndexes is store.Indexes<Text, Entry> {
   fn add_keys(edit self, id: Text, entry: Entry) {
+    claim every key: Text {
+      @person.has(key) == ((old @person).has(key) or key == entry.person)
+    }
+
     @person.add(entry.person)
     if entry.person == id { @name.add(unicode.name_key(entry.details.name)) }
     if entry.has_declined {
@@ -101,6 +105,19 @@ pub type State {
 
 pub State is store.Tables
 
+// Every entry leads straight to one that isn't merged, and agrees with it about a decline.
+pub spec fn State.is_valid(self) -> Bool {
+  every id: Text {
+    if @entries.row(id) is some(entry) {
+      @entries.row(entry.person) is some(kept)
+        and kept.person == entry.person
+        and kept.has_declined == entry.has_declined
+    }
+  }
+}
+
+pub proof fn new_state_is_valid() { claim State {}.is_valid() }
+
 pub const database = saved_state.Database<State>.new()
 
 pub State is saved_state.Stored {
@@ -118,6 +135,13 @@ pub State is saved_state.Stored {
     })
 
     tx.guard_rule("an entry stays, and leads straight to one that isn't merged", is_flat)
+
+    stay_together = entries.all_changes(before.entries, (_, was, now) => {
+      earlier = was else return true
+      now is some(later) and entries.get(earlier.person)?.person == later.person
+    })
+
+    tx.guard_rule("a person's entries only move together", stay_together)
 
     // The details stay too, so that the entry can't be turned into someone else's.
     declines_stay = entries.all_changes(before.entries, (_, was, now) => {
@@ -137,6 +161,13 @@ pub State is saved_state.Stored {
     })
 
     tx.guard_rule("a decline follows its entry through a merge", declines_follow)
+
+    // A new directory is valid, so these hold for good.
+    if not tx.skips_proof {
+      proved require if before.is_valid() { after.is_valid() }
+      proved require if before.is_valid() { stay_together }
+      proved require if before.is_valid() { declines_follow }
+    }
 
     is_partner = tx.role >= partner_role
     only_partners = searches.all_changes(before.searches, (_, _, _) => is_partner)

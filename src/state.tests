@@ -31,6 +31,15 @@ test "an entry stays, and leads straight to one that isn't merged" {
   expect not is_allowed(directory(), state => state.entries.remove("b"))
 }
 
+test "a person's entries only move together" {
+  expect is_allowed(
+    directory(),
+    state => for id in ["a", "a2"] { state.entries.put(id, entry("b")) },
+  )
+  expect not is_allowed(directory(), state => state.entries.put("a2", entry("b")))
+  expect not is_allowed(directory(), state => state.entries.put("a2", entry("a2")))
+}
+
 fn declined(person: Str) -> Entry { Entry { ..entry(person), has_declined: true } }
 
 test "a decline is never undone, and follows its entry through a merge" {
