@@ -172,6 +172,8 @@ fn create(caller: SignedIn<Text>, request: Request, id: Str, new: NewCall) -> Re
 
 // Returns the call's id and its row.
 pub fn add_call(edit state: State, edit tx: Tx, id: Str, new: NewCall) -> (Text, LoggedCall) {
+  claim if succeeds and (old state).is_valid() { state.is_valid() }
+
   call = new.checked(state, error.found(state.searches.get(id)), tx.now, tx.user_id)
   if not is_known(state, id, call.source) {
     fail error.conflict(

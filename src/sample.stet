@@ -53,6 +53,8 @@ fn add(edit state: State, edit tx: Tx, sample: Sample) -> Text {
   }
 
   for named_call in sample.calls {
+    invariant if (old state).is_valid() { state.is_valid() }
+
     var call = copy named_call
     call.source = ids[call.source]
     for edit suggestion in call.suggestions { suggestion.person = ids[suggestion.person] }

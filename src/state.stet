@@ -105,13 +105,23 @@ pub type State {
 
 pub State is store.Tables
 
+pub spec fn State.is_valid(self) -> Bool { @has_whole_people() and @has_declines_marked() }
+
 // Every entry leads straight to one that isn't merged, and agrees with it about a decline.
-pub spec fn State.is_valid(self) -> Bool {
+spec fn State.has_whole_people(self) -> Bool {
   every id: Text {
     if @entries.row(id) is some(entry) {
       @entries.row(entry.person) is some(kept)
         and kept.person == entry.person
         and kept.has_declined == entry.has_declined
+    }
+  }
+}
+
+spec fn State.has_declines_marked(self) -> Bool {
+  every search: Text, id: Text {
+    if @calls.row((search, id)) is some(call) and call.outcome is :declined {
+      @entries.row(call.source)?.has_declined == true
     }
   }
 }
@@ -162,11 +172,19 @@ pub State is saved_state.Stored {
 
     tx.guard_rule("a decline follows its entry through a merge", declines_follow)
 
+    declines_are_marked = calls.all_changes(before.calls, (_, _, now) => {
+      call = now else return true
+      call.outcome is not :declined or entries.get(call.source)?.has_declined == true
+    })
+
+    tx.guard_rule("a call that ends in a decline marks its source", declines_are_marked)
+
     // A new directory is valid, so these hold for good.
     if not tx.skips_proof {
       proved require if before.is_valid() { after.is_valid() }
       proved require if before.is_valid() { stay_together }
       proved require if before.is_valid() { declines_follow }
+      proved require if before.is_valid() { declines_are_marked }
     }
 
     is_partner = tx.role >= partner_role

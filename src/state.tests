@@ -54,3 +54,21 @@ test "a decline is never undone, and follows its entry through a merge" {
     state => for id in ["a", "a2", "b"] { state.entries.put(id, declined("a")) },
   )
 }
+
+test "a call that ends in a decline marks its source" {
+  call = LoggedCall {
+    source: "b",
+    sector: "ports",
+    outcome: :declined,
+    suggestions: [],
+    notes: "",
+    at: Moment.epoch(),
+    recorded_by: "rae",
+  }
+
+  expect not is_allowed(directory(), state => state.calls.insert(("s", "c"), call))
+  expect is_allowed(directory(), state => {
+    state.calls.insert(("s", "c"), call)
+    state.entries.put("b", declined("b"))
+  })
+}
