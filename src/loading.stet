@@ -3,12 +3,21 @@
 import error
 import ./directory { has_declined, person_of }
 import ./fieldwork { Call, Fieldwork, Starter, Suggestion }
-import ./places { Places }
+import ./places { Place, Places }
 import ./state { LoggedCall, State }
 
 pub fn load(state: State, id: Str) -> Fieldwork {
   claim if succeeds {
     every person in result.contactable { not has_declined(state, person) }
+  }
+
+  // It has each of the search's calls, in order, and no others.
+  claim if succeeds {
+    keys = state.calls.all().under(id).keys()
+    result.calls.size == keys.size and every at, key in keys {
+      state.calls.row(key) is some(call)
+        and is_read_as(state, call, result.calls[at], result.sectors)
+    }
   }
 
   search = error.found(state.searches.get(id))
@@ -18,11 +27,13 @@ pub fn load(state: State, id: Str) -> Fieldwork {
     Starter { person: person_of(state, entry), sectors: Places.of(known, sectors) }
   })
 
-  var calls = List<Call>(), people = Set.of(starters.map(starter => starter.person))
-  for row in state.calls.all().under(id) {
-    call = load_call(state, row.value(), sectors, experience)
+  calls = state.calls.all().under(id).keys().map(key => {
+    load_call(state, state.calls.get(key) else panic("its key was just found"), sectors, experience)
+  })
+
+  var people = Set.of(starters.map(starter => starter.person))
+  for call in calls {
     for named in call.suggestions { people.add(named.person) }
-    calls.push(call)
   }
 
   contactable = people.filter(person => directory.may_contact(state, person))
@@ -30,11 +41,7 @@ pub fn load(state: State, id: Str) -> Fieldwork {
 }
 
 fn load_call(state: State, call: LoggedCall, sectors: [Text], experience: [Text]) -> Call {
-  claim is_kept_as(state, call.source, result.source)
-  claim result.suggestions.size == call.suggestions.size
-  claim every at, named in call.suggestions {
-    is_kept_as(state, named.person, result.suggestions[at].person)
-  }
+  claim is_read_as(state, call, result, sectors)
 
   Call {
     source: person_of(state, call.source),
@@ -47,6 +54,20 @@ fn load_call(state: State, call: LoggedCall, sectors: [Text], experience: [Text]
     }),
     at: call.at,
   }
+}
+
+// The same call, with the kept entry in place of each merged one, and each sector's place.
+spec fn is_read_as(state: State, stored: LoggedCall, call: Call, sectors: [Text]) -> Bool {
+  is_kept_as(state, stored.source, call.source)
+    and call.suggestions.size == stored.suggestions.size
+    and every at, named in stored.suggestions {
+      is_kept_as(state, named.person, call.suggestions[at].person)
+        and is_place_of(call.suggestions[at].sector, named.sector, sectors)
+    }
+}
+
+spec fn is_place_of(place: Place?, name: Str, list: [Text]) -> Bool {
+  if place is some(at) { list.get(at) == name } else { list.all(other => other != name) }
 }
 
 spec fn is_kept_as(state: State, entry: Str, person: Str) -> Bool {
