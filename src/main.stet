@@ -16,6 +16,13 @@ import ./searches
 import ./state { database }
 
 fn add_routes(edit router: http.Router<Text>) {
+  // A stranger can log in and see that the server is up, and do nothing else.
+  claim before http.Router.adds(_, route, _) {
+    route.entry is :credential | :staff
+      or route.text == "POST /login"
+      or route.text == "GET /healthz"
+  }
+
   accounts.add_routes(edit router)
   people.add_routes(edit router)
   searches.add_routes(edit router)

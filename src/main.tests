@@ -4,6 +4,7 @@ import tasks
 import server/access_test { Customer }
 import server/request_search
 import server/scenarios { anonymous, as_user }
+import server/two_worlds
 import ./client {
   add_colleague, add_person, add_search, add_starter, decline, hire, log_in, merge, record,
   with_server,
@@ -158,6 +159,30 @@ fn set_up_team(name: Str) -> Customer {
 test "no route lets in a stranger, or lets a researcher do a partner's job" with scenarios {
   set_time_limit(5m)
   access_test.run(with_server, set_up_team, [:shared("/*")])
+}
+
+test "neither a stranger nor someone who has left can tell what the firm has recorded"
+    with scenarios {
+  set_time_limit(5m)
+  two_worlds.run(with_server, worlds => {
+    owner = log_in("owner")
+    rae_id = add_colleague(owner, "rae", "researcher")
+    (rae, search) = (log_in("rae"), add_search(owner))
+    ada = add_starter(rae, search, "Ada")
+    expect owner.delete("/colleagues/{rae_id}").status() == 204
+
+    _ = worlds.secretly(owner: owner, outsiders: [rae, anonymous()], () => {
+      record(owner, search, ada, [add_person(owner, "Bo")])
+      owner.post("/people/{ada}/decline", "")
+    })
+
+    // It can't make up these three requests by itself.
+    for outsider in [rae, anonymous()] {
+      _ = outsider.put("/people/{ada}", `{"name":"Ada"}`)
+      _ = outsider.post("/people/{ada}/namesake", json.object().put("of", ada).finish())
+      _ = outsider.post("/sample", "")
+    }
+  })
 }
 
 test "no sequence of requests breaks a rule or gets a 500" (seed: request_search.Seed)

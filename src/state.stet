@@ -189,7 +189,8 @@ pub State is saved_state.Stored {
 
     is_partner = tx.role >= partner_role
     only_partners = searches.all_changes(before.searches, (_, _, _) => is_partner)
-    tx.guard_rule("only a partner says what a search wants", only_partners)
+    kept_only_partners = tx.keeps_rule("only a partner says what a search wants", only_partners)
+    proved require kept_only_partners
 
     tx.guard_rule(
       "the directory has at most 200,000 entries",
