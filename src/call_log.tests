@@ -119,3 +119,17 @@ test "whatever fails, an accepted call is kept and a retry doesn't record it twi
     expect owner.get("{search}/calls").int_at("calls.size") == 3
   })
 }
+
+test "a retry is recognized after a power cut, for a day" with scenarios {
+  with_server(() => {
+    owner = log_in("owner")
+    search = add_search(owner)
+    ada = add_starter(owner, search, "Ada")
+    first = record_once(owner, search, ada, 0).text_at("id")
+    scenarios.power_loss()
+    scenarios.start([])
+    scenarios.wait(23h + 59m)
+    expect record_once(owner, search, ada, 0).text_at("id") == first
+    expect owner.get("{search}/calls").int_at("calls.size") == 1
+  })
+}
