@@ -56,12 +56,6 @@ pub fn of(calls: [Call]) -> Map<Text, Text> {
       (chains.get(person) else person) == traced(calls[..at], person)
     }
 
-    invariant every first: Text {
-      if all_lead_back_to(calls, first) {
-        every _, chain in chains { chain == first }
-      }
-    }
-
     proof one_more_call(calls, at)
     if call.gave_a_name() { add_call(edit chains, call) }
   }

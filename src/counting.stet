@@ -7,6 +7,7 @@ pub proof fn same_people(found: [Text], everyone: [Text], test: fn(Text) -> Bool
   require every person in everyone { found.has(person) or not test(person) }
   claim found.count(test) == everyone.count(test)
 
+  // Neither list has a repeat, and each has all of the other's people, so neither is longer.
   prove found.filter(test).all_distinct(person => person)
   prove everyone.filter(test).all_distinct(person => person)
 

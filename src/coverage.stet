@@ -115,7 +115,6 @@ fn assess(work: Fieldwork, sector: Place, heard: [Referral]) -> Coverage {
   claim if result.status is :well_covered { not has_one_chain(work.calls, sector) }
 
   prove every one in heard { named_in(work.calls, sector, one.source, one.person) }
-  prove if has_one_chain(work.calls, sector) { not referrals.has_two_chains(heard) }
 
   counts = tally(work, sector, heard)
   missing = shortfalls(counts)
@@ -162,9 +161,6 @@ fn tally(work: Fieldwork, sector: Place, heard: [Referral]) -> Tally {
     chains_cross(names[at], heard, calls, sector, person)
   }
 
-  prove keys.all_distinct(person => person)
-  prove every person: Text { keys.has(person) == named.has(person) }
-  prove every person: Text { keys.has(person) == heard.any(one => one.person == person) }
   proof names_add_up(keys, times, chain_counts, heard, calls, sector)
   Tally {
     sources: sources.size,

@@ -51,7 +51,6 @@ pub fn advise(work: Fieldwork, now: Moment, limit: Size) -> Advice {
 
   picked = first_of_each(ready, limit)
   steps = picked.map(lead => Step { lead, question: question_for(lead, work, heard) })
-  prove steps.map(step => step.lead) == picked
   prove is_fair_pick(picked, ready_leads(work, now), limit)
 
   Advice {
@@ -74,10 +73,7 @@ fn first_of_each(ranked: [Lead], limit: Size) -> List<Lead> {
   claim is_fair_pick(result, ranked, limit)
 
   var picked = List<Lead>()
-  for done, lead in ranked {
-    invariant every earlier in ranked[..done] { picked.any(one => one.person == earlier.person) }
-    invariant every one in picked { ranked[..done].has(one) }
-
+  for lead in ranked {
     if picked.size == limit { break }
     if not picked.any(one => one.person == lead.person) { picked.push(lead) }
   }

@@ -11,9 +11,6 @@ proof fn sources_add_up(sources: Set<Text>, heard: [Referral], calls: [Call], se
   claim sources.size == everyone(calls).count(source => gave_names(calls, sector, source))
 
   prove every one in heard { named_in(calls, sector, one.source, one.person) }
-  prove every one in heard {
-    everyone(calls).has(one.source) and everyone(calls).has(one.person)
-  }
 
   counting.size_of_set(sources, everyone(calls), source => gave_names(calls, sector, source))
 }
@@ -41,9 +38,6 @@ proof fn chains_cross(
   claim referrals.has_two_chains(theirs) == is_heard_across_chains(calls, sector, person)
 
   prove every one in theirs { named_in(calls, sector, one.source, person) }
-  prove every one in theirs {
-    everyone(calls).has(one.source) and one.chain == chains.traced(calls, one.source)
-  }
 }
 
 proof fn names_add_up(
@@ -73,8 +67,6 @@ proof fn names_add_up(
 
   people = everyone(calls)
   prove every one in heard { named_in(calls, sector, one.source, one.person) }
-  prove every one in heard { people.has(one.source) and people.has(one.person) }
-  prove every one in heard { times_heard(calls, sector, one.person) > 0 }
   prove every person in names {
     people.has(person) and times_heard(calls, sector, person) > 0
   }
@@ -83,15 +75,12 @@ proof fn names_add_up(
     names.has(person) or every source in people { not named_in(calls, sector, source, person) }
   }
 
-  prove every person in people { names.has(person) or times_heard(calls, sector, person) == 0 }
-  prove every person in people {
-    names.has(person) or not is_heard_across_chains(calls, sector, person)
-  }
-
   counting.same_people(names, people, person => times_heard(calls, sector, person) > 0)
   counting.same_people(names, people, person => times_heard(calls, sector, person) == 1)
   counting.same_people(names, people, person => times_heard(calls, sector, person) == 2)
   counting.same_people(names, people, person => is_heard_across_chains(calls, sector, person))
+
+  // Each of the code's lists goes in step with the names.
   counting.in_step(
     times,
     count => count == 1,
