@@ -134,6 +134,35 @@ test "an entry that looks like someone who declined is held back until that's se
   })
 }
 
+test "a lookalike stays held back through a merge, and a namesake stays settled" with scenarios {
+  with_server(() => {
+    owner = log_in("owner")
+    search = add_search(owner)
+    (ada, lookalike) = (add_person(owner, "Ada Quill"), add_starter(owner, search, "Ada Quill"))
+    decline(owner, ada)
+    merge(owner, lookalike, into: add_person(owner, "A. Quill"))
+    expect owner.get("{search}/next").int_at("calls.size") == 0
+
+    of_ada = json.object().put("of", ada).finish()
+    expect owner.post("/people/{lookalike}/namesake", of_ada).status() == 200
+    kept = add_person(owner, "Adele Quill")
+    merge(owner, lookalike, into: kept)
+    expect owner.get("{search}/next").text_at("calls.0.source.id") == kept
+  })
+}
+
+test "retiring a starting source retires the entries that were merged into them" with scenarios {
+  with_server(() => {
+    owner = log_in("owner")
+    search = add_search(owner)
+    (ada, adaline) = (add_starter(owner, search, "Ada"), add_person(owner, "Adaline"))
+    merge(owner, ada, into: adaline)
+    expect owner.get("{search}/next").text_at("calls.0.source.id") == adaline
+    expect owner.put("{search}/sources/{adaline}", `{"sectors":[]}`).status() == 204
+    expect owner.get("{search}/next").int_at("calls.size") == 0
+  })
+}
+
 test "no kind of spacing gets a declined name offered again" with scenarios {
   with_server(() => {
     owner = log_in("owner")
