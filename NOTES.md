@@ -4,6 +4,7 @@
 - **Does one service hold one firm?** Assumed so. Everyone with an account sees every search, and one directory of people serves them all.
 - **Is a decline for one search, or for all?** Assumed all, and for good. Nothing undoes one, even if it was recorded by mistake.
 - **What is a referral chain?** Assumed: a starting source, and everyone whom the search reached through them. Someone who was named before they first gave a name belongs to the chain of whoever named them first, even if the firm already knew them. Their own name doesn't count as one, but a name in any sector does, even one that has since been dropped.
+- **Should a retry be recognized after more than a day?** Assumed not. One that comes later, or has no `Idempotency-Key`, is recorded as another call. Its names still count once.
 - **How much is "well covered"?** The spec gives no figures. Assumed: at least 5 sources and 5 names, an estimated 80% of the names heard, and half of the names heard from two chains or more.
 
 ## Rules that must always hold
@@ -23,8 +24,8 @@
 - A candidate is someone who was said to have at least one wanted kind of experience. They're ranked by how many kinds, then by chains, then by recommendations.
 - A suggestion is in the call's sector unless it names another. Sectors and experience are spelled exactly as in the search.
 - A sector or a kind of experience that's dropped or renamed leaves the reports, and its history returns if the old name does.
-- Apart from circles, leads go by the least explored sector, then the fewest missed calls, then the chain that has said least about the sector, then the fewest recommendations.
-- Within a search, nobody is offered for 24 hours after a call, or at all after three unanswered calls in a row.
+- Apart from circles, leads go by the least explored sector, then the fewest missed calls, then the chain that has said least about the sector, then the fewest recommendations. The least explored has the fewest sources, counting up to 5, and then the lowest share of its names heard.
+- Within a search, nobody is offered for 24 hours after a call, or while their last three calls went unanswered. A circle's lead can be offered while everyone else is resting.
 - Asking for the next source reserves nobody. Researchers who work at the same time can share out a longer list.
 - A question asks for the scarcest experience once a sector has names and fewer than three candidates have it, and asks a circle's lead to look outside. It never mentions anyone.
 - A starting source is retired by giving them no sectors.
