@@ -64,6 +64,12 @@ pub fn advise(work: Fieldwork, now: Moment, limit: Size) -> Advice {
 }
 
 fn still_open(work: Fieldwork, report: [Coverage]) -> List<Place> {
+  // The claims call this too, so only this one would notice a mistake in it.
+  claim every sector: Place {
+    result.has(sector)
+      == (sector < work.sectors.size and report[sector].status is not :well_covered)
+  }
+
   places.all(work.sectors).filter(sector => report[sector].status is not :well_covered)
 }
 

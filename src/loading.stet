@@ -11,6 +11,10 @@ pub fn load(state: State, id: Str) -> Fieldwork {
     every person in result.contactable { not has_declined(state, person) }
   }
 
+  claim if succeeds {
+    state.searches.row(id) is some(search) and result.sectors == search.sectors
+  }
+
   // It has each of the search's calls, in order, and no others.
   claim if succeeds {
     keys = state.calls.all().under(id).keys()
