@@ -80,6 +80,14 @@ test "people are found by the start of their name, and can be corrected" with sc
   })
 }
 
+test "a name that was pasted with a no-break space is found by typing it" with scenarios {
+  with_server(() => {
+    owner = log_in("owner")
+    ada = add_person(owner, "Ada\u{a0}Quill")
+    expect owner.get("/people?name=Ada+Quill").contains(ada)
+  })
+}
+
 test "every id of a merged person leads to the entry that was kept" with scenarios {
   with_server(() => {
     owner = log_in("owner")

@@ -182,6 +182,24 @@ test "no kind of spacing gets a declined name offered again" with scenarios {
   })
 }
 
+test "a declined name isn't offered again in capitals, or as a word processor would set it"
+    with scenarios {
+  (declined, entered) = each(
+    ("Ayşe Yıldız", "AYŞE YILDIZ"),
+    ("Νίκος Βλάχος", "ΝΙΚΟΣ ΒΛΑΧΟΣ"),
+    ("Pat O'Neil", "Pat O’Neil"),
+    ("Ada Quill", "Ada Quill\u{1f}"),
+  )
+
+  with_server(() => {
+    owner = log_in("owner")
+    search = add_search(owner)
+    decline(owner, add_person(owner, declined))
+    _ = add_starter(owner, search, entered)
+    expect owner.get("{search}/next").int_at("calls.size") == 0
+  })
+}
+
 test "a sector that's dropped leaves the reports, and returns with it wherever it's listed"
     with scenarios {
   with_server(() => {
