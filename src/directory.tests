@@ -1,0 +1,89 @@
+// What makes two entries look like one person's.
+import unicode
+import server/scenarios
+import ./client { add_person, log_in, with_server }
+
+fn look_alike(one: Details, other: Details) -> Bool {
+  one.marks().any(mark => other.marks().has(mark))
+}
+
+fn with_middle(middle: Str) -> Details { Details { name: "Ada{middle}Quill" } }
+
+test "no character's case or form, and no space or punctuation, makes a name someone else's" {
+  set_time_limit(2m)
+  for code in 0..0x20000 {
+    c = Char.of(u32(code)) else continue
+    if unicode.category(c) is :unassigned { continue }
+
+    typed = "{c}"
+    for form in [unicode.upper(typed), unicode.lower(typed), unicode.nfkd(typed)] {
+      if form != typed { expect look_alike(with_middle(typed), with_middle(form)) }
+    }
+
+    group = unicode.category(c).label[0]
+    if group is 'Z' | 'P' | 'C' or unicode.is_default_ignorable(c) {
+      expect look_alike(with_middle(typed), with_middle(""))
+    }
+  }
+}
+
+// Some of these are close, but each is a different name.
+const names: List<Text> = [
+  "Ada Quill",
+  "Ida Quill",
+  "Ada Quill 2",
+  "Ayşe Yıldız",
+  "İpek Işık",
+  "Νίκος Βλάχος",
+  "Jo Strauß",
+  "José Núñez",
+  "Pat O'Neil-Wren",
+  "Пётр Ильин",
+  "राम वर्मा",
+  "रमा वर्मा",
+  "山田 太郎",
+  "山田 次郎",
+]
+
+type NameAt = Int where 0 <= it < 14
+
+// What a keyboard, a word processor or a web page may do to a name.
+type Habit = capitals | small_letters | no_accents | loose_accents | wide_spaces | typeset | hidden
+
+type Habits = List<Habit> where it.size <= 3
+
+fn Habit.retype(self, name: Str) -> Text {
+  match self {
+    :capitals => unicode.upper(name)
+    :small_letters => unicode.lower(name)
+    :no_accents => unicode.split_where(unicode.nfd(name), c => c is '\u{300}'..='\u{36f}').join("")
+    :loose_accents => unicode.nfd(name)
+    :wide_spaces => name.replace(" ", " \u{a0}")
+    :typeset => name.replace("'", "’").replace("-", "\u{2011}")
+    :hidden => "\u{202a}{name}\u{1f}\u{202c}"
+  }
+}
+
+fn retyped(name: Str, habits: [Habit]) -> Text {
+  var typed: Text = name
+  for habit in habits { typed = habit.retype(typed) }
+  typed
+}
+
+test "however two names are typed, one finds the other and holds it back just if they're the same" (
+  at: NameAt,
+  first: Habits,
+  second: Habits,
+) with scenarios {
+  with_server(() => {
+    owner = log_in("owner")
+    ids = names.map(name => add_person(owner, retyped(name, first)))
+    declined = add_person(owner, retyped(names[at], second))
+    client.decline(owner, declined)
+    found = owner.get("/people?name={retyped(names[at], second).percent_encode()}")
+    for other, id in ids {
+      expect owner.get("/people/{id}").contains(declined) == (other == at)
+      expect found.contains(id) == names[other].starts_with(names[at])
+    }
+  })
+}
