@@ -19,7 +19,8 @@
 - A call is refused unless its source is a starting source or was named in an earlier call, and so is a correction or a deletion that would break that. Chains go by the order in which calls are recorded.
 - A call with someone who has declined can still be recorded, since it may have been logged late. Their suggestions count, and so does their name in the coverage figures.
 - Correcting or deleting a call doesn't undo its decline. A declined entry can't be edited.
-- An entry with the name or email address of someone who declined isn't offered, until it's marked as a namesake or corrected. Case, spacing and invisible characters don't matter, but another spelling isn't recognized until the two are merged.
+- An entry with the name or email address of someone who declined isn't offered, until it's marked as a namesake or corrected. Case, accents, spacing, invisible characters and a name's punctuation don't matter, but another spelling isn't recognized until the two are merged.
+- Looking a name up in the directory ignores the same things, apart from where its words break. A hyphen counts as a space.
 - A merge can't be undone, and the ids of merged entries go on working. People and searches can't be deleted.
 - A candidate is someone who was said to have at least one wanted kind of experience. They're ranked by how many kinds, then by chains, then by recommendations.
 - A suggestion is in the call's sector unless it names another. Sectors and experience are spelled exactly as in the search.

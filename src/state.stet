@@ -5,6 +5,7 @@ import server/saved_state { Tx }
 import server/store
 import ./accounts { partner_role }
 import ./fieldwork { Outcome }
+import ./spelling
 
 pub const max_entries = 200_000
 pub const max_searches = 10_000
@@ -27,14 +28,9 @@ pub data Details is Json {
 // What would give away another entry as the same person's. A phone number isn't among them, since
 // colleagues often share one.
 pub fn Details.marks(self) -> List<Text> {
-  (name, email) = ("name {bare(@name)}", bare(@email))
+  name = "name {spelling.words(@name).join("")}"
+  email = unicode.words(spelling.plain(@email)).join("")
   if email.is_empty() { [name] } else { [name, "email {email}"] }
-}
-
-// Leaves out case and spacing. Pasted text often has spaces that aren't ASCII, or can't be seen.
-fn bare(text: Str) -> Text {
-  visible = unicode.split_where(text, c => c.is_space() or unicode.is_default_ignorable(c))
-  unicode.name_key(visible.join(""))
 }
 
 // An entry in the firm's directory of people, which all searches share. `person` is the id of the
@@ -55,7 +51,7 @@ pub EntryIndexes is store.Indexes<Text, Entry> {
     }
 
     @person.add(entry.person)
-    if entry.person == id { @name.add(unicode.name_key(entry.details.name)) }
+    if entry.person == id { @name.add(spelling.directory_key(entry.details.name)) }
     if entry.has_declined {
       for mark in entry.details.marks() { @declined_mark.add(mark) }
     }

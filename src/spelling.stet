@@ -1,0 +1,25 @@
+// What's left of a name once the way that it was typed is taken out.
+import text_search
+import unicode
+
+// Leaves out case, accents and anything invisible. Accents go with case, since capitals drop them
+// in Greek and often in French, and Turkish has its own capitals for i and ı.
+pub fn plain(text: Str) -> Text {
+  visible = unicode.split_where(text, c => is_invisible(c)).join("")
+  text_search.fold(unicode.name_key(unicode.nfkc(visible)))
+}
+
+fn is_invisible(c: Char) -> Bool {
+  unicode.is_default_ignorable(c) or not (unicode.is_printable(c) or c.is_space())
+}
+
+// Returns a name's plain words, without punctuation. A hyphen counts as a space.
+pub fn words(name: Str) -> List<Text> {
+  unicode
+    .split_where(plain(name), c => c.is_space() or unicode.category(c) is :dash_punctuation)
+    .map(word => unicode.split_where(word, c => unicode.is_punctuation_or_symbol(c)).join(""))
+    .filter(word => not word.is_empty())
+}
+
+// What the directory is sorted and searched by.
+pub fn directory_key(name: Str) -> Text { words(name).join(" ") }
