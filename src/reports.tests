@@ -200,6 +200,30 @@ test "a declined name isn't offered again in capitals, or as a word processor wo
   })
 }
 
+// Returns whether someone is offered after a person with another name has declined.
+fn is_offered(email: Str, declined_email: Str) -> Bool {
+  owner = log_in("owner")
+  search = add_search(owner)
+  (declined, other) = (add_person(owner, "Ada"), add_starter(owner, search, "Bo"))
+  for (id, name, text) in [(declined, "Ada", declined_email), (other, "Bo", email)] {
+    body = json.object().put("name", name).put("email", text).finish()
+    expect owner.put("/people/{id}", body).status() == 200
+  }
+
+  decline(owner, declined)
+  owner.get("{search}/next").contains(other)
+}
+
+test "a declined address is recognized when it's pasted from a mail's header" with scenarios {
+  with_server(() => {
+    expect not is_offered("Ada <ada@example.com>", "ada@example.com")
+  })
+}
+
+test "a decline doesn't hold back everyone whose address is unknown too" with scenarios {
+  with_server(() => { expect is_offered("n/a", "n/a") })
+}
+
 test "a sector that's dropped leaves the reports, and returns with it wherever it's listed"
     with scenarios {
   with_server(() => {
