@@ -87,3 +87,57 @@ test "however two names are typed, one finds the other and holds it back just if
     }
   })
 }
+
+// Something that a researcher may put in the email field. The addresses are close, but different.
+table Piece | typed: Str           | is_address: Bool {
+  ada       | "ada@example.com"    | true
+  longer    | "nada@example.com"   | true
+  shorter   | "ada@example.co"     | true
+  dotted    | "n.ada@example.com"  | true
+  irish     | "o'ada@example.com"  | true
+  hyphened  | "jo-ada@example.com" | true
+  blank     | ""                   | false
+  dash      | "-"                  | false
+  not_known | "n/a"                | false
+  remark    | "ask her assistant"  | false
+  only_host | "?@example.com"      | false
+}
+
+table Wrapping | before: Str | after: Str {
+  bare         | ""          | ""
+  header       | "Q, Ada <"  | ">"
+  link         | "mailto:"   | ""
+  quoted       | "'"         | "'"
+  sentence     | "Work: "    | "."
+  aside        | "(or "      | ")"
+}
+
+table Separator | typed: Str {
+  comma         | ","
+  semicolon     | "; "
+  slash         | "/"
+  line          | "\n"
+}
+
+type Pieces = List<(Piece, Wrapping)> where it.size <= 3
+
+fn with_email(name: state.Name, pieces: Pieces, separator: Separator) -> Details {
+  parts = pieces.map(((piece, wrapping)) => "{wrapping.before}{piece.typed}{wrapping.after}")
+  Details { name, email: parts.join(separator.typed) }
+}
+
+test "two email fields look alike just if they share an address" (
+  mine: Pieces,
+  theirs: Pieces,
+  separator: Separator,
+) {
+  is_shared = mine.any(((piece, _)) => piece.is_address and theirs.any(other => other.0 == piece))
+  expect look_alike(with_email("Ada", mine, separator), with_email("Bo", theirs, separator))
+    == is_shared
+}
+
+test "a stray space doesn't hide an address" {
+  (address, at) = ("ada@example.com", each(0..15))
+  spaced = Details { name: "Bo", email: "{address[..at]} {address[at..]}" }
+  expect look_alike(Details { name: "Ada", email: address }, spaced)
+}
