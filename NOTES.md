@@ -20,6 +20,7 @@
 - A call with someone who has declined can still be recorded, since it may have been logged late. Their suggestions count, and so does their name in the coverage figures.
 - Correcting or deleting a call doesn't undo its decline. A declined entry can't be edited.
 - An entry with the name or email address of someone who declined isn't offered, until it's marked as a namesake or corrected. Case, accents, spacing, invisible characters and a name's punctuation don't matter, but another spelling isn't recognized until the two are merged.
+- An entry's `email` is free text. Each address in it counts, and text with no address, such as "n/a", holds nobody back.
 - Looking a name up in the directory ignores the same things, apart from where its words break. A hyphen counts as a space.
 - A merge can't be undone, and the ids of merged entries go on working. People and searches can't be deleted.
 - A candidate is someone who was said to have at least one wanted kind of experience. They're ranked by how many kinds, then by chains, then by recommendations.

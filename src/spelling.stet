@@ -23,3 +23,22 @@ pub fn words(name: Str) -> List<Text> {
 
 // What the directory is sorted and searched by.
 pub fn directory_key(name: Str) -> Text { words(name).join(" ") }
+
+// Returns the addresses in an email field, which may also hold a name, a remark or just "n/a". A
+// space may end an address or be a slip inside one, so it's read both ways.
+pub fn addresses(field: Str) -> Set<Text> {
+  var found = Set<Text>()
+  for piece in unicode.split_where(plain(field), c => ends_an_address(c)) {
+    parts = unicode.words(piece)
+    for reading in [parts.join("")] + parts.map(part => Text(part)) {
+      address = unicode.trim_where(reading, c => unicode.is_punctuation_or_symbol(c))
+      if address.has('@') { found.add(address) }
+    }
+  }
+
+  found
+}
+
+fn ends_an_address(c: Char) -> Bool {
+  unicode.is_punctuation_or_symbol(c) and c is not '@' | '.' | '-' | '_' | '+' | '\'' | '&'
+}

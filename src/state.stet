@@ -28,9 +28,8 @@ pub data Details is Json {
 // What would give away another entry as the same person's. A phone number isn't among them, since
 // colleagues often share one.
 pub fn Details.marks(self) -> List<Text> {
-  name = "name {spelling.words(@name).join("")}"
-  email = unicode.words(spelling.plain(@email)).join("")
-  if email.is_empty() { [name] } else { [name, "email {email}"] }
+  ["name {spelling.words(@name).join("")}"]
+    + spelling.addresses(@email).map(address => "email {address}")
 }
 
 // An entry in the firm's directory of people, which all searches share. `person` is the id of the
