@@ -18,6 +18,7 @@
 ## Other rules
 - A call is refused unless its source is a starting source or was named in an earlier call, and so is a correction or a deletion that would break that. Chains go by the order in which calls are recorded.
 - A call with someone who has declined can still be recorded, since it may have been logged late. Their suggestions count, and so does their name in the coverage figures.
+- A call that's refused, as at a search's limit, records no decline, so use the decline route then. A server that's short of memory still takes a new decline by any route, if it saves little: a call with more than a few lines of notes or a few names may get 507.
 - Correcting or deleting a call doesn't undo its decline. A declined entry can't be edited.
 - An entry with the name or email address of someone who declined isn't offered, until it's marked as a namesake or corrected. Case, accents, spacing, invisible characters and a name's punctuation don't matter, but another spelling isn't recognized until the two are merged.
 - An entry's `email` is free text. Each address in it counts, and text with no address, such as "n/a", holds nobody back.

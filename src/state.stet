@@ -174,6 +174,14 @@ pub State is saved_state.Stored {
 
     tx.guard_rule("a call that ends in a decline marks its source", declines_are_marked)
 
+    // A full server has to take a decline, by any route, or it would go on offering that person.
+    // The store only allows that for a small change.
+    has_no_new_decline = entries.all_changes(before.entries, (_, was, now) => {
+      was?.has_declined == true or now?.has_declined != true
+    })
+
+    if not has_no_new_decline { tx.allow_when_full() }
+
     // A new directory is valid, so these hold for good.
     if not tx.skips_proof {
       proved require if before.is_valid() { after.is_valid() }

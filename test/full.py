@@ -23,8 +23,8 @@ def must(method, path, body=None):
     return reply
 
 
-def call(source, outcome):
-    return {"source": source, "sector": "ports", "outcome": outcome, "notes": "n" * 4000}
+def call(source, outcome, notes="Please don't ring again."):
+    return {"source": source, "sector": "ports", "outcome": outcome, "notes": notes}
 
 
 def fill():
@@ -55,7 +55,7 @@ try:
         must("POST", "/people", {"name": name})["id"] for name in ["Ada", "Bo", "Cy", "Di", "Ed"]]
     for person in people:
         must("PUT", f"{search}/sources/{person}", {"sectors": ["ports"]})
-    missed = must("POST", f"{search}/calls", dict(call(bo, "no_answer"), notes=""))["id"]
+    missed = must("POST", f"{search}/calls", call(bo, "no_answer", notes=""))["id"]
 
     for person, method, path, body in [
         (ada, "POST", f"{search}/calls", call(ada, "declined")),
@@ -73,5 +73,9 @@ try:
     fill()
     assert send("POST", f"{search}/calls", call(ed, "answered"))[0] == 507
     assert send("POST", f"{search}/calls", call(ada, "declined"))[0] == 507
+
+    # The store's reserve is only for small changes, so a long call needs the decline route.
+    assert send("POST", f"{search}/calls", call(ed, "declined", notes="n" * 4000))[0] == 507
+    assert must("POST", f"/people/{ed}/decline")["has_declined"]
 finally:
     server.kill()
