@@ -42,6 +42,7 @@ pub fn advise(work: Fieldwork, now: Moment, limit: Size) -> Advice {
   }
 
   claim is_fair_pick(result.steps.map(step => step.lead), ready_leads(work, now), limit)
+  claim result.is_finished == every found in coverage.report(work) { found.status is :well_covered }
 
   report = coverage.report(work)
   open_sectors = still_open(work, report)

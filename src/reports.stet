@@ -74,6 +74,11 @@ fn next_calls(state: State, id: Str, now: Moment, limit: StepCount) -> AdviceVie
     }
   }
 
+  claim if succeeds {
+    result.is_finished
+      == every found in coverage.report(load(state, id)) { found.status is :well_covered }
+  }
+
   work = load(state, id)
   Advice { steps, resting, needs_new_sources, is_finished } = guide.advise(work, now, limit)
   var calls = List<StepView>()
