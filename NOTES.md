@@ -4,8 +4,15 @@
 - **Does one service hold one firm?** Assumed so. Everyone with an account sees every search, and one directory of people serves them all.
 - **Is a decline for one search, or for all?** Assumed all, and for good. Nothing undoes one, even if it was recorded by mistake.
 - **What is a referral chain?** Assumed: a starting source, and everyone whom the search reached through them. Someone who was named before they first gave a name belongs to the chain of whoever named them first, even if the firm already knew them. Their own name doesn't count as one, but a name in any sector does, even one that has since been dropped.
-- **Should a retry be recognized after more than a day?** Assumed not. One that comes later, or has no `Idempotency-Key`, is recorded as another call. Its names still count once.
+  - So if P, a starting source for rail, gives one name there before A names P in ports, then ports can be well covered although everyone asked about it came from A. The alternative is to also trace chains within each sector, and ask for two of those.
+  - The same happens if P's call is recorded before the call that named P, by making P a starting source. The alternative is to let a call say when it was made.
+- **Should a retry be recognized after more than a day?** Assumed not. One that comes later, or has no `Idempotency-Key`, is recorded as another call. Its names still count once, but a repeated `no_answer` counts toward the three that drop a source.
 - **How much is "well covered"?** The spec gives no figures. Assumed: at least 5 sources and 5 names, an estimated 80% of the names heard, and half of the names heard from two chains or more.
+- **Should the reports say who is held back as a lookalike?** Assumed not. Someone who shares a declined person's name, or an office's address, just isn't listed, and only their own entry says why. The alternative is to list such entries for someone to settle.
+- **Does a namesake stay settled when new details arrive?** Assumed so. They're still offered if a correction or a merge later gives them the declined person's email address too. The alternative is to hold them back again.
+- **Should a circle wait for those who are resting?** Assumed not, so its lead is offered when everyone else was called in the last day. The alternative is to offer nobody until then.
+- **Should a merge keep the duplicate's details?** Assumed not. Its phone number and address can't be read again, even if the kept entry has none. The alternative is to fill the blanks from it.
+- **Should renaming a sector or a kind of experience keep its history?** Assumed not, even if only the case changes. Its candidates leave the list without a warning, and a call can't be corrected without removing the old name. The alternative is a route that renames.
 
 ## Rules that must always hold
 1. One source counts once for a person, however often they name them, and whichever duplicate entries are merged. Naming yourself counts for nothing.
@@ -31,5 +38,5 @@
 - Within a search, nobody is offered for 24 hours after a call, or while their last three calls went unanswered. A circle's lead can be offered while everyone else is resting.
 - Asking for the next source reserves nobody. Researchers who work at the same time can share out a longer list.
 - A question asks for the scarcest experience once a sector has names and fewer than three candidates have it, and asks a circle's lead to look outside. It never mentions anyone.
-- A starting source is retired by giving them no sectors.
+- A starting source is retired by giving them no sectors. Calls with them can still be recorded, and they still count toward the limit. That goes for anyone who's given no sectors, even if they never had any.
 - Limits: 200,000 entries, 100 for one person; 10,000 searches, each with 20 sectors, 20 kinds of experience, 500 starting sources and 2,000 calls; 50 suggestions in a call; 64 KiB in a request.

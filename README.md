@@ -70,16 +70,17 @@ The next source is someone who hasn't yet been asked about a sector that's still
 | Rule | Proved | Only tested, or checked at run time |
 |-|-|-|
 | A source counts once | In both lists, `recommendations` is the number of different other people who named that person in a current sector. A tally's `sources`, `names`, `heard_once`, `heard_twice` and `heard_across_chains` count each person once. Every report reads all of the search's calls, in order, with the kept entry in place of each merged one. A merge moves every entry of the duplicate and nobody else's, and no route splits a person up | That the merge route merges the two people who were asked for, and that a call is saved as it was sent. The number of `chains` that's shown, and a circle's counts |
-| A decline is final | No route can undo a decline. A call that ends in one marks its source, and a person's entries all carry the mark, through any merge. The next sources and the candidates never include someone who is marked | That the decline route marks them. Holding back lookalikes, and leaving those who declined out of a circle's `members` |
-| One chain never covers a sector | Each person's chain is the one that NOTES.md defines. A sector isn't well covered if all who gave names in it are in one chain, however many other chains the search has. It's well covered exactly when its tally meets NOTES.md's figures | Refusing a call with an unknown source, who would look like a new chain. Which `shortfalls` are listed, and the `percent_heard` that's shown. How good the estimate is on a real field is only tried on an invented one |
+| A decline is final | No route can undo a decline. A call that ends in one marks its source, and a person's entries all carry the mark, through any merge. The next sources and the candidates never include someone who is marked | That the decline route marks them. Holding back a second entry for the same person, which goes by their name or email address and misses another spelling. Leaving those who declined out of a circle's `members` |
+| One chain never covers a sector | Each person's chain is the one that NOTES.md defines. A sector isn't well covered if all who gave names in it are in one chain, however many other chains the search has. It's well covered exactly when its tally meets NOTES.md's figures, and `/next` says `is_finished` exactly when every sector is | Refusing a call with an unknown source, who would look like a new chain. Which `shortfalls` are listed, the `percent_heard` that's shown, and `needs_new_sources`. How good the estimate is on a real field is only tried on an invented one |
 | Circles come last | `/next` only lists a lead that's marked `from_circle` after every other lead who could be called now, and only falls short of its limit when none is left. Someone who may be contacted, is known in an open sector and hasn't been called yet is always a lead | Finding the circles, and so the mark itself. Whether someone who has been called is still a lead, or is resting. The rest of the order, and the questions |
 | No candidate is lost | The ranking has everyone who may be contacted and was said to have some wanted experience, once each | Its order and its pages. Reading the experience and the starting sources from the store, and that nobody is held back without cause |
 | No call is lost or doubled | | Tested under simulated crashes and disk faults, as are declines and merges. A retry is only recognized by its `Idempotency-Key`, and for a day |
-| Strangers and researchers are kept to their place | Every route but `/login` and `/healthz` asks for an account, and no route lets a researcher change a search | Signing in, and who may add or remove a colleague. That no reply to a stranger, or to someone who has left, depends on the firm's people or calls |
+| Strangers and researchers are kept to their place | Every route but `/login` and `/healthz` asks for an account, and no route lets a researcher add a search, or change its title, sectors or experience | Signing in, and who may add or remove a colleague. That no reply to a stranger, or to someone who has left, depends on the firm's people or calls |
 
 Where the proofs stop:
+- Chains are traced across the whole search, in the order that calls were recorded. So a source who first gave a name in another sector counts as a chain of their own in this one (see NOTES.md's open questions).
 - They assume that the store and the HTTP library work as documented, and they're about requests that finish. They end at the record that a reply's JSON is made from. That the coverage route sends the proved report is only tested.
 - That a person's entries stay together and share a decline is proved of a new store, and of each change from there on. Nothing checks data that came from anywhere else.
 - The limits on entries, searches, starting sources and calls are checked on each change, and aren't proved.
 
-src/model.tests runs every kind of change to people, searches and calls through the server and through a plain model, and compares all three reports after each one. test/largest.py runs a search at its limits through the built server, where a report takes up to about a second.
+src/model.tests runs every kind of change to people, searches and calls through the server and through a plain model, and compares all three reports after each one. test/largest.py runs a search at its limits through the built server, where a report takes about a second. It takes a few if every name and address is as long as allowed. test/full.py records declines on a server whose memory is full.
