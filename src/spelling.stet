@@ -1,10 +1,10 @@
-// What's left of a name once the way that it was typed is taken out.
+// What's left of a name or an email address once the way that it was typed is taken out.
 import text_search
 import unicode
 
 // Leaves out case, accents and anything invisible. Accents go with case, since capitals drop them
 // in Greek and often in French, and Turkish has its own capitals for i and ı.
-pub fn plain(text: Str) -> Text {
+fn plain(text: Str) -> Text {
   visible = unicode.split_where(text, c => is_invisible(c)).join("")
   text_search.fold(unicode.name_key(unicode.nfkc(visible)))
 }
