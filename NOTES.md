@@ -1,29 +1,26 @@
 # Notes
 
 ## Open questions
-- **Does one service hold one firm?** Assumed so. Everyone with an account sees every search, and one directory of people serves them all.
-- **Is a decline for one search, or for all?** Assumed all, and for good. Nothing undoes one, even if it was recorded by mistake.
 - **What is a referral chain?** Assumed: a starting source, and everyone whom the search reached through them. Someone who was named before they first gave a name belongs to the chain of whoever named them first, even if the firm already knew them. Their own name doesn't count as one, but a name in any sector does, even one that has since been dropped.
   - So if P, a starting source for rail, gives one name there before A names P in ports, then ports can be well covered although everyone asked about it came from A. The alternative is to also trace chains within each sector, and ask for two of those.
-  - The same happens if P's call is recorded before the call that named P, by making P a starting source. The alternative is to let a call say when it was made.
-- **Should a retry be recognized after more than a day?** Assumed not. One that comes later, or has no `Idempotency-Key`, is recorded as another call. Its names still count once, but a repeated `no_answer` counts toward the three that drop a source.
-- **How much is "well covered"?** The spec gives no figures. Assumed: at least 5 sources and 5 names, an estimated 80% of the names heard, and half of the names heard from two chains or more.
 - **Should the reports say who is held back as a lookalike?** Assumed not. Someone who shares a declined person's name, or an office's address, just isn't listed, and only their own entry says why. The alternative is to list such entries for someone to settle.
 - **Does a namesake stay settled when new details arrive?** Assumed so. They're still offered if a correction or a merge later gives them the declined person's email address too. The alternative is to hold them back again.
-- **Should a circle wait for those who are resting?** Assumed not, so its lead is offered when everyone else was called in the last day. The alternative is to offer nobody until then.
 - **Should a merge keep the duplicate's details?** Assumed not. Its phone number and address can't be read again, even if the kept entry has none. The alternative is to fill the blanks from it.
-- **Should renaming a sector or a kind of experience keep its history?** Assumed not, even if only the case changes. Its candidates leave the list without a warning, and a call can't be corrected without removing the old name. The alternative is a route that renames.
 
 ## Rules that must always hold
 1. One source counts once for a person, however often they name them, and whichever duplicate entries are merged. Naming yourself counts for nothing.
-2. Someone who declined contact is never offered again, as a source or as a candidate, in any search.
+2. Someone who declined contact is never offered again, as a source or as a candidate. A decline is for all searches and for good, even if it was recorded by mistake.
 3. A sector is never called well covered on the strength of a single referral chain.
-4. While there's anyone else worth calling, we aren't sent back into a circle that recommends itself.
-5. A call that the service accepted is never lost, and a retry doesn't record it twice.
+4. While there's anyone else worth calling now, we aren't sent back into a circle that recommends itself. A circle's lead may be offered while everyone else is resting.
+5. A call that the service accepted is never lost, and a retry doesn't record it twice. A retry is recognized only by its `Idempotency-Key`, and for a day.
 6. Only the firm's own people see its data, and only a partner says what a search wants.
 
 ## Other rules
-- A call is refused unless its source is a starting source or was named in an earlier call, and so is a correction or a deletion that would break that. Chains go by the order in which calls are recorded.
+- One service holds one firm. Everyone with an account sees every search, and one directory of people serves them all.
+- A sector is well covered when it has at least 5 sources and 5 names, an estimated 80% of its names have been heard, and half of them were heard from two chains or more.
+- A call is refused unless its source is a starting source or was named in an earlier call, and so is a correction or a deletion that would break that.
+- Chains go by the order in which calls were recorded. A call has no date of its own.
+- A retry that comes after a day, or has no key, is recorded as another call. Its names still count once, but a repeated `no_answer` counts toward the three that drop a source.
 - A call with someone who has declined can still be recorded, since it may have been logged late. Their suggestions count, and so does their name in the coverage figures.
 - A call that's refused, as at a search's limit, records no decline, so use the decline route then. A server that's short of memory still takes a new decline by any route, if it saves little: a call with more than a few lines of notes or a few names may get 507.
 - Correcting or deleting a call doesn't undo its decline. A declined entry can't be edited.
@@ -33,9 +30,9 @@
 - A merge can't be undone, and the ids of merged entries go on working. People and searches can't be deleted.
 - A candidate is someone who was said to have at least one wanted kind of experience. They're ranked by how many kinds, then by chains, then by recommendations.
 - A suggestion is in the call's sector unless it names another. Sectors and experience are spelled exactly as in the search.
-- A sector or a kind of experience that's dropped or renamed leaves the reports, and its history returns if the old name does.
+- Editing a search to drop or respell a sector or a kind of experience, even by its case, leaves its history under the old name. That history is out of the reports until the old name returns, and a call can't be corrected without removing the name.
 - Apart from circles, leads go by the least explored sector, then the fewest missed calls, then the chain that has said least about the sector, then the fewest recommendations. The least explored has the fewest sources, counting up to 5, and then the lowest share of its names heard.
-- Within a search, nobody is offered for 24 hours after a call, or while their last three calls went unanswered. A circle's lead can be offered while everyone else is resting.
+- Within a search, nobody is offered for 24 hours after a call, or while their last three calls went unanswered.
 - Asking for the next source reserves nobody. Researchers who work at the same time can share out a longer list.
 - A question asks for the scarcest experience once a sector has names and fewer than three candidates have it, and asks a circle's lead to look outside. It never mentions anyone.
 - A starting source is retired by giving them no sectors. Calls with them can still be recorded, and they still count toward the limit. That goes for anyone who's given no sectors, even if they never had any.

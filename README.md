@@ -66,6 +66,11 @@ With `once` names heard from one source and `twice` from two, a sector is estima
 
 The next source is someone who hasn't yet been asked about a sector that's still open. Those in a circle, or named only by circles' members, come last.
 
+## Take care
+- **Record calls in the order that they were made.** A call has no date of its own. If you make someone a starting source so as to record their call before the one that named them, they count as an independent chain, and a sector can be called well covered too soon.
+- **Don't respell a sector or a kind of experience,** even by its case. Its history stays under the old name, so its candidates and its coverage leave the reports without a warning. Putting the old spelling back restores them.
+- **A full server only takes a decline that saves little,** about 2 KB. A declining call with long notes or many names gets 507 and records nothing, so that person is still offered. Use `POST /people/:id/decline` then.
+
 ## What's proved, and what's tested
 | Rule | Proved | Only tested, or checked at run time |
 |-|-|-|

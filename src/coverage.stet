@@ -8,7 +8,7 @@ import ./fieldwork { Call, Fieldwork }
 import ./places { Place }
 import ./referrals { everyone, named_in, Referral }
 
-// NOTES.md has the open question about these figures.
+// These figures are in NOTES.md.
 pub const enough_sources = 5
 const enough_names = 5
 const enough_percent = 80
