@@ -1,8 +1,6 @@
 # Notes
 
 ## Open questions
-- **What is a referral chain?** Assumed: a starting source, and everyone whom the search reached through them. Someone who was named before they first gave a name belongs to the chain of whoever named them first, even if the firm already knew them. Their own name doesn't count as one, but a name in any sector does, even one that has since been dropped.
-  - So if P, a starting source for rail, gives one name there before A names P in ports, then ports can be well covered although everyone asked about it came from A. The alternative is to also trace chains within each sector, and ask for two of those.
 - **Should the reports say who is held back as a lookalike?** Assumed not. Someone who shares a declined person's name, or an office's address, just isn't listed, and only their own entry says why. The alternative is to list such entries for someone to settle.
 - **Does a namesake stay settled when new details arrive?** Assumed so. They're still offered if a correction or a merge later gives them the declined person's email address too. The alternative is to hold them back again.
 - **Should a merge keep the duplicate's details?** Assumed not. Its phone number and address can't be read again, even if the kept entry has none. The alternative is to fill the blanks from it.
@@ -10,7 +8,7 @@
 ## Rules that must always hold
 1. One source counts once for a person, however often they name them, and whichever duplicate entries are merged. Naming yourself counts for nothing.
 2. Someone who declined contact is never offered again, as a source or as a candidate. A decline is for all searches and for good, even if it was recorded by mistake.
-3. A sector is never called well covered on the strength of a single referral chain.
+3. A sector is never well covered if everyone who gave names in it was reached through one source, within that sector or across the search.
 4. While there's anyone else worth calling now, we aren't sent back into a circle that recommends itself. A circle's lead may be offered while everyone else is resting.
 5. A call that the service accepted is never lost, and a retry doesn't record it twice. A retry is recognized only by its `Idempotency-Key`, and for a day.
 6. Only the firm's own people see its data, and only a partner says what a search wants.
@@ -19,6 +17,9 @@
 - One service holds one firm. Everyone with an account sees every search, and one directory of people serves them all.
 - A sector is well covered when it has at least 5 sources and 5 names, an estimated 80% of its names have been heard, and half of them were heard from two chains or more.
 - A call is refused unless its source is a starting source or was named in an earlier call, and so is a correction or a deletion that would break that.
+- A chain is a starting source, and everyone whom the search reached through them. In the whole search, someone who was named before they first gave a name is in the chain of whoever named them first, even if the firm already knew them. Their own name doesn't count as one, but a name in any sector does, even one that has since been dropped.
+- Each person also has a chain in each sector. Someone who was named there before they first gave a name there is in the chain that their first namer there has in that sector. Anyone else is in their chain in the whole search. A suggestion's own sector is what counts, and not the call's.
+- Coverage, `needs_new_sources` and the order of leads use each sector's chains. A candidate's `chains` are those of the whole search.
 - Chains go by the order in which calls were recorded. A call has no date of its own.
 - A retry that comes after a day, or has no key, is recorded as another call. Its names still count once, but a repeated `no_answer` counts toward the three that drop a source.
 - A call with someone who has declined can still be recorded, since it may have been logged late. Their suggestions count, and so does their name in the coverage figures.

@@ -1,36 +1,47 @@
 // Referral chains. A chain is a starting source and everyone whom the search reached through them,
 // and it goes by that source's id.
-import ./fieldwork { Call }
+import ./fieldwork { Call, Suggestion }
+import ./places { Place }
+
+// Which names are followed. In the whole search, that includes those in a dropped sector.
+pub type Scope = whole_search | sector(Place)
 
 // Whether the calls are a single chain: whoever gives a name is `first`, or was named earlier. Any
 // number of other people may have been called, if they gave no name but their own.
-pub spec fn all_lead_back_to(calls: [Call], first: Str) -> Bool {
+pub spec fn all_lead_back_to(calls: [Call], scope: Scope, first: Str) -> Bool {
   every at, call in calls {
-    if names_anyone(call) { call.source == first or was_named(calls[..at], call.source) }
+    if names_anyone(call, scope) { call.source == first or was_named(calls[..at], scope, call.source) }
   }
 }
 
-spec fn names(call: Call, person: Str) -> Bool {
-  person != call.source and any named in call.suggestions { named.person == person }
+spec fn is_within(named: Suggestion, scope: Scope) -> Bool {
+  match scope {
+    :whole_search => true
+    :sector(place) => named.sector == place
+  }
 }
 
-spec fn names_anyone(call: Call) -> Bool {
-  any named in call.suggestions { named.person != call.source }
+spec fn names(call: Call, scope: Scope, person: Str) -> Bool {
+  person != call.source and any named in call.suggestions { named.person == person and is_within(named, scope) }
 }
 
-spec fn was_named(calls: [Call], person: Str) -> Bool {
-  any call in calls { names(call, person) }
+spec fn names_anyone(call: Call, scope: Scope) -> Bool {
+  any named in call.suggestions { named.person != call.source and is_within(named, scope) }
 }
 
-spec fn takes_part(call: Call, person: Str) -> Bool {
-  names(call, person) or (call.source == person and names_anyone(call))
+spec fn was_named(calls: [Call], scope: Scope, person: Str) -> Bool {
+  any call in calls { names(call, scope, person) }
+}
+
+spec fn takes_part(call: Call, scope: Scope, person: Str) -> Bool {
+  names(call, scope, person) or (call.source == person and names_anyone(call, scope))
 }
 
 // NOTES.md's definition. Find the first call in which this person gave a name or was named. If they
 // gave one, they began a chain, and otherwise they're in the chain of whoever named them.
-pub spec fn traced(calls: [Call], person: Str) -> Text {
-  at = calls.find_where(call => takes_part(call, person)) else return person
-  if calls[at].source == person { person } else { traced(calls[..at], calls[at].source) }
+pub spec fn traced(calls: [Call], scope: Scope, person: Str) -> Text {
+  at = calls.find_where(call => takes_part(call, scope, person)) else return person
+  if calls[at].source == person { person } else { traced(calls[..at], scope, calls[at].source) }
 }
 
 // Returns the chain of everyone who has named someone else, or has been named. A person joins the
@@ -39,9 +50,9 @@ pub spec fn traced(calls: [Call], person: Str) -> Text {
 // Chains don't fuse when they meet. In a field that's well explored everyone names everyone, and
 // that would leave it with a single chain.
 pub fn of(calls: [Call]) -> Map<Text, Text> {
-  claim every person: Text { (result.get(person) else person) == traced(calls, person) }
+  claim every person: Text { (result.get(person) else person) == traced(calls, :whole_search, person) }
   claim every first: Text {
-    if all_lead_back_to(calls, first) {
+    if all_lead_back_to(calls, :whole_search, first) {
       every _, chain in result { chain == first }
     }
   }
@@ -49,11 +60,11 @@ pub fn of(calls: [Call]) -> Map<Text, Text> {
   var chains = Map<Text, Text>()
   for at, call in calls {
     invariant every person: Text {
-      chains.has(person) == any earlier in calls[..at] { takes_part(earlier, person) }
+      chains.has(person) == any earlier in calls[..at] { takes_part(earlier, :whole_search, person) }
     }
 
     invariant every person: Text {
-      (chains.get(person) else person) == traced(calls[..at], person)
+      (chains.get(person) else person) == traced(calls[..at], :whole_search, person)
     }
 
     proof one_more_call(calls, at)
@@ -68,7 +79,7 @@ fn add_call(edit chains: Map<Text, Text>, call: Call) {
     chains.get(person)
       == if (old chains).has(person) {
         (old chains).get(person)
-      } else if person == call.source or names(call, person) {
+      } else if person == call.source or names(call, :whole_search, person) {
         some((old chains).get(call.source) else call.source)
       } else {
         none
@@ -85,10 +96,11 @@ fn add_call(edit chains: Map<Text, Text>, call: Call) {
 proof fn one_more_call(calls: [Call], at: Int) {
   require 0 <= at < calls.size
   claim every person: Text {
-    is_new = every earlier in calls[..at] { not takes_part(earlier, person) }
-    traced(calls[..at + 1], person) == traced(
+    is_new = every earlier in calls[..at] { not takes_part(earlier, :whole_search, person) }
+    traced(calls[..at + 1], :whole_search, person) == traced(
       calls[..at],
-      if is_new and names(calls[at], person) { calls[at].source } else { person },
+      :whole_search,
+      if is_new and names(calls[at], :whole_search, person) { calls[at].source } else { person },
     )
   }
 }

@@ -40,7 +40,7 @@ pub data Coverage is Json {
 spec fn has_one_chain(calls: [Call], sector: Int) -> Bool {
   any first: Text {
     every source: Text, person: Text {
-      if named_in(calls, sector, source, person) { chains.traced(calls, source) == first }
+      if named_in(calls, sector, source, person) { chains.traced(calls, :whole_search, source) == first }
     }
   }
 }
@@ -59,7 +59,7 @@ spec fn is_heard_across_chains(calls: [Call], sector: Int, person: Str) -> Bool 
     any other in everyone(calls) {
       named_in(calls, sector, one, person)
         and named_in(calls, sector, other, person)
-        and chains.traced(calls, one) != chains.traced(calls, other)
+        and chains.traced(calls, :whole_search, one) != chains.traced(calls, :whole_search, other)
     }
   }
 }
@@ -93,8 +93,16 @@ pub fn report(work: Fieldwork) -> List<Coverage> {
 
   // Calls that all lead back to one person cover nothing, whatever was said in them.
   claim every first: Text {
-    if chains.all_lead_back_to(work.calls, first) {
+    if chains.all_lead_back_to(work.calls, :whole_search, first) {
       every found in result { found.status is not :well_covered }
+    }
+  }
+
+  // Nor is a sector covered if one person led to everyone who gave names in it, whatever chains
+  // those people began elsewhere.
+  claim every sector: Place, first: Text {
+    if sector < result.size and chains.all_lead_back_to(work.calls, :sector(sector), first) {
+      result[sector].status is not :well_covered
     }
   }
 

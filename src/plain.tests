@@ -69,8 +69,19 @@ fn Search.origin(self, person: Who) -> Who {
   person
 }
 
-fn Search.count_chains(self, people: [Who]) -> Int {
-  Set.of(people.map(person => @origin(person))).size
+// Someone who was named in a sector before they first gave a name there is in the chain that their
+// first namer there has in that sector. Anyone else is in their chain in the whole search.
+fn Search.origin_in(self, sector: Sector, person: Who) -> Who {
+  for mention in @mentions([sector]) {
+    if mention.source == person { break }
+    if mention.person == person { return @origin_in(sector, mention.source) }
+  }
+
+  @origin(person)
+}
+
+fn Search.count_chains_in(self, sector: Sector, people: [Who]) -> Int {
+  Set.of(people.map(person => @origin_in(sector, person))).size
 }
 
 data Mention { source: Who, person: Who, sector: Sector, experience: List<Kind> }
@@ -115,7 +126,7 @@ pub fn Search.candidates(self, contactable: [Who]) -> List<Candidate> {
   all = contactable.map(person => Candidate {
     person,
     recommendations: recommenders(heard, person).size,
-    chains: @count_chains(recommenders(heard, person)),
+    chains: Set.of(recommenders(heard, person).map(source => @origin(source))).size,
     sectors: @sectors.filter(sector => not recommenders(@mentions([sector]), person).is_empty()),
     experience: @wanted.filter(kind => has_kind(heard, person, kind)),
   })
@@ -148,11 +159,11 @@ fn Search.tally(self, sector: Sector) -> Tally {
   named_by = everyone().map(person => recommenders(heard, person))
   Tally {
     sources: sources.size,
-    chains: @count_chains(sources),
+    chains: @count_chains_in(sector, sources),
     names: named_by.count(theirs => theirs.size > 0),
     heard_once: named_by.count(theirs => theirs.size == 1),
     heard_twice: named_by.count(theirs => theirs.size == 2),
-    heard_across_chains: named_by.count(theirs => @count_chains(theirs) > 1),
+    heard_across_chains: named_by.count(theirs => @count_chains_in(sector, theirs) > 1),
   }
 }
 
@@ -245,7 +256,7 @@ pub fn Search.leads(self, contactable: [Who], hour: Int) -> List<Lead> {
           min(coverage.tally.sources, 5),
           coverage.estimate?.percent_heard else 0,
           missed,
-          talks.count(call => @origin(call.source) == @origin(person)),
+          talks.count(call => @origin_in(sector, call.source) == @origin_in(sector, person)),
           sources.size,
         ],
       })
@@ -258,7 +269,7 @@ pub fn Search.leads(self, contactable: [Who], hour: Int) -> List<Lead> {
 pub fn Search.needs_new_sources(self, leads: [Lead]) -> List<Sector> {
   @open_sectors().filter(sector => {
     to_ask = leads.filter(lead => lead.sector == sector).map(lead => lead.person)
-    to_ask.is_empty() or @count_chains(to_ask + @mentions([sector]).map(one => one.source)) == 1
+    to_ask.is_empty() or @count_chains_in(sector, to_ask + @mentions([sector]).map(one => one.source)) == 1
   })
 }
 

@@ -90,12 +90,12 @@ pub fn of(work: Fieldwork) -> List<Referral> {
   }
 
   claim every first: Text {
-    if chains.all_lead_back_to(work.calls, first) {
+    if chains.all_lead_back_to(work.calls, :whole_search, first) {
       every referral in result { referral.chain == first }
     }
   }
 
-  claim every referral in result { referral.chain == chains.traced(work.calls, referral.source) }
+  claim every referral in result { referral.chain == chains.traced(work.calls, :whole_search, referral.source) }
 
   chain_of = chains.of(work.calls)
   var found = List<Referral>()
@@ -134,7 +134,7 @@ fn in_call(call: Call, chain: Str) -> List<Referral> {
 
 // Whether `heard` is just what the calls said about a sector, with each source's true chain.
 pub spec fn is_all_heard_in(heard: [Referral], calls: [Call], sector: Int) -> Bool {
-  (every referral in heard { referral.chain == chains.traced(calls, referral.source) })
+  (every referral in heard { referral.chain == chains.traced(calls, :whole_search, referral.source) })
     and every source: Text, person: Text {
       has_pair(heard, source, person) == named_in(calls, sector, source, person)
     }
