@@ -1,8 +1,10 @@
 // The candidate list: those who were said to have some of the experience that's wanted.
+import ./chains
 import ./fieldwork { Fieldwork }
 import ./places { Places }
 import ./referrals { Referral }
 
+// `chains` counts those of the whole search, since a candidate may be named in several sectors.
 pub data Candidate {
   person: Text,
   recommended_by: Set<Text>,
@@ -35,6 +37,7 @@ pub fn ranked(work: Fieldwork) -> List<Candidate> {
 
   var found = List<Candidate>()
   named = referrals.by_person(referrals.of(work))
+  chain_of = chains.of(work.calls, :whole_search)
   for person, theirs in named {
     invariant found.all_distinct(candidate => candidate.person)
     invariant every candidate in found { not _rest.has(candidate.person) }
@@ -47,7 +50,7 @@ pub fn ranked(work: Fieldwork) -> List<Candidate> {
     }
 
     if not work.contactable.has(person) { continue }
-    candidate = describe(person, theirs)
+    candidate = describe(person, theirs, chain_of)
     if not candidate.experience.is_empty() { found.push(candidate) }
   }
 
@@ -56,7 +59,7 @@ pub fn ranked(work: Fieldwork) -> List<Candidate> {
   )
 }
 
-fn describe(person: Str, theirs: [Referral]) -> Candidate {
+fn describe(person: Str, theirs: [Referral], chain_of: Map<Text, Text>) -> Candidate {
   claim result.person == person
   claim result.experience.is_empty() == theirs.all(referral => referral.experience.is_empty())
   claim every source: Text {
@@ -70,5 +73,9 @@ fn describe(person: Str, theirs: [Referral]) -> Candidate {
   }
 
   recommended_by = referrals.sources(theirs)
-  Candidate { person, recommended_by, chains: referrals.count_chains(theirs), sectors, experience }
+  heard_from = Set.of(recommended_by.map(source => {
+    chain_of.get(source) else panic("whoever names someone has a chain")
+  }))
+
+  Candidate { person, recommended_by, chains: heard_from.size, sectors, experience }
 }

@@ -1,6 +1,6 @@
 // Referral chains. A chain is a starting source and everyone whom the search reached through them,
 // and it goes by that source's id.
-import ./fieldwork { Call, Suggestion }
+import ./fieldwork { Call, Fieldwork, Suggestion }
 import ./places { Place }
 
 // Which names are followed. In the whole search, that includes those in a dropped sector.
@@ -10,7 +10,9 @@ pub type Scope = whole_search | sector(Place)
 // number of other people may have been called, if they gave no name but their own.
 pub spec fn all_lead_back_to(calls: [Call], scope: Scope, first: Str) -> Bool {
   every at, call in calls {
-    if names_anyone(call, scope) { call.source == first or was_named(calls[..at], scope, call.source) }
+    if names_anyone(call, scope) {
+      call.source == first or was_named(calls[..at], scope, call.source)
+    }
   }
 }
 
@@ -22,7 +24,8 @@ spec fn is_within(named: Suggestion, scope: Scope) -> Bool {
 }
 
 spec fn names(call: Call, scope: Scope, person: Str) -> Bool {
-  person != call.source and any named in call.suggestions { named.person == person and is_within(named, scope) }
+  person != call.source
+    and any named in call.suggestions { named.person == person and is_within(named, scope) }
 }
 
 spec fn names_anyone(call: Call, scope: Scope) -> Bool {
@@ -44,15 +47,47 @@ pub spec fn traced(calls: [Call], scope: Scope, person: Str) -> Text {
   if calls[at].source == person { person } else { traced(calls[..at], scope, calls[at].source) }
 }
 
-// Returns the chain of everyone who has named someone else, or has been named. A person joins the
-// chain of whoever names them first, unless they have already begun their own by giving names.
+// A person's chain in a sector. Their namers there lead back to someone who spoke before being
+// named there, and that person brings their chain from the whole search.
+pub spec fn traced_in(calls: [Call], sector: Place, person: Str) -> Text {
+  traced(calls, :whole_search, traced(calls, :sector(sector), person))
+}
+
+// Everyone's chain in each of a search's sectors.
+pub type BySector { whole_search: Map<Text, Text>, sectors: List<Map<Text, Text>> }
+
+pub fn by_sector(work: Fieldwork) -> BySector {
+  claim every sector: Place, person: Text {
+    if sector < work.sectors.size {
+      result.chain(sector, person) == traced_in(work.calls, sector, person)
+    }
+  }
+
+  BySector {
+    whole_search: of(work.calls, :whole_search),
+    sectors: places.all(work.sectors).map(sector => of(work.calls, :sector(sector))),
+  }
+}
+
+// Someone who isn't in a chain yet would begin their own.
+pub fn BySector.chain(self, sector: Place, person: Str) -> Text {
+  first: Str = @sectors[sector].get(person) else person
+  @whole_search.get(first) else first
+}
+
+// Returns the first source of everyone who has named someone else, or has been named. A person
+// joins the chain of whoever names them first, unless they have already begun their own by giving
+// names.
 //
 // Chains don't fuse when they meet. In a field that's well explored everyone names everyone, and
 // that would leave it with a single chain.
-pub fn of(calls: [Call]) -> Map<Text, Text> {
-  claim every person: Text { (result.get(person) else person) == traced(calls, :whole_search, person) }
+pub fn of(calls: [Call], scope: Scope) -> Map<Text, Text> {
+  claim every person: Text {
+    (result.get(person) else person) == traced(calls, scope, person)
+  }
+
   claim every first: Text {
-    if all_lead_back_to(calls, :whole_search, first) {
+    if all_lead_back_to(calls, scope, first) {
       every _, chain in result { chain == first }
     }
   }
@@ -60,26 +95,32 @@ pub fn of(calls: [Call]) -> Map<Text, Text> {
   var chains = Map<Text, Text>()
   for at, call in calls {
     invariant every person: Text {
-      chains.has(person) == any earlier in calls[..at] { takes_part(earlier, :whole_search, person) }
+      chains.has(person) == any earlier in calls[..at] { takes_part(earlier, scope, person) }
     }
 
     invariant every person: Text {
-      (chains.get(person) else person) == traced(calls[..at], :whole_search, person)
+      (chains.get(person) else person) == traced(calls[..at], scope, person)
     }
 
-    proof one_more_call(calls, at)
-    if call.gave_a_name() { add_call(edit chains, call) }
+    proof one_more_call(calls, scope, at)
+    if call.suggestions.any(named => scope.has(named) and named.person != call.source) {
+      add_call(edit chains, call, scope)
+    }
   }
 
   chains
 }
 
-fn add_call(edit chains: Map<Text, Text>, call: Call) {
+fn Scope.has(self, named: Suggestion) -> Bool {
+  self is not :sector(place) or named.sector == place
+}
+
+fn add_call(edit chains: Map<Text, Text>, call: Call, scope: Scope) {
   claim every person: Text {
     chains.get(person)
       == if (old chains).has(person) {
         (old chains).get(person)
-      } else if person == call.source or names(call, :whole_search, person) {
+      } else if person == call.source or names(call, scope, person) {
         some((old chains).get(call.source) else call.source)
       } else {
         none
@@ -89,18 +130,18 @@ fn add_call(edit chains: Map<Text, Text>, call: Call) {
   chain: Text = chains.get(call.source) else call.source
   chains[call.source] = chain
   for named in call.suggestions {
-    if not chains.has(named.person) { chains[named.person] = chain }
+    if scope.has(named) and not chains.has(named.person) { chains[named.person] = chain }
   }
 }
 
-proof fn one_more_call(calls: [Call], at: Int) {
+proof fn one_more_call(calls: [Call], scope: Scope, at: Int) {
   require 0 <= at < calls.size
   claim every person: Text {
-    is_new = every earlier in calls[..at] { not takes_part(earlier, :whole_search, person) }
-    traced(calls[..at + 1], :whole_search, person) == traced(
+    is_new = every earlier in calls[..at] { not takes_part(earlier, scope, person) }
+    traced(calls[..at + 1], scope, person) == traced(
       calls[..at],
-      :whole_search,
-      if is_new and names(calls[at], :whole_search, person) { calls[at].source } else { person },
+      scope,
+      if is_new and names(calls[at], scope, person) { calls[at].source } else { person },
     )
   }
 }

@@ -5,7 +5,7 @@ import ./sketch { search }
 
 // Writes each person, and then their chain.
 fn traced(calls: Str) -> Text {
-  of(search("", calls).calls).map((person, chain) => "{person}{chain}").join(" ")
+  of(search("", calls).calls, :whole_search).map((person, chain) => "{person}{chain}").join(" ")
 }
 
 test "a chain takes in everyone who was reached through its first source" {

@@ -54,7 +54,12 @@ pub fn add_starter(client: TestClient, search: Str, name: Str) -> Text {
 data Named is json.Json { person: Text, experience: List<Text> }
 
 // A call in which everyone who's named is said to know "audit".
-pub fn call_body(source: Str, named: [Text], outcome: Outcome = :answered, sector: Str = "ports") -> Text {
+pub fn call_body(
+  source: Str,
+  named: [Text],
+  outcome: Outcome = :answered,
+  sector: Str = "ports",
+) -> Text {
   suggestions = named.map(person => Named { person, experience: ["audit"] })
   json.object()
     .put("source", source)

@@ -40,7 +40,9 @@ pub data Coverage is Json {
 spec fn has_one_chain(calls: [Call], sector: Int) -> Bool {
   any first: Text {
     every source: Text, person: Text {
-      if named_in(calls, sector, source, person) { chains.traced(calls, :whole_search, source) == first }
+      if named_in(calls, sector, source, person) {
+        chains.traced(calls, :whole_search, source) == first
+      }
     }
   }
 }
@@ -54,18 +56,18 @@ spec fn gave_names(calls: [Call], sector: Int, source: Str) -> Bool {
   any person in everyone(calls) { named_in(calls, sector, source, person) }
 }
 
-spec fn is_heard_across_chains(calls: [Call], sector: Int, person: Str) -> Bool {
+spec fn is_heard_across_chains(calls: [Call], sector: Place, person: Str) -> Bool {
   any one in everyone(calls) {
     any other in everyone(calls) {
       named_in(calls, sector, one, person)
         and named_in(calls, sector, other, person)
-        and chains.traced(calls, :whole_search, one) != chains.traced(calls, :whole_search, other)
+        and chains.traced_in(calls, sector, one) != chains.traced_in(calls, sector, other)
     }
   }
 }
 
 // Each figure is a count of people, so no repeat of a call or of a name can change it.
-spec fn Tally.is_right(self, calls: [Call], sector: Int) -> Bool {
+spec fn Tally.is_right(self, calls: [Call], sector: Place) -> Bool {
   people = everyone(calls)
   @sources == people.count(source => gave_names(calls, sector, source))
     and @names == people.count(person => times_heard(calls, sector, person) > 0)
@@ -88,7 +90,7 @@ spec fn Tally.is_enough(self) -> Bool {
 pub fn report(work: Fieldwork) -> List<Coverage> {
   claim result.map(found => found.sector) == work.sectors
 
-  claim every sector, found in result { found.tally.is_right(work.calls, sector) }
+  claim every sector, found in result { found.tally.is_right(work.calls, Place(sector)) }
   claim every found in result { (found.status is :well_covered) == found.tally.is_enough() }
 
   // Calls that all lead back to one person cover nothing, whatever was said in them.

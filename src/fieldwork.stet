@@ -17,9 +17,6 @@ pub data Call {
   at: Moment,
 }
 
-// Naming yourself counts for nothing. A merge can reveal that a source did.
-pub fn Call.gave_a_name(self) -> Bool { @suggestions.any(named => named.person != @source) }
-
 // Someone whom the firm knew without a referral, and the sectors that they can be asked about.
 pub data Starter { person: Text, sectors: Places }
 

@@ -10,7 +10,7 @@ const rest_between_calls = 24h
 const max_unanswered = 3
 
 // Someone who hasn't yet been asked about a sector that they're known in. They're `from_circle` if
-// they're in one, or if only members of circles have named them.
+// they're in one, or if only members of circles have named them. `chain` is theirs in that sector.
 pub data Lead {
   person: Text,
   sector: Place,
@@ -76,7 +76,7 @@ pub fn find(work: Fieldwork, sectors: [Place]) -> List<Lead> {
     }
   }
 
-  (chain_of, history_of) = (chains.of(work.calls), histories(work.calls))
+  (traced, history_of) = (chains.by_sector(work), histories(work.calls))
   named = referrals.by_person(heard)
   in_circles = Set.of(circles.find(heard).flat_map(circle => circle.members))
   var found = List<Lead>()
@@ -114,7 +114,7 @@ pub fn find(work: Fieldwork, sectors: [Place]) -> List<Lead> {
     found.push(Lead {
       person,
       sector,
-      chain: chain_of.get(person) else person,  // If they have none yet, they'd begin their own.
+      chain: traced.chain(sector, person),
       from_circle: in_circles.has(person)
         or (not sources.is_empty() and in_circles.has_all(sources)),
       recommendations: sources.size,
@@ -159,12 +159,12 @@ pub fn in_order(leads: [Lead], work: Fieldwork, report: [Coverage]) -> List<Lead
   claim every lead in leads { result.has(lead) }
   claim has_circles_last(result)
 
-  chain_of = chains.of(work.calls)
+  traced = chains.by_sector(work)
   var conversations = Map<(Place, Text), Int>()
   for call in work.calls {
     sector = call.sector else continue
-    if call.outcome is not :no_answer and chain_of.get(call.source) is some(chain) {
-      conversations.increment((sector, chain))
+    if call.outcome is not :no_answer {
+      conversations.increment((sector, traced.chain(sector, call.source)))
     }
   }
 

@@ -269,7 +269,8 @@ pub fn Search.leads(self, contactable: [Who], hour: Int) -> List<Lead> {
 pub fn Search.needs_new_sources(self, leads: [Lead]) -> List<Sector> {
   @open_sectors().filter(sector => {
     to_ask = leads.filter(lead => lead.sector == sector).map(lead => lead.person)
-    to_ask.is_empty() or @count_chains_in(sector, to_ask + @mentions([sector]).map(one => one.source)) == 1
+    to_ask.is_empty()
+      or @count_chains_in(sector, to_ask + @mentions([sector]).map(one => one.source)) == 1
   })
 }
 

@@ -5,7 +5,7 @@ import ./fieldwork { Call, Fieldwork }
 import ./places { Place, Places }
 
 // One time that a source named someone else. There may be many for the same two people. `chain` is
-// the source's.
+// the source's, in this sector.
 pub data Referral { source: Text, chain: Text, person: Text, sector: Place, experience: Places }
 
 // Each person who was called or named, once. The claims count people by going through this list.
@@ -89,26 +89,17 @@ pub fn of(work: Fieldwork) -> List<Referral> {
     has_credit(result, person) == is_credited(work.calls, person)
   }
 
-  claim every first: Text {
-    if chains.all_lead_back_to(work.calls, :whole_search, first) {
-      every referral in result { referral.chain == first }
-    }
+  claim every referral in result {
+    referral.chain == chains.traced_in(work.calls, referral.sector, referral.source)
   }
 
-  claim every referral in result { referral.chain == chains.traced(work.calls, :whole_search, referral.source) }
-
-  chain_of = chains.of(work.calls)
+  traced = chains.by_sector(work)
   var found = List<Referral>()
-  for call in work.calls {
-    if not call.gave_a_name() { continue }
-    chain = chain_of.get(call.source) else panic("whoever names someone has a chain")
-    found.append(in_call(call, chain))
-  }
-
+  for call in work.calls { found.append(in_call(call, traced)) }
   found
 }
 
-fn in_call(call: Call, chain: Str) -> List<Referral> {
+fn in_call(call: Call, traced: chains.BySector) -> List<Referral> {
   claim every source: Text, person: Text {
     has_pair(result, source, person) == recommended_in(call, source, person)
   }
@@ -118,30 +109,35 @@ fn in_call(call: Call, chain: Str) -> List<Referral> {
   }
 
   claim every person: Text { has_credit(result, person) == credits(call, person) }
-  claim every referral in result { referral.source == call.source and referral.chain == chain }
+  claim every referral in result {
+    referral.source == call.source and referral.chain == traced.chain(referral.sector, call.source)
+  }
 
   call.suggestions.filter_map(named => {
     if named.person == call.source { return none }
+    sector = try named.sector
     Referral {
       source: call.source,
-      chain,
+      chain: traced.chain(sector, call.source),
       person: named.person,
-      sector: try named.sector,
+      sector,
       experience: named.experience,
     }
   })
 }
 
 // Whether `heard` is just what the calls said about a sector, with each source's true chain.
-pub spec fn is_all_heard_in(heard: [Referral], calls: [Call], sector: Int) -> Bool {
-  (every referral in heard { referral.chain == chains.traced(calls, :whole_search, referral.source) })
+pub spec fn is_all_heard_in(heard: [Referral], calls: [Call], sector: Place) -> Bool {
+  (every referral in heard {
+    referral.chain == chains.traced_in(calls, sector, referral.source)
+  })
     and every source: Text, person: Text {
       has_pair(heard, source, person) == named_in(calls, sector, source, person)
     }
 }
 
 pub fn in_sector(referrals: [Referral], sector: Place) -> List<Referral> {
-  claim every referral in result { referrals.has(referral) }
+  claim every referral in result { referrals.has(referral) and referral.sector == sector }
   claim every source: Text, person: Text {
     has_pair(result, source, person) == has_pair_in(referrals, sector, source, person)
   }

@@ -2,7 +2,7 @@
 // calls.
 part of coverage
 
-proof fn sources_add_up(sources: Set<Text>, heard: [Referral], calls: [Call], sector: Int) {
+proof fn sources_add_up(sources: Set<Text>, heard: [Referral], calls: [Call], sector: Place) {
   require referrals.is_all_heard_in(heard, calls, sector)
   require every source: Text {
     sources.has(source) == heard.any(one => one.source == source)
@@ -15,7 +15,7 @@ proof fn sources_add_up(sources: Set<Text>, heard: [Referral], calls: [Call], se
   counting.size_of_set(sources, everyone(calls), source => gave_names(calls, sector, source))
 }
 
-proof fn times_add_up(sources: Set<Text>, calls: [Call], sector: Int, person: Str) {
+proof fn times_add_up(sources: Set<Text>, calls: [Call], sector: Place, person: Str) {
   require every source: Text {
     sources.has(source) == named_in(calls, sector, source, person)
   }
@@ -29,7 +29,7 @@ proof fn chains_cross(
   theirs: [Referral],
   heard: [Referral],
   calls: [Call],
-  sector: Int,
+  sector: Place,
   person: Str,
 ) {
   require referrals.is_all_heard_in(heard, calls, sector)
@@ -46,7 +46,7 @@ proof fn names_add_up(
   chain_counts: [Size],
   heard: [Referral],
   calls: [Call],
-  sector: Int,
+  sector: Place,
 ) {
   require referrals.is_all_heard_in(heard, calls, sector)
   require names.all_distinct(person => person)
