@@ -2,7 +2,6 @@
 
 ## Open questions
 - **Should the reports say who is held back as a lookalike?** Assumed not. Someone who shares a declined person's name, or an office's address, just isn't listed, and only their own entry says why. The alternative is to list such entries for someone to settle.
-- **Does a namesake stay settled when new details arrive?** Assumed so. They're still offered if a correction or a merge later gives them the declined person's email address too. The alternative is to hold them back again.
 - **Should a merge keep the duplicate's details?** Assumed not. Its phone number and address can't be read again, even if the kept entry has none. The alternative is to fill the blanks from it.
 
 ## Rules that must always hold
@@ -12,6 +11,7 @@
 4. While there's anyone else worth calling now, we aren't sent back into a circle that recommends itself. A circle's lead may be offered while everyone else is resting.
 5. A call that the service accepted is never lost, and a retry doesn't record it twice. A retry is recognized only by its `Idempotency-Key`, and for a day.
 6. Only the firm's own people see its data, and only a partner says what a search wants.
+7. Nobody is offered while they share a name or an address with someone who declined, unless that very likeness was marked as a namesake's.
 
 ## Other rules
 - One service holds one firm. Everyone with an account sees every search, and one directory of people serves them all.
@@ -26,6 +26,7 @@
 - A call that's refused, as at a search's limit, records no decline, so use the decline route then. A server that's short of memory still takes a new decline by any route, if it saves little: a call with more than a few lines of notes or a few names may get 507.
 - Correcting or deleting a call doesn't undo its decline. A declined entry can't be edited.
 - An entry with the name or email address of someone who declined isn't offered, until it's marked as a namesake or corrected. Case, accents, spacing, invisible characters and a name's punctuation don't matter, but another spelling isn't recognized until the two are merged.
+- Marking a namesake settles only the names and addresses that the two people share at that moment, and those stay settled. If a correction or a merge, on either side, gives them another in common, the entry is held back until it's marked again.
 - An entry's `email` is free text. Each address in it counts, and text with no address, such as "n/a", holds nobody back.
 - Looking a name up in the directory ignores the same things, apart from where its words break. A hyphen counts as a space.
 - A merge can't be undone, and the ids of merged entries go on working. People and searches can't be deleted.

@@ -39,6 +39,7 @@ table Email   | typed: Str         | mark: Str? {
   spaces      | " "                | none
   cfo         | "cfo@example.com"  | "cfo"
   cfo_shouted | "CFO@Example.com " | "cfo"
+  home        | "home@example.com" | "home"
 }
 
 type Action =
@@ -65,7 +66,7 @@ type Firm {
   person_of: List<Who> = everyone(),
   declined: List<Who> = [],
   marks: List<List<Text>> = everyone().map(entry => ["P{entry}"]),
-  namesakes: List<(Who, Who)> = [],
+  settled: List<(Who, Who, Text)> = [],  // a namesake, who declined, and what they shared
   hour: Int = 0,
 }
 
@@ -101,11 +102,15 @@ fn Firm.marks_of(self, person: Who) -> List<Text> {
   everyone().filter(entry => @person_of[entry] == person).flat_map(entry => @marks[entry])
 }
 
+fn Firm.in_common(self, person: Who, other: Who) -> List<Text> {
+  @marks_of(person).filter(mark => @marks_of(other).has(mark))
+}
+
 fn Firm.lookalikes(self, person: Who) -> List<Who> {
+  settled = @settled.map(((one, of, mark)) => (@person_of[one], @person_of[of], mark))
   everyone().filter(other => {
     @has_declined(other)
-      and @marks_of(other).any(mark => @marks_of(person).has(mark))
-      and not @namesakes.any(((one, of)) => @person_of[one] == person and @person_of[of] == other)
+      and @in_common(person, other).any(mark => not settled.has((person, other, mark)))
   })
 }
 
@@ -125,20 +130,26 @@ fn Firm.edit_entry(edit self, entry: Who, name: Name, email: Email) {
   }
 }
 
-fn Firm.mark_namesake(edit self, entry: Who) {
+// Checks what's shown of an entry, and returns the declined person whom it resembles.
+fn Firm.look_up(self, entry: Who) -> Who? {
   shown = json.parse(@owner.get("/people/{@ids[entry]}").body)
   person = @person_of[entry]
   expect @who(shown.at("id").text()) == person
   expect shown.at("has_declined").bool() == @has_declined(person)
-  if @has_declined(person) { return }
+  if @has_declined(person) { return none }
 
   resembled = shown.at("resembles_declined").opt_text()
   expect (resembled is none) == @lookalikes(person).is_empty()
-  other = resembled else return
-  expect @lookalikes(person).has(@who(other))
-  body = json.object().put("of", other).finish()
+  other = @who(try resembled)
+  expect @lookalikes(person).has(other)
+  other
+}
+
+fn Firm.mark_namesake(edit self, entry: Who) {
+  (person, other) = (@person_of[entry], @look_up(entry) else return)
+  body = json.object().put("of", @ids[other]).finish()
   expect @owner.post("/people/{@ids[entry]}/namesake", body).status() == 200
-  @namesakes.push((person, @who(other)))
+  for mark in @in_common(person, other) { @settled.push((person, other, mark)) }
 }
 
 data Suggestion is Json { person: Text, sector: Sector?, experience: List<Kind> }
@@ -373,7 +384,7 @@ fn Firm.situations(self) -> List<Text> {
   ready = search.leads(@contactable(), @hour).filter(lead => not lead.is_resting)
   var found = [coverage.status] + coverage.shortfalls
   if Set.of(ready.map(lead => lead.from_circle)).size == 2 { found.push("circle and other leads") }
-  if not @namesakes.is_empty() { found.push("namesake") }
+  if not @settled.is_empty() { found.push("namesake") }
   found + ready.map(lead => search.question(lead, @contactable()).0)
 }
 
@@ -405,4 +416,40 @@ test "the reports agree with the model through long searches" with scenarios {
   shortfalls = ["few_sources", "few_names", "many_unheard", "single_chain", "little_overlap"]
   others = ["open", "fill_gap", "leave_circle", "circle and other leads", "namesake"]
   for situation in statuses[..] + shortfalls + others { expect reached.has(situation) }
+}
+
+// The first five entries start with one name or the other, and the last two of them have declined.
+const with_namesakes: List<Action> = [
+  :edited(0, :ada, :blank),
+  :edited(1, :ada, :home),
+  :edited(2, :bo, :cfo),
+  :edited(3, :ada, :cfo),
+  :edited(4, :bo, :home),
+  :declined(3),
+  :declined(4),
+  :namesake(0),
+]
+
+fn directory_action(edit rng: Rng) -> Action {
+  who = Who(rng.below(6))
+  match rng.below(20) {
+    0..=2 => :merged(who, Who(rng.below(6)))
+    3 => :declined(who)
+    4..=11 => :edited(who, one_of(edit rng, Name.all), one_of(edit rng, Email.all))
+    else => :namesake(who)
+  }
+}
+
+test "the directory agrees with the model, however a few lookalikes are marked, corrected and merged"
+    with scenarios {
+  set_time_limit(5m)
+  for seed in 0..20 {
+    with_server(() => {
+      var firm = Firm(), rng = random.new(u64(seed))
+      for action in with_namesakes + List.filled_by(25, _ => directory_action(edit rng)) {
+        firm.act(action)
+        for entry in everyone() { _ = firm.look_up(entry) }
+      }
+    })
+  }
 }
