@@ -27,6 +27,7 @@
 - Correcting or deleting a call doesn't undo its decline. A declined entry can't be edited.
 - An entry with the name or email address of someone who declined isn't offered, until it's marked as a namesake or corrected. Case, accents, spacing, invisible characters and a name's punctuation don't matter, but another spelling isn't recognized until the two are merged.
 - Marking a namesake settles only the names and addresses that the two people share at that moment, and those stay settled. If a correction or a merge, on either side, gives them another in common, the entry is held back until it's marked again.
+- A mark that an earlier release saved settles no address, and only the names that the two share when this release first starts.
 - An entry's `email` is free text. Each address in it counts, and text with no address, such as "n/a", holds nobody back.
 - Looking a name up in the directory ignores the same things, apart from where its words break. A hyphen counts as a space.
 - A merge can't be undone, and the ids of merged entries go on working. People and searches can't be deleted.

@@ -1,7 +1,7 @@
 // Who is who in the directory. A person has one entry, or several once duplicates are merged, and
 // goes by the id of the one that was kept.
 import error
-import ./state { Details, Entry, State }
+import ./state { Details, Entry, is_name, State }
 
 const max_entries_per_person = 100
 
@@ -106,15 +106,15 @@ pub fn may_contact(state: State, person: Str) -> Bool {
   not entry(state, person).has_declined and declined_lookalike(state, person) is none
 }
 
-// Returns someone else who declined contact, and has this person's name or email address. They may
-// be one person with two entries, so this one isn't offered until somebody has said which it is.
+// Returns someone else who declined contact, and has a name or an email address of this person's
+// that isn't settled. They may be one person with two entries, so this one isn't offered until
+// somebody has said which it is.
 pub fn declined_lookalike(state: State, person: Str) -> Text? {
   own = entries_of(state, person)
-  var settled = Set<Text>()
-  settled.add(person)
+  var settled = Set<(Text, Text)>()
   for id in own {
-    for (_, other) in state.namesakes.all().under(id).keys() {
-      settled.add(person_of(state, other))
+    for (_, other, mark) in state.settled.all().under(id).keys() {
+      settled.add((person_of(state, other), mark))
     }
   }
 
@@ -122,12 +122,38 @@ pub fn declined_lookalike(state: State, person: Str) -> Text? {
     for mark in entry(state, id).details.marks() {
       for row in state.entries.all_with_key(it => it.declined_mark, mark) {
         other = row.value().person
-        if not settled.has(other) { return other }
+        if other != person and not settled.has((other, mark)) { return other }
       }
     }
   }
 
   none
+}
+
+// Settles what this person has in common with `other` now, and nothing that they come to share.
+pub fn mark_namesake(edit state: State, person: Str, other: Str, marked_by: Str) {
+  for mark in shared_marks(state, person, other) {
+    state.settled.put((person, other, mark), marked_by)
+  }
+}
+
+// An old namesake doesn't say what was shared, so it settles the names that are shared now.
+pub fn upgrade_namesake(edit state: State, ids: (Text, Text)) {
+  marked_by = state.old_namesakes.get(ids) else return
+  (person, other) = (person_of(state, ids.0), person_of(state, ids.1))
+  for mark in shared_marks(state, person, other) {
+    if is_name(mark) { state.settled.put((person, other, mark), marked_by) }
+  }
+
+  state.old_namesakes.remove(ids)
+}
+
+fn shared_marks(state: State, person: Str, other: Str) -> Set<Text> {
+  marks_of(state, person).intersection(marks_of(state, other))
+}
+
+fn marks_of(state: State, person: Str) -> Set<Text> {
+  Set.of(entries_of(state, person).flat_map(id => entry(state, id).details.marks()))
 }
 
 pub spec fn has_declined(state: State, person: Str) -> Bool {

@@ -6,9 +6,11 @@ import server/auth
 import server/config
 import server/http
 import server/members
+import server/rules
 import server/saved_state
 import ./accounts
 import ./call_log
+import ./directory
 import ./people
 import ./reports
 import ./sample
@@ -36,6 +38,17 @@ fn sign_in(request: http.SignInRequest) -> auth.SignIn<Text> {
   members.identify_caller(request, database.members())
 }
 
+// This has to finish before any correction or merge can give two people another name in common.
+// Each change is small, so that a full server still starts.
+fn upgrade_namesakes() {
+  for ids in database.state().old_namesakes.all().keys() {
+    database.change(rules.no_caller(), (state, tx) => {
+      tx.allow_when_full()
+      directory.upgrade_namesake(edit state, ids)
+    })
+  }
+}
+
 pub fn main() {
   system.private_file_modes()  // so that this machine's other users can't read what it saves
   host = settings.host("HOST") else "127.0.0.1"
@@ -50,6 +63,7 @@ pub fn main() {
   http_config.validate(host)
   with saved_state.Store = database.open() {
     members.add_admin_from_env("OWNER_NAME", "OWNER_PASSWORD", database, accounts.owner_role)
+    upgrade_namesakes()
     cores.each(config.core_count(port), _ => {
       http.serve(
         host,

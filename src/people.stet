@@ -103,7 +103,7 @@ fn mark_namesake(
       fail error.conflict("That isn't who this person resembles.", code: "not_alike")
     }
 
-    state.namesakes.put((person, other), tx.user_id)
+    directory.mark_namesake(edit state, person, other, tx.user_id)
     http.json_of(200, view(state, person))
   })
 }

@@ -1,6 +1,9 @@
 // What corrections, merges and namesakes do to a person.
+import server/rules
+import server/saved_state
 import server/scenarios { TestClient }
 import ./client { add_person, add_search, add_starter, log_in, record, with_server }
+import ./main
 
 fn add(owner: TestClient, details: Details) -> Text {
   owner.post("/people", json.encode(details)).text_at("id")
@@ -72,5 +75,52 @@ test "a namesake is held back when a merge gives the declined person her address
     third = add(adas.owner, Details { name: "A. Vale", email: "vale@example.com" })
     client.merge(adas.owner, third, into: adas.declined)
     expect not adas.is_offered()
+  })
+}
+
+// Starts the server on two namesakes of Ada's, as an earlier release would have saved them.
+fn main_after_old_release() -> u8 {
+  with saved_state.Store = database.open() {
+    database.change(rules.no_caller(), (state, _) => {
+      if state.entries.has("ada") { return }
+      directory.add(edit state, "ada", Details { name: "Ada Vale", email: "ada@example.com" })
+      directory.add(edit state, "name", Details { name: "Ada Vale" })
+      directory.add(edit state, "both", Details { name: "Ada Vale", email: "ada@example.com" })
+      directory.decline(edit state, "ada")
+      for id in ["name", "both"] { state.old_namesakes.put((id, "ada"), "rae") }
+    })
+  } catch _ {
+    return 1
+  }
+
+  main.main()
+}
+
+test "a mark from an earlier release settles the names that were shared, and no more"
+    with scenarios {
+  settings = ["OWNER_NAME=owner", "OWNER_PASSWORD=owner password"]
+  scenarios.run(main_after_old_release, settings: settings, () => {
+    owner = log_in("owner")
+    expect not owner.get("/people/name").contains("resembles_declined")
+    expect owner.get("/people/both").text_at("resembles_declined") == "ada"
+
+    client.merge(owner, add_person(owner, "Ada Quill"), into: "ada")
+    client.merge(owner, add_person(owner, "Ada Quill"), into: "name")
+    scenarios.kill()
+    scenarios.start([])
+    expect owner.get("/people/name").text_at("resembles_declined") == "ada"
+  })
+}
+
+test "the longest name and address can be settled" with scenarios {
+  with_server(() => {
+    owner = log_in("owner")
+
+    // No character grows more than this one as it's made plain.
+    details = Details { name: "\u{fdfa}".repeat(120), email: "a@{"\u{fdfa}".repeat(198)}" }
+    (declined, second) = (add(owner, details), add(owner, details))
+    client.decline(owner, declined)
+    marked = owner.post("/people/{second}/namesake", json.object().put("of", declined).finish())
+    expect marked.status() == 200 and not marked.contains("resembles_declined")
   })
 }

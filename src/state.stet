@@ -32,6 +32,8 @@ pub fn Details.marks(self) -> List<Text> {
     + spelling.addresses(@email).map(address => "email {address}")
 }
 
+pub fn is_name(mark: Str) -> Bool { mark.starts_with("name ") }
+
 // An entry in the firm's directory of people, which all searches share. `person` is the id of the
 // entry that stands for this one, which is its own until it's merged into another. Entries are
 // never removed, so an id works for good.
@@ -85,9 +87,12 @@ pub data LoggedCall {
 pub type State {
   pub entries: store.Table<Text, Entry, store.InMemory, EntryIndexes> = store.Table(),
 
-  // Who said that an entry is a different person from a declined one that it resembles, by their
-  // two ids.
-  pub namesakes: store.Table<(Text, Text), Text> = store.Table(),
+  // Who said that an entry is a different person from a declined one, by their two ids and each of
+  // the marks that they shared then.
+  pub settled: store.Table<(Text, Text, Text), Text> = store.Table(),
+
+  // The same, from releases that didn't save what was shared. Startup moves these to `settled`.
+  pub old_namesakes: store.Table<(Text, Text), Text> = store.Table(),
 
   pub searches: store.Table<Text, Search> = store.Table(),
 
@@ -98,7 +103,7 @@ pub type State {
   pub calls: store.Table<(Text, Text), LoggedCall> = store.Table(),
 }
 
-pub State is store.Tables
+pub State is store.Tables { old_namesakes as "namesakes" }
 
 pub spec fn State.is_valid(self) -> Bool { @has_whole_people() and @has_declines_marked() }
 
@@ -130,7 +135,7 @@ pub State is saved_state.Stored {
 
   fn rules(before: State, after: State, edit tx: Tx) {
     // A new table won't compile until it's listed here.
-    State { entries, namesakes: _, searches, starters, calls } = after
+    State { entries, settled: _, old_namesakes: _, searches, starters, calls } = after
 
     // So finding the person for an entry always takes one step.
     is_flat = entries.all_changes(before.entries, (id, _, new) => {
