@@ -124,3 +124,52 @@ test "the longest name and address can be settled" with scenarios {
     expect marked.status() == 200 and not marked.contains("resembles_declined")
   })
 }
+
+fn details_in(person: json.Node) -> Text {
+  fields = ["name", "title", "organization", "email", "phone"]
+  fields.map(field => person.at(field).text()).join("|")
+}
+
+// Returns each merged entry's id and details.
+fn merged_in(person: json.Doc) -> List<(Text, Text)> {
+  person.at("merged").items().map(entry => (entry.at("id").text(), details_in(entry)))
+}
+
+test "a merge fills the kept entry's blanks, and the duplicates can still be read" with scenarios {
+  with_server(() => {
+    owner = log_in("owner")
+    search = add_search(owner)
+    lind = add(owner, Details { name: "Bo Lind", title: "CFO" })
+    lindt = add(owner, Details {
+      name: "Bo Lindt",
+      title: "Finance chief",
+      organization: "Quay",
+      email: "bo@example.com",
+      phone: "555 0100",
+    })
+
+    record(owner, search, add_starter(owner, search, "Ada"), [lind])
+    client.merge(owner, lindt, into: lind)
+    filled = "Bo Lind|CFO|Quay|bo@example.com|555 0100"
+    (shown, next, listed) = (
+      json.parse(owner.get("/people/{lind}").body),
+      json.parse(owner.get("{search}/next").body),
+      json.parse(owner.get("{search}/candidates").body),
+    )
+
+    expect details_in(shown.root()) == filled
+    expect details_in(next.at("calls").item(0).at("source")) == filled
+    expect details_in(listed.at("candidates").item(0).at("person")) == filled
+    as_entered = "Bo Lindt|Finance chief|Quay|bo@example.com|555 0100"
+    expect merged_in(shown) == [(lindt, as_entered)]
+
+    bodil = add(owner, Details { name: "Bodil Lind", phone: "555 0199" })
+    expect owner.get("/people/{bodil}").json_at("merged") == "[]"
+    client.merge(owner, lind, into: bodil)
+    for id in [lind, lindt, bodil] {
+      person = json.parse(owner.get("/people/{id}").body)
+      expect details_in(person.root()) == "Bodil Lind|CFO|Quay|bo@example.com|555 0199"
+      expect merged_in(person) == [(lind, filled), (lindt, as_entered)]
+    }
+  })
+}
