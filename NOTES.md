@@ -2,7 +2,6 @@
 
 ## Open questions
 - **Should the reports say who is held back as a lookalike?** Assumed not. Someone who shares a declined person's name, or an office's address, just isn't listed, and only their own entry says why. The alternative is to list such entries for someone to settle.
-- **Should a merge keep the duplicate's details?** Assumed not. Its phone number and address can't be read again, even if the kept entry has none. The alternative is to fill the blanks from it.
 
 ## Rules that must always hold
 1. One source counts once for a person, however often they name them, and whichever duplicate entries are merged. Naming yourself counts for nothing.
@@ -12,6 +11,7 @@
 5. A call that the service accepted is never lost, and a retry doesn't record it twice. A retry is recognized only by its `Idempotency-Key`, and for a day.
 6. Only the firm's own people see its data, and only a partner says what a search wants.
 7. Nobody is offered while they share a name or an address with someone who declined, unless that very likeness was marked as a namesake's.
+8. A merge never puts a person's details out of reach.
 
 ## Other rules
 - One service holds one firm. Everyone with an account sees every search, and one directory of people serves them all.
@@ -24,12 +24,13 @@
 - A retry that comes after a day, or has no key, is recorded as another call. Its names still count once, but a repeated `no_answer` counts toward the three that drop a source.
 - A call with someone who has declined can still be recorded, since it may have been logged late. Their suggestions count, and so does their name in the coverage figures.
 - A call that's refused, as at a search's limit, records no decline, so use the decline route then. A server that's short of memory still takes a new decline by any route, if it saves little: a call with more than a few lines of notes or a few names may get 507.
-- Correcting or deleting a call doesn't undo its decline. A declined entry can't be edited.
+- Correcting or deleting a call doesn't undo its decline. A declined entry can't be corrected.
 - An entry with the name or email address of someone who declined isn't offered, until it's marked as a namesake or corrected. Case, accents, spacing, invisible characters and a name's punctuation don't matter, but another spelling isn't recognized until the two are merged.
 - Marking a namesake settles only the names and addresses that the two people share at that moment, and those stay settled. If a correction or a merge, on either side, gives them another in common, the entry is held back until it's marked again.
 - A mark that an earlier release saved settles no address, and only the names that the two share when this release first starts.
 - An entry's `email` is free text. Each address in it counts, and text with no address, such as "n/a", holds nobody back.
 - Looking a name up in the directory ignores the same things, apart from where its words break. A hyphen counts as a space.
+- A merge fills each blank `title`, `organization`, `email` and `phone` of the kept entry from the duplicate, even if the kept entry has declined. Blank means empty or only spaces. Where both have one, the kept entry's stays. Merges that an earlier release made filled nothing.
 - A merge can't be undone, and the ids of merged entries go on working. People and searches can't be deleted.
 - A candidate is someone who was said to have at least one wanted kind of experience. They're ranked by how many kinds, then by chains, then by recommendations.
 - A suggestion is in the call's sector unless it names another. Sectors and experience are spelled exactly as in the search.

@@ -42,6 +42,23 @@ table Email   | typed: Str         | mark: Str? {
   home        | "home@example.com" | "home"
 }
 
+// A title, an organization and a phone number.
+type Filling = empty | spaces | given
+type Fillings = [Filling; 3]
+
+fn Filling.typed(self, entry: Who) -> Text {
+  match self {
+    :empty => ""
+    :spaces => " \u{a0}"
+    :given => "from P{entry}"
+  }
+}
+
+const all_empty: Fillings = [:empty, :empty, :empty]
+const fields: List<Text> = ["name", "email", "title", "organization", "phone"]
+
+fn is_blank(detail: Str) -> Bool { detail.replace("\u{a0}", "").is_blank() }
+
 type Action =
   | call(Which, Call)
   | corrected(Which, Recent, Call)
@@ -50,7 +67,7 @@ type Action =
   | revised(Which, Choice, Choice)
   | merged(Who, Who)
   | declined(Who)
-  | edited(Who, Name, Email)
+  | edited(Who, Name, Email, Fillings)
   | namesake(Who)
   | hours_pass
   | power_cut
@@ -65,6 +82,7 @@ type Firm {
   searches: List<plain.Search> = [plain.Search {}, plain.Search {}],
   person_of: List<Who> = everyone(),
   declined: List<Who> = [],
+  details: List<List<Text>> = everyone().map(entry => ["P{entry}", "", "", "", ""]),
   marks: List<List<Text>> = everyone().map(entry => ["P{entry}"]),
   settled: List<(Who, Who, Text)> = [],  // a namesake, who declined, and what they shared
   hour: Int = 0,
@@ -120,21 +138,40 @@ fn Firm.contactable(self) -> List<Who> {
   })
 }
 
-fn Firm.edit_entry(edit self, entry: Who, name: Name, email: Email) {
-  body = json.object().put("name", name.typed).put("email", email.typed).finish()
+fn Firm.edit_entry(edit self, entry: Who, name: Name, email: Email, rest: Fillings) {
+  details = [Text(name.typed), Text(email.typed)][..] + rest.map(filling => filling.typed(entry))
+  body = json.encode(Map.of_pairs(List.filled_by(5, at => (fields[at], details[at]))))
   (status, person) = (@owner.put("/people/{@ids[entry]}", body).status(), @person_of[entry])
   expect status == if @has_declined(person) { 409 } else { 200 }
   if status == 200 {
+    @details[person] = details
     @marks[person] = [name.mark]
     if email.mark is some(mark) { @marks[person].push(mark) }
   }
 }
+
+fn Firm.merge(edit self, duplicate: Who, kept: Who) {
+  merge(@owner, @ids[duplicate], into: @ids[kept])
+  (from, to) = (@person_of[duplicate], @person_of[kept])
+  @person_of = @person_of.map(person => if person == from { to } else { person })
+  for edit search in @searches { search.replace(from, to) }
+  for at, detail in copy @details[from] {
+    if is_blank(@details[to][at]) and not is_blank(detail) { @details[to][at] = detail }
+  }
+}
+
+fn details_in(shown: json.Node) -> List<Text> { fields.map(field => shown.at(field).text()) }
 
 // Checks what's shown of an entry, and returns the declined person whom it resembles.
 fn Firm.look_up(self, entry: Who) -> Who? {
   shown = json.parse(@owner.get("/people/{@ids[entry]}").body)
   person = @person_of[entry]
   expect @who(shown.at("id").text()) == person
+  expect details_in(shown.root()) == @details[person]
+  merged = everyone().filter(other => other != person and @person_of[other] == person)
+  expect shown.at("merged").items().map(item => (item.at("id").text(), details_in(item)))
+    == merged.map(other => (@ids[other], @details[other])).sorted()
+
   expect shown.at("has_declined").bool() == @has_declined(person)
   if @has_declined(person) { return none }
 
@@ -219,17 +256,12 @@ fn Firm.act(edit self, action: Action) {
     :starter(which, who, sectors) => @set_starter(which, who, sectors)
     :revised(which, sectors, kinds) =>
       @revise(which, sectors.pick(Sector.all), kinds.pick(Kind.all))
-    :merged(duplicate, kept) => {
-      merge(@owner, @ids[duplicate], into: @ids[kept])
-      (from, to) = (@person_of[duplicate], @person_of[kept])
-      @person_of = @person_of.map(person => if person == from { to } else { person })
-      for edit search in @searches { search.replace(from, to) }
-    }
+    :merged(duplicate, kept) => @merge(duplicate, kept)
     :declined(who) => {
       decline(@owner, @ids[who])
       @declined.push(who)
     }
-    :edited(who, name, email) => @edit_entry(who, name, email)
+    :edited(who, name, email, rest) => @edit_entry(who, name, email, rest)
     :namesake(who) => @mark_namesake(who)
     :power_cut => {
       scenarios.power_loss()
@@ -359,6 +391,12 @@ fn likely_call(edit rng: Rng) -> Call {
   Call { source: one_of(edit rng, everyone()), sector, outcome, named }
 }
 
+fn likely_edit(edit rng: Rng, who: Who) -> Action {
+  var rest = all_empty
+  for edit filling in rest { filling = one_of(edit rng, Filling.all) }
+  :edited(who, one_of(edit rng, Name.all), one_of(edit rng, Email.all), rest)
+}
+
 fn likely_action(edit rng: Rng) -> Action {
   (which, who) = (Which(rng.below(6) / 5), one_of(edit rng, everyone()))
   match rng.below(100) {
@@ -367,7 +405,7 @@ fn likely_action(edit rng: Rng) -> Action {
     2 => :power_cut
     3..=4 => :revised(which, one_of(edit rng, Choice.all), one_of(edit rng, Choice.all))
     5..=8 => :revised(which, :swapped, :both)
-    9..=12 => :edited(who, one_of(edit rng, Name.all), one_of(edit rng, Email.all))
+    9..=12 => likely_edit(edit rng, who)
     13..=16 => :namesake(who)
     17..=22 => :starter(which, who, rng.sample(Sector.all, rng.below(3)))
     23..=27 => :corrected(which, rng.below(20), likely_call(edit rng))
@@ -389,8 +427,8 @@ fn Firm.situations(self) -> List<Text> {
 }
 
 const with_lookalike: List<Action> = [
-  :edited(6, :ada, :blank),
-  :edited(7, :ada_spaced, :cfo),
+  :edited(6, :ada, :blank, all_empty),
+  :edited(7, :ada_spaced, :cfo, all_empty),
   :declined(7),
 ]
 
@@ -420,11 +458,11 @@ test "the reports agree with the model through long searches" with scenarios {
 
 // The first five entries start with one name or the other, and the last two of them have declined.
 const with_namesakes: List<Action> = [
-  :edited(0, :ada, :blank),
-  :edited(1, :ada, :home),
-  :edited(2, :bo, :cfo),
-  :edited(3, :ada, :cfo),
-  :edited(4, :bo, :home),
+  :edited(0, :ada, :blank, all_empty),
+  :edited(1, :ada, :home, all_empty),
+  :edited(2, :bo, :cfo, all_empty),
+  :edited(3, :ada, :cfo, all_empty),
+  :edited(4, :bo, :home, all_empty),
   :declined(3),
   :declined(4),
   :namesake(0),
@@ -435,7 +473,7 @@ fn directory_action(edit rng: Rng) -> Action {
   match rng.below(20) {
     0..=2 => :merged(who, Who(rng.below(6)))
     3 => :declined(who)
-    4..=11 => :edited(who, one_of(edit rng, Name.all), one_of(edit rng, Email.all))
+    4..=11 => likely_edit(edit rng, who)
     else => :namesake(who)
   }
 }
