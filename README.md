@@ -37,10 +37,11 @@ Bodies are JSON, and `?` marks an optional field. All but `/login` and `/healthz
 | `POST /colleagues` P | `name`, `password`, `role` (`researcher` or `partner`) |
 | `GET /colleagues`, `DELETE /colleagues/:id` P | Only the owner can remove a partner |
 | `POST /people`, `PUT /people/:id` | `name`, `title?`, `organization?`, `email?`, `phone?` |
-| `GET /people?name=`, `GET /people/:id` | The directory, by the start of a name. It includes those who declined, with `has_declined` |
-| `POST /people/:id/merge` | `into`: the entry to keep |
+| `GET /people?name=` | The directory, by the start of a name. It includes those who declined, with `has_declined` |
+| `GET /people/:id` | One person, with the `id` and details of each entry that was `merged` into them, in order of id |
+| `POST /people/:id/merge` | `into`: the entry to keep, whose blanks are filled from this one |
 | `POST /people/:id/decline` | Records that they want no contact |
-| `POST /people/:id/namesake` | `of`: their `resembles_declined`, to say that it's someone else |
+| `POST /people/:id/namesake` | `of`: their `resembles_declined`, to say that it's someone else. It settles the names and addresses that the two share now |
 | `POST /searches` P, `PUT /searches/:id` P | `title`, `sectors`, `experience` |
 | `GET /searches`, `GET /searches/:id` | |
 | `PUT /searches/:id/sources/:person` | `sectors`: makes them a starting source for those |

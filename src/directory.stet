@@ -58,15 +58,22 @@ pub fn decline(edit state: State, person: Str) {
   }
 }
 
-// Makes two people one, who keeps the id and details of `kept`. If either had declined contact,
-// that person has.
+// Makes two people one, who keeps the id and details of `kept`, with any blanks filled from the
+// duplicate's. If either had declined contact, that person has.
 pub fn merge(edit state: State, duplicate: Str, kept: Str) {
   claim identical(state, State { ..old state, entries: state.entries })
 
-  // Every entry of either person ends up with `kept`, and nobody else's is touched.
+  // Every entry of either person ends up with `kept`, and nobody else's is touched. No details
+  // change but the kept entry's blanks.
   claim if succeeds and duplicate != kept {
     every id: Text {
-      was = (old state).entries.row(id)
+      before = (old state).entries.row(id)
+      was = if id == kept {
+        filled_from(before, (old state).entries.row(duplicate))
+      } else {
+        before
+      }
+
       state.entries.row(id)
         == if was?.person != duplicate and was?.person != kept {
           was
@@ -94,11 +101,18 @@ pub fn merge(edit state: State, duplicate: Str, kept: Str) {
     _ = state.entries.update(id, row => { row.person = kept })
   }
 
+  details = entry(state, duplicate).details
+  _ = state.entries.update(kept, row => { row.details = row.details.filled_from(details) })
   if either_declined { decline(edit state, kept) }
 }
 
 spec fn marked(row: Entry?) -> Entry? { Entry { ..try row, has_declined: true } }
 spec fn moved_to(row: Entry?, person: Str) -> Entry? { Entry { ..try row, person } }
+
+spec fn filled_from(row: Entry?, other: Entry?) -> Entry? {
+  own = try row
+  Entry { ..own, details: own.details.filled_from((try other).details) }
+}
 
 pub fn may_contact(state: State, person: Str) -> Bool {
   claim if result { not has_declined(state, person) }

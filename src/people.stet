@@ -55,8 +55,30 @@ fn create(caller: SignedIn<Text>, request: Request, details: Details) -> Respons
   })
 }
 
-fn show(_: SignedIn<Text>, request: Request, id: Str) -> PersonView {
-  database.read(request, state => view(state, error.found(directory.find(state, id))))
+data MergedView is Json { id: Text, details: format.Flat<Details> }
+
+// Only this route lists the merged entries. A write's reply is saved for retries, and with them a
+// decline's could be too large for a full server.
+data FullView is Json { person: format.Flat<PersonView>, merged: List<MergedView> }
+
+fn show(_: SignedIn<Text>, request: Request, id: Str) -> FullView {
+  database.read(request, state => {
+    person = error.found(directory.find(state, id))
+    FullView { person: format.Flat(view(state, person)), merged: merged_into(state, person) }
+  })
+}
+
+fn merged_into(state: State, person: Str) -> List<MergedView> {
+  // Each of the person's other entries can be read, just as it's stored.
+  claim every id: Text {
+    if state.entries.row(id) is some(row) and row.person == person and id != person {
+      result.any(shown => shown.id == id and shown.details.value == row.details)
+    }
+  }
+
+  directory.entries_of(state, person)
+    .filter(id => id != person)
+    .map(id => MergedView { id, details: format.Flat(directory.entry(state, id).details) })
 }
 
 fn correct(caller: SignedIn<Text>, request: Request, id: Str, details: Details) -> Response {

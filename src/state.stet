@@ -25,6 +25,23 @@ pub data Details is Json {
   phone: Line = "",
 }
 
+// The same details, with `other`'s in place of each that's blank.
+pub fn Details.filled_from(self, other: Details) -> Details {
+  Details {
+    name: @name,
+    title: filled(@title, other.title),
+    organization: filled(@organization, other.organization),
+    email: filled(@email, other.email),
+    phone: filled(@phone, other.phone),
+  }
+}
+
+fn filled(own: Line, other: Line) -> Line {
+  if is_blank(own) and not is_blank(other) { other } else { own }
+}
+
+fn is_blank(line: Str) -> Bool { unicode.trim(line).is_empty() }
+
 // What would give away another entry as the same person's. A phone number isn't among them, since
 // colleagues often share one.
 pub fn Details.marks(self) -> List<Text> {
@@ -153,10 +170,13 @@ pub State is saved_state.Stored {
 
     tx.guard_rule("a person's entries only move together", stay_together)
 
-    // The details stay too, so that the entry can't be turned into someone else's.
+    // The details stay too, so that the entry can't be turned into someone else's. Only its blanks
+    // can be filled.
     declines_stay = entries.all_changes(before.entries, (_, was, now) => {
       if was is some(earlier) and earlier.has_declined {
-        now is some(later) and later.has_declined and later.details == earlier.details
+        now is some(later)
+          and later.has_declined
+          and later.details == earlier.details.filled_from(later.details)
       } else {
         true
       }

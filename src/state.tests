@@ -55,6 +55,15 @@ test "a decline is never undone, and follows its entry through a merge" {
   )
 }
 
+test "a declined entry's blanks can be filled, but its details can't be changed or cleared" {
+  var before = directory()
+  before.entries.put("b", Entry { ..declined("b"), details: Details { name: "Ada", email: "a@b" } })
+  for (email, phone, is_filling) in [("a@b", "555", true), ("c@d", "", false), ("", "", false)] {
+    after = Entry { ..declined("b"), details: Details { name: "Ada", email, phone } }
+    expect is_allowed(before, state => state.entries.put("b", after)) == is_filling
+  }
+}
+
 test "a call that ends in a decline marks its source" {
   call = LoggedCall {
     source: "b",
