@@ -173,3 +173,30 @@ test "a merge fills the kept entry's blanks, and the duplicates can still be rea
     }
   })
 }
+
+test "a lookalike is reported until she's marked, in the searches that know her" with scenarios {
+  with_server(() => {
+    adas = TwoAdas()
+    report = adas.owner.get("{adas.search}/coverage")
+    held = json.object().put("person", adas.second).put("resembles_declined", adas.declined)
+    expect report.int_at("held_back_total") == 1
+    expect report.json_at("held_back") == "[{held.finish()}]"
+    expect adas.owner.get("{add_search(adas.owner)}/coverage").json_at("held_back") == "[]"
+
+    adas.mark()
+    after = adas.owner.get("{adas.search}/coverage")
+    expect after.int_at("held_back_total") == 0 and after.json_at("held_back") == "[]"
+  })
+}
+
+test "all who are held back are counted, and the first 50 by id are listed" with scenarios {
+  with_server(() => {
+    adas = TwoAdas()
+    more = List.filled_by(50, _ => add_person(adas.owner, "Ada Vale"))
+    record(adas.owner, adas.search, add_starter(adas.owner, adas.search, "Di"), more.reversed())
+    report = json.parse(adas.owner.get("{adas.search}/coverage").body)
+    expect report.at("held_back_total").int() == 51
+    expect report.at("held_back").items().map(held => held.at("person").text())
+      == (more + [adas.second]).sorted().first_items(50)
+  })
+}
