@@ -328,6 +328,26 @@ fn Firm.expect_coverage(self, which: Which) {
   )
 
   expect listed.sorted() == expected.sorted() and listed.map(circle => -circle.0).is_sorted()
+  @expect_held_back(which, reply)
+}
+
+// Everyone whom a search knows may be contacted, has declined, or is reported as held back.
+fn Firm.expect_held_back(self, which: Which, report: json.Doc) {
+  search = @searches[which]
+  missing = everyone().filter(person => {
+    search.sectors.any(sector => search.is_known_in(sector, person))
+      and not @contactable().has(person)
+      and not @has_declined(person)
+  })
+
+  listed = report.at("held_back").items()
+  expect report.at("held_back_total").int() == missing.size
+  expect listed.map(item => item.at("person").text())
+    == missing.map(person => @ids[person]).sorted()
+  for item in listed {
+    resembled = @who(item.at("resembles_declined").text())
+    expect @lookalikes(@who(item.at("person").text())).has(resembled)
+  }
 }
 
 fn Firm.expect_advice(self, which: Which) {

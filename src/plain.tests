@@ -227,6 +227,11 @@ pub fn Search.open_sectors(self) -> List<Sector> {
   @sectors.filter(sector => @coverage(sector).status != "well_covered")
 }
 
+pub fn Search.is_known_in(self, sector: Sector, person: Who) -> Bool {
+  @starters.any(((who, sectors)) => who == person and sectors.has(sector))
+    or @mentions([sector]).any(one => one.person == person)
+}
+
 pub fn Search.leads(self, contactable: [Who], hour: Int) -> List<Lead> {
   in_circles = @circles().flat_map(circle => circle.members)
   var found = List<Lead>()
@@ -236,8 +241,7 @@ pub fn Search.leads(self, contactable: [Who], hour: Int) -> List<Lead> {
       .map(logged => logged.call)
       .filter(call => call.sector == sector and call.outcome is not :no_answer)
     for person in contactable {
-      is_known = @starters.any(((who, sectors)) => who == person and sectors.has(sector))
-        or @mentions([sector]).any(one => one.person == person)
+      is_known = @is_known_in(sector, person)
       theirs = @log.filter(logged => logged.call.source == person).reversed()
       missed = theirs.find_where(logged => logged.call.outcome is not :no_answer) else theirs.size
       if not is_known or missed >= 3 or talks.any(call => call.source == person) { continue }
