@@ -50,7 +50,7 @@ Bodies are JSON, and `?` marks an optional field. All but `/login` and `/healthz
 | `PUT` or `DELETE /searches/:id/calls/:call_id` | Corrects or deletes a call |
 | `GET /searches/:id/next?limit=` | Up to 20 `calls`, best first, and the sectors that `needs_new_sources` |
 | `GET /searches/:id/candidates?skip=&limit=` | The candidates, best first |
-| `GET /searches/:id/coverage` | Each sector's `status`, `shortfalls`, `tally` and `estimate`, and the `circles` |
+| `GET /searches/:id/coverage` | Each sector's `status`, `shortfalls`, `tally` and `estimate`, the `circles`, and the `held_back_total` of lookalikes. `held_back` has the first 50 by id, each a `person` and their `resembles_declined` |
 | `POST /sample` P | Adds the sample search |
 
 ## How it judges

@@ -8,11 +8,12 @@ import ./candidates { Candidate }
 import ./circles
 import ./coverage { Coverage }
 import ./directory { has_declined }
+import ./fieldwork { Fieldwork }
 import ./guide { Advice, Question }
 import ./leads { Lead }
 import ./loading { load }
 import ./paging { PageSize }
-import ./referrals
+import ./referrals { Referral }
 import ./state { database, Details, State }
 
 pub fn add_routes(edit router: http.Router<Text>) {
@@ -145,18 +146,50 @@ data CircleView is Json {
   recommendations_outside: Int,
 }
 
-data CoverageReport is Json { sectors: List<Coverage>, circles: List<CircleView> }
+// This has no details, since these people mustn't be contacted.
+data HeldBackView is Json { person: Text, resembles_declined: Text }
+
+const max_held_back_listed = 50
+
+data CoverageReport is Json {
+  sectors: List<Coverage>,
+  circles: List<CircleView>,
+  held_back_total: Int,
+  held_back: List<HeldBackView>,
+}
 
 fn show_coverage(_: SignedIn<Text>, request: Request, id: Str) -> CoverageReport {
   database.read(request, state => {
     work = load(state, id)
-    views = circles.find(referrals.of(work)).map(circle => CircleView {
+    heard = referrals.of(work)
+    views = circles.find(heard).map(circle => CircleView {
       size: circle.members.size,
       members: circle.members.filter(member => work.contactable.has(member)),
       recommendations_inside: circle.inside,
       recommendations_outside: circle.outside,
     })
 
-    CoverageReport { sectors: coverage.report(work), circles: views }
+    held = held_back(state, work, heard)
+    CoverageReport {
+      sectors: coverage.report(work),
+      circles: views,
+      held_back_total: held.size,
+      held_back: held.first_items(max_held_back_listed).map(person => HeldBackView {
+        person,
+        resembles_declined: directory.declined_lookalike(state, person)
+          else panic("whoever is held back resembles someone"),
+      }),
+    }
   })
+}
+
+// Returns those whom the search knows and can't offer, though they haven't declined, in order of
+// id.
+fn held_back(state: State, work: Fieldwork, heard: [Referral]) -> List<Text> {
+  starting = work.starters.filter(one => not one.sectors.is_empty()).map(one => one.person)
+  known = starting + heard.map(referral => referral.person)
+  Set.of(known.filter(person => not work.contactable.has(person)))
+    .keys()
+    .filter(person => not directory.entry(state, person).has_declined)
+    .sorted()
 }
