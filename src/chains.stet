@@ -32,6 +32,10 @@ spec fn names_anyone(call: Call, scope: Scope) -> Bool {
   any named in call.suggestions { named.person != call.source and is_within(named, scope) }
 }
 
+pub spec fn gave_names(calls: [Call], scope: Scope, person: Str) -> Bool {
+  any call in calls { call.source == person and names_anyone(call, scope) }
+}
+
 spec fn was_named(calls: [Call], scope: Scope, person: Str) -> Bool {
   any call in calls { names(call, scope, person) }
 }
@@ -43,6 +47,8 @@ spec fn takes_part(call: Call, scope: Scope, person: Str) -> Bool {
 // NOTES.md's definition. Find the first call in which this person gave a name or was named. If they
 // gave one, they began a chain, and otherwise they're in the chain of whoever named them.
 pub spec fn traced(calls: [Call], scope: Scope, person: Str) -> Text {
+  claim result == person or gave_names(calls, scope, result)
+
   at = calls.find_where(call => takes_part(call, scope, person)) else return person
   if calls[at].source == person { person } else { traced(calls[..at], scope, calls[at].source) }
 }
@@ -143,5 +149,18 @@ proof fn one_more_call(calls: [Call], scope: Scope, at: Int) {
       scope,
       if is_new and names(calls[at], scope, person) { calls[at].source } else { person },
     )
+  }
+}
+
+pub proof fn all_trace_to(calls: [Call], scope: Scope, first: Str, person: Str) {
+  require all_lead_back_to(calls, scope, first)
+  require any call in calls { takes_part(call, scope, person) }
+  claim traced(calls, scope, person) == first
+
+  at = calls.find_where(call => takes_part(call, scope, person)) else return
+  source = calls[at].source
+  prove names_anyone(calls[at], scope)
+  if source != person and any call in calls[..at] { takes_part(call, scope, source) } {
+    all_trace_to(calls[..at], scope, first, source)
   }
 }

@@ -123,8 +123,14 @@ fn assess(work: Fieldwork, sector: Place, heard: [Referral]) -> Coverage {
   claim (result.status is :well_covered) == result.tally.is_enough()
   claim if result.status is :well_covered { referrals.has_two_chains(heard) }
   claim if result.status is :well_covered { not has_one_chain(work.calls, sector) }
+  claim every first: Text {
+    if result.status is :well_covered {
+      not chains.all_lead_back_to(work.calls, :whole_search, first)
+        and not chains.all_lead_back_to(work.calls, :sector(sector), first)
+    }
+  }
 
-  prove every one in heard { named_in(work.calls, sector, one.source, one.person) }
+  proof two_chains_are_independent(heard, work.calls, sector)
 
   counts = tally(work, sector, heard)
   missing = shortfalls(counts)

@@ -1,5 +1,5 @@
 // Shows that what `tally` counts, in its Sets and Maps, is what `Tally.is_right` counts in the
-// calls.
+// calls, and that two of a sector's chains can't have come from one source.
 part of coverage
 
 proof fn sources_add_up(sources: Set<Text>, heard: [Referral], calls: [Call], sector: Place) {
@@ -99,4 +99,69 @@ proof fn names_add_up(
     names,
     person => is_heard_across_chains(calls, sector, person),
   )
+}
+
+proof fn two_chains_are_independent(heard: [Referral], calls: [Call], sector: Place) {
+  require referrals.is_all_heard_in(heard, calls, sector)
+  claim if referrals.has_two_chains(heard) { not has_one_chain(calls, sector) }
+  claim every first: Text {
+    if referrals.has_two_chains(heard) {
+      not chains.all_lead_back_to(calls, :whole_search, first)
+        and not chains.all_lead_back_to(calls, :sector(sector), first)
+    }
+  }
+
+  prove every one in heard { named_in(calls, sector, one.source, one.person) }
+  prove every one in heard { has_a_namers_chain(one.chain, calls, sector) } by {
+    chain_is_a_namers(calls, sector, one.source, one.person)
+  }
+
+  prove every first: Text {
+    if chains.all_lead_back_to(calls, :whole_search, first)
+        or chains.all_lead_back_to(calls, :sector(sector), first) {
+      every one in heard { one.chain == chains.traced(calls, :whole_search, first) }
+    }
+  } by {
+    prove every one in heard { one.chain == chains.traced(calls, :whole_search, first) } by {
+      one_source_one_chain(calls, sector, first, one.source, one.person)
+    }
+  }
+}
+
+spec fn has_a_namers_chain(chain: Str, calls: [Call], sector: Place) -> Bool {
+  any source: Text, person: Text {
+    named_in(calls, sector, source, person) and chains.traced(calls, :whole_search, source) == chain
+  }
+}
+
+// A source's chain in a sector is the whole search's chain of someone who gave names there.
+proof fn chain_is_a_namers(calls: [Call], sector: Place, source: Str, person: Str) {
+  require named_in(calls, sector, source, person)
+  claim has_a_namers_chain(chains.traced_in(calls, sector, source), calls, sector)
+
+  first = chains.traced(calls, :sector(sector), source)
+  prove chains.gave_names(calls, :sector(sector), first)
+  prove any call in calls {
+    any named in call.suggestions { named_in(calls, sector, first, named.person) }
+  }
+}
+
+proof fn one_source_one_chain(calls: [Call], sector: Place, first: Str, source: Str, person: Str) {
+  require named_in(calls, sector, source, person)
+  require chains.all_lead_back_to(calls, :whole_search, first)
+    or chains.all_lead_back_to(calls, :sector(sector), first)
+  claim chains.traced_in(calls, sector, source) == chains.traced(calls, :whole_search, first)
+
+  prove chains.gave_names(calls, :sector(sector), source)
+
+  if chains.all_lead_back_to(calls, :sector(sector), first) {
+    chains.all_trace_to(calls, :sector(sector), first, source)
+  } else {
+    namer = chains.traced(calls, :sector(sector), source)
+    prove chains.gave_names(calls, :whole_search, namer)
+    chains.all_trace_to(calls, :whole_search, first, namer)
+    if chains.traced(calls, :whole_search, first) != first {
+      chains.all_trace_to(calls, :whole_search, first, first)
+    }
+  }
 }
