@@ -1,14 +1,16 @@
 // Turns a search's stored rows into the plain values that the reports work on. This is where
 // merges and declines take effect.
 import error
-import ./directory { has_declined, person_of }
+import ./directory { has_declined, is_lookalike, person_of }
 import ./fieldwork { Call, Fieldwork, Starter, Suggestion }
 import ./places { Place, Places }
 import ./state { LoggedCall, State }
 
 pub fn load(state: State, id: Str) -> Fieldwork {
   claim if succeeds {
-    every person in result.contactable { not has_declined(state, person) }
+    every person in result.contactable {
+      not has_declined(state, person) and not is_lookalike(state, person)
+    }
   }
 
   claim if succeeds {

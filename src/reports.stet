@@ -7,7 +7,7 @@ import server/verbs { Verbs }
 import ./candidates { Candidate }
 import ./circles
 import ./coverage { Coverage }
-import ./directory { has_declined }
+import ./directory { has_declined, is_lookalike }
 import ./fieldwork { Fieldwork }
 import ./guide { Advice, Question }
 import ./leads { Lead }
@@ -31,6 +31,7 @@ data Offered is Json { id: Text, details: format.Flat<Details> }
 
 fn offer(state: State, person: Str) -> Offered {
   proved require not has_declined(state, person)
+  proved require not is_lookalike(state, person)
 
   Offered { id: person, details: format.Flat(directory.entry(state, person).details) }
 }

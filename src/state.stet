@@ -68,10 +68,23 @@ pub EntryIndexes is store.Indexes<Text, Entry> {
       @person.has(key) == ((old @person).has(key) or key == entry.person)
     }
 
+    claim every mark: Text {
+      @declined_mark.has(mark)
+        == ((old @declined_mark).has(mark)
+          or (entry.has_declined and entry.details.marks().has(mark)))
+    }
+
     @person.add(entry.person)
     if entry.person == id { @name.add(spelling.directory_key(entry.details.name)) }
     if entry.has_declined {
-      for mark in entry.details.marks() { @declined_mark.add(mark) }
+      marks = entry.details.marks()
+      for done, mark in marks {
+        invariant every key: Text {
+          @declined_mark.has(key) == ((old @declined_mark).has(key) or marks[..done].has(key))
+        }
+
+        @declined_mark.add(mark)
+      }
     }
   }
 }
