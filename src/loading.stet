@@ -1,8 +1,9 @@
 // Turns a search's stored rows into the plain values that the reports work on. This is where
 // merges and declines take effect.
 import error
-import ./directory { has_declined, is_lookalike, person_of }
+import ./directory { has_declined, person_of }
 import ./fieldwork { Call, Fieldwork, Starter, Suggestion }
+import ./lookalikes { is_lookalike }
 import ./places { Place, Places }
 import ./state { LoggedCall, State }
 
@@ -42,7 +43,7 @@ pub fn load(state: State, id: Str) -> Fieldwork {
     for named in call.suggestions { people.add(named.person) }
   }
 
-  contactable = people.filter(person => directory.may_contact(state, person))
+  contactable = people.filter(person => lookalikes.may_contact(state, person))
   Fieldwork { sectors, experience, starters, calls, contactable }
 }
 

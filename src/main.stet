@@ -10,7 +10,7 @@ import server/rules
 import server/saved_state
 import ./accounts
 import ./call_log
-import ./directory
+import ./lookalikes
 import ./people
 import ./reports
 import ./sample
@@ -44,7 +44,7 @@ fn upgrade_namesakes() {
   for ids in database.state().old_namesakes.all().keys() {
     database.change(rules.no_caller(), (state, tx) => {
       tx.allow_when_full()
-      directory.upgrade_namesake(edit state, ids)
+      lookalikes.upgrade_namesake(edit state, ids)
     })
   }
 }

@@ -5,6 +5,7 @@ import json { Json }
 import server/http { Created, Reply, Request, Response, SignedIn }
 import server/verbs { Verbs }
 import ./directory
+import ./lookalikes
 import ./paging { Paging }
 import ./spelling
 import ./state { database, Details, Line, State }
@@ -32,7 +33,7 @@ fn view(state: State, person: Str) -> PersonView {
     id: person,
     details: format.Flat(entry.details),
     has_declined: entry.has_declined,
-    resembles_declined: directory.declined_lookalike(state, person),
+    resembles_declined: lookalikes.declined_lookalike(state, person),
   }
 }
 
@@ -121,11 +122,11 @@ fn mark_namesake(
   database.write(request, caller, (state, tx) => {
     person = error.found(directory.find(state, id))
     other = directory.find_in_field(state, namesake.of, "of")
-    if directory.declined_lookalike(state, person) != other {
+    if lookalikes.declined_lookalike(state, person) != other {
       fail error.conflict("That isn't who this person resembles.", code: "not_alike")
     }
 
-    directory.mark_namesake(edit state, person, other, tx.user_id)
+    lookalikes.mark_namesake(edit state, person, other, tx.user_id)
     http.json_of(200, view(state, person))
   })
 }

@@ -7,11 +7,12 @@ import server/verbs { Verbs }
 import ./candidates { Candidate }
 import ./circles
 import ./coverage { Coverage }
-import ./directory { has_declined, is_lookalike }
+import ./directory { has_declined }
 import ./fieldwork { Fieldwork }
 import ./guide { Advice, Question }
 import ./leads { Lead }
 import ./loading { load }
+import ./lookalikes { is_lookalike }
 import ./paging { PageSize }
 import ./referrals { Referral }
 import ./state { database, Details, State }
@@ -177,7 +178,7 @@ fn show_coverage(_: SignedIn<Text>, request: Request, id: Str) -> CoverageReport
       held_back_total: held.size,
       held_back: held.first_items(max_held_back_listed).map(person => HeldBackView {
         person,
-        resembles_declined: directory.declined_lookalike(state, person)
+        resembles_declined: lookalikes.declined_lookalike(state, person)
           else panic("whoever is held back resembles someone"),
       }),
     }
