@@ -1,10 +1,10 @@
 #!/usr/bin/env python3
-"""Fills a search to its limits on the built server, and runs each route on it after a kill."""
-import http.client, json, os, random, subprocess, sys, time, urllib.request
+"""Fills a search and a person to their limits on the built server, and runs each route on them."""
+import http.client, json, os, random, re, subprocess, sys, time, urllib.request
 from concurrent.futures import ThreadPoolExecutor
 
 CALLS, SUGGESTIONS, STARTERS = 2000, 50, 500
-PEOPLE = int(os.environ.get("PEOPLE", 5000))  # Set it to 199999 to fill the directory too.
+PEOPLE = int(os.environ.get("PEOPLE", 5000))  # Set it to 199799 to fill the directory too.
 LABEL_SIZE = 50  # This brings each call close to the largest body.
 SECTORS = [f"sector {n}".ljust(LABEL_SIZE, ".") for n in range(20)]
 EXPERIENCE = [f"experience {n}".ljust(LABEL_SIZE, ".") for n in range(20)]
@@ -36,7 +36,8 @@ def send(method, path, body=None, status=200):
 def timed(method, path, body=None, status=200):
     began = time.monotonic()
     reply = send(method, path, body, status)
-    print(f"{time.monotonic() - began:6.2f} s  {method} {path.split('/')[3]}", file=sys.stderr)
+    route = re.sub("[0-9a-f]{32}", ":id", path)
+    print(f"{time.monotonic() - began:6.2f} s  {method} {route}", file=sys.stderr)
     return reply
 
 
@@ -54,6 +55,19 @@ def new_call(source, number):
     sector = SECTORS[0] if number % 4 else rng.choice(SECTORS)
     return {"source": source, "sector": sector, "outcome": "answered",
             "suggestions": named, "notes": "n" * 4000}
+
+
+def largest_person():
+    """Merges 100 entries, each with as many addresses as fit. Every such person has the same."""
+    line = "\U0001F600" * 200
+    ids = []
+    for entry in range(100):
+        email = ",".join(f"{chr(0x4E00 + entry)}@{chr(0x4E00 + n)}" for n in range(50))
+        details = {"name": chr(0x4E00 + entry) * 120, "title": line, "organization": line,
+                   "email": email, "phone": line}
+        ids.append(send("POST", "/people", details, 201)["id"])
+        send("POST", f"/people/{ids[-1]}/merge", {"into": ids[0]})
+    return ids[0]
 
 
 rng = random.Random(1)
@@ -95,6 +109,22 @@ try:
     timed("DELETE", f"{search}/calls/{last}", status=204)
     stranger = send("POST", "/people", {"name": "A stranger"}, 201)["id"]
     timed("POST", f"{search}/calls", new_call(stranger, 0), 409)
+
+    declined, namesake = largest_person(), largest_person()
+    timed("POST", f"/people/{declined}/decline")
+    assert len(timed("GET", f"/people/{namesake}")["merged"]) == 99
+    marked = timed("POST", f"/people/{namesake}/namesake", {"of": declined})
+    assert "resembles_declined" not in marked
+
+    # Everyone comes to have the name of someone who declined.
+    for person in people[1:]:
+        send("PUT", f"/people/{person}", {"name": "Person 0"})
+    send("POST", f"/people/{people[0]}/decline")
+    send("POST", f"{search}/calls", call, 201)  # This puts back the one that was deleted.
+    held_back = sorted({*people[:STARTERS], *sources_of} - {people[0]})
+    report = timed("GET", f"{search}/coverage")
+    assert report["held_back_total"] == len(held_back)
+    assert [held["person"] for held in report["held_back"]] == held_back[:50]
 
     server.terminate()
     assert server.wait(20) == 0, "the server didn't stop cleanly"
