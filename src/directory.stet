@@ -62,6 +62,7 @@ pub fn decline(edit state: State, person: Str) {
 // duplicate's. If either had declined contact, that person has.
 pub fn merge(edit state: State, duplicate: Str, kept: Str) {
   claim identical(state, State { ..old state, entries: state.entries })
+  claim if duplicate == kept { identical(state, old state) }
 
   // Every entry of either person ends up with `kept`, and nobody else's is touched. No details
   // change but the kept entry's blanks.
