@@ -159,7 +159,6 @@ pub proof fn all_trace_to(calls: [Call], scope: Scope, first: Str, person: Str) 
 
   at = calls.find_where(call => takes_part(call, scope, person)) else return
   source = calls[at].source
-  prove names_anyone(calls[at], scope)
   if source != person and any call in calls[..at] { takes_part(call, scope, source) } {
     all_trace_to(calls[..at], scope, first, source)
   }

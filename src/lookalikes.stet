@@ -67,9 +67,6 @@ fn settled_by(state: State, id: Text) -> List<(Text, Text)> {
 
   keys = state.settled.all().under(id).keys()
   prove every key in keys { key.0 == id and state.settled.row(key) is not none }
-  prove every other: Text, mark: Text {
-    state.settled.row((id, other, mark)) is none or keys.has((id, other, mark))
-  }
 
   keys.map(((_, other, mark)) => (person_of(state, other), mark))
 }

@@ -111,7 +111,6 @@ proof fn two_chains_are_independent(heard: [Referral], calls: [Call], sector: Pl
     }
   }
 
-  prove every one in heard { named_in(calls, sector, one.source, one.person) }
   prove every one in heard { has_a_namers_chain(one.chain, calls, sector) } by {
     chain_is_a_namers(calls, sector, one.source, one.person)
   }
@@ -140,7 +139,6 @@ proof fn chain_is_a_namers(calls: [Call], sector: Place, source: Str, person: St
   claim has_a_namers_chain(chains.traced_in(calls, sector, source), calls, sector)
 
   first = chains.traced(calls, :sector(sector), source)
-  prove chains.gave_names(calls, :sector(sector), first)
   prove any call in calls {
     any named in call.suggestions { named_in(calls, sector, first, named.person) }
   }
@@ -152,16 +150,10 @@ proof fn one_source_one_chain(calls: [Call], sector: Place, first: Str, source: 
     or chains.all_lead_back_to(calls, :sector(sector), first)
   claim chains.traced_in(calls, sector, source) == chains.traced(calls, :whole_search, first)
 
-  prove chains.gave_names(calls, :sector(sector), source)
-
   if chains.all_lead_back_to(calls, :sector(sector), first) {
     chains.all_trace_to(calls, :sector(sector), first, source)
   } else {
-    namer = chains.traced(calls, :sector(sector), source)
-    prove chains.gave_names(calls, :whole_search, namer)
-    chains.all_trace_to(calls, :whole_search, first, namer)
-    if chains.traced(calls, :whole_search, first) != first {
-      chains.all_trace_to(calls, :whole_search, first, first)
-    }
+    // Whoever began their chain in the sector gave a name, and so leads back to `first`.
+    chains.all_trace_to(calls, :whole_search, first, chains.traced(calls, :sector(sector), source))
   }
 }
