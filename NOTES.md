@@ -1,6 +1,8 @@
 # Notes
 
 ## Open questions
+- **Should someone follow their namer from another sector into this one's chain?** Assumed not, as the ticket defines it. Say P began a chain in rail and named Q there, and A then names P in ports. If Q gives names in ports without having been named there, ports has two chains: A's, which has P in it, and P's from the whole search, which has Q. The alternative is to put Q in A's too.
+- **Should a mark from an earlier release settle a name that the two only come to share later?** Assumed not, by rule 7. The alternative is to let it settle any name for good.
 
 ## Rules that must always hold
 1. One source counts once for a person, however often they name them, and whichever duplicate entries are merged. Naming yourself counts for nothing.
@@ -25,11 +27,11 @@
 - A call that's refused, as at a search's limit, records no decline, so use the decline route then. A server that's short of memory still takes a new decline by any route, if it saves little: a call with more than a few lines of notes or a few names may get 507.
 - Correcting or deleting a call doesn't undo its decline. A declined entry can't be corrected.
 - An entry with the name or email address of someone who declined isn't offered, until it's marked as a namesake or corrected. Case, accents, spacing, invisible characters and a name's punctuation don't matter, but another spelling isn't recognized until the two are merged.
+- An entry's `email` is free text. Each address in it counts, and text with no address, such as "n/a", holds nobody back.
+- Looking a name up in the directory ignores the same things, apart from where its words break. A hyphen counts as a space.
 - Marking a namesake settles only the names and addresses that the two people share at that moment, and those stay settled. If a correction or a merge, on either side, gives them another in common, the entry is held back until it's marked again.
 - A mark that an earlier release saved settles no address, and only the names that the two share when this release first starts.
 - `/coverage` reports everyone who's held back as a lookalike and hasn't declined, if they're a starting source for a current sector or were named in one by someone else. It gives no contact details.
-- An entry's `email` is free text. Each address in it counts, and text with no address, such as "n/a", holds nobody back.
-- Looking a name up in the directory ignores the same things, apart from where its words break. A hyphen counts as a space.
 - A merge fills each blank `title`, `organization`, `email` and `phone` of the kept entry from the duplicate, even if the kept entry has declined. Blank means empty or only spaces. Where both have one, the kept entry's stays. Merges that an earlier release made filled nothing.
 - A merge can't be undone, and the ids of merged entries go on working. People and searches can't be deleted.
 - A candidate is someone who was said to have at least one wanted kind of experience. They're ranked by how many kinds, then by chains, then by recommendations.

@@ -9,6 +9,8 @@ An HTTP service for one executive search firm. A partner says which sectors and 
 
 It listens on 127.0.0.1:8080 and saves its data in data/. `HOST`, `PORT` and `DATA` change those. The two owner settings make the first account, and are only needed once.
 
+The first start on an earlier release's data upgrades its namesake marks, and that release can't open the data once it has any mark in the new form.
+
 To try it, load the sample search, whose people are all invented. That only works on an empty directory, and people can't be removed, so use a `DATA` folder that you'll throw away.
 
     field() { python3 -c "import json, sys; print(json.load(sys.stdin)$1)"; }
@@ -54,7 +56,7 @@ Bodies are JSON, and `?` marks an optional field. All but `/login` and `/healthz
 | `POST /sample` P | Adds the sample search |
 
 ## How it judges
-A **chain** is a starting source and everyone who was reached through them. A **circle** is a group whose recommendations all lead back to one another.
+A **chain** is a starting source and everyone who was reached through them. Each sector has its own chains: someone who was named there before giving a name there is in their first namer's, and anyone else brings their chain from the whole search. Coverage and the next source go by those, and a candidate's `chains` by the whole search's. A **circle** is a group whose recommendations all lead back to one another.
 
 With `once` names heard from one source and `twice` from two, a sector is estimated to have `once × (once − 1) / (2 × (twice + 1))` names that nobody has given yet. That's Chao's estimate. It tends to be low when some people are much better known than others, and it can't see a group that no source knows. A sector is `well_covered` when it has none of these shortfalls:
 
@@ -70,23 +72,25 @@ The next source is someone who hasn't yet been asked about a sector that's still
 ## Take care
 - **Record calls in the order that they were made.** A call has no date of its own. If you make someone a starting source so as to record their call before the one that named them, they count as an independent chain, and a sector can be called well covered too soon.
 - **Don't respell a sector or a kind of experience,** even by its case. Its history stays under the old name, so its candidates and its coverage leave the reports without a warning. Putting the old spelling back restores them.
-- **A full server only takes a decline that saves little,** about 2 KB. A declining call with long notes or many names gets 507 and records nothing, so that person is still offered. Use `POST /people/:id/decline` then.
+- **A full server only takes a decline that saves little,** about 2 KB. A declining call with long notes or many names, or a merge of long entries, gets 507 and records nothing, so that person is still offered. Use `POST /people/:id/decline` then. That's refused too for someone with more than about ten merged entries, until the server has more memory.
 
 ## What's proved, and what's tested
 | Rule | Proved | Only tested, or checked at run time |
 |-|-|-|
 | A source counts once | In both lists, `recommendations` is the number of different other people who named that person in a current sector. A tally's `sources`, `names`, `heard_once`, `heard_twice` and `heard_across_chains` count each person once. Every report reads all of the search's calls, in order, with the kept entry in place of each merged one. A merge moves every entry of the duplicate and nobody else's, and no route splits a person up | That the merge route merges the two people who were asked for, and that a call is saved as it was sent. The number of `chains` that's shown, and a circle's counts |
-| A decline is final | No route can undo a decline. A call that ends in one marks its source, and a person's entries all carry the mark, through any merge. The next sources and the candidates never include someone who is marked | That the decline route marks them. Holding back a second entry for the same person, which goes by their name or email address and misses another spelling. Leaving those who declined out of a circle's `members` |
-| One chain never covers a sector | Each person's chain is the one that NOTES.md defines. A sector isn't well covered if all who gave names in it are in one chain, however many other chains the search has. It's well covered exactly when its tally meets NOTES.md's figures, and `/next` says `is_finished` exactly when every sector is | Refusing a call with an unknown source, who would look like a new chain. Which `shortfalls` are listed, the `percent_heard` that's shown, and `needs_new_sources`. How good the estimate is on a real field is only tried on an invented one |
+| A decline is final | No route can undo a decline. A call that ends in one marks its source, and a person's entries all carry the mark, through any merge. The next sources and the candidates never include someone who is marked | That the decline route marks them. Leaving those who declined out of a circle's `members` |
+| A lookalike is held back | The next sources and the candidates never include someone who shares a name or an address with a declined entry, unless that very one is settled between the two people. Marking a namesake settles exactly those that they share then | Which names and addresses count as the same, which misses another spelling. That the namesake route marks the two people who were asked for, and that nothing else settles a likeness, apart from the upgrade of old marks. That upgrade, and the `held_back` list |
+| A merge loses no details | A merge changes no entry's details but the kept one's, and the `merged` list has every other entry of the person as it's stored | Which of the kept entry's details are filled. The list's order, and that the route sends it |
+| One chain never covers a sector | A source's chain in a sector is the one that NOTES.md defines. A sector isn't well covered if all who gave names in it are in one chain of the whole search, or if all but one had already been named in that sector. It's well covered exactly when its tally meets NOTES.md's figures, and `/next` says `is_finished` exactly when every sector is | Refusing a call with an unknown source, who would look like a new chain. That leads are ordered by the sector's chains. Which `shortfalls` are listed, the `percent_heard` that's shown, and `needs_new_sources`. How good the estimate is on a real field is only tried on an invented one |
 | Circles come last | `/next` only lists a lead that's marked `from_circle` after every other lead who could be called now, and only falls short of its limit when none is left. Someone who may be contacted, is known in an open sector and hasn't been called yet is always a lead | Finding the circles, and so the mark itself. Whether someone who has been called is still a lead, or is resting. The rest of the order, and the questions |
 | No candidate is lost | The ranking has everyone who may be contacted and was said to have some wanted experience, once each | Its order and its pages. Reading the experience and the starting sources from the store, and that nobody is held back without cause |
 | No call is lost or doubled | | Tested under simulated crashes and disk faults, as are declines and merges. A retry is only recognized by its `Idempotency-Key`, and for a day |
 | Strangers and researchers are kept to their place | Every route but `/login` and `/healthz` asks for an account, and no route lets a researcher add a search, or change its title, sectors or experience | Signing in, and who may add or remove a colleague. That no reply to a stranger, or to someone who has left, depends on the firm's people or calls |
 
 Where the proofs stop:
-- Chains are traced across the whole search, in the order that calls were recorded. So a source who first gave a name in another sector counts as a chain of their own in this one (see NOTES.md's open questions).
+- Chains are traced in the order that calls were recorded, which may not be the order that they were made in.
 - They assume that the store and the HTTP library work as documented, and they're about requests that finish. They end at the record that a reply's JSON is made from. That the coverage route sends the proved report is only tested.
 - That a person's entries stay together and share a decline is proved of a new store, and of each change from there on. Nothing checks data that came from anywhere else.
 - The limits on entries, searches, starting sources and calls are checked on each change, and aren't proved.
 
-src/model.tests runs every kind of change to people, searches and calls through the server and through a plain model, and compares all three reports after each one. test/largest.py runs a search at its limits through the built server, where a report takes about a second. It takes a few if every name and address is as long as allowed. test/full.py records declines on a server whose memory is full.
+src/model.tests runs every kind of change to people, searches and calls through the server and through a plain model, and compares all three reports after each one. It also compares what each entry shows through runs of merges, corrections and namesakes. test/largest.py runs a search and a person at their limits through the built server, where a report takes about a second. It takes a few if every name and address is as long as allowed. test/full.py records declines on a server whose memory is full.
