@@ -20,6 +20,16 @@ test "a quiet chain comes before a busy one, and a fresh name before a familiar 
   expect order(search("ae", "a>bxy b>x e>z")) == "zyx"
 }
 
+test "a chain is busy or quiet by who was named in the lead's own sector" {
+  var work = search("ae", "p>r a>px p>y e>z")
+  work.sectors.push("rail")
+  work.calls[0].sector = 1
+  work.calls[0].suggestions[0].sector = 1
+
+  // In ports, p is in a's chain, so y is no fresher than x.
+  expect order(work) == "rzxy"
+}
+
 test "the sector that has had the fewest sources comes first" {
   var work = search("ab", "a>x")
   work.sectors.push("rail")
