@@ -1,8 +1,8 @@
 # Notes
 
 ## Open questions
-- **Should someone follow their namer from another sector into this one's chain?** Assumed not, as the ticket defines it. Say P began a chain in rail and named Q there, and A then names P in ports. If Q gives names in ports without having been named there, ports has two chains: A's, which has P in it, and P's from the whole search, which has Q. The alternative is to put Q in A's too.
-- **Should a mark from an earlier release settle a name that the two only come to share later?** Assumed not, by rule 7. The alternative is to let it settle any name for good.
+- **Should an exception survive a merge with someone who's barred?** Assumed so, since any of a person's ids will do. So a researcher who wrongly merges a barred person with an excepted one frees both from that bar, until a partner takes the exception out. The alternative is to have the bar apply again until a partner renews the exception.
+- **May an off-limits list be larger than the 64 KiB of other requests?** Assumed so, up to 1 MiB, since 200 bars with long names and reasons don't fit in less. The ticket gives no limit for a bar's `name` or its `except`, so only that size bounds them.
 
 ## Rules that must always hold
 1. One source counts once for a person, however often they name them, and whichever duplicate entries are merged. Naming yourself counts for nothing.
@@ -13,13 +13,16 @@
 6. Only the firm's own people see its data, and only a partner says what a search wants.
 7. Nobody is offered while they share a name or an address with someone who declined, unless that very likeness was marked as a namesake's.
 8. A merge never puts a person's details out of reach.
+9. While a bar applies to someone, they're never a candidate in that search, and under `no_contact` never offered as a source, whichever duplicate entries are merged.
+10. Only a partner changes an off-limits list, or weakens a `no_contact` ruling.
+11. No bar, exception or lifting changes a sector's coverage, or brings back someone who declined.
 
 ## Other rules
 - One service holds one firm. Everyone with an account sees every search, and one directory of people serves them all.
 - A sector is well covered when it has at least 5 sources and 5 names, an estimated 80% of its names have been heard, and half of them were heard from two chains or more.
 - A call is refused unless its source is a starting source or was named in an earlier call, and so is a correction or a deletion that would break that.
 - A chain is a starting source, and everyone whom the search reached through them. In the whole search, someone who was named before they first gave a name is in the chain of whoever named them first, even if the firm already knew them. Their own name doesn't count as one, but a name in any sector does, even one that has since been dropped.
-- Each person also has a chain in each sector. Someone who was named there before they first gave a name there is in the chain that their first namer there has in that sector. Anyone else is in their chain in the whole search. A suggestion's own sector is what counts, and not the call's.
+- Each person also has a chain in each sector. Someone who was named there before they first gave a name there is in the chain that their first namer there has in that sector. Anyone else is in their chain in the whole search, even if the person who named them elsewhere is in another chain in this sector. A suggestion's own sector is what counts, and not the call's.
 - Coverage, `needs_new_sources` and the order of leads use each sector's chains. A candidate's `chains` are those of the whole search.
 - Chains go by the order in which calls were recorded. A call has no date of its own.
 - A retry that comes after a day, or has no key, is recorded as another call. Its names still count once, but a repeated `no_answer` counts toward the three that drop a source.
@@ -30,11 +33,19 @@
 - An entry's `email` is free text. Each address in it counts, and text with no address, such as "n/a", holds nobody back.
 - Looking a name up in the directory ignores the same things, apart from where its words break. A hyphen counts as a space.
 - Marking a namesake settles only the names and addresses that the two people share at that moment, and those stay settled. If a correction or a merge, on either side, gives them another in common, the entry is held back until it's marked again.
-- A mark that an earlier release saved settles no address, and only the names that the two share when this release first starts.
+- A mark that an earlier release saved settles no address, and only the names that the two share when it's upgraded, at the first start. It doesn't settle a name that they come to share later.
 - `/coverage` reports everyone who's held back as a lookalike and hasn't declined, if they're a starting source for a current sector or were named in one by someone else. It gives no contact details.
 - A merge fills each blank `title`, `organization`, `email` and `phone` of the kept entry from the duplicate, even if the kept entry has declined. Blank means empty or only spaces. Where both have one, the kept entry's stays. Merges that an earlier release made filled nothing.
 - A merge can't be undone, and the ids of merged entries go on working. People and searches can't be deleted.
-- A candidate is someone who was said to have at least one wanted kind of experience. They're ranked by how many kinds, then by chains, then by recommendations.
+- A bar has a reason of 1 to 200 characters, and a level. Under `source_only` a person is never a candidate but may be asked for names, and under `no_contact` neither. Where several apply, the strictest wins.
+- The firm's off-limits list applies to every search, and a search's own to that one. A bar on either applies to a person if the `organization` of any of their entries, merged ones too, begins with its name's whole words. Words are compared as in the directory.
+- Such a bar applies through the day of its `until`, in UTC, and stays listed afterward. It doesn't apply to a person if any of their ids is in its own `except`, which lifts no other bar.
+- A list is read back as it was put, with the same ids. Names may repeat. It's refused whole for an impossible date, an unknown id, or a name with no visible letter or digit.
+- Any colleague can rule anyone in the directory out of one search. A merge keeps both people's rulings, which count as two toward the limit, until a later ruling or lifting replaces or lifts them all. If any is `no_contact`, only a partner may do that, even to give the same level again.
+- Anyone barred is left out of `/candidates` and its `total`. `no_contact` also takes them out of `/next`, `resting` and a circle's `members`, and `needs_new_sources` doesn't count them as left to ask. `/next` marks the rest of them `source_only`.
+- A call with someone who's barred can still be recorded. What they said, and their own name, count in tallies, chains, circles and recommendations. A bar never puts anyone in `held_back`, or takes them out.
+- `/barred` reports everyone barred who is a starting source for a current sector, was named in one by someone else, or has a ruling in that search, unless they declined or are held back. It gives the reasons of all the bars that apply, sorted and without repeats, and no contact details.
+- A candidate is someone who isn't barred, and was said to have at least one wanted kind of experience. They're ranked by how many kinds, then by chains, then by recommendations.
 - A suggestion is in the call's sector unless it names another. Sectors and experience are spelled exactly as in the search.
 - Editing a search to drop or respell a sector or a kind of experience, even by its case, leaves its history under the old name. That history is out of the reports until the old name returns, and a call can't be corrected without removing the name.
 - Apart from circles, leads go by the least explored sector, then the fewest missed calls, then the chain that has said least about the sector, then the fewest recommendations. The least explored has the fewest sources, counting up to 5, and then the lowest share of its names heard.
@@ -42,4 +53,4 @@
 - Asking for the next source reserves nobody. Researchers who work at the same time can share out a longer list.
 - A question asks for the scarcest experience once a sector has names and fewer than three candidates have it, and asks a circle's lead to look outside. It never mentions anyone.
 - A starting source is retired by giving them no sectors. Calls with them can still be recorded, and they still count toward the limit. That goes for anyone who's given no sectors, even if they never had any.
-- Limits: 200,000 entries, 100 for one person; 10,000 searches, each with 20 sectors, 20 kinds of experience, 500 starting sources and 2,000 calls; 50 suggestions in a call; 64 KiB in a request.
+- Limits: 200,000 entries, 100 for one person; 10,000 searches, each with 20 sectors, 20 kinds of experience, 500 starting sources, 2,000 calls and 2,000 rulings; 50 suggestions in a call; 200 bars in an off-limits list; 64 KiB in a request, or 1 MiB for an off-limits list.
