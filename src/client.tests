@@ -1,7 +1,7 @@
 // Helpers for the scenes, which call the real server.
 import json
 import server/scenarios { TestClient, anonymous, as_user }
-import ./fieldwork { Outcome }
+import ./fieldwork { Level, Outcome }
 import ./main
 
 pub fn with_server(scene: fn()) {
@@ -72,4 +72,19 @@ pub fn call_body(
 // Records a call, and returns its path.
 pub fn record(client: TestClient, search: Str, source: Str, named: [Text]) -> ignorable Text {
   "{search}/calls/{client.post("{search}/calls", call_body(source, named)).text_at("id")}"
+}
+
+pub data Bar is json.Json {
+  name: Text,
+  level: Level = :no_contact,
+  reason: Text = "client",
+  until: Text? = none,
+  except: List<Text> = [],
+}
+
+pub fn list_body(bars: [Bar]) -> Text { json.object().put("organizations", bars).finish() }
+
+// `scope` is a search's path, or "" for the firm's list.
+pub fn put_bars(partner: TestClient, scope: Str, bars: [Bar]) {
+  expect partner.put("{scope}/off-limits", list_body(bars)).status() == 200
 }

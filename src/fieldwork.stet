@@ -4,6 +4,10 @@ import ./places { Place, Places }
 // Someone who `:declined` wants no more contact, though they may have given names first.
 pub type Outcome = answered | no_answer | declined
 
+// A bar at either level keeps someone from being a candidate. `:no_contact` also keeps them from
+// being asked for names.
+pub type Level = source_only | no_contact
+
 // `experience` is what the source says that this person has, out of what the search wants. A
 // `sector` is none if it has since been dropped from the search.
 pub data Suggestion { person: Text, sector: Place?, experience: Places }

@@ -11,6 +11,7 @@ import server/saved_state
 import ./accounts
 import ./call_log
 import ./lookalikes
+import ./off_limits
 import ./people
 import ./reports
 import ./sample
@@ -29,6 +30,7 @@ fn add_routes(edit router: http.Router<Text>) {
   people.add_routes(edit router)
   searches.add_routes(edit router)
   call_log.add_routes(edit router)
+  off_limits.add_routes(edit router)
   reports.add_routes(edit router)
   sample.add_routes(edit router)
   router.health("/healthz", () => true)

@@ -6,8 +6,8 @@ import server/request_search
 import server/scenarios { anonymous, as_user }
 import server/two_worlds
 import ./client {
-  add_colleague, add_person, add_search, add_starter, decline, hire, log_in, merge, record,
-  with_server,
+  add_colleague, add_person, add_search, add_starter, Bar, decline, hire, log_in, merge, put_bars,
+  record, with_server,
 }
 
 test "only someone who has logged in can add a person, who needs a name" with scenarios {
@@ -154,11 +154,16 @@ fn set_up_team(name: Str) -> Customer {
   decline(researcher, people[3])
   namesake = add_person(researcher, "Di {name}")
   _ = researcher.post("/people/{namesake}/namesake", json.object().put("of", people[2]).finish())
+  for scope in ["", search] {
+    put_bars(partner, scope, [Bar { name: "Quay {name}", except: [people[0]] }])
+  }
+
   Customer {
     people: [partner, researcher],
     refused: [
       (researcher, "POST DELETE /colleagues/*"),
       (researcher, "POST PUT /searches /searches/:id /sample"),
+      (researcher, "PUT /off-limits /searches/:id/off-limits"),
     ],
   }
 }

@@ -21,6 +21,14 @@ pub fn words(name: Str) -> List<Text> {
     .filter(word => not word.is_empty())
 }
 
+// Whether a name has a letter or a digit, both as it was typed and in its plain words. Some letters
+// are invisible, and some symbols turn into letters.
+pub fn has_letter_or_digit(name: Str) -> Bool {
+  name.chars.any(c => is_letter_or_digit(c)) and plain(name).chars.any(c => is_letter_or_digit(c))
+}
+
+fn is_letter_or_digit(c: Char) -> Bool { unicode.is_letter(c) or unicode.is_digit(c) }
+
 // What the directory is sorted and searched by.
 pub fn directory_key(name: Str) -> Text { words(name).join(" ") }
 

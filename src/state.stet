@@ -1,10 +1,11 @@
 // The stored data, and the rules that every change to it follows.
 import json { Json }
+import time
 import unicode
 import server/saved_state { Tx }
 import server/store
 import ./accounts { partner_role }
-import ./fieldwork { Outcome }
+import ./fieldwork { Level, Outcome }
 import ./spelling
 
 pub const max_entries = 200_000
@@ -114,6 +115,24 @@ pub data LoggedCall {
   recorded_by: Text,
 }
 
+pub type Reason = Text where 1 <= it.char_count() <= 200, "must have 1 to 200 characters"
+
+// `until` is the last day that it applies, in UTC. `except` keeps the ids that it was given, and
+// merges are applied as it's read.
+pub data OrganizationBar {
+  name: Text,
+  level: Level,
+  reason: Reason,
+  until: time.Date? = none,
+  except: List<Text> = [],
+}
+
+pub type OrganizationBars = List<OrganizationBar> where it.size <= 200, "must have at most 200 bars"
+pub data OffLimits is Json { organizations: OrganizationBars }
+
+// The key of the firm's own off-limits list. No search has this id.
+pub const whole_firm = "firm"
+
 pub type State {
   pub entries: store.Table<Text, Entry, store.InMemory, EntryIndexes> = store.Table(),
 
@@ -131,6 +150,9 @@ pub type State {
 
   // By search and id, which is the order that they were recorded in.
   pub calls: store.Table<(Text, Text), LoggedCall> = store.Table(),
+
+  // By search, or `whole_firm`. A list that has never been put has no row.
+  pub off_limits: store.Table<Text, OffLimits> = store.Table(),
 }
 
 pub State is store.Tables { old_namesakes as "namesakes" }
@@ -165,7 +187,7 @@ pub State is saved_state.Stored {
 
   fn rules(before: State, after: State, edit tx: Tx) {
     // A new table won't compile until it's listed here.
-    State { entries, settled: _, old_namesakes: _, searches, starters, calls } = after
+    State { entries, settled: _, old_namesakes: _, searches, starters, calls, off_limits } = after
 
     // So finding the person for an entry always takes one step.
     is_flat = entries.all_changes(before.entries, (id, _, new) => {
@@ -232,6 +254,10 @@ pub State is saved_state.Stored {
     only_partners = searches.all_changes(before.searches, (_, _, _) => is_partner)
     kept_only_partners = tx.keeps_rule("only a partner says what a search wants", only_partners)
     proved require kept_only_partners
+
+    lists_stay = off_limits.all_changes(before.off_limits, (_, _, _) => is_partner)
+    kept_lists_stay = tx.keeps_rule("only a partner changes an off-limits list", lists_stay)
+    proved require kept_lists_stay
 
     tx.guard_rule(
       "the directory has at most 200,000 entries",

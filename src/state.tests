@@ -24,6 +24,16 @@ test "a researcher can add a person, but not a search" {
   expect not is_allowed(State {}, state => state.searches.insert("s", search))
 }
 
+test "a researcher can't add, change or remove an off-limits list" {
+  bar = OrganizationBar { name: "Quay", level: :no_contact, reason: "client" }
+  var before = State {}
+  before.off_limits.put("s", OffLimits { organizations: [bar] })
+  empty = OffLimits { organizations: [] }
+  expect not is_allowed(before, state => state.off_limits.put(whole_firm, empty))
+  expect not is_allowed(before, state => state.off_limits.put("s", empty))
+  expect not is_allowed(before, state => state.off_limits.remove("s"))
+}
+
 test "an entry stays, and leads straight to one that isn't merged" {
   expect is_allowed(directory(), state => state.entries.put("b", entry("a")))
   expect not is_allowed(directory(), state => state.entries.put("b", entry("a2")))

@@ -1,0 +1,64 @@
+// The routes for the lists of organizations that are off limits: the firm's, and each search's.
+import error
+import server/http { Request, Response, SignedIn, Staff }
+import server/verbs { Verbs }
+import ./directory
+import ./spelling
+import ./state { database, OffLimits, State, whole_firm }
+
+pub fn add_routes(edit router: http.Router<Text>) {
+  router.read("GET /off-limits", show_for_firm)
+  router.read("GET /searches/:id/off-limits", show_for_search)
+
+  // This fits 200 names and reasons of 200 characters, however they're escaped.
+  router.with(http.Options { max_body: 1 << 20 }, group => {
+    // allow(mass-assignment): a partner sets every field of a list
+    group.write("PUT /off-limits", put_for_firm)
+
+    // allow(mass-assignment): as above
+    group.write("PUT /searches/:id/off-limits", put_for_search)
+  })
+}
+
+fn show_for_firm(_: SignedIn<Text>) -> OffLimits { list_for(database.state(), whole_firm) }
+
+fn show_for_search(_: SignedIn<Text>, id: Str) -> OffLimits {
+  state = database.state()
+  if not state.searches.has(id) { fail error.not_found() }
+  list_for(state, id)
+}
+
+pub fn list_for(state: State, scope: Str) -> OffLimits {
+  state.off_limits.get(scope) else OffLimits { organizations: [] }
+}
+
+fn put_for_firm(caller: Staff<Text>, request: Request, list: OffLimits) -> Response {
+  database.write(request, caller, (state, _) => {
+    replace_list(edit state, whole_firm, list)
+    http.json_of(200, list)
+  })
+}
+
+fn put_for_search(caller: Staff<Text>, request: Request, id: Str, list: OffLimits) -> Response {
+  database.write(request, caller, (state, _) => {
+    if not state.searches.has(id) { fail error.not_found() }
+    replace_list(edit state, id, list)
+    http.json_of(200, list)
+  })
+}
+
+fn replace_list(edit state: State, scope: Str, list: OffLimits) {
+  for at, bar in list.organizations {
+    _ = error.check_field(
+      "organizations[{at}].name",
+      if spelling.has_letter_or_digit(bar.name) { bar.name } else { none },
+      "must have a letter or a digit",
+    )
+
+    for place, id in bar.except {
+      _ = directory.find_in_field(state, id, "organizations[{at}].except[{place}]")
+    }
+  }
+
+  state.off_limits.put(scope, list)
+}
