@@ -16,13 +16,13 @@ pub data Candidate {
 // The best fit comes first, then whoever was heard from the most chains, and then the most
 // recommended. Ties go by who was named first.
 pub fn ranked(work: Fieldwork) -> List<Candidate> {
-  claim every candidate in result { work.contactable.has(candidate.person) }
+  claim every candidate in result { work.may_recruit(candidate.person) }
 
   claim result.all_distinct(candidate => candidate.person)
 
-  // Nobody who was said to have some of the experience is left out.
+  // Nobody who was said to have some of the experience is left out, unless they're barred.
   claim every person in work.contactable {
-    if referrals.is_credited(work.calls, person) {
+    if work.may_recruit(person) and referrals.is_credited(work.calls, person) {
       result.any(candidate => candidate.person == person)
     }
   }
@@ -43,13 +43,13 @@ pub fn ranked(work: Fieldwork) -> List<Candidate> {
     invariant every candidate in found { not _rest.has(candidate.person) }
     invariant every other, others in named {
       if not _rest.has(other)
-          and work.contactable.has(other)
+          and work.may_recruit(other)
           and others.any(one => not one.experience.is_empty()) {
         found.any(candidate => candidate.person == other)
       }
     }
 
-    if not work.contactable.has(person) { continue }
+    if not work.may_recruit(person) { continue }
     candidate = describe(person, theirs, chain_of)
     if not candidate.experience.is_empty() { found.push(candidate) }
   }

@@ -26,10 +26,17 @@ pub data Starter { person: Text, sectors: Places }
 
 // One search. Every id here is a person's, with duplicate entries already merged, and the calls are
 // in the order that they were recorded. Nobody may be offered unless they're `contactable`.
+// `barred` has those who would be but for a `:no_contact` bar, and those who are but only as
+// sources.
 pub data Fieldwork {
   sectors: List<Text>,
   experience: List<Text>,
   starters: List<Starter>,
   calls: List<Call>,
   contactable: Set<Text>,
+  barred: Map<Text, Level> = Map(),
+}
+
+pub fn Fieldwork.may_recruit(self, person: Str) -> Bool {
+  @contactable.has(person) and not @barred.has(person)
 }

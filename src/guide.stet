@@ -126,7 +126,7 @@ fn question_for(lead: Lead, work: Fieldwork, heard: [Referral]) -> Question {
 fn scarcest_experience(sector: Place, work: Fieldwork, heard: [Referral]) -> (Place, Int) {
   var experience_of = Map<Str, Places>()
   for referral in heard {
-    if referral.sector == sector and work.contactable.has(referral.person) {
+    if referral.sector == sector and work.may_recruit(referral.person) {
       experience_of.get_or_insert(referral.person, Places()).add_all(referral.experience)
     }
   }

@@ -1,13 +1,15 @@
 // Turns a search's stored rows into the plain values that the reports work on. This is where
-// merges and declines take effect.
+// merges, declines and bars take effect.
 import error
+import time
+import ./bars
 import ./directory { has_declined, person_of }
-import ./fieldwork { Call, Fieldwork, Starter, Suggestion }
+import ./fieldwork { Call, Fieldwork, Level, Starter, Suggestion }
 import ./lookalikes { is_lookalike }
 import ./places { Place, Places }
 import ./state { LoggedCall, State }
 
-pub fn load(state: State, id: Str) -> Fieldwork {
+pub fn load(state: State, id: Str, now: Moment) -> Fieldwork {
   claim if succeeds {
     every person in result.contactable {
       not has_declined(state, person) and not is_lookalike(state, person)
@@ -43,8 +45,16 @@ pub fn load(state: State, id: Str) -> Fieldwork {
     for named in call.suggestions { people.add(named.person) }
   }
 
-  contactable = people.filter(person => lookalikes.may_contact(state, person))
-  Fieldwork { sectors, experience, starters, calls, contactable }
+  in_force = bars.in_force(state, id, time.date(now))
+  var contactable = Set<Text>(), barred = Map<Text, Level>()
+  for person in people {
+    if not lookalikes.may_contact(state, person) { continue }
+    level = in_force.level_of(state, person)
+    if level is some(strictest) { barred[person] = strictest }
+    if level != :no_contact { contactable.add(person) }
+  }
+
+  Fieldwork { sectors, experience, starters, calls, contactable, barred }
 }
 
 fn load_call(state: State, call: LoggedCall, sectors: [Text], experience: [Text]) -> Call {

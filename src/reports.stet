@@ -1,5 +1,5 @@
 // The routes that say what a search has found, and whom to call next. Each works its answer out
-// afresh, so that a merge or a decline shows at once.
+// afresh, so that a merge, a decline or a bar shows at once.
 import format
 import json { Json }
 import server/http { Request, SignedIn }
@@ -43,6 +43,7 @@ data StepView is Json {
   question: Question,
   recommendations: Int,
   from_circle: Bool,
+  source_only: Bool,
 }
 
 data AdviceView is Json {
@@ -65,13 +66,13 @@ fn show_next(_: SignedIn<Text>, request: Request, id: Str, wanted: HowMany) -> A
 fn next_calls(state: State, id: Str, now: Moment, limit: StepCount) -> AdviceView {
   claim if succeeds {
     every call in result.calls {
-      call.recommendations == referrals.recommendations(load(state, id).calls, call.source.id)
+      call.recommendations == referrals.recommendations(load(state, id, now).calls, call.source.id)
     }
   }
 
   // It's the guide's own list, in the guide's order.
   claim if succeeds {
-    chosen = guide.advise(load(state, id), now, limit).steps
+    chosen = guide.advise(load(state, id, now), now, limit).steps
     result.calls.size == chosen.size and every at, call in result.calls {
       call.source.id == chosen[at].lead.person and call.from_circle == chosen[at].lead.from_circle
     }
@@ -79,10 +80,10 @@ fn next_calls(state: State, id: Str, now: Moment, limit: StepCount) -> AdviceVie
 
   claim if succeeds {
     result.is_finished
-      == every found in coverage.report(load(state, id)) { found.status is :well_covered }
+      == every found in coverage.report(load(state, id, now)) { found.status is :well_covered }
   }
 
-  work = load(state, id)
+  work = load(state, id, now)
   Advice { steps, resting, needs_new_sources, is_finished } = guide.advise(work, now, limit)
   var calls = List<StepView>()
   for step in steps {
@@ -93,6 +94,7 @@ fn next_calls(state: State, id: Str, now: Moment, limit: StepCount) -> AdviceVie
       question: step.question,
       recommendations,
       from_circle,
+      source_only: work.barred.has(person),
     })
   }
 
@@ -112,17 +114,19 @@ data CandidateList is Json { total: Int, candidates: List<CandidateView> }
 data Window is http.Query { skip: Size = 0, limit: PageSize = 50 }
 
 fn show_candidates(_: SignedIn<Text>, request: Request, id: Str, window: Window) -> CandidateList {
-  database.read(request, state => candidate_list(state, id, window))
+  now = Clock.now()
+  database.read(request, state => candidate_list(state, id, now, window))
 }
 
-fn candidate_list(state: State, id: Str, window: Window) -> CandidateList {
+fn candidate_list(state: State, id: Str, now: Moment, window: Window) -> CandidateList {
   claim if succeeds {
     every listed in result.candidates {
-      listed.recommendations == referrals.recommendations(load(state, id).calls, listed.person.id)
+      listed.recommendations
+        == referrals.recommendations(load(state, id, now).calls, listed.person.id)
     }
   }
 
-  work = load(state, id)
+  work = load(state, id, now)
   ranked = candidates.ranked(work)
   var views = List<CandidateView>()
   for candidate in ranked[min(window.skip, ranked.size)..].first_items(window.limit) {
@@ -161,8 +165,9 @@ data CoverageReport is Json {
 }
 
 fn show_coverage(_: SignedIn<Text>, request: Request, id: Str) -> CoverageReport {
+  now = Clock.now()
   database.read(request, state => {
-    work = load(state, id)
+    work = load(state, id, now)
     heard = referrals.of(work)
     views = circles.find(heard).map(circle => CircleView {
       size: circle.members.size,
@@ -185,12 +190,12 @@ fn show_coverage(_: SignedIn<Text>, request: Request, id: Str) -> CoverageReport
   })
 }
 
-// Returns those whom the search knows and can't offer, though they haven't declined, in order of
-// id.
+// Returns those whom the search knows and couldn't offer even with no bars, though they haven't
+// declined, in order of id.
 fn held_back(state: State, work: Fieldwork, heard: [Referral]) -> List<Text> {
   starting = work.starters.filter(one => not one.sectors.is_empty()).map(one => one.person)
   known = starting + heard.map(referral => referral.person)
-  Set.of(known.filter(person => not work.contactable.has(person)))
+  Set.of(known.filter(person => not work.contactable.has(person) and not work.barred.has(person)))
     .keys()
     .filter(person => not directory.entry(state, person).has_declined)
     .sorted()

@@ -32,6 +32,10 @@ fn is_letter_or_digit(c: Char) -> Bool { unicode.is_letter(c) or unicode.is_digi
 // What the directory is sorted and searched by.
 pub fn directory_key(name: Str) -> Text { words(name).join(" ") }
 
+// Ends the last word with a space too, so that one name's is a prefix of another's only if its
+// whole words are.
+pub fn whole_words(name: Str) -> Text { directory_key(name) + " " }
+
 // Returns the addresses in an email field, which may also hold a name, a remark or just "n/a". A
 // space may end an address or be a slip inside one, so it's read both ways.
 pub fn addresses(field: Str) -> Set<Text> {

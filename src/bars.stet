@@ -1,0 +1,51 @@
+// Which bars apply to a person in one search, on one day.
+import time
+import ./directory { entries_of, entry, person_of }
+import ./fieldwork { Level }
+import ./off_limits
+import ./spelling
+import ./state { OrganizationBar, State, whole_firm }
+
+// A bar on an organization, in the form that it's compared in. `except` has people, not entries.
+data Listed { words: Text, level: Level, reason: Text, except: Set<Text> }
+
+pub type Bars { listed: List<Listed> }
+
+pub fn in_force(state: State, search: Str, today: time.Date) -> Bars {
+  all = off_limits.list_for(state, whole_firm).organizations
+    + off_limits.list_for(state, search).organizations
+  Bars { listed: all.filter(bar => not has_expired(bar, today)).map(bar => prepare(state, bar)) }
+}
+
+fn has_expired(bar: OrganizationBar, today: time.Date) -> Bool {
+  bar.until is some(last) and last < today
+}
+
+fn prepare(state: State, bar: OrganizationBar) -> Listed {
+  Listed {
+    words: spelling.whole_words(bar.name),
+    level: bar.level,
+    reason: bar.reason,
+    except: Set.of(bar.except.map(id => person_of(state, id))),
+  }
+}
+
+// Returns the level of the strictest bar that applies to this person, if any does.
+pub fn Bars.level_of(self, state: State, person: Str) -> Level? {
+  if @listed.is_empty() { return none }
+  employers = organizations_of(state, person)
+  strictest_first: [Level; 2] = [:no_contact, :source_only]
+  for level in strictest_first {
+    if @listed.any(bar => bar.level == level and bar.covers(person, employers)) { return level }
+  }
+
+  none
+}
+
+fn organizations_of(state: State, person: Str) -> List<Text> {
+  entries_of(state, person).map(id => spelling.whole_words(entry(state, id).details.organization))
+}
+
+fn Listed.covers(self, person: Str, employers: [Text]) -> Bool {
+  employers.any(employer => employer.starts_with(@words)) and not @except.has(person)
+}

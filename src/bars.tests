@@ -1,0 +1,267 @@
+// The numbered cases are those of the ticket that added bars.
+import json
+import time
+import server/scenarios { TestClient }
+import ./client { Bar, call_body, decline, hire, list_body, log_in, merge, put_bars, with_server }
+
+// Ann is a search's starting source, and has named the other four.
+type Scene {
+  partner: TestClient,
+  researcher: TestClient,
+  ids: Map<Text, Text> = Map(),
+  search: Text = "",
+}
+
+const quay_bar = Bar { name: "QUAY", level: :no_contact, reason: "client" }
+
+fn Scene.new() -> Scene {
+  partner = log_in("owner")
+  var scene = Scene { partner, researcher: hire(partner, "rae", "researcher") }
+  scene.add("Ann", "Bank")
+  scene.add("Ivo", "Quay Holdings Ltd")
+  scene.add("Oda", "Dock AS")
+  scene.add("Pia", "Quayside Marine")
+  scene.add("Rex", "North Quay")
+  scene.search = scene.new_search(["Ivo", "Oda", "Pia", "Rex"])
+  scene
+}
+
+fn with_quay_bar() -> Scene {
+  scene = Scene()
+  put_bars(scene.partner, scene.search, [quay_bar])
+  scene
+}
+
+fn details(name: Str, organization: Str) -> Text {
+  json.object().put("name", name).put("organization", organization).finish()
+}
+
+fn Scene.add(edit self, name: Str, organization: Str) {
+  @ids[name] = @researcher.post("/people", details(name, organization)).text_at("id")
+}
+
+fn Scene.correct(self, name: Str, organization: Str) {
+  expect @researcher.put("/people/{@ids[name]}", details(name, organization)).status() == 200
+}
+
+fn Scene.new_search(self, named: [Text]) -> Text {
+  wanted = `{"title":"CFO","sectors":["ports"],"experience":["refinancing"]}`
+  search = "/searches/{@partner.post("/searches", wanted).text_at("id")}"
+  @start_with(search, "Ann")
+  @record(search, "Ann", named)
+  search
+}
+
+fn Scene.start_with(self, search: Str, name: Str) {
+  expect @researcher.put("{search}/sources/{@ids[name]}", `{"sectors":["ports"]}`).status() == 204
+}
+
+fn Scene.record(self, search: Str, source: Str, named: [Text]) {
+  body = call_body(@ids[source], named.map(name => @ids[name])).replace("audit", "refinancing")
+  expect @researcher.post("{search}/calls", body).status() == 201
+}
+
+fn Scene.get(self, route: Str) -> scenarios.Reply { @researcher.get("{@search}/{route}") }
+
+fn Scene.candidates_of(self, search: Str) -> Text {
+  reply = json.parse(@researcher.get("{search}/candidates").body)
+  names = reply.at("candidates").items().map(item => item.at("person").at("name").text())
+  expect reply.at("total").int() == names.size
+  names.sorted().join(" ")
+}
+
+fn Scene.candidates(self) -> Text { @candidates_of(@search) }
+
+// A star marks someone who's `source_only`.
+fn Scene.sources_of(self, search: Str) -> Text {
+  reply = json.parse(@researcher.get("{search}/next?limit=20").body)
+  names = reply.at("calls").items().map(item => {
+    item.at("source").at("name").text() + if item.at("source_only").bool() { "*" } else { "" }
+  })
+
+  names.sorted().join(" ")
+}
+
+fn Scene.sources(self) -> Text { @sources_of(@search) }
+
+fn Scene.questions(self) -> List<Text> {
+  reply = json.parse(@get("next?limit=20").body)
+  reply.at("calls").items().map(item => item.at("question").at("kind").text())
+}
+
+test "1: a search's bar takes an organization's people out of that search alone" with scenarios {
+  with_server(() => {
+    scene = with_quay_bar()
+    expect scene.candidates() == "Oda Pia Rex" and scene.sources() == "Oda Pia Rex"
+    expect scene.questions() == ["open", "open", "open"]
+    expect scene.get("coverage").int_at("sectors.0.tally.names") == 4
+
+    other = scene.new_search(["Ivo"])
+    expect scene.candidates_of(other) == "Ivo" and scene.sources_of(other) == "Ivo"
+
+    path = "{scene.search}/off-limits"
+    expect scene.researcher.put(path, list_body([])).status() == 403
+    for bad in [Bar { name: "--" }, Bar { ..quay_bar, until: "2027-02-30" }] {
+      expect scene.partner.put(path, list_body([bad])).status() == 400
+    }
+
+    expect scene.researcher.get(path).body == list_body([quay_bar])
+  })
+}
+
+test "2: the firm's bar applies to every search, through its last day" with scenarios {
+  with_server(() => {
+    scene = with_quay_bar()
+    other = scene.new_search(["Oda"])
+    dock = Bar {
+      name: "Dock",
+      level: :source_only,
+      reason: "placed their CEO",
+      until: "2027-03-01",
+    }
+
+    put_bars(scene.partner, "", [dock])
+    expect scene.candidates() == "Pia Rex" and scene.candidates_of(other) == ""
+    expect scene.sources() == "Oda* Pia Rex"
+    expect scene.questions() == ["fill_gap", "fill_gap", "fill_gap"]
+
+    midnight = time.parse("2027-03-02T00:00:00Z") else panic("that's a time")
+    scenarios.wait(midnight - Clock.now() - 1s)
+    expect scene.candidates() == "Pia Rex"
+    scenarios.wait(1s)
+    expect scene.candidates() == "Oda Pia Rex" and scene.candidates_of(other) == "Oda"
+    expect scene.researcher.get("/off-limits").body == list_body([dock])
+  })
+}
+
+test "3: a bar follows a merged entry, and an exception lifts only its own bar" with scenarios {
+  with_server(() => {
+    var scene = with_quay_bar()
+    scene.add("Ivor", "Harbour Trust")
+    merge(scene.researcher, scene.ids["Ivo"], into: scene.ids["Ivor"])
+    expect scene.candidates() == "Oda Pia Rex" and scene.sources() == "Oda Pia Rex"
+
+    put_bars(scene.partner, scene.search, [Bar { ..quay_bar, except: [scene.ids["Ivo"]] }])
+    expect scene.candidates() == "Ivor Oda Pia Rex" and scene.sources() == "Ivor Oda Pia Rex"
+
+    old_client = Bar { name: "Quay Holdings", level: :source_only, reason: "old client" }
+    put_bars(scene.partner, "", [old_client])
+    expect scene.candidates() == "Oda Pia Rex" and scene.sources() == "Ivor* Oda Pia Rex"
+  })
+}
+
+test "4: a bar follows a corrected organization" with scenarios {
+  with_server(() => {
+    scene = with_quay_bar()
+    scene.correct("Pia", "Quáy-Marine")
+    expect scene.candidates() == "Oda Rex" and scene.sources() == "Oda Rex"
+
+    scene.correct("Pia", "")
+    expect scene.candidates() == "Oda Pia Rex" and scene.sources() == "Oda Pia Rex"
+  })
+}
+
+test "6: someone barred isn't left to ask, but what they say still counts" with scenarios {
+  with_server(() => {
+    var scene = Scene()
+    scene.add("Bea", "Quay Holdings")
+    scene.start_with(scene.search, "Bea")
+    missed = call_body(scene.ids["Bea"], [], :no_answer)
+    expect scene.researcher.post("{scene.search}/calls", missed).status() == 201
+    before = scene.get("next")
+    expect before.int_at("resting") == 1 and before.json_at("needs_new_sources") == "[]"
+
+    put_bars(scene.partner, scene.search, [quay_bar])
+    after = scene.get("next")
+    expect after.int_at("resting") == 0 and after.json_at("needs_new_sources") == `["ports"]`
+
+    scene.record(scene.search, "Bea", ["Oda"])
+    listed = scene.get("candidates")
+    expect listed.text_at("candidates.0.person.name") == "Oda"
+    expect listed.int_at("candidates.0.recommendations") == 2
+    expect listed.int_at("candidates.0.chains") == 2
+  })
+}
+
+test "7: bars take two of the sample's candidates out, and change none of its figures"
+    with scenarios {
+  with_server(() => {
+    owner = log_in("owner")
+    search = "/searches/{owner.post("/sample", "").text_at("id")}"
+    before = json.parse(owner.get("{search}/candidates").body)
+    sectors = owner.get("{search}/coverage").json_at("sectors")
+
+    put_bars(owner, "", [Bar { name: "Kittiwake" }, Bar { name: "Saltmarsh" }])
+    after = json.parse(owner.get("{search}/candidates").body)
+    others = before.at("candidates").items().filter(item => {
+      item.at("person").at("name").text() is not "Oona Thistlewood" | "Dev Ashgrove"
+    })
+
+    expect before.at("total").int() == 9 and after.at("total").int() == 7
+    expect after.at("candidates").items().map(item => item.json())
+      == others.map(item => item.json())
+
+    report = owner.get("{search}/coverage")
+    expect report.json_at("sectors") == sectors
+    expect report.text_at("sectors.0.status") == "well_covered"
+  })
+}
+
+test "8: no exception or lifting brings back someone who declined" with scenarios {
+  with_server(() => {
+    scene = with_quay_bar()
+    decline(scene.researcher, scene.ids["Ivo"])
+    lists: List<List<Bar>> = [[Bar { ..quay_bar, except: [scene.ids["Ivo"]] }], []]
+    for list in lists {
+      put_bars(scene.partner, scene.search, list)
+      expect scene.candidates() == "Oda Pia Rex" and scene.sources() == "Oda Pia Rex"
+    }
+  })
+}
+
+test "a bar's name has to be the first whole words of the organization" with scenarios {
+  with_server(() => {
+    scene = Scene()
+    for (name, organization, is_barred) in [
+      ("Quay Holdings", "quay\u{a0} HOLDINGS, Ltd.", true),
+      ("Quay Holdings", "Quay Holdings", true),
+      ("Larch & Tern", "Larch – Tern LLP", true),
+      ("O'Neil", "“O’Neil” Freight", true),
+      ("3M", "３Ｍ Norge", true),
+      ("Quay Holdings", "Quay", false),
+      ("Quay Hold", "Quay Holdings", false),
+      ("Quay Holdings", "QuayHoldings", false),
+      ("Quay", "The Quay", false),
+      ("Quay", " - ", false),
+    ] {
+      scene.correct("Ivo", organization)
+      put_bars(scene.partner, "", [Bar { name }])
+      expect scene.candidates().contains("Ivo") != is_barred
+    }
+  })
+}
+
+test "a circle keeps its size and its counts when a member may not be contacted" with scenarios {
+  with_server(() => {
+    scene = Scene()
+    scene.record(scene.search, "Ivo", ["Oda"])
+    scene.record(scene.search, "Oda", ["Ivo"])
+    put_bars(scene.partner, "", [quay_bar, Bar { name: "Dock", level: :source_only }])
+    report = scene.get("coverage")
+    expect report.json_at("circles.0.members") == json.encode([scene.ids["Oda"]])
+    expect report.int_at("circles.0.size") == 2
+    expect report.int_at("circles.0.recommendations_inside") == 2
+  })
+}
+
+test "a bar puts nobody in held_back, and takes nobody out" with scenarios {
+  with_server(() => {
+    var scene = Scene()
+    scene.add("ODA", "")
+    decline(scene.researcher, scene.ids["ODA"])
+    before = scene.get("coverage")
+    expect before.int_at("held_back_total") == 1
+    put_bars(scene.partner, "", [quay_bar, Bar { name: "Dock" }])
+    expect scene.get("coverage").body == before.body
+  })
+}
