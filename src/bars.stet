@@ -4,17 +4,28 @@ import ./directory { entries_of, entry, person_of }
 import ./fieldwork { Level }
 import ./off_limits
 import ./spelling
-import ./state { OrganizationBar, State, whole_firm }
+import ./state { OrganizationBar, Ruling, State, whole_firm }
 
 // A bar on an organization, in the form that it's compared in. `except` has people, not entries.
 data Listed { words: Text, level: Level, reason: Text, except: Set<Text> }
 
-pub type Bars { listed: List<Listed> }
+data Ruled { person: Text, ruling: Ruling }
+
+// `ruled` is by person.
+pub type Bars { listed: List<Listed>, ruled: Map<Text, List<Ruled>> }
 
 pub fn in_force(state: State, search: Str, today: time.Date) -> Bars {
   all = off_limits.list_for(state, whole_firm).organizations
     + off_limits.list_for(state, search).organizations
-  Bars { listed: all.filter(bar => not has_expired(bar, today)).map(bar => prepare(state, bar)) }
+  rulings = state.rulings.all()
+    .under(search)
+    .to_list()
+    .map((((_, id), ruling)) => { Ruled { person: person_of(state, id), ruling } })
+
+  Bars {
+    listed: all.filter(bar => not has_expired(bar, today)).map(bar => prepare(state, bar)),
+    ruled: rulings.group_by(one => one.person),
+  }
 }
 
 fn has_expired(bar: OrganizationBar, today: time.Date) -> Bool {
@@ -32,10 +43,14 @@ fn prepare(state: State, bar: OrganizationBar) -> Listed {
 
 // Returns the level of the strictest bar that applies to this person, if any does.
 pub fn Bars.level_of(self, state: State, person: Str) -> Level? {
-  if @listed.is_empty() { return none }
-  employers = organizations_of(state, person)
+  // Reading the organizations is the slow part, and most searches can do without it.
+  employers = if @listed.is_empty() { List<Text>() } else { organizations_of(state, person) }
   strictest_first: [Level; 2] = [:no_contact, :source_only]
   for level in strictest_first {
+    if @ruled.get(person) is some(theirs) and theirs.any(one => one.ruling.level == level) {
+      return level
+    }
+
     if @listed.any(bar => bar.level == level and bar.covers(person, employers)) { return level }
   }
 

@@ -1,8 +1,11 @@
 // The numbered cases are those of the ticket that added bars.
 import json
+import tasks
 import time
 import server/scenarios { TestClient }
-import ./client { Bar, call_body, decline, hire, list_body, log_in, merge, put_bars, with_server }
+import ./client {
+  Bar, call_body, decline, hire, list_body, log_in, merge, put_bars, rule_out, with_server,
+}
 
 // Ann is a search's starting source, and has named the other four.
 type Scene {
@@ -161,6 +164,35 @@ test "4: a bar follows a corrected organization" with scenarios {
   })
 }
 
+test "5: a merge keeps both people's rulings, and only a partner lifts a no_contact one"
+    with scenarios {
+  with_server(() => {
+    scene = Scene()
+    Scene { partner, researcher, search, ids } = scene
+    expect rule_out(researcher, search, ids["Pia"], :source_only, "not interested") == 204
+    expect rule_out(researcher, search, ids["Rex"], :no_contact, "knows the chairman") == 204
+    expect scene.candidates() == "Ivo Oda" and scene.sources() == "Ivo Oda Pia*"
+
+    merge(researcher, ids["Rex"], into: ids["Pia"])
+    scenarios.power_loss()
+    scenarios.start([])
+    for id in [ids["Pia"], ids["Rex"]] {
+      for level in Level.all {
+        expect rule_out(researcher, search, id, level, "again") == 403
+      }
+
+      expect researcher.delete("{search}/ruled-out/{id}").status() == 403
+    }
+
+    expect scene.candidates() == "Ivo Oda" and scene.sources() == "Ivo Oda"
+
+    path = "{search}/ruled-out/{ids[each("Pia", "Rex")]}"
+    expect partner.delete(path).status() == 204
+    expect scene.candidates() == "Ivo Oda Pia" and scene.sources() == "Ivo Oda Pia"
+    expect partner.delete(path).status() == 404
+  })
+}
+
 test "6: someone barred isn't left to ask, but what they say still counts" with scenarios {
   with_server(() => {
     var scene = Scene()
@@ -263,5 +295,55 @@ test "a bar puts nobody in held_back, and takes nobody out" with scenarios {
     expect before.int_at("held_back_total") == 1
     put_bars(scene.partner, "", [quay_bar, Bar { name: "Dock" }])
     expect scene.get("coverage").body == before.body
+  })
+}
+
+test "a ruling is for one search, and a later one replaces all of the person's" with scenarios {
+  with_server(() => {
+    scene = Scene()
+    Scene { partner, researcher, search, ids } = scene
+    other = scene.new_search(["Rex"])
+    expect rule_out(researcher, search, ids["Rex"], :source_only, "asked") == 204
+    expect rule_out(researcher, search, ids["Rex"], :no_contact, "asked again") == 204
+    expect scene.sources() == "Ivo Oda Pia" and scene.candidates_of(other) == "Rex"
+    expect partner.delete("{other}/ruled-out/{ids["Rex"]}").status() == 404
+
+    merge(researcher, ids["Rex"], into: ids["Pia"])
+    expect rule_out(partner, search, ids[each("Pia", "Rex")], :source_only, "will talk") == 204
+    expect scene.sources() == "Ivo Oda Pia*"
+    expect researcher.delete("{search}/ruled-out/{ids["Rex"]}").status() == 204
+    expect scene.sources() == "Ivo Oda Pia"
+  })
+}
+
+test "a ruling needs a search, a person and a reason" with scenarios {
+  with_server(() => {
+    scene = Scene()
+    Scene { researcher, search, ids, .. } = scene
+    for (path, person) in [(search, Text("nobody")), (Text("/searches/nothing"), ids["Rex"])] {
+      expect rule_out(researcher, path, person, :no_contact, "asked") == 404
+      expect researcher.delete("{path}/ruled-out/{person}").status() == 404
+    }
+
+    for (size, status) in [(0, 400), (201, 400), (200, 204)] {
+      expect rule_out(researcher, search, ids["Rex"], :no_contact, "é".repeat(size)) == status
+    }
+  })
+}
+
+test "a researcher can't weaken a no_contact ruling by acting as it's made or merged"
+    with scenarios {
+  with_server(() => {
+    scene = Scene()
+    Scene { partner, researcher, search, ids } = scene
+    _ = simulate(only: [], () => tasks.map_index(4, i => match i {
+      0 => expect rule_out(partner, search, ids["Rex"], :no_contact, "knows the chairman") == 204
+      1 => merge(researcher, ids["Rex"], into: ids["Pia"])
+      2 => expect rule_out(researcher, search, ids["Pia"], :source_only, "asked") is 204 | 403
+      else =>
+        expect researcher.delete("{search}/ruled-out/{ids["Pia"]}").status() is 204 | 403 | 404
+    }))
+
+    expect scene.candidates() == "Ivo Oda" and scene.sources() == "Ivo Oda"
   })
 }

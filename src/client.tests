@@ -88,3 +88,9 @@ pub fn list_body(bars: [Bar]) -> Text { json.object().put("organizations", bars)
 pub fn put_bars(partner: TestClient, scope: Str, bars: [Bar]) {
   expect partner.put("{scope}/off-limits", list_body(bars)).status() == 200
 }
+
+// Returns the reply's status.
+pub fn rule_out(client: TestClient, search: Str, person: Str, level: Level, reason: Str) -> Int {
+  body = json.object().put("level", level.name).put("reason", reason).finish()
+  client.put("{search}/ruled-out/{person}", body).status()
+}

@@ -14,6 +14,7 @@ import ./lookalikes
 import ./off_limits
 import ./people
 import ./reports
+import ./rulings
 import ./sample
 import ./searches
 import ./state { database }
@@ -31,6 +32,7 @@ fn add_routes(edit router: http.Router<Text>) {
   searches.add_routes(edit router)
   call_log.add_routes(edit router)
   off_limits.add_routes(edit router)
+  rulings.add_routes(edit router)
   reports.add_routes(edit router)
   sample.add_routes(edit router)
   router.health("/healthz", () => true)

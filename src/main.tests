@@ -7,7 +7,7 @@ import server/scenarios { anonymous, as_user }
 import server/two_worlds
 import ./client {
   add_colleague, add_person, add_search, add_starter, Bar, decline, hire, log_in, merge, put_bars,
-  record, with_server,
+  record, rule_out, with_server,
 }
 
 test "only someone who has logged in can add a person, who needs a name" with scenarios {
@@ -156,6 +156,10 @@ fn set_up_team(name: Str) -> Customer {
   _ = researcher.post("/people/{namesake}/namesake", json.object().put("of", people[2]).finish())
   for scope in ["", search] {
     put_bars(partner, scope, [Bar { name: "Quay {name}", except: [people[0]] }])
+  }
+
+  for person in people[..2] {
+    expect rule_out(researcher, search, person, :source_only, "asked {name}") == 204
   }
 
   Customer {

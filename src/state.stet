@@ -12,6 +12,7 @@ pub const max_entries = 200_000
 pub const max_searches = 10_000
 pub const max_starters_per_search = 500
 pub const max_calls_per_search = 2_000
+pub const max_rulings_per_search = 2_000
 
 pub type Name = Text
   where it.char_count() <= 120 and not unicode.trim(it).is_empty(), "must have 1 to 120 characters"
@@ -133,6 +134,9 @@ pub data OffLimits is Json { organizations: OrganizationBars }
 // The key of the firm's own off-limits list. No search has this id.
 pub const whole_firm = "firm"
 
+// A bar on one person, in one search.
+pub data Ruling is Json { level: Level, reason: Reason }
+
 pub type State {
   pub entries: store.Table<Text, Entry, store.InMemory, EntryIndexes> = store.Table(),
 
@@ -153,6 +157,9 @@ pub type State {
 
   // By search, or `whole_firm`. A list that has never been put has no row.
   pub off_limits: store.Table<Text, OffLimits> = store.Table(),
+
+  // By search and entry. A merge leaves these alone, so a person may have several.
+  pub rulings: store.Table<(Text, Text), Ruling> = store.Table(),
 }
 
 pub State is store.Tables { old_namesakes as "namesakes" }
@@ -187,7 +194,16 @@ pub State is saved_state.Stored {
 
   fn rules(before: State, after: State, edit tx: Tx) {
     // A new table won't compile until it's listed here.
-    State { entries, settled: _, old_namesakes: _, searches, starters, calls, off_limits } = after
+    State {
+      entries,
+      settled: _,
+      old_namesakes: _,
+      searches,
+      starters,
+      calls,
+      off_limits,
+      rulings,
+    } = after
 
     // So finding the person for an entry always takes one step.
     is_flat = entries.all_changes(before.entries, (id, _, new) => {
@@ -259,6 +275,11 @@ pub State is saved_state.Stored {
     kept_lists_stay = tx.keeps_rule("only a partner changes an off-limits list", lists_stay)
     proved require kept_lists_stay
 
+    rulings_stay =
+      rulings.all_old_rows(before.rulings, ruling => is_partner or ruling.level is :source_only)
+    kept_rulings_stay = tx.keeps_rule("only a partner changes a no_contact ruling", rulings_stay)
+    proved require kept_rulings_stay
+
     tx.guard_rule(
       "the directory has at most 200,000 entries",
       entries.size() <= max_entries,
@@ -287,6 +308,15 @@ pub State is saved_state.Stored {
         ((search, _), _, _) => calls.count_under(search) <= max_calls_per_search,
       ),
       message: "This search has too many calls.",
+    )
+
+    tx.guard_rule(
+      "a search has at most 2,000 rulings",
+      rulings.all_changes(
+        before.rulings,
+        ((search, _), _, _) => rulings.count_under(search) <= max_rulings_per_search,
+      ),
+      message: "This search has too many rulings.",
     )
   }
 }

@@ -34,6 +34,17 @@ test "a researcher can't add, change or remove an off-limits list" {
   expect not is_allowed(before, state => state.off_limits.remove("s"))
 }
 
+test "a researcher can change or remove a ruling, unless it's no_contact" {
+  var before = State {}
+  level = each(Level.all)
+  before.rulings.put(("s", "a"), Ruling { level, reason: "asked" })
+  other = Ruling { level: each(Level.all), reason: "another" }
+  may_change = level is :source_only
+  expect is_allowed(before, state => state.rulings.put(("s", "b"), other))
+  expect is_allowed(before, state => state.rulings.put(("s", "a"), other)) == may_change
+  expect is_allowed(before, state => state.rulings.remove(("s", "a"))) == may_change
+}
+
 test "an entry stays, and leads straight to one that isn't merged" {
   expect is_allowed(directory(), state => state.entries.put("b", entry("a")))
   expect not is_allowed(directory(), state => state.entries.put("b", entry("a2")))
