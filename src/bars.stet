@@ -14,7 +14,8 @@ data Ruled { person: Text, ruling: Ruling }
 // `ruled` is by person.
 pub type Bars { listed: List<Listed>, ruled: Map<Text, List<Ruled>> }
 
-pub fn in_force(state: State, search: Str, today: time.Date) -> Bars {
+pub fn in_force(state: State, search: Str, now: Moment) -> Bars {
+  today = time.date(now)
   all = off_limits.list_for(state, whole_firm).organizations
     + off_limits.list_for(state, search).organizations
   rulings = state.rulings.all()
@@ -56,6 +57,19 @@ pub fn Bars.level_of(self, state: State, person: Str) -> Level? {
 
   none
 }
+
+// Returns the reasons of all the bars that apply to this person, sorted and without repeats.
+pub fn Bars.reasons_for(self, state: State, person: Str) -> List<Text> {
+  employers = organizations_of(state, person)
+  var reasons = Set.of(@listed.filter(bar => bar.covers(person, employers)).map(bar => bar.reason))
+  if @ruled.get(person) is some(theirs) {
+    for one in theirs { reasons.add(one.ruling.reason) }
+  }
+
+  reasons.keys().sorted()
+}
+
+pub fn Bars.ruled_people(self) -> List<Text> { @ruled.keys() }
 
 fn organizations_of(state: State, person: Str) -> List<Text> {
   entries_of(state, person).map(id => spelling.whole_words(entry(state, id).details.organization))

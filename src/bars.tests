@@ -87,6 +87,21 @@ fn Scene.sources_of(self, search: Str) -> Text {
 
 fn Scene.sources(self) -> Text { @sources_of(@search) }
 
+// Each is like `Ivo no_contact ["client"]`.
+fn Scene.barred(self) -> List<Text> {
+  reply = json.parse(@get("barred").body)
+  listed = reply.at("barred").items().map(item => {
+    name = item.at("name").text()
+    expect item.at("person").text() == @ids[name]
+    "{name} {item.at("level").text()} {item.at("reasons").json()}"
+  })
+
+  expect reply.at("total").int() == listed.size
+  listed
+}
+
+const ivo_is_barred = `Ivo no_contact ["client"]`
+
 fn Scene.questions(self) -> List<Text> {
   reply = json.parse(@get("next?limit=20").body)
   reply.at("calls").items().map(item => item.at("question").at("kind").text())
@@ -97,6 +112,7 @@ test "1: a search's bar takes an organization's people out of that search alone"
     scene = with_quay_bar()
     expect scene.candidates() == "Oda Pia Rex" and scene.sources() == "Oda Pia Rex"
     expect scene.questions() == ["open", "open", "open"]
+    expect scene.barred() == [ivo_is_barred]
     expect scene.get("coverage").int_at("sectors.0.tally.names") == 4
 
     other = scene.new_search(["Ivo"])
@@ -142,6 +158,7 @@ test "3: a bar follows a merged entry, and an exception lifts only its own bar" 
     var scene = with_quay_bar()
     scene.add("Ivor", "Harbour Trust")
     merge(scene.researcher, scene.ids["Ivo"], into: scene.ids["Ivor"])
+    expect scene.barred() == [`Ivor no_contact ["client"]`]
     expect scene.candidates() == "Oda Pia Rex" and scene.sources() == "Oda Pia Rex"
 
     put_bars(scene.partner, scene.search, [Bar { ..quay_bar, except: [scene.ids["Ivo"]] }])
@@ -150,6 +167,7 @@ test "3: a bar follows a merged entry, and an exception lifts only its own bar" 
     old_client = Bar { name: "Quay Holdings", level: :source_only, reason: "old client" }
     put_bars(scene.partner, "", [old_client])
     expect scene.candidates() == "Oda Pia Rex" and scene.sources() == "Ivor* Oda Pia Rex"
+    expect scene.barred() == [`Ivor source_only ["old client"]`]
   })
 }
 
@@ -158,6 +176,7 @@ test "4: a bar follows a corrected organization" with scenarios {
     scene = with_quay_bar()
     scene.correct("Pia", "Quáy-Marine")
     expect scene.candidates() == "Oda Rex" and scene.sources() == "Oda Rex"
+    expect scene.barred() == [ivo_is_barred, `Pia no_contact ["client"]`]
 
     scene.correct("Pia", "")
     expect scene.candidates() == "Oda Pia Rex" and scene.sources() == "Oda Pia Rex"
@@ -174,8 +193,11 @@ test "5: a merge keeps both people's rulings, and only a partner lifts a no_cont
     expect scene.candidates() == "Ivo Oda" and scene.sources() == "Ivo Oda Pia*"
 
     merge(researcher, ids["Rex"], into: ids["Pia"])
+    both = `Pia no_contact ["knows the chairman","not interested"]`
+    expect scene.barred() == [both]
     scenarios.power_loss()
     scenarios.start([])
+    expect scene.barred() == [both]
     for id in [ids["Pia"], ids["Rex"]] {
       for level in Level.all {
         expect rule_out(researcher, search, id, level, "again") == 403
@@ -243,6 +265,7 @@ test "8: no exception or lifting brings back someone who declined" with scenario
   with_server(() => {
     scene = with_quay_bar()
     decline(scene.researcher, scene.ids["Ivo"])
+    expect scene.barred().is_empty()
     lists: List<List<Bar>> = [[Bar { ..quay_bar, except: [scene.ids["Ivo"]] }], []]
     for list in lists {
       put_bars(scene.partner, scene.search, list)
@@ -295,6 +318,7 @@ test "a bar puts nobody in held_back, and takes nobody out" with scenarios {
     expect before.int_at("held_back_total") == 1
     put_bars(scene.partner, "", [quay_bar, Bar { name: "Dock" }])
     expect scene.get("coverage").body == before.body
+    expect scene.barred() == [ivo_is_barred]
   })
 }
 
@@ -310,6 +334,7 @@ test "a ruling is for one search, and a later one replaces all of the person's" 
 
     merge(researcher, ids["Rex"], into: ids["Pia"])
     expect rule_out(partner, search, ids[each("Pia", "Rex")], :source_only, "will talk") == 204
+    expect scene.barred() == [`Pia source_only ["will talk"]`]
     expect scene.sources() == "Ivo Oda Pia*"
     expect researcher.delete("{search}/ruled-out/{ids["Rex"]}").status() == 204
     expect scene.sources() == "Ivo Oda Pia"
@@ -345,5 +370,37 @@ test "a researcher can't weaken a no_contact ruling by acting as it's made or me
     }))
 
     expect scene.candidates() == "Ivo Oda" and scene.sources() == "Ivo Oda"
+  })
+}
+
+test "/barred has those whom the search knows or has ruled out, with every reason once"
+    with scenarios {
+  with_server(() => {
+    var scene = with_quay_bar()
+    for name in ["Starter", "Retired", "Stranger", "Ruled"] { scene.add(name, "Quay") }
+    Scene { partner, researcher, search, ids } = scene
+    scene.start_with(search, "Starter")
+    expect researcher.put("{search}/sources/{ids["Retired"]}", `{"sectors":[]}`).status() == 204
+    scene.record(search, "Retired", ["Retired"])
+    expect rule_out(researcher, search, ids["Ruled"], :source_only, "asked") == 204
+    put_bars(partner, "", [
+      Bar { name: "Quay Holdings", level: :source_only, reason: "bid" },
+      Bar { name: "Quay", level: :source_only, reason: "client" },
+      Bar { name: "Quay", reason: "expired", until: "2027-02-28" },
+    ])
+
+    expect scene.barred() == [
+      `Ivo no_contact ["bid","client"]`,
+      `Starter no_contact ["client"]`,
+      `Ruled no_contact ["asked","client"]`,
+    ]
+
+    page = scene.get("barred?skip=1&limit=1")
+    expect page.int_at("total") == 3
+    expect page.json_at("barred").replace(ids["Starter"], "ID")
+      == `[{"person":"ID","name":"Starter","level":"no_contact","reasons":["client"]}]`
+    expect scene.get("barred?skip=9").body == `{"total":3,"barred":[]}`
+    expect scene.get("barred?limit=201").status() == 400
+    expect researcher.get("/searches/nothing/barred").status() == 404
   })
 }

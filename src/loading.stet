@@ -1,7 +1,6 @@
 // Turns a search's stored rows into the plain values that the reports work on. This is where
 // merges, declines and bars take effect.
 import error
-import time
 import ./bars
 import ./directory { has_declined, person_of }
 import ./fieldwork { Call, Fieldwork, Level, Starter, Suggestion }
@@ -45,7 +44,8 @@ pub fn load(state: State, id: Str, now: Moment) -> Fieldwork {
     for named in call.suggestions { people.add(named.person) }
   }
 
-  in_force = bars.in_force(state, id, time.date(now))
+  in_force = bars.in_force(state, id, now)
+  people.extend(in_force.ruled_people())
   var contactable = Set<Text>(), barred = Map<Text, Level>()
   for person in people {
     if not lookalikes.may_contact(state, person) { continue }

@@ -4,11 +4,12 @@ import format
 import json { Json }
 import server/http { Request, SignedIn }
 import server/verbs { Verbs }
+import ./bars
 import ./candidates { Candidate }
 import ./circles
 import ./coverage { Coverage }
 import ./directory { has_declined }
-import ./fieldwork { Fieldwork }
+import ./fieldwork { Fieldwork, Level }
 import ./guide { Advice, Question }
 import ./leads { Lead }
 import ./loading { load }
@@ -24,6 +25,7 @@ pub fn add_routes(edit router: http.Router<Text>) {
     group.read("GET /searches/:id/next", show_next)
     group.read("GET /searches/:id/candidates", show_candidates)
     group.read("GET /searches/:id/coverage", show_coverage)
+    group.read("GET /searches/:id/barred", show_barred)
   })
 }
 
@@ -113,6 +115,8 @@ data CandidateList is Json { total: Int, candidates: List<CandidateView> }
 
 data Window is http.Query { skip: Size = 0, limit: PageSize = 50 }
 
+fn Window.of<T>(self, all: [T]) -> [T] { all[min(@skip, all.size)..].first_items(@limit) }
+
 fn show_candidates(_: SignedIn<Text>, request: Request, id: Str, window: Window) -> CandidateList {
   now = Clock.now()
   database.read(request, state => candidate_list(state, id, now, window))
@@ -129,7 +133,7 @@ fn candidate_list(state: State, id: Str, now: Moment, window: Window) -> Candida
   work = load(state, id, now)
   ranked = candidates.ranked(work)
   var views = List<CandidateView>()
-  for candidate in ranked[min(window.skip, ranked.size)..].first_items(window.limit) {
+  for candidate in window.of(ranked) {
     Candidate { person, recommended_by, chains, sectors, experience } = candidate
     proof referrals.each_counts_once(recommended_by, work.calls, person)
     views.push(CandidateView {
@@ -193,10 +197,38 @@ fn show_coverage(_: SignedIn<Text>, request: Request, id: Str) -> CoverageReport
 // Returns those whom the search knows and couldn't offer even with no bars, though they haven't
 // declined, in order of id.
 fn held_back(state: State, work: Fieldwork, heard: [Referral]) -> List<Text> {
-  starting = work.starters.filter(one => not one.sectors.is_empty()).map(one => one.person)
-  known = starting + heard.map(referral => referral.person)
+  known = known_people(work, heard)
   Set.of(known.filter(person => not work.contactable.has(person) and not work.barred.has(person)))
     .keys()
     .filter(person => not directory.entry(state, person).has_declined)
     .sorted()
+}
+
+// Returns the starting sources for a current sector, and those whom someone else named in one. It
+// may have repeats.
+fn known_people(work: Fieldwork, heard: [Referral]) -> List<Text> {
+  starting = work.starters.filter(one => not one.sectors.is_empty()).map(one => one.person)
+  starting + heard.map(referral => referral.person)
+}
+
+// This has no contact details.
+data BarredView is Json { person: Text, name: Text, level: Level, reasons: List<Text> }
+
+data BarredList is Json { total: Int, barred: List<BarredView> }
+
+fn show_barred(_: SignedIn<Text>, request: Request, id: Str, window: Window) -> BarredList {
+  now = Clock.now()
+  database.read(request, state => {
+    (work, in_force) = (load(state, id, now), bars.in_force(state, id, now))
+    covered = known_people(work, referrals.of(work)) + in_force.ruled_people()
+    passed_over = Set.of(covered.filter(person => work.barred.has(person))).keys().sorted()
+    views = window.of(passed_over).map(person => BarredView {
+      person,
+      name: directory.entry(state, person).details.name,
+      level: work.barred[person],
+      reasons: in_force.reasons_for(state, person),
+    })
+
+    BarredList { total: passed_over.size, barred: views }
+  })
 }
