@@ -3,8 +3,8 @@
 import json { Json }
 import random { Rng }
 import server/scenarios { TestClient }
-import ./client { add_person, add_search, decline, log_in, merge, with_server }
-import ./plain { Call, everyone, Kind, Logged, Sector, Who }
+import ./client { add_person, add_search, decline, hire, log_in, merge, put_bars, with_server }
+import ./plain { Bar, Call, everyone, Kind, Level, Listed, Logged, Reason, Sector, Who }
 
 // Which of the firm's two searches.
 type Which = Int where 0 <= it < 2
@@ -59,6 +59,24 @@ const fields: List<Text> = ["name", "email", "title", "organization", "phone"]
 
 fn is_blank(detail: Str) -> Bool { detail.replace("\u{a0}", "").is_blank() }
 
+// What a bar on an organization may be called. An entry's is like "from P3".
+type Target = every_one | only(Who) | part_of_word | second_word(Who)
+
+fn Target.typed(self) -> Text {
+  match self {
+    :every_one => "From"
+    :only(who) => " FROM  p{who}"
+    :part_of_word => "from P"
+    :second_word(who) => "P{who}"
+  }
+}
+
+type Day = Int where 0 <= it < 9
+type Excepted = List<Who> where it.size <= 2
+data NewListed { target: Target, bar: Bar, until: Day?, except: Excepted }
+type NewList = List<NewListed> where it.size <= 3
+type Role = researcher | partner
+
 type Action =
   | call(Which, Call)
   | corrected(Which, Recent, Call)
@@ -69,6 +87,8 @@ type Action =
   | declined(Who)
   | edited(Who, Name, Email, Fillings)
   | namesake(Who)
+  | off_limits(Which?, NewList)
+  | ruled(Role, Which, Who, Bar?)  // With no bar, it lifts the ruling.
   | hours_pass
   | power_cut
 
@@ -77,6 +97,7 @@ type Actions = List<Action> where it.size <= 20
 // The model, beside the server's ids for the things in it.
 type Firm {
   owner: TestClient,
+  researcher: TestClient,
   ids: List<Text>,
   paths: List<Text>,
   searches: List<plain.Search> = [plain.Search {}, plain.Search {}],
@@ -85,14 +106,16 @@ type Firm {
   details: List<List<Text>> = everyone().map(entry => ["P{entry}", "", "", "", ""]),
   marks: List<List<Text>> = everyone().map(entry => ["P{entry}"]),
   settled: List<(Who, Who, Text)> = [],  // a namesake, who declined, and what they shared
+  off_limits: List<Listed> = [],
   hour: Int = 0,
 }
 
 // The first three entries are starting sources.
 fn Firm.new() -> Firm {
   owner = log_in("owner")
+  researcher = hire(owner, "rae", "researcher")
   ids = everyone().map(entry => add_person(owner, "P{entry}"))
-  var firm = Firm { owner, ids, paths: [add_search(owner), add_search(owner)] }
+  var firm = Firm { owner, researcher, ids, paths: [add_search(owner), add_search(owner)] }
   for which in 0..2 {
     firm.set_starter(which, 0, [:ports, :rail])
     firm.set_starter(which, 1, [:ports])
@@ -136,6 +159,68 @@ fn Firm.contactable(self) -> List<Who> {
   everyone().filter(person => {
     @person_of[person] == person and not @has_declined(person) and @lookalikes(person).is_empty()
   })
+}
+
+fn Firm.bars_on(self, which: Which, person: Who) -> List<Bar> {
+  today = (9 + @hour) / 24  // A scene starts at 09:00.
+  search = @searches[which]
+  entries = everyone().filter(entry => @person_of[entry] == person)
+  applying = (@off_limits + search.off_limits).filter(listed => {
+    entries.any(entry => listed.names(@details[entry][3]))
+      and not entries.any(entry => listed.except.has(entry))
+      and today <= (listed.until else today)
+  })
+
+  applying.map(listed => listed.bar)
+    + search.rulings.filter(ruling => ruling.0 == person).map(ruling => ruling.1)
+}
+
+fn Firm.callable(self, which: Which) -> List<Who> {
+  @contactable().filter(person => @bars_on(which, person).all(bar => bar.level is :source_only))
+}
+
+fn Firm.recruitable(self, which: Which) -> List<Who> {
+  @contactable().filter(person => @bars_on(which, person).is_empty())
+}
+
+fn Firm.put_list(edit self, scope: Which?, list: [NewListed]) {
+  sent = list.map(new => client.Bar {
+    name: new.target.typed(),
+    level: if new.bar.level is :no_contact { :no_contact } else { :source_only },
+    reason: new.bar.reason.name,
+    until: new.until.map(day => "2027-03-0{day + 1}"),
+    except: new.except.map(who => @ids[who]),
+  })
+
+  put_bars(@owner, if scope is some(which) { @paths[which] } else { "" }, sent)
+  listed = list.map(new => {
+    Listed { name: new.target.typed(), bar: new.bar, until: new.until, except: new.except }
+  })
+
+  if scope is some(which) { @searches[which].off_limits = listed } else { @off_limits = listed }
+}
+
+fn Firm.rule(edit self, role: Role, which: Which, entry: Who, bar: Bar?) {
+  caller = if role is :partner { @owner } else { @researcher }
+  (path, person) = ("{@paths[which]}/ruled-out/{@ids[entry]}", @person_of[entry])
+  reply = if bar is some(new) {
+    caller.put(
+      path,
+      json.object().put("level", new.level.name).put("reason", new.reason.name).finish(),
+    )
+  } else {
+    caller.delete(path)
+  }
+
+  edit rulings = @searches[which].rulings
+  theirs = rulings.filter(ruling => ruling.0 == person)
+  if role is :researcher and theirs.any(ruling => ruling.1.level is :no_contact) {
+    expect reply.status() == 403
+  } else {
+    expect reply.status() == if bar is none and theirs.is_empty() { 404 } else { 204 }
+    rulings.retain(ruling => ruling.0 != person)
+    if bar is some(new) { rulings.push((person, new)) }
+  }
 }
 
 fn Firm.edit_entry(edit self, entry: Who, name: Name, email: Email, rest: Fillings) {
@@ -263,6 +348,8 @@ fn Firm.act(edit self, action: Action) {
     }
     :edited(who, name, email, rest) => @edit_entry(who, name, email, rest)
     :namesake(who) => @mark_namesake(who)
+    :off_limits(scope, list) => @put_list(scope, list)
+    :ruled(role, which, who, bar) => @rule(role, which, who, bar)
     :power_cut => {
       scenarios.power_loss()
       scenarios.start([])
@@ -277,6 +364,7 @@ fn Firm.act(edit self, action: Action) {
     @expect_candidates(which)
     @expect_coverage(which)
     @expect_advice(which)
+    @expect_barred(which)
   }
 }
 
@@ -298,7 +386,7 @@ fn Firm.expect_candidates(self, which: Which) {
     experience: item.at("experience").decode<List<Kind>>(),
   })
 
-  expect listed.sorted_by(one => one.person) == @searches[which].candidates(@contactable())
+  expect listed.sorted_by(one => one.person) == @searches[which].candidates(@recruitable(which))
   expect listed.map(one => one.rank()).is_sorted() and reply.at("total").int() == listed.size
 }
 
@@ -321,7 +409,7 @@ fn Firm.expect_coverage(self, which: Which) {
   expected = search.circles().map(
     circle => (
       Int(circle.members.size),
-      @contactable().filter(person => circle.members.has(person)),
+      @callable(which).filter(person => circle.members.has(person)),
       circle.inside,
       circle.outside,
     )
@@ -350,9 +438,31 @@ fn Firm.expect_held_back(self, which: Which, report: json.Doc) {
   }
 }
 
+data Barred is Json { person: Text, name: Text, level: Level, reasons: List<Text> }
+
+fn Firm.expect_barred(self, which: Which) {
+  (reply, search) = (@get(which, "barred"), @searches[which])
+  passed_over = @contactable().filter(person => {
+    not @recruitable(which).has(person)
+      and (search.sectors.any(sector => search.is_known_in(sector, person))
+        or search.rulings.any(ruling => ruling.0 == person))
+  })
+
+  expected = passed_over.map(person => Barred {
+    person: @ids[person],
+    name: @details[person][0],
+    level: if @callable(which).has(person) { :source_only } else { :no_contact },
+    reasons: Set.of(@bars_on(which, person).map(bar => Text(bar.reason.name))).keys().sorted(),
+  })
+
+  expect reply.at("total").int() == expected.size
+  expect json.decode_strict<List<Barred>>(reply.at("barred").json())
+    == expected.sorted_by(one => one.person)
+}
+
 fn Firm.expect_advice(self, which: Which) {
   (reply, search) = (@get(which, "next?limit=20"), @searches[which])
-  leads = search.leads(@contactable(), @hour)
+  leads = search.leads(@callable(which), @hour)
   resting = Set.of(leads.filter(lead => lead.is_resting).map(lead => lead.person))
   expect reply.at("resting").int() == resting.size
   expect reply.at("is_finished").bool() == search.open_sectors().is_empty()
@@ -367,8 +477,9 @@ fn Firm.expect_advice(self, which: Which) {
     expect left.all(other => lead.rank <= other.rank)
     expect item.at("recommendations").int() == lead.recommendations
     expect item.at("from_circle").bool() == lead.from_circle
+    expect item.at("source_only").bool() != @recruitable(which).has(person)
 
-    (kind, experience) = search.question(lead, @contactable())
+    (kind, experience) = search.question(lead, @recruitable(which))
     text = item.at("question").at("text").text()
     expect item.at("question").at("kind").text() == kind and text.contains(sector.name)
     expect Kind.all.first_where(one => text.contains(one.name)) == experience
@@ -439,11 +550,11 @@ fn likely_action(edit rng: Rng) -> Action {
 fn Firm.situations(self) -> List<Text> {
   search = @searches[0]
   coverage = search.coverage(:ports)
-  ready = search.leads(@contactable(), @hour).filter(lead => not lead.is_resting)
+  ready = search.leads(@callable(0), @hour).filter(lead => not lead.is_resting)
   var found = [coverage.status] + coverage.shortfalls
   if Set.of(ready.map(lead => lead.from_circle)).size == 2 { found.push("circle and other leads") }
   if not @settled.is_empty() { found.push("namesake") }
-  found + ready.map(lead => search.question(lead, @contactable()).0)
+  found + ready.map(lead => search.question(lead, @recruitable(0)).0)
 }
 
 const with_lookalike: List<Action> = [
@@ -508,6 +619,56 @@ test "the directory agrees with the model, however a few lookalikes are marked, 
         firm.act(action)
         for entry in everyone() { _ = firm.look_up(entry) }
       }
+    })
+  }
+}
+
+fn likely_bar(edit rng: Rng) -> Bar {
+  Bar { level: one_of(edit rng, Level.all), reason: one_of(edit rng, Reason.all) }
+}
+
+fn likely_listed(edit rng: Rng) -> NewListed {
+  who = one_of(edit rng, everyone())
+  target: Target = match rng.below(8) {
+    0..=1 => :every_one
+    2 => :part_of_word
+    3 => :second_word(who)
+    else => :only(who)
+  }
+
+  until = if rng.below(2) == 0 { some(Day(rng.below(4))) } else { none }
+  NewListed {
+    target,
+    bar: likely_bar(edit rng),
+    until,
+    except: rng.sample(everyone(), rng.below(3)),
+  }
+}
+
+fn barring_action(edit rng: Rng) -> Action {
+  (which, who) = (Which(rng.below(6) / 5), one_of(edit rng, everyone()))
+  role = one_of(edit rng, Role.all)
+  match rng.below(30) {
+    0 => :merged(who, one_of(edit rng, everyone()))
+    1..=2 => :off_limits(none, List.filled_by(rng.below(3), _ => likely_listed(edit rng)))
+    3..=5 => :off_limits(which, List.filled_by(rng.below(4), _ => likely_listed(edit rng)))
+    6..=8 => :ruled(role, which, who, likely_bar(edit rng))
+    9..=12 => :ruled(role, which, who, none)
+    else => likely_action(edit rng)
+  }
+}
+
+test "the reports agree with the model as people are barred, excepted, merged and let back"
+    with scenarios {
+  set_time_limit(5m)
+  for seed in 0..20 {
+    with_server(() => {
+      var firm = Firm(), rng = random.new(u64(seed))
+      for who in everyone() {
+        firm.edit_entry(who, Name.all[who % 3], :blank, [:empty, :given, :empty])
+      }
+
+      for _ in 0..60 { firm.act(barring_action(edit rng)) }
     })
   }
 }

@@ -19,17 +19,36 @@ pub type Names = List<Named> where it.size <= 6
 pub data Call { source: Who, sector: Sector, outcome: Outcome, named: Names }
 pub data Logged { id: Text, call: Call, hour: Int }
 
+pub type Level = source_only | no_contact
+pub type Reason = client | asked | placed
+pub data Bar { level: Level, reason: Reason }
+
+// `until` counts days from the scene's first.
+pub data Listed { name: Text, bar: Bar, until: Int?, except: List<Who> }
+
+// The model's organizations have only letters, digits and spaces.
+pub fn Listed.names(self, organization: Str) -> Bool {
+  (own, theirs) = (@name.lower_ascii(), organization.lower_ascii())
+  theirs.words().list().first_items(own.words().count()) == own.words().list()
+}
+
 pub data Search {
   sectors: List<Sector> = Sector.all,
   wanted: List<Kind> = Kind.all,
   starters: List<(Who, List<Sector>)> = [],
   log: List<Logged> = [],
+  off_limits: List<Listed> = [],
+  rulings: List<(Who, Bar)> = [],
 }
 
 // Unlike the server, this rewrites everything at a merge.
 pub fn Search.replace(edit self, duplicate: Who, kept: Who) {
   for edit starter in @starters {
     if starter.0 == duplicate { starter.0 = kept }
+  }
+
+  for edit ruling in @rulings {
+    if ruling.0 == duplicate { ruling.0 = kept }
   }
 
   for edit logged in @log {
@@ -121,9 +140,9 @@ pub data Candidate {
 pub fn Candidate.rank(self) -> List<Int> { [-@experience.size, -@chains, -@recommendations] }
 
 // These are in no special order, and nor are the leads and the circles.
-pub fn Search.candidates(self, contactable: [Who]) -> List<Candidate> {
+pub fn Search.candidates(self, recruitable: [Who]) -> List<Candidate> {
   heard = @mentions(@sectors)
-  all = contactable.map(person => Candidate {
+  all = recruitable.map(person => Candidate {
     person,
     recommendations: recommenders(heard, person).size,
     chains: Set.of(recommenders(heard, person).map(source => @origin(source))).size,
@@ -279,9 +298,9 @@ pub fn Search.needs_new_sources(self, leads: [Lead]) -> List<Sector> {
 }
 
 // Returns the kind of question, and the experience that it asks for.
-pub fn Search.question(self, lead: Lead, contactable: [Who]) -> (Text, Kind?) {
+pub fn Search.question(self, lead: Lead, recruitable: [Who]) -> (Text, Kind?) {
   heard = @mentions([lead.sector])
-  supply = @wanted.map(kind => contactable.count(person => has_kind(heard, person, kind)))
+  supply = @wanted.map(kind => recruitable.count(person => has_kind(heard, person, kind)))
   scarcest = supply.find_min_by(count => count) else panic("a search wants some experience")
   if lead.from_circle { return ("leave_circle", @wanted[scarcest]) }
   if not heard.is_empty() and supply[scarcest] < 3 { return ("fill_gap", @wanted[scarcest]) }
