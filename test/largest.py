@@ -1,13 +1,15 @@
 #!/usr/bin/env python3
-"""Fills a search and a person to their limits on the built server, and runs each route on them."""
+"""Fills a search, its bars and a person to their limits, and runs the built server's routes on them."""
 import http.client, json, os, random, re, subprocess, sys, time, urllib.request
 from concurrent.futures import ThreadPoolExecutor
+from unittest.mock import ANY
 
-CALLS, SUGGESTIONS, STARTERS = 2000, 50, 500
+CALLS, SUGGESTIONS, STARTERS, RULINGS, BARS = 2000, 50, 500, 2000, 200
 PEOPLE = int(os.environ.get("PEOPLE", 5000))  # Set it to 199799 to fill the directory too.
 LABEL_SIZE = 50  # This brings each call close to the largest body.
 SECTORS = [f"sector {n}".ljust(LABEL_SIZE, ".") for n in range(20)]
 EXPERIENCE = [f"experience {n}".ljust(LABEL_SIZE, ".") for n in range(20)]
+GROUP = "Société Générale des Quais et des Entrepôts " * 4  # This leaves room for a number.
 OWNER = {"name": "owner", "password": "a long password"}
 token = ""
 
@@ -70,13 +72,45 @@ def largest_person():
     return ids[0]
 
 
+def full_list(first, level):
+    """Bars a part of the group each, in a body that's close to the largest."""
+    return {"organizations": [
+        {"name": f"{GROUP}{n}", "level": level, "reason": f"{n}".ljust(200, "."),
+         "until": "9999-12-31", "except": people[:125]} for n in range(first, first + BARS)]}
+
+
+def check_bars():
+    """Fills both lists and the rulings, and runs each report."""
+    timed("PUT", "/off-limits", full_list(0, "no_contact"))
+    timed("PUT", f"{search}/off-limits", full_list(BARS, "source_only"))
+    assert timed("GET", "/off-limits") == full_list(0, "no_contact")
+    ruling = {"level": "source_only", "reason": "r" * 200}
+    for person in people[-RULINGS:]:
+        send("PUT", f"{search}/ruled-out/{person}", ruling, 204)
+    send("PUT", f"{search}/ruled-out/{people[0]}", ruling, 409)
+    timed("PUT", f"{search}/ruled-out/{people[-1]}", ruling, 204)
+
+    known = {*people[:STARTERS], *sources_of}
+    listed = {person for n, person in enumerate(people) if n >= 125 and n % 1000 < 2 * BARS}
+    barred = sorted(listed & known | {*people[-RULINGS:]})
+    report = timed("GET", f"{search}/barred?limit=200")
+    assert report["total"] == len(barred)
+    assert [one["person"] for one in report["barred"]] == barred[:200]
+    assert timed("GET", f"{search}/candidates")["total"] == len({*sources_of} - {*barred})
+    assert len(timed("GET", f"{search}/next?limit=20")["calls"]) == 20
+    assert timed("GET", f"{search}/coverage") == coverage | {"circles": ANY}
+    timed("DELETE", f"{search}/ruled-out/{people[-1]}", status=204)
+
+
 rng = random.Random(1)
 server = start()
 try:
     token = send("POST", "/login", OWNER)["token"]
     wanted = {"title": "CFO", "sectors": SECTORS, "experience": EXPERIENCE}
     search = "/searches/" + send("POST", "/searches", wanted, 201)["id"]
-    people = [send("POST", "/people", {"name": f"Person {n}"}, 201)["id"] for n in range(PEOPLE)]
+    people = [
+        send("POST", "/people", {"name": f"Person {n}", "organization": f"{GROUP}{n % 1000} {n}"},
+             201)["id"] for n in range(PEOPLE)]
     for person in people[:STARTERS]:
         send("PUT", f"{search}/sources/{person}", {"sectors": SECTORS}, 204)
     send("PUT", f"{search}/sources/{people[STARTERS]}", {"sectors": SECTORS}, 409)
@@ -99,11 +133,13 @@ try:
     assert listed["total"] == len(sources_of)
     for candidate in listed["candidates"]:
         assert candidate["recommendations"] == len(sources_of[candidate["person"]["id"]])
-    assert len(timed("GET", f"{search}/coverage")["sectors"]) == 20
+    coverage = timed("GET", f"{search}/coverage")
+    assert len(coverage["sectors"]) == 20
     assert len(timed("GET", f"{search}/next?limit=20")["calls"]) == 20
     with ThreadPoolExecutor(4) as researchers:
         advice = list(researchers.map(get_alone, [f"{search}/next"] * 4))
     assert all(each == advice[0] for each in advice)
+    check_bars()
     assert timed("GET", f"{search}/calls?limit=200")["calls"]
     timed("PUT", f"{search}/calls/{last}", call)
     timed("DELETE", f"{search}/calls/{last}", status=204)
