@@ -15,18 +15,36 @@ data Ruled { person: Text, ruling: Ruling }
 pub type Bars { listed: List<Listed>, ruled: Map<Text, List<Ruled>> }
 
 pub fn in_force(state: State, search: Str, now: Moment) -> Bars {
-  today = time.date(now)
-  all = off_limits.list_for(state, whole_firm).organizations
-    + off_limits.list_for(state, search).organizations
-  rulings = state.rulings.all()
-    .under(search)
-    .to_list()
-    .map((((_, id), ruling)) => { Ruled { person: person_of(state, id), ruling } })
+  claim every person: Text, level: Level {
+    result.has(state, person, level) == has_bar(state, search, now, person, level)
+  }
 
   Bars {
-    listed: all.filter(bar => not has_expired(bar, today)).map(bar => prepare(state, bar)),
-    ruled: rulings.group_by(one => one.person),
+    listed: listed_in(state, whole_firm, now) + listed_in(state, search, now),
+    ruled: rulings_in(state, search).group_by(one => one.person),
   }
+}
+
+fn rulings_in(state: State, search: Str) -> List<Ruled> {
+  claim every person: Text, level: Level {
+    result.any(one => one.person == person and one.ruling.level == level)
+      == is_ruled_out(state, search, person, level)
+  }
+
+  state.rulings.all().under(search).keys().map(key => Ruled {
+    person: person_of(state, key.1),
+    ruling: state.rulings.get(key) else panic("its key was just found"),
+  })
+}
+
+fn listed_in(state: State, scope: Str, now: Moment) -> List<Listed> {
+  claim every person: Text, level: Level {
+    has_listed(state, result, person, level) == is_off_limits(state, scope, now, person, level)
+  }
+
+  off_limits.list_for(state, scope).organizations
+    .filter(bar => not has_expired(bar, time.date(now)))
+    .map(bar => prepare(state, bar))
 }
 
 fn has_expired(bar: OrganizationBar, today: time.Date) -> Bool {
@@ -34,6 +52,9 @@ fn has_expired(bar: OrganizationBar, today: time.Date) -> Bool {
 }
 
 fn prepare(state: State, bar: OrganizationBar) -> Listed {
+  claim result.level == bar.level and result.words == spelling.whole_words(bar.name)
+  claim every person: Text { result.except.has(person) == is_excepted(state, person, bar) }
+
   Listed {
     words: spelling.whole_words(bar.name),
     level: bar.level,
@@ -42,8 +63,35 @@ fn prepare(state: State, bar: OrganizationBar) -> Listed {
   }
 }
 
-// Returns the level of the strictest bar that applies to this person, if any does.
-pub fn Bars.level_of(self, state: State, person: Str) -> Level? {
+// Returns each of these people who's barred, with the level of the strictest bar that applies.
+pub fn Bars.levels(self, state: State, people: Set<Text>) -> Map<Text, Level> {
+  claim every person, level in result { people.has(person) and @has(state, person, level) }
+  claim every person in people {
+    (result.get(person) == :no_contact) == @has(state, person, :no_contact)
+      and (result.has(person) or not @has(state, person, :source_only))
+  }
+
+  var found = Map<Text, Level>()
+  for person in people {
+    invariant every done, level in found { people.has(done) and @has(state, done, level) }
+    invariant every done in people {
+      if not _rest.has(done) {
+        (found.get(done) == :no_contact) == @has(state, done, :no_contact)
+          and (found.has(done) or not @has(state, done, :source_only))
+      }
+    }
+
+    if @level_of(state, person) is some(level) { found[person] = level }
+  }
+
+  found
+}
+
+fn Bars.level_of(self, state: State, person: Str) -> Level? {
+  claim (result == :no_contact) == @has(state, person, :no_contact)
+  claim (result is none)
+    == not (@has(state, person, :no_contact) or @has(state, person, :source_only))
+
   // Reading the organizations is the slow part, and most searches can do without it.
   employers = if @listed.is_empty() { List<Text>() } else { organizations_of(state, person) }
   strictest_first: [Level; 2] = [:no_contact, :source_only]
@@ -72,9 +120,64 @@ pub fn Bars.reasons_for(self, state: State, person: Str) -> List<Text> {
 pub fn Bars.ruled_people(self) -> List<Text> { @ruled.keys() }
 
 fn organizations_of(state: State, person: Str) -> List<Text> {
+  claim every words: Text {
+    result.any(employer => employer.starts_with(words)) == works_at(state, person, words)
+  }
+
   entries_of(state, person).map(id => spelling.whole_words(entry(state, id).details.organization))
 }
 
 fn Listed.covers(self, person: Str, employers: [Text]) -> Bool {
   employers.any(employer => employer.starts_with(@words)) and not @except.has(person)
+}
+
+pub spec fn Bars.has(self, state: State, person: Str, level: Level) -> Bool {
+  (@ruled.get(person) is some(theirs) and any one in theirs { one.ruling.level == level })
+    or has_listed(state, @listed, person, level)
+}
+
+spec fn has_listed(state: State, listed: [Listed], person: Str, level: Level) -> Bool {
+  any bar in listed {
+    bar.level == level and works_at(state, person, bar.words) and not bar.except.has(person)
+  }
+}
+
+pub spec fn is_barred(state: State, search: Str, now: Moment, person: Str) -> Bool {
+  has_bar(state, search, now, person, :no_contact)
+    or has_bar(state, search, now, person, :source_only)
+}
+
+// Whether a bar of just this level applies to a person, as NOTES.md defines it.
+pub spec fn has_bar(state: State, search: Str, now: Moment, person: Str, level: Level) -> Bool {
+  is_ruled_out(state, search, person, level)
+    or is_off_limits(state, whole_firm, now, person, level)
+    or is_off_limits(state, search, now, person, level)
+}
+
+spec fn is_ruled_out(state: State, search: Str, person: Str, level: Level) -> Bool {
+  any id: Text {
+    state.entries.row(id)?.person == person and state.rulings.row((search, id))?.level == level
+  }
+}
+
+spec fn is_off_limits(state: State, scope: Str, now: Moment, person: Str, level: Level) -> Bool {
+  state.off_limits.row(scope) is some(list) and any bar in list.organizations {
+    bar.level == level
+      and (if bar.until is some(last) { time.date(now) <= last })
+      and works_at(state, person, spelling.whole_words(bar.name))
+      and not is_excepted(state, person, bar)
+  }
+}
+
+// Whether the organization of any of a person's entries begins with these whole words.
+spec fn works_at(state: State, person: Str, words: Str) -> Bool {
+  any id: Text {
+    state.entries.row(id) is some(row)
+      and row.person == person
+      and spelling.whole_words(row.details.organization).starts_with(words)
+  }
+}
+
+spec fn is_excepted(state: State, person: Str, bar: OrganizationBar) -> Bool {
+  any id in bar.except { state.entries.row(id)?.person == person }
 }

@@ -1,9 +1,9 @@
 // Turns a search's stored rows into the plain values that the reports work on. This is where
 // merges, declines and bars take effect.
 import error
-import ./bars
+import ./bars { has_bar, is_barred }
 import ./directory { has_declined, person_of }
-import ./fieldwork { Call, Fieldwork, Level, Starter, Suggestion }
+import ./fieldwork { Call, Fieldwork, Starter, Suggestion }
 import ./lookalikes { is_lookalike }
 import ./places { Place, Places }
 import ./state { LoggedCall, State }
@@ -12,6 +12,22 @@ pub fn load(state: State, id: Str, now: Moment) -> Fieldwork {
   claim if succeeds {
     every person in result.contactable {
       not has_declined(state, person) and not is_lookalike(state, person)
+    }
+  }
+
+  claim if succeeds {
+    every person in result.contactable {
+      not has_bar(state, id, now, person, :no_contact)
+        and result.barred.has(person) == is_barred(state, id, now, person)
+    }
+  }
+
+  // Nobody is barred without cause.
+  claim if succeeds {
+    every person, level in result.barred {
+      has_bar(state, id, now, person, level)
+        and not has_declined(state, person)
+        and not is_lookalike(state, person)
     }
   }
 
@@ -46,14 +62,9 @@ pub fn load(state: State, id: Str, now: Moment) -> Fieldwork {
 
   in_force = bars.in_force(state, id, now)
   people.extend(in_force.ruled_people())
-  var contactable = Set<Text>(), barred = Map<Text, Level>()
-  for person in people {
-    if not lookalikes.may_contact(state, person) { continue }
-    level = in_force.level_of(state, person)
-    if level is some(strictest) { barred[person] = strictest }
-    if level != :no_contact { contactable.add(person) }
-  }
-
+  willing = people.filter(person => lookalikes.may_contact(state, person))
+  barred = in_force.levels(state, willing)
+  contactable = willing.filter(person => barred.get(person) != :no_contact)
   Fieldwork { sectors, experience, starters, calls, contactable, barred }
 }
 

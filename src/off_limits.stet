@@ -48,6 +48,11 @@ fn put_for_search(caller: Staff<Text>, request: Request, id: Str, list: OffLimit
 }
 
 fn replace_list(edit state: State, scope: Str, list: OffLimits) {
+  claim identical(state, State { ..old state, off_limits: state.off_limits })
+  claim state.off_limits.differs_only_at(old state.off_limits, scope)
+  claim state.off_limits.row(scope)
+    == if succeeds { some(list) } else { (old state).off_limits.row(scope) }
+
   for at, bar in list.organizations {
     _ = error.check_field(
       "organizations[{at}].name",

@@ -4,7 +4,7 @@ import format
 import json { Json }
 import server/http { Request, SignedIn }
 import server/verbs { Verbs }
-import ./bars
+import ./bars { has_bar, is_barred }
 import ./candidates { Candidate }
 import ./circles
 import ./coverage { Coverage }
@@ -16,7 +16,7 @@ import ./loading { load }
 import ./lookalikes { is_lookalike }
 import ./paging { PageSize }
 import ./referrals { Referral }
-import ./state { database, Details, State }
+import ./state { database, Details, State, whole_firm }
 
 pub fn add_routes(edit router: http.Router<Text>) {
   // A search at its limits takes about a second. `slow` isn't enough for that, since on a busy
@@ -72,6 +72,14 @@ fn next_calls(state: State, id: Str, now: Moment, limit: StepCount) -> AdviceVie
     }
   }
 
+  // Nobody is rung against a bar, or pitched a job that they can't be offered.
+  claim if succeeds {
+    every call in result.calls {
+      not has_bar(state, id, now, call.source.id, :no_contact)
+        and call.source_only == is_barred(state, id, now, call.source.id)
+    }
+  }
+
   // It's the guide's own list, in the guide's order.
   claim if succeeds {
     chosen = guide.advise(load(state, id, now), now, limit).steps
@@ -123,6 +131,25 @@ fn show_candidates(_: SignedIn<Text>, request: Request, id: Str, window: Window)
 }
 
 fn candidate_list(state: State, id: Str, now: Moment, window: Window) -> CandidateList {
+  claim if succeeds {
+    every listed in result.candidates { not is_barred(state, id, now, listed.person.id) }
+  }
+
+  // A client's own staff are never put forward, under any entry that they've had, unless a partner
+  // has limited that bar.
+  claim if succeeds {
+    every entry: Text, scope: Text {
+      if (scope == id or scope == whole_firm)
+          and state.entries.row(entry) is some(row)
+          and state.off_limits.row(scope) is some(list)
+          and list.organizations.any(bar => {
+            bar.name == row.details.organization and bar.until is none and bar.except.is_empty()
+          }) {
+        every listed in result.candidates { listed.person.id != row.person }
+      }
+    }
+  }
+
   claim if succeeds {
     every listed in result.candidates {
       listed.recommendations

@@ -23,7 +23,7 @@ fn rule_out(
     if not state.searches.has(id) { fail error.not_found() }
     kept = error.found(directory.find(state, person))
     _ = remove_rulings(edit state, id, kept, tx.role >= partner_role)
-    state.rulings.put((id, kept), ruling)
+    state.rulings.insert((id, kept), ruling)
     http.empty(204)
   })
 }
@@ -39,12 +39,44 @@ fn lift(caller: SignedIn<Text>, request: Request, id: Str, person: Str) -> Respo
 
 // Removes the ruling on each of this person's entries, and returns whether there were any.
 fn remove_rulings(edit state: State, search: Str, person: Str, is_partner: Bool) -> Bool {
+  claim identical(state, State { ..old state, rulings: state.rulings })
+
+  claim if succeeds and not is_partner {
+    every entry: Text {
+      if state.entries.row(entry)?.person == person {
+        (old state).rulings.row((search, entry))?.level != :no_contact
+      }
+    }
+  }
+
+  // All of this person's go, in this search, and nobody else's.
+  claim every id: Text, entry: Text {
+    state.rulings.row((id, entry))
+      == if succeeds and id == search and state.entries.row(entry)?.person == person {
+        none
+      } else {
+        (old state).rulings.row((id, entry))
+      }
+  }
+
   ruled = directory.entries_of(state, person).filter(entry => state.rulings.has((search, entry)))
   if not is_partner
       and ruled.any(entry => state.rulings.get((search, entry))?.level == :no_contact) {
     fail error.forbidden("Only a partner can replace or lift a no_contact ruling.")
   }
 
-  for entry in ruled { state.rulings.remove((search, entry)) }
+  for done, gone in ruled {
+    invariant every id: Text, entry: Text {
+      state.rulings.row((id, entry))
+        == if id == search and ruled[..done].has(entry) {
+          none
+        } else {
+          (old state).rulings.row((id, entry))
+        }
+    }
+
+    state.rulings.remove((search, gone))
+  }
+
   not ruled.is_empty()
 }
