@@ -9,7 +9,7 @@ An HTTP service for one executive search firm. A partner says which sectors and 
 
 It listens on 127.0.0.1:8080 and saves its data in data/. `HOST`, `PORT` and `DATA` change those. The two owner settings make the first account, and are only needed once.
 
-The first start on an earlier release's data upgrades its namesake marks, and that release can't open the data once it has any mark in the new form.
+The first start on an earlier release's data upgrades its namesake marks, and that release can't open the data once it has any mark in the new form. Nor can a release from before bars open data that has an off-limits list or a ruling.
 
 To try it, load the sample search, whose people are all invented. That only works on an empty directory, and people can't be removed, so use a `DATA` folder that you'll throw away.
 
@@ -50,9 +50,13 @@ Bodies are JSON, and `?` marks an optional field. All but `/login` and `/healthz
 | `POST /searches/:id/calls` | `source`, `sector`, `outcome` (`answered`, `no_answer` or `declined`), `notes?`, and `suggestions?`, each with `person`, `sector?` and `experience?` |
 | `GET /searches/:id/calls` | The calls, oldest first |
 | `PUT` or `DELETE /searches/:id/calls/:call_id` | Corrects or deletes a call |
-| `GET /searches/:id/next?limit=` | Up to 20 `calls`, best first, and the sectors that `needs_new_sources` |
+| `PUT /off-limits` P, `GET /off-limits` | The firm's list, for every search. `organizations`: up to 200 bars, each with `name`, `level`, `reason`, `until?` (such as 2027-06-30) and `except?` (people's ids). A `PUT` replaces the whole list |
+| `PUT /searches/:id/off-limits` P, `GET /searches/:id/off-limits` | The same, for one search |
+| `PUT` or `DELETE /searches/:id/ruled-out/:person` | `level`, `reason`: bars one person from this search, or lifts that. Only a partner can replace or lift a `no_contact` ruling |
+| `GET /searches/:id/next?limit=` | Up to 20 `calls`, best first, and the sectors that `needs_new_sources`. If a call is `source_only`, ask for names and don't pitch the job |
 | `GET /searches/:id/candidates?skip=&limit=` | The candidates, best first |
 | `GET /searches/:id/coverage` | Each sector's `status`, `shortfalls`, `tally` and `estimate`, the `circles`, and the `held_back_total` of lookalikes. `held_back` has the first 50 by id, each a `person` and their `resembles_declined` |
+| `GET /searches/:id/barred?skip=&limit=` | The `total` of those whom the search is passing over, and `barred`, in order of id, each a `person`, `name`, `level` and `reasons` |
 | `POST /sample` P | Adds the sample search |
 
 ## How it judges
@@ -69,7 +73,10 @@ With `once` names heard from one source and `twice` from two, a sector is estima
 
 The next source is someone who hasn't yet been asked about a sector that's still open. Those in a circle, or named only by circles' members, come last.
 
+A **bar** is on an organization, or on one person in one search. At the level `source_only` someone is never a candidate but may be asked for names, and at `no_contact` neither. The strictest that applies wins. A bar on an organization applies to anyone with an entry, merged or not, whose `organization` begins with its name's whole words, so `Quay` covers "Quay Holdings Ltd" but not "Quayside Marine". What barred people said, and their own names, still count toward coverage.
+
 ## Take care
+- **A blank or differently spelled organization escapes a bar.** `Quay Holdings` doesn't cover "The Quay Holdings Group", "Quay Hldgs" or an entry with no organization, and nothing warns you. List each spelling, and look at `/barred` to see who was caught. Anyone in the firm can correct an organization, so to be sure of one person, rule them out too.
 - **Record calls in the order that they were made.** A call has no date of its own. If you make someone a starting source so as to record their call before the one that named them, they count as an independent chain, and a sector can be called well covered too soon.
 - **Don't respell a sector or a kind of experience,** even by its case. Its history stays under the old name, so its candidates and its coverage leave the reports without a warning. Putting the old spelling back restores them.
 - **A full server only takes a decline that saves little,** about 2 KB. A declining call with long notes or many names, or a merge of long entries, gets 507 and records nothing, so that person is still offered. Use `POST /people/:id/decline` then. That's refused too for someone with more than about ten merged entries, until the server has more memory.
@@ -80,17 +87,19 @@ The next source is someone who hasn't yet been asked about a sector that's still
 | A source counts once | In both lists, `recommendations` is the number of different other people who named that person in a current sector. A tally's `sources`, `names`, `heard_once`, `heard_twice` and `heard_across_chains` count each person once. Every report reads all of the search's calls, in order, with the kept entry in place of each merged one. A merge moves every entry of the duplicate and nobody else's, and no route splits a person up | That the merge route merges the two people who were asked for, and that a call is saved as it was sent. The number of `chains` that's shown, and a circle's counts |
 | A decline is final | No route can undo a decline. A call that ends in one marks its source, and a person's entries all carry the mark, through any merge. The next sources and the candidates never include someone who is marked | That the decline route marks them. Leaving those who declined out of a circle's `members` |
 | A lookalike is held back | The next sources and the candidates never include someone who shares a name or an address with a declined entry, unless that very one is settled between the two people. Marking a namesake settles exactly those that they share then | Which names and addresses count as the same, which misses another spelling. That the namesake route marks the two people who were asked for, and that nothing else settles a likeness, apart from the upgrade of old marks. That upgrade, and the `held_back` list |
+| A bar is kept | No candidate has a bar that applies to them, under any of their entries. No next source has a `no_contact` one, and each is marked `source_only` exactly when they're barred. Nobody is taken for barred without a bar that applies | Splitting a name and an organization into words, which misses another spelling. That the routes save the list or the ruling that was sent, for the search and person that were asked for. `/barred`, and leaving people out of `resting`, a circle's `members`, `needs_new_sources` and a question's count |
+| A bar changes nothing else | The counts of a tally that are proved above, and whether a sector is well covered, depend on the calls and the merges alone. The rules on declines and lookalikes hold whatever is barred, excepted or lifted | The rest of `/coverage`, including `held_back` |
 | A merge loses no details | A merge changes no entry's details but the kept one's, and the `merged` list has every other entry of the person as it's stored | Which of the kept entry's details are filled. The list's order, and that the route sends it |
 | One chain never covers a sector | A source's chain in a sector is the one that NOTES.md defines. A sector isn't well covered if all who gave names in it are in one chain of the whole search, or if all but one had already been named in that sector. It's well covered exactly when its tally meets NOTES.md's figures, and `/next` says `is_finished` exactly when every sector is | Refusing a call with an unknown source, who would look like a new chain. That leads are ordered by the sector's chains. Which `shortfalls` are listed, the `percent_heard` that's shown, and `needs_new_sources`. How good the estimate is on a real field is only tried on an invented one |
 | Circles come last | `/next` only lists a lead that's marked `from_circle` after every other lead who could be called now, and only falls short of its limit when none is left. Someone who may be contacted, is known in an open sector and hasn't been called yet is always a lead | Finding the circles, and so the mark itself. Whether someone who has been called is still a lead, or is resting. The rest of the order, and the questions |
-| No candidate is lost | The ranking has everyone who may be contacted and was said to have some wanted experience, once each | Its order and its pages. Reading the experience and the starting sources from the store, and that nobody is held back without cause |
+| No candidate is lost | The ranking has everyone who may be contacted, isn't barred and was said to have some wanted experience, once each | Its order and its pages. Reading the experience and the starting sources from the store, and that nobody is held back without cause |
 | No call is lost or doubled | | Tested under simulated crashes and disk faults, as are declines and merges. A retry is only recognized by its `Idempotency-Key`, and for a day |
-| Strangers and researchers are kept to their place | Every route but `/login` and `/healthz` asks for an account, and no route lets a researcher add a search, or change its title, sectors or experience | Signing in, and who may add or remove a colleague. That no reply to a stranger, or to someone who has left, depends on the firm's people or calls |
+| Strangers and researchers are kept to their place | Every route but `/login` and `/healthz` asks for an account, and no route lets a researcher add a search, change its title, sectors or experience, change an off-limits list, or change or remove a `no_contact` ruling | Signing in, and who may add or remove a colleague. That no reply to a stranger, or to someone who has left, depends on the firm's people or calls |
 
 Where the proofs stop:
 - Chains are traced in the order that calls were recorded, which may not be the order that they were made in.
 - They assume that the store and the HTTP library work as documented, and they're about requests that finish. They end at the record that a reply's JSON is made from. That the coverage route sends the proved report is only tested.
 - That a person's entries stay together and share a decline is proved of a new store, and of each change from there on. Nothing checks data that came from anywhere else.
-- The limits on entries, searches, starting sources and calls are checked on each change, and aren't proved.
+- The limits on entries, searches, starting sources, calls and rulings are checked on each change, and aren't proved.
 
-src/model.tests runs every kind of change to people, searches and calls through the server and through a plain model, and compares all three reports after each one. It also compares what each entry shows through runs of merges, corrections and namesakes. test/largest.py runs a search and a person at their limits through the built server, where a report takes about a second. It takes a few if every name and address is as long as allowed. test/full.py records declines on a server whose memory is full.
+src/model.tests runs every kind of change to people, searches, calls and bars through the server and through a plain model, and compares all four reports after each one. It also compares what each entry shows through runs of merges, corrections and namesakes. test/largest.py runs a search, its bars and a person at their limits through the built server, where a report takes about a second. It takes a few if every name, address or organization is as long as allowed. test/full.py records declines on a server whose memory is full.
