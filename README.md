@@ -87,7 +87,7 @@ A **bar** is on an organization, or on one person in one search. At the level `s
 | A source counts once | In both lists, `recommendations` is the number of different other people who named that person in a current sector. A tally's `sources`, `names`, `heard_once`, `heard_twice` and `heard_across_chains` count each person once. Every report reads all of the search's calls, in order, with the kept entry in place of each merged one. A merge moves every entry of the duplicate and nobody else's, and no route splits a person up | That the merge route merges the two people who were asked for, and that a call is saved as it was sent. The number of `chains` that's shown, and a circle's counts |
 | A decline is final | No route can undo a decline. A call that ends in one marks its source, and a person's entries all carry the mark, through any merge. The next sources and the candidates never include someone who is marked | That the decline route marks them. Leaving those who declined out of a circle's `members` |
 | A lookalike is held back | The next sources and the candidates never include someone who shares a name or an address with a declined entry, unless that very one is settled between the two people. Marking a namesake settles exactly those that they share then | Which names and addresses count as the same, which misses another spelling. That the namesake route marks the two people who were asked for, and that nothing else settles a likeness, apart from the upgrade of old marks. That upgrade, and the `held_back` list |
-| A bar is kept | No candidate has a bar that applies to them, under any of their entries. No next source has a `no_contact` one, and each is marked `source_only` exactly when they're barred. Nobody is taken for barred without a bar that applies | Splitting a name and an organization into words, which misses another spelling. That the routes save the list or the ruling that was sent, for the search and person that were asked for. `/barred`, and leaving people out of `resting`, a circle's `members`, `needs_new_sources` and a question's count |
+| A bar is kept | No candidate has a bar that applies to them, under any of their entries. No next source has a `no_contact` one, and each is marked `source_only` exactly when they're barred | That nobody is passed over without a bar that applies, and that someone `source_only` is still offered as a source. Splitting a name and an organization into words, which misses another spelling. That the routes save the list or the ruling that was sent, for the search and person that were asked for. `/barred`, and leaving people out of `resting`, a circle's `members`, `needs_new_sources` and a question's count |
 | A bar changes nothing else | The counts of a tally that are proved above, and whether a sector is well covered, depend on the calls and the merges alone. The rules on declines and lookalikes hold whatever is barred, excepted or lifted | The rest of `/coverage`, including `held_back` |
 | A merge loses no details | A merge changes no entry's details but the kept one's, and the `merged` list has every other entry of the person as it's stored | Which of the kept entry's details are filled. The list's order, and that the route sends it |
 | One chain never covers a sector | A source's chain in a sector is the one that NOTES.md defines. A sector isn't well covered if all who gave names in it are in one chain of the whole search, or if all but one had already been named in that sector. It's well covered exactly when its tally meets NOTES.md's figures, and `/next` says `is_finished` exactly when every sector is | Refusing a call with an unknown source, who would look like a new chain. That leads are ordered by the sector's chains. Which `shortfalls` are listed, the `percent_heard` that's shown, and `needs_new_sources`. How good the estimate is on a real field is only tried on an invented one |
