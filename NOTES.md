@@ -1,21 +1,21 @@
 # Notes
 
 ## Open questions
-- **Should an exception survive a merge with someone who's barred?** Assumed so, since any of a person's ids will do. So a researcher who wrongly merges a barred person with an excepted one frees both from that bar, until a partner takes the exception out. The alternative is to have the bar apply again until a partner renews the exception.
-- **May an off-limits list be larger than the 64 KiB of other requests?** Assumed so, up to 1 MiB, since 200 bars with long names and reasons don't fit in less. The ticket gives no limit for a bar's `name` or its `except`, so only that size bounds them.
+- **May someone under a `source_only` bar be rung for a reference?** Assumed so, since that level allows contact. Nothing marks them in `referees`, as the ticket gives no such field, so look at `/barred` first if it matters. The alternative is to leave them out, or to mark them as `/next` does.
 
 ## Rules that must always hold
 1. One source counts once for a person, however often they name them, and whichever duplicate entries are merged. Naming yourself counts for nothing.
-2. Someone who declined contact is never offered again, as a source or as a candidate. A decline is for all searches and for good, even if it was recorded by mistake.
+2. Someone who declined contact is never offered again, as a source, a referee or a candidate. A decline is for all searches and for good, even if it was recorded by mistake.
 3. A sector is never well covered if everyone who gave names in it was reached through one source, within that sector or across the search.
 4. While there's anyone else worth calling now, we aren't sent back into a circle that recommends itself. A circle's lead may be offered while everyone else is resting.
 5. A call that the service accepted is never lost, and a retry doesn't record it twice. A retry is recognized only by its `Idempotency-Key`, and for a day.
 6. Only the firm's own people see its data, and only a partner says what a search wants.
 7. Nobody is offered while they share a name or an address with someone who declined, unless that very likeness was marked as a namesake's.
 8. A merge never puts a person's details out of reach.
-9. While a bar applies to someone, they're never a candidate in that search, and under `no_contact` never offered as a source, whichever duplicate entries are merged.
+9. While a bar applies to someone, they're never a candidate in that search, and under `no_contact` never offered as a source or a referee, whichever duplicate entries are merged.
 10. Only a partner changes an off-limits list, or weakens a `no_contact` ruling.
 11. No bar, exception or lifting changes a sector's coverage, or brings back someone who declined.
+12. Every referee really recommended that candidate in that search, and is shown with only the experience that they themselves vouched for.
 
 ## Other rules
 - One service holds one firm. Everyone with an account sees every search, and one directory of people serves them all.
@@ -40,16 +40,20 @@
 - A bar has a reason of 1 to 200 characters, and a level. Under `source_only` a person is never a candidate but may be asked for names, and under `no_contact` neither. Where several apply, the strictest wins.
 - The firm's off-limits list applies to every search, and a search's own to that one. A bar on either applies to a person if the `organization` of any of their entries, merged ones too, begins with its name's whole words. Words are compared as in the directory.
 - Such a bar applies through the day of its `until`, in UTC, and stays listed afterward. It doesn't apply to a person if any of their ids is in its own `except`, which lifts no other bar.
-- A list is read back as it was put, with the same ids. Names may repeat. It's refused whole for an impossible date, an unknown id, or a name with no visible letter or digit.
+- An exception survives a merge. So merging a barred person with an excepted one frees both from that bar, until a partner takes the exception out.
+- A list is read back as it was put, with the same ids. Names may repeat. It's refused whole for an impossible date, an unknown id, or a name with no visible letter or digit. Only the size of the request bounds a bar's `name` and its `except`.
 - Any colleague can rule anyone in the directory out of one search. A merge keeps both people's rulings, which count as two toward the limit, until a later ruling or lifting replaces or lifts them all. If any is `no_contact`, only a partner may do that, even to give the same level again.
 - Anyone barred is left out of `/candidates` and its `total`. `no_contact` also takes them out of `/next`, `resting` and a circle's `members`, and `needs_new_sources` doesn't count them as left to ask. `/next` marks the rest of them `source_only`.
 - A call with someone who's barred can still be recorded. What they said, and their own name, count in tallies, chains, circles and recommendations. A bar never puts anyone in `held_back`, or takes them out.
 - `/barred` reports everyone barred who is a starting source for a current sector, was named in one by someone else, or has a ruling in that search, unless they declined or are held back. It gives the reasons of all the bars that apply, sorted and without repeats, and no contact details.
 - A candidate is someone who isn't barred, and was said to have at least one wanted kind of experience. They're ranked by how many kinds, then by chains, then by recommendations.
+- A candidate's `referees` are up to three of the sources who recommended them in that search, in a current sector, each listed once under their kept entry. Each is shown with the wanted kinds that they said the candidate has, over all their calls, in the search's order. That may be none.
+- Whoever vouched for the most kinds is the first referee, and ties go to whoever named the candidate earliest, in the order that calls were recorded. What was said in a dropped sector, or of a dropped kind, plays no part. Nor do the rest after a call, missed calls, circles or a sector's coverage.
+- Someone who declined, is held back or is under `no_contact` isn't a referee, and the next best takes their place. Their word still counts toward the candidate's `recommendations` and `experience`, so a candidate may have no referees.
 - A suggestion is in the call's sector unless it names another. Sectors and experience are spelled exactly as in the search.
 - Editing a search to drop or respell a sector or a kind of experience, even by its case, leaves its history under the old name. That history is out of the reports until the old name returns, and a call can't be corrected without removing the name.
 - Apart from circles, leads go by the least explored sector, then the fewest missed calls, then the chain that has said least about the sector, then the fewest recommendations. The least explored has the fewest sources, counting up to 5, and then the lowest share of its names heard.
-- Within a search, nobody is offered for 24 hours after a call, or while their last three calls went unanswered.
+- Within a search, `/next` offers nobody for 24 hours after a call, or while their last three calls went unanswered.
 - Asking for the next source reserves nobody. Researchers who work at the same time can share out a longer list.
 - A question asks for the scarcest experience once a sector has names and fewer than three candidates have it, and asks a circle's lead to look outside. It never mentions anyone.
 - A starting source is retired by giving them no sectors. Calls with them can still be recorded, and they still count toward the limit. That goes for anyone who's given no sectors, even if they never had any.

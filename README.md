@@ -77,6 +77,7 @@ A **bar** is on an organization, or on one person in one search. At the level `s
 
 ## Take care
 - **A blank or differently spelled organization escapes a bar.** `Quay Holdings` doesn't cover "The Quay Holdings Group", "Quay Hldgs" or an entry with no organization, and nothing warns you. List each spelling, and look at `/barred` to see who was caught. Anyone in the firm can correct an organization, so to be sure of one person, rule them out too.
+- **Merging a barred person with an excepted one frees both from that bar,** since an exception for any of a person's ids will do. Anyone in the firm can merge, and a merge can't be undone. A partner restores the bar by taking the exception out.
 - **Record calls in the order that they were made.** A call has no date of its own. If you make someone a starting source so as to record their call before the one that named them, they count as an independent chain, and a sector can be called well covered too soon.
 - **Don't respell a sector or a kind of experience,** even by its case. Its history stays under the old name, so its candidates and its coverage leave the reports without a warning. Putting the old spelling back restores them.
 - **A full server only takes a decline that saves little,** about 2 KB. A declining call with long notes or many names, or a merge of long entries, gets 507 and records nothing, so that person is still offered. Use `POST /people/:id/decline` then. That's refused too for someone with more than about ten merged entries, until the server has more memory.
