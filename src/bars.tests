@@ -237,6 +237,13 @@ test "6: someone barred isn't left to ask, but what they say still counts" with 
   })
 }
 
+fn without_referee(candidate: json.Node, name: Str) -> json.Tree {
+  kept = candidate.at("referees").items().filter(one => one.at("source").at("name").text() != name)
+  var shown = candidate.tree()
+  expect shown.put("referees", :list(kept.map(one => one.tree())))
+  shown
+}
+
 test "7: bars take two of the sample's candidates out, and change none of its figures"
     with scenarios {
   with_server(() => {
@@ -252,8 +259,8 @@ test "7: bars take two of the sample's candidates out, and change none of its fi
     })
 
     expect before.at("total").int() == 9 and after.at("total").int() == 7
-    expect after.at("candidates").items().map(item => item.json())
-      == others.map(item => item.json())
+    expect after.at("candidates").items().map(item => item.tree())
+      == others.map(item => without_referee(item, "Dev Ashgrove"))
 
     report = owner.get("{search}/coverage")
     expect report.json_at("sectors") == sectors

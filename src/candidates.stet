@@ -4,10 +4,14 @@ import ./fieldwork { Fieldwork }
 import ./places { Places }
 import ./referrals { Referral }
 
-// `chains` counts those of the whole search, since a candidate may be named in several sectors.
+const max_referees = 3
+
+// `recommended_by` has the experience that each source vouched for, in the order that they first
+// named this person. `chains` counts those of the whole search, since a candidate may be named in
+// several sectors.
 pub data Candidate {
   person: Text,
-  recommended_by: Set<Text>,
+  recommended_by: Map<Text, Places>,
   chains: Int,
   sectors: Places,
   experience: Places,
@@ -27,7 +31,7 @@ pub fn ranked(work: Fieldwork) -> List<Candidate> {
     }
   }
 
-  // They're a set, so each source counts once.
+  // They're a map's keys, so each source counts once.
   claim every candidate in result {
     every source: Text {
       candidate.recommended_by.has(source)
@@ -66,16 +70,28 @@ fn describe(person: Str, theirs: [Referral], chain_of: Map<Text, Text>) -> Candi
     result.recommended_by.has(source) == theirs.any(referral => referral.source == source)
   }
 
-  var sectors = Places(), experience = Places()
+  var recommended_by = Map<Text, Places>(), sectors = Places(), experience = Places()
   for referral in theirs {
+    recommended_by.get_or_insert(referral.source, Places()).add_all(referral.experience)
     sectors.add(referral.sector)
     experience.add_all(referral.experience)
   }
 
-  recommended_by = referrals.sources(theirs)
-  heard_from = Set.of(recommended_by.map(source => {
+  heard_from = Set.of(recommended_by.map((source, _) => {
     chain_of.get(source) else panic("whoever names someone has a chain")
   }))
 
   Candidate { person, recommended_by, chains: heard_from.size, sectors, experience }
+}
+
+pub data Referee { source: Text, experience: Places }
+
+// Whom to ring for a reference. Whoever vouched for the most comes first, and ties go by who named
+// the candidate first. Those who mustn't be contacted are passed over, though their word counts.
+pub fn Candidate.referees(self, work: Fieldwork) -> List<Referee> {
+  @recommended_by
+    .map((source, experience) => Referee { source, experience })
+    .filter(referee => work.contactable.has(referee.source))
+    .sorted_by(referee => -referee.experience.count())
+    .first_items(max_referees)
 }

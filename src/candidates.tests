@@ -28,3 +28,9 @@ test "someone with none of the wanted experience, or in a dropped sector, isn't 
 test "being heard from two chains counts for more than being popular in one" {
   expect listed(search("ae", "a>xbcy b>x c>x e>y")) == "y2 x3 b1 c1"
 }
+
+test "naming someone in a dropped sector doesn't make a referee the earliest" {
+  var work = search("abc", "a>x b>x c>x a>x b>x")
+  work.calls[0].suggestions[0].sector = none
+  expect ranked(work)[0].referees(work).map(referee => referee.source) == ["b", "c", "a"]
+}

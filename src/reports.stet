@@ -29,7 +29,7 @@ pub fn add_routes(edit router: http.Router<Text>) {
   })
 }
 
-// Someone who is put forward, as a candidate or as a source.
+// Someone who is put forward, as a candidate, a source or a referee.
 data Offered is Json { id: Text, details: format.Flat<Details> }
 
 fn offer(state: State, person: Str) -> Offered {
@@ -111,12 +111,15 @@ fn next_calls(state: State, id: Str, now: Moment, limit: StepCount) -> AdviceVie
   AdviceView { calls, resting, needs_new_sources, is_finished }
 }
 
+data RefereeView is Json { source: Offered, experience: List<Text> }
+
 data CandidateView is Json {
   person: Offered,
   recommendations: Int,
   chains: Int,
   sectors: List<Text>,
   experience: List<Text>,
+  referees: List<RefereeView>,
 }
 
 data CandidateList is Json { total: Int, candidates: List<CandidateView> }
@@ -162,13 +165,17 @@ fn candidate_list(state: State, id: Str, now: Moment, window: Window) -> Candida
   var views = List<CandidateView>()
   for candidate in window.of(ranked) {
     Candidate { person, recommended_by, chains, sectors, experience } = candidate
-    proof referrals.each_counts_once(recommended_by, work.calls, person)
+    proof referrals.each_counts_once(Set.of(recommended_by.keys()), work.calls, person)
     views.push(CandidateView {
       person: offer(state, person),
       recommendations: recommended_by.size,
       chains,
       sectors: sectors.names(work.sectors),
       experience: experience.names(work.experience),
+      referees: candidate.referees(work).map(referee => RefereeView {
+        source: offer(state, referee.source),
+        experience: referee.experience.names(work.experience),
+      }),
     })
   }
 
