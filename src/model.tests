@@ -376,6 +376,12 @@ fn Firm.get(self, which: Which, route: Str) -> json.Doc {
   json.parse(reply.body)
 }
 
+fn Firm.referee_in(self, shown: json.Node) -> plain.Referee {
+  source = @who(shown.at("source").at("id").text())
+  expect details_in(shown.at("source")) == @details[source]
+  plain.Referee { source, experience: shown.at("experience").decode<List<Kind>>() }
+}
+
 fn Firm.expect_candidates(self, which: Which) {
   reply = @get(which, "candidates")
   listed = reply.at("candidates").items().map(item => plain.Candidate {
@@ -384,9 +390,11 @@ fn Firm.expect_candidates(self, which: Which) {
     chains: item.at("chains").int(),
     sectors: item.at("sectors").decode<List<Sector>>(),
     experience: item.at("experience").decode<List<Kind>>(),
+    referees: item.at("referees").items().map(shown => @referee_in(shown)),
   })
 
-  expect listed.sorted_by(one => one.person) == @searches[which].candidates(@recruitable(which))
+  expect listed.sorted_by(one => one.person)
+    == @searches[which].candidates(@recruitable(which), @callable(which))
   expect listed.map(one => one.rank()).is_sorted() and reply.at("total").int() == listed.size
 }
 
@@ -554,6 +562,11 @@ fn Firm.situations(self) -> List<Text> {
   var found = [coverage.status] + coverage.shortfalls
   if Set.of(ready.map(lead => lead.from_circle)).size == 2 { found.push("circle and other leads") }
   if not @settled.is_empty() { found.push("namesake") }
+  for candidate in search.candidates(@recruitable(0), @callable(0)) {
+    if candidate.recommendations > 3 { found.push("more sources than referees") }
+    if candidate.referees.size < min(candidate.recommendations, 3) { found.push("lost a referee") }
+  }
+
   found + ready.map(lead => search.question(lead, @recruitable(0)).0)
 }
 
@@ -584,7 +597,8 @@ test "the reports agree with the model through long searches" with scenarios {
   statuses = ["unexplored", "partly_covered", "well_covered"]
   shortfalls = ["few_sources", "few_names", "many_unheard", "single_chain", "little_overlap"]
   others = ["open", "fill_gap", "leave_circle", "circle and other leads", "namesake"]
-  for situation in statuses[..] + shortfalls + others { expect reached.has(situation) }
+  referees = ["more sources than referees", "lost a referee"]
+  for situation in statuses[..] + shortfalls + others + referees { expect reached.has(situation) }
 }
 
 // The first five entries start with one name or the other, and the last two of them have declined.

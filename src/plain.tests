@@ -129,18 +129,36 @@ fn has_kind(heard: [Mention], person: Who, kind: Kind) -> Bool {
   heard.any(one => one.person == person and one.experience.has(kind))
 }
 
+pub data Referee { source: Who, experience: List<Kind> }
+
+fn Search.referees(self, person: Who, callable: [Who]) -> List<Referee> {
+  about = @mentions(@sectors).filter(one => one.person == person)
+  all = recommenders(about, person).filter(source => callable.has(source)).map(source => {
+    theirs = about.filter(one => one.source == source)
+    Referee { source, experience: @wanted.filter(kind => has_kind(theirs, person, kind)) }
+  })
+
+  best_first = all.sorted_by(referee => {
+    earliest = about.find_where(one => one.source == referee.source) else panic("they named them")
+    (-referee.experience.size, earliest)
+  })
+
+  best_first.first_items(3)
+}
+
 pub data Candidate {
   person: Who,
   recommendations: Int,
   chains: Int,
   sectors: List<Sector>,
   experience: List<Kind>,
+  referees: List<Referee>,
 }
 
 pub fn Candidate.rank(self) -> List<Int> { [-@experience.size, -@chains, -@recommendations] }
 
 // These are in no special order, and nor are the leads and the circles.
-pub fn Search.candidates(self, recruitable: [Who]) -> List<Candidate> {
+pub fn Search.candidates(self, recruitable: [Who], callable: [Who]) -> List<Candidate> {
   heard = @mentions(@sectors)
   all = recruitable.map(person => Candidate {
     person,
@@ -148,6 +166,7 @@ pub fn Search.candidates(self, recruitable: [Who]) -> List<Candidate> {
     chains: Set.of(recommenders(heard, person).map(source => @origin(source))).size,
     sectors: @sectors.filter(sector => not recommenders(@mentions([sector]), person).is_empty()),
     experience: @wanted.filter(kind => has_kind(heard, person, kind)),
+    referees: @referees(person, callable),
   })
 
   all.filter(candidate => not candidate.experience.is_empty())
