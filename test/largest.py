@@ -79,6 +79,15 @@ def full_list(first, level):
          "until": "9999-12-31", "except": people[:125]} for n in range(first, first + BARS)]}
 
 
+def check_referees(report, no_contact=()):
+    """Everyone vouched for every kind, so the referees are the earliest who may be contacted."""
+    assert len(report["candidates"]) == 200
+    for candidate in report["candidates"]:
+        sources = [one for one in sources_of[candidate["person"]["id"]] if one not in no_contact]
+        shown = [(one["source"]["id"], one["experience"]) for one in candidate["referees"]]
+        assert shown == [(source, EXPERIENCE) for source in sources[:3]]
+
+
 def check_bars():
     """Fills both lists and the rulings, and runs each report."""
     timed("PUT", "/off-limits", full_list(0, "no_contact"))
@@ -96,7 +105,9 @@ def check_bars():
     report = timed("GET", f"{search}/barred?limit=200")
     assert report["total"] == len(barred)
     assert [one["person"] for one in report["barred"]] == barred[:200]
-    assert timed("GET", f"{search}/candidates")["total"] == len({*sources_of} - {*barred})
+    report = timed("GET", f"{search}/candidates?limit=200")
+    assert report["total"] == len({*sources_of} - {*barred})
+    check_referees(report, {one for n, one in enumerate(people) if n >= 125 and n % 1000 < BARS})
     assert len(timed("GET", f"{search}/next?limit=20")["calls"]) == 20
     assert timed("GET", f"{search}/coverage") == coverage | {"circles": ANY}
     timed("DELETE", f"{search}/ruled-out/{people[-1]}", status=204)
@@ -121,7 +132,7 @@ try:
         last = send("POST", f"{search}/calls", call, 201)["id"]
         for named in call["suggestions"]:
             if named["person"] != source:
-                sources_of.setdefault(named["person"], set()).add(source)
+                sources_of.setdefault(named["person"], {})[source] = True  # A dict keeps its order.
         source = people[number + 1] if number < 40 else call["suggestions"][0]["person"]
     timed("POST", f"{search}/calls", new_call(people[0], 0), 409)
 
@@ -133,6 +144,7 @@ try:
     assert listed["total"] == len(sources_of)
     for candidate in listed["candidates"]:
         assert candidate["recommendations"] == len(sources_of[candidate["person"]["id"]])
+    check_referees(listed)
     coverage = timed("GET", f"{search}/coverage")
     assert len(coverage["sectors"]) == 20
     assert len(timed("GET", f"{search}/next?limit=20")["calls"]) == 20
