@@ -1,7 +1,7 @@
 // The candidate list: those who were said to have some of the experience that's wanted.
 import ./chains
-import ./fieldwork { Fieldwork }
-import ./places { Places }
+import ./fieldwork { Call, Fieldwork }
+import ./places { Place, Places }
 import ./referrals { Referral }
 
 const max_referees = 3
@@ -15,6 +15,19 @@ pub data Candidate {
   chains: Int,
   sectors: Places,
   experience: Places,
+}
+
+// Whether it has just the sources who recommended this person, each with just what they vouched
+// for.
+pub spec fn Candidate.has_true_sources(self, calls: [Call]) -> Bool {
+  (every source: Text {
+    @recommended_by.has(source) == referrals.recommended(calls, source, @person)
+  })
+    and every source, said in @recommended_by {
+      every kind: Place {
+        said.has(kind) == referrals.vouched(calls, source, @person, kind)
+      }
+    }
 }
 
 // The best fit comes first, then whoever was heard from the most chains, and then the most
@@ -32,12 +45,7 @@ pub fn ranked(work: Fieldwork) -> List<Candidate> {
   }
 
   // They're a map's keys, so each source counts once.
-  claim every candidate in result {
-    every source: Text {
-      candidate.recommended_by.has(source)
-        == referrals.recommended(work.calls, source, candidate.person)
-    }
-  }
+  claim every candidate in result { candidate.has_true_sources(work.calls) }
 
   var found = List<Candidate>()
   named = referrals.by_person(referrals.of(work))
@@ -45,6 +53,7 @@ pub fn ranked(work: Fieldwork) -> List<Candidate> {
   for person, theirs in named {
     invariant found.all_distinct(candidate => candidate.person)
     invariant every candidate in found { not _rest.has(candidate.person) }
+    invariant every candidate in found { candidate.has_true_sources(work.calls) }
     invariant every other, others in named {
       if not _rest.has(other)
           and work.may_recruit(other)
@@ -55,6 +64,7 @@ pub fn ranked(work: Fieldwork) -> List<Candidate> {
 
     if not work.may_recruit(person) { continue }
     candidate = describe(person, theirs, chain_of)
+    prove candidate.has_true_sources(work.calls)
     if not candidate.experience.is_empty() { found.push(candidate) }
   }
 
@@ -68,6 +78,12 @@ fn describe(person: Str, theirs: [Referral], chain_of: Map<Text, Text>) -> Candi
   claim result.experience.is_empty() == theirs.all(referral => referral.experience.is_empty())
   claim every source: Text {
     result.recommended_by.has(source) == theirs.any(referral => referral.source == source)
+  }
+
+  claim every source, said in result.recommended_by {
+    every kind: Place {
+      said.has(kind) == theirs.any(one => one.source == source and one.experience.has(kind))
+    }
   }
 
   var recommended_by = Map<Text, Places>(), sectors = Places(), experience = Places()
@@ -89,6 +105,19 @@ pub data Referee { source: Text, experience: Places }
 // Whom to ring for a reference. Whoever vouched for the most comes first, and ties go by who named
 // the candidate first. Those who mustn't be contacted are passed over, though their word counts.
 pub fn Candidate.referees(self, work: Fieldwork) -> List<Referee> {
+  claim result.size <= 3 and result.all_distinct(referee => referee.source)
+  claim every referee in result {
+    work.contactable.has(referee.source)
+      and @recommended_by.get(referee.source) == referee.experience
+  }
+
+  // Someone who may be contacted is only left out for three who vouched for at least as much.
+  claim every source, said in @recommended_by {
+    if work.contactable.has(source) and result.all(referee => referee.source != source) {
+      result.size == 3 and result.all(referee => referee.experience.count() >= said.count())
+    }
+  }
+
   @recommended_by
     .map((source, experience) => Referee { source, experience })
     .filter(referee => work.contactable.has(referee.source))

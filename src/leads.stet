@@ -110,7 +110,7 @@ pub fn find(work: Fieldwork, sectors: [Place]) -> List<Lead> {
       Set<Text>()
     }
 
-    proof referrals.each_counts_once(sources, work.calls, person)
+    proof referrals.each_counts_once(sources.keys(), work.calls, person)
     found.push(Lead {
       person,
       sector,

@@ -32,7 +32,9 @@ pub fn load(state: State, id: Str, now: Moment) -> Fieldwork {
   }
 
   claim if succeeds {
-    state.searches.row(id) is some(search) and result.sectors == search.sectors
+    state.searches.row(id) is some(search)
+      and result.sectors == search.sectors
+      and result.experience == search.experience
   }
 
   // It has each of the search's calls, in order, and no others.
@@ -40,7 +42,7 @@ pub fn load(state: State, id: Str, now: Moment) -> Fieldwork {
     keys = state.calls.all().under(id).keys()
     result.calls.size == keys.size and every at, key in keys {
       state.calls.row(key) is some(call)
-        and is_read_as(state, call, result.calls[at], result.sectors)
+        and is_read_as(state, call, result.calls[at], result.sectors, result.experience)
     }
   }
 
@@ -69,7 +71,7 @@ pub fn load(state: State, id: Str, now: Moment) -> Fieldwork {
 }
 
 fn load_call(state: State, call: LoggedCall, sectors: [Text], experience: [Text]) -> Call {
-  claim is_read_as(state, call, result, sectors)
+  claim is_read_as(state, call, result, sectors, experience)
 
   Call {
     source: person_of(state, call.source),
@@ -84,14 +86,28 @@ fn load_call(state: State, call: LoggedCall, sectors: [Text], experience: [Text]
   }
 }
 
-// The same call, with the kept entry in place of each merged one, and each sector's place.
-spec fn is_read_as(state: State, stored: LoggedCall, call: Call, sectors: [Text]) -> Bool {
+// The same call, with the kept entry in place of each merged one, each sector's place, and no
+// experience that wasn't given.
+spec fn is_read_as(
+  state: State,
+  stored: LoggedCall,
+  call: Call,
+  sectors: [Text],
+  experience: [Text],
+) -> Bool {
   is_kept_as(state, stored.source, call.source)
     and call.suggestions.size == stored.suggestions.size
     and every at, named in stored.suggestions {
       is_kept_as(state, named.person, call.suggestions[at].person)
         and is_place_of(call.suggestions[at].sector, named.sector, sectors)
+        and are_among(call.suggestions[at].experience, named.experience, experience)
     }
+}
+
+spec fn are_among(found: Places, names: [Text], list: [Text]) -> Bool {
+  every place: Place {
+    if found.has(place) { list.get(place) is some(name) and names.has(name) }
+  }
 }
 
 spec fn is_place_of(place: Place?, name: Str, list: [Text]) -> Bool {

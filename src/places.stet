@@ -11,6 +11,10 @@ pub fn Places.new() -> Places { Places {} }
 
 // The places that `names` have in `list`. Any that are no longer in it are left out.
 pub fn Places.of(names: [Text], list: [Text]) -> Places {
+  claim every place: Place {
+    if result.has(place) { list.get(place) is some(name) and names.has(name) }
+  }
+
   var found = Places()
   for name in names {
     if find(name, list) is some(place) { found.add(place) }
@@ -21,8 +25,18 @@ pub fn Places.of(names: [Text], list: [Text]) -> Places {
 
 pub fn find(name: Str, list: [Text]) -> Place? { Place(try list.find(name)) }
 
-pub fn Places.add(edit self, place: Place) { @bits |= u32(1) << place }
-pub fn Places.add_all(edit self, other: Places) { @bits |= other.bits }
+pub fn Places.add(edit self, place: Place) {
+  claim every other: Place { @has(other) == ((old self).has(other) or other == place) }
+
+  @bits |= u32(1) << place
+}
+
+pub fn Places.add_all(edit self, other: Places) {
+  claim every place: Place { @has(place) == ((old self).has(place) or other.has(place)) }
+
+  @bits |= other.bits
+}
+
 pub fn Places.has(self, place: Place) -> Bool { ((@bits >> place) & 1) == 1 }
 pub fn Places.is_empty(self) -> Bool { @bits == 0 }
 pub fn Places.count(self) -> Int { @bits.count_ones() }
@@ -30,6 +44,10 @@ pub fn Places.count(self) -> Int { @bits.count_ones() }
 pub fn all(list: [Text]) -> List<Place> { List.filled_by(list.size, at => Place(at)) }
 
 pub fn Places.names(self, list: [Text]) -> List<Text> {
+  claim every name in result {
+    any place: Place { @has(place) and list.get(place) == name }
+  }
+
   all(list).filter(place => @has(place)).map(place => list[place])
 }
 

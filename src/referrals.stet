@@ -75,6 +75,24 @@ spec fn has_credit(referrals: [Referral], person: Str) -> Bool {
   }
 }
 
+// Whether `source` said that someone else, `person`, has this kind of experience, in a current
+// sector.
+pub spec fn vouched(calls: [Call], source: Str, person: Str, kind: Place) -> Bool {
+  any call in calls { vouches_in(call, source, person, kind) }
+}
+
+spec fn vouches_in(call: Call, source: Str, person: Str, kind: Place) -> Bool {
+  source != person and call.source == source and any named in call.suggestions {
+    named.person == person and named.sector is not none and named.experience.has(kind)
+  }
+}
+
+pub spec fn has_vouch(referrals: [Referral], source: Str, person: Str, kind: Place) -> Bool {
+  any referral in referrals {
+    referral.source == source and referral.person == person and referral.experience.has(kind)
+  }
+}
+
 // Leaves out people who name themselves, as a merge can reveal, and sectors that were dropped.
 pub fn of(work: Fieldwork) -> List<Referral> {
   claim every source: Text, person: Text {
@@ -87,6 +105,10 @@ pub fn of(work: Fieldwork) -> List<Referral> {
 
   claim every person: Text {
     has_credit(result, person) == is_credited(work.calls, person)
+  }
+
+  claim every source: Text, person: Text, kind: Place {
+    has_vouch(result, source, person, kind) == vouched(work.calls, source, person, kind)
   }
 
   claim every referral in result {
@@ -106,6 +128,10 @@ fn in_call(call: Call, traced: chains.BySector) -> List<Referral> {
 
   claim every sector: Place, source: Text, person: Text {
     has_pair_in(result, sector, source, person) == names_in(call, sector, source, person)
+  }
+
+  claim every source: Text, person: Text, kind: Place {
+    has_vouch(result, source, person, kind) == vouches_in(call, source, person, kind)
   }
 
   claim every person: Text { has_credit(result, person) == credits(call, person) }
@@ -153,6 +179,13 @@ pub fn by_person(referrals: [Referral]) -> Map<Text, List<Referral>> {
     }
   }
 
+  claim every person, theirs in result {
+    every source: Text, kind: Place {
+      theirs.any(referral => referral.source == source and referral.experience.has(kind))
+        == has_vouch(referrals, source, person, kind)
+    }
+  }
+
   claim every person: Text {
     result.has(person) == referrals.any(referral => referral.person == person)
   }
@@ -172,11 +205,12 @@ pub fn sources(referrals: [Referral]) -> Set<Text> {
   Set.of(referrals.map(referral => referral.source))
 }
 
-pub proof fn each_counts_once(sources: Set<Text>, calls: [Call], person: Str) {
+pub proof fn each_counts_once(sources: [Text], calls: [Call], person: Str) {
+  require sources.all_distinct(source => source)
   require every source: Text { sources.has(source) == recommended(calls, source, person) }
   claim sources.size == recommendations(calls, person)
 
-  counting.size_of_set(sources, everyone(calls), source => recommended(calls, source, person))
+  counting.same_people(sources, everyone(calls), source => recommended(calls, source, person))
 }
 
 pub spec fn has_two_chains(referrals: [Referral]) -> Bool {

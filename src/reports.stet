@@ -15,6 +15,7 @@ import ./leads { Lead }
 import ./loading { load }
 import ./lookalikes { is_lookalike }
 import ./paging { PageSize }
+import ./places { Place }
 import ./referrals { Referral }
 import ./state { database, Details, State, whole_firm }
 
@@ -160,26 +161,57 @@ fn candidate_list(state: State, id: Str, now: Moment, window: Window) -> Candida
     }
   }
 
-  work = load(state, id, now)
-  ranked = candidates.ranked(work)
-  var views = List<CandidateView>()
-  for candidate in window.of(ranked) {
-    Candidate { person, recommended_by, chains, sectors, experience } = candidate
-    proof referrals.each_counts_once(Set.of(recommended_by.keys()), work.calls, person)
-    views.push(CandidateView {
-      person: offer(state, person),
-      recommendations: recommended_by.size,
-      chains,
-      sectors: sectors.names(work.sectors),
-      experience: experience.names(work.experience),
-      referees: candidate.referees(work).map(referee => RefereeView {
-        source: offer(state, referee.source),
-        experience: referee.experience.names(work.experience),
-      }),
-    })
+  // Nobody is rung for a reference against a bar, or about something that they didn't say.
+  claim if succeeds {
+    every listed in result.candidates {
+      every referee in listed.referees {
+        not has_bar(state, id, now, referee.source.id, :no_contact)
+          and is_true_referee(load(state, id, now), referee, listed.person.id)
+      }
+    }
   }
 
+  work = load(state, id, now)
+  ranked = candidates.ranked(work)
+  views = window.of(ranked).map(candidate => candidate_view(state, work, candidate))
   CandidateList { total: ranked.size, candidates: views }
+}
+
+fn candidate_view(state: State, work: Fieldwork, candidate: Candidate) -> CandidateView {
+  proved require every person in work.contactable {
+    not has_declined(state, person) and not is_lookalike(state, person)
+  }
+
+  proved require work.contactable.has(candidate.person) and candidate.has_true_sources(work.calls)
+
+  claim result.person.id == candidate.person
+  claim result.recommendations == referrals.recommendations(work.calls, candidate.person)
+  claim every referee in result.referees {
+    work.contactable.has(referee.source.id) and is_true_referee(work, referee, candidate.person)
+  }
+
+  Candidate { person, recommended_by, chains, sectors, experience } = candidate
+  proof referrals.each_counts_once(recommended_by.keys(), work.calls, person)
+  CandidateView {
+    person: offer(state, person),
+    recommendations: recommended_by.size,
+    chains,
+    sectors: sectors.names(work.sectors),
+    experience: experience.names(work.experience),
+    referees: candidate.referees(work).map(referee => RefereeView {
+      source: offer(state, referee.source),
+      experience: referee.experience.names(work.experience),
+    }),
+  }
+}
+
+spec fn is_true_referee(work: Fieldwork, shown: RefereeView, person: Str) -> Bool {
+  referrals.recommended(work.calls, shown.source.id, person) and every name in shown.experience {
+    any kind: Place {
+      work.experience.get(kind) == name
+        and referrals.vouched(work.calls, shown.source.id, person, kind)
+    }
+  }
 }
 
 // `members` leaves out those who can't be contacted, and `size` doesn't.
