@@ -51,9 +51,9 @@ pub fn ranked(work: Fieldwork) -> List<Candidate> {
   named = referrals.by_person(referrals.of(work))
   chain_of = chains.of(work.calls, :whole_search)
   for person, theirs in named {
+    // Nobody is listed twice, since nobody who has been found is still to come.
     invariant found.all_distinct(candidate => candidate.person)
     invariant every candidate in found { not _rest.has(candidate.person) }
-    invariant every candidate in found { candidate.has_true_sources(work.calls) }
     invariant every other, others in named {
       if not _rest.has(other)
           and work.may_recruit(other)

@@ -9,7 +9,7 @@ pub proof fn same_people(found: [Text], everyone: [Text], test: fn(Text) -> Bool
 
   // Neither list has a repeat, and each has all of the other's people, so neither is longer.
   prove found.filter(test).all_distinct(person => person)
-  prove everyone.filter(test).all_distinct(person => person)
+  prove everyone.filter(test).all_distinct(person => person)  // the same, the other way round
 
   pigeonhole(found.filter(test), person => person, everyone.filter(test))
   pigeonhole(everyone.filter(test), person => person, found.filter(test))

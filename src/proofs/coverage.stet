@@ -87,12 +87,16 @@ proof fn names_add_up(
     names,
     person => times_heard(calls, sector, person) == 1,
   )
+
+  // The same goes for the names that were heard twice.
   counting.in_step(
     times,
     count => count == 2,
     names,
     person => times_heard(calls, sector, person) == 2,
   )
+
+  // And for those that were heard from two chains or more.
   counting.in_step(
     chain_counts,
     count => count >= 2,
