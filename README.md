@@ -1,6 +1,6 @@
 # Referral Search Call Guide
 
-An HTTP service for one executive search firm. A partner says which sectors and experience a search wants, and researchers record whom each source suggests. The service chooses the next source and question, lists the candidates, and estimates how much of each sector is still unexplored.
+An HTTP service for one executive search firm. A partner says which sectors and experience a search wants, and researchers record whom each source suggests. The service chooses the next source and question, lists the candidates and their referees, and estimates how much of each sector is still unexplored.
 
 ## Running it
 
@@ -54,7 +54,7 @@ Bodies are JSON, and `?` marks an optional field. All but `/login` and `/healthz
 | `PUT /searches/:id/off-limits` P, `GET /searches/:id/off-limits` | The same, for one search |
 | `PUT` or `DELETE /searches/:id/ruled-out/:person` | `level`, `reason`: bars one person from this search, or lifts that. Only a partner can replace or lift a `no_contact` ruling |
 | `GET /searches/:id/next?limit=` | Up to 20 `calls`, best first, and the sectors that `needs_new_sources`. If a call is `source_only`, ask for names and don't pitch the job |
-| `GET /searches/:id/candidates?skip=&limit=` | The candidates, best first |
+| `GET /searches/:id/candidates?skip=&limit=` | The candidates, best first. Each has up to three `referees`, each a `source` as in `/next` and the `experience` that they vouched for |
 | `GET /searches/:id/coverage` | Each sector's `status`, `shortfalls`, `tally` and `estimate`, the `circles`, and the `held_back_total` of lookalikes. `held_back` has the first 50 by id, each a `person` and their `resembles_declined` |
 | `GET /searches/:id/barred?skip=&limit=` | The `total` of those whom the search is passing over, and `barred`, in order of id, each a `person`, `name`, `level` and `reasons` |
 | `POST /sample` P | Adds the sample search |
@@ -73,7 +73,9 @@ With `once` names heard from one source and `twice` from two, a sector is estima
 
 The next source is someone who hasn't yet been asked about a sector that's still open. Those in a circle, or named only by circles' members, come last.
 
-A **bar** is on an organization, or on one person in one search. At the level `source_only` someone is never a candidate but may be asked for names, and at `no_contact` neither. The strictest that applies wins. A bar on an organization applies to anyone with an entry, merged or not, whose `organization` begins with its name's whole words, so `Quay` covers "Quay Holdings Ltd" but not "Quayside Marine". What barred people said, and their own names, still count toward coverage.
+A candidate's **referees** are whom to ring for a reference: those who recommended them in this search and vouched for the most kinds of experience, and then those who named them earliest. Anyone who declined, is held back or is under `no_contact` is passed over, so a candidate may have fewer referees than `recommendations`, or none.
+
+A **bar** is on an organization, or on one person in one search. At the level `source_only` someone is never a candidate but may be asked for names or a reference, and at `no_contact` neither. The strictest that applies wins. A bar on an organization applies to anyone with an entry, merged or not, whose `organization` begins with its name's whole words, so `Quay` covers "Quay Holdings Ltd" but not "Quayside Marine". What barred people said, and their own names, still count toward coverage.
 
 ## Take care
 - **A blank or differently spelled organization escapes a bar.** `Quay Holdings` doesn't cover "The Quay Holdings Group", "Quay Hldgs" or an entry with no organization, and nothing warns you. List each spelling, and look at `/barred` to see who was caught. Anyone in the firm can correct an organization, so to be sure of one person, rule them out too.
@@ -86,14 +88,15 @@ A **bar** is on an organization, or on one person in one search. At the level `s
 | Rule | Proved | Only tested, or checked at run time |
 |-|-|-|
 | A source counts once | In both lists, `recommendations` is the number of different other people who named that person in a current sector. A tally's `sources`, `names`, `heard_once`, `heard_twice` and `heard_across_chains` count each person once. Every report reads all of the search's calls, in order, with the kept entry in place of each merged one. A merge moves every entry of the duplicate and nobody else's, and no route splits a person up | That the merge route merges the two people who were asked for, and that a call is saved as it was sent. The number of `chains` that's shown, and a circle's counts |
-| A decline is final | No route can undo a decline. A call that ends in one marks its source, and a person's entries all carry the mark, through any merge. The next sources and the candidates never include someone who is marked | That the decline route marks them. Leaving those who declined out of a circle's `members` |
-| A lookalike is held back | The next sources and the candidates never include someone who shares a name or an address with a declined entry, unless that very one is settled between the two people. Marking a namesake settles exactly those that they share then | Which names and addresses count as the same, which misses another spelling. That the namesake route marks the two people who were asked for, and that nothing else settles a likeness, apart from the upgrade of old marks. That upgrade, and the `held_back` list |
-| A bar is kept | No candidate has a bar that applies to them, under any of their entries. No next source has a `no_contact` one, and each is marked `source_only` exactly when they're barred | That nobody is passed over without a bar that applies, and that someone `source_only` is still offered as a source. Splitting a name and an organization into words, which misses another spelling. That the routes save the list or the ruling that was sent, for the search and person that were asked for. `/barred`, and leaving people out of `resting`, a circle's `members`, `needs_new_sources` and a question's count |
+| A decline is final | No route can undo a decline. A call that ends in one marks its source, and a person's entries all carry the mark, through any merge. The next sources, the candidates and their referees never include someone who is marked | That the decline route marks them. Leaving those who declined out of a circle's `members` |
+| A lookalike is held back | The next sources, the candidates and their referees never include someone who shares a name or an address with a declined entry, unless that very one is settled between the two people. Marking a namesake settles exactly those that they share then | Which names and addresses count as the same, which misses another spelling. That the namesake route marks the two people who were asked for, and that nothing else settles a likeness, apart from the upgrade of old marks. That upgrade, and the `held_back` list |
+| A bar is kept | No candidate has a bar that applies to them, under any of their entries. No next source or referee has a `no_contact` one, and each next source is marked `source_only` exactly when they're barred | That nobody is passed over without a bar that applies, and that someone `source_only` is still offered as a source and a referee. Splitting a name and an organization into words, which misses another spelling. That the routes save the list or the ruling that was sent, for the search and person that were asked for. `/barred`, and leaving people out of `resting`, a circle's `members`, `needs_new_sources` and a question's count |
 | A bar changes nothing else | The counts of a tally that are proved above, and whether a sector is well covered, depend on the calls and the merges alone. The rules on declines and lookalikes hold whatever is barred, excepted or lifted | The rest of `/coverage`, including `held_back` |
 | A merge loses no details | A merge changes no entry's details but the kept one's, and the `merged` list has every other entry of the person as it's stored | Which of the kept entry's details are filled. The list's order, and that the route sends it |
 | One chain never covers a sector | A source's chain in a sector is the one that NOTES.md defines. A sector isn't well covered if all who gave names in it are in one chain of the whole search, or if all but one had already been named in that sector. It's well covered exactly when its tally meets NOTES.md's figures, and `/next` says `is_finished` exactly when every sector is | Refusing a call with an unknown source, who would look like a new chain. That leads are ordered by the sector's chains. Which `shortfalls` are listed, the `percent_heard` that's shown, and `needs_new_sources`. How good the estimate is on a real field is only tried on an invented one |
 | Circles come last | `/next` only lists a lead that's marked `from_circle` after every other lead who could be called now, and only falls short of its limit when none is left. Someone who may be contacted, is known in an open sector and hasn't been called yet is always a lead | Finding the circles, and so the mark itself. Whether someone who has been called is still a lead, or is resting. The rest of the order, and the questions |
 | No candidate is lost | The ranking has everyone who may be contacted, isn't barred and was said to have some wanted experience, once each | Its order and its pages. Reading the experience and the starting sources from the store, and that nobody is held back without cause |
+| A referee said what's shown | Every referee is someone else who named that candidate in this search, in a current sector. Each kind that's shown is a wanted one that they themselves said the candidate has, in such a sector | That the list has the best three, once each and in order, with all that they vouched for and their own details |
 | No call is lost or doubled | | Tested under simulated crashes and disk faults, as are declines and merges. A retry is only recognized by its `Idempotency-Key`, and for a day |
 | Strangers and researchers are kept to their place | Every route but `/login` and `/healthz` asks for an account, and no route lets a researcher add a search, change its title, sectors or experience, change an off-limits list, or change or remove a `no_contact` ruling | Signing in, and who may add or remove a colleague. That no reply to a stranger, or to someone who has left, depends on the firm's people or calls |
 
