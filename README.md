@@ -62,7 +62,7 @@ Bodies are JSON, and `?` marks an optional field. All but `/login` and `/healthz
 ## How it judges
 A **chain** is a starting source and everyone who was reached through them. Each sector has its own chains: someone who was named there before giving a name there is in their first namer's, and anyone else brings their chain from the whole search. Coverage and the next source go by those, and a candidate's `chains` by the whole search's. A **circle** is a group whose recommendations all lead back to one another.
 
-With `once` names heard from one source and `twice` from two, a sector is estimated to have `once × (once − 1) / (2 × (twice + 1))` names that nobody has given yet. That's Chao's estimate. It tends to be low when some people are much better known than others, and it can't see a group that no source knows. A sector is `well_covered` when it has none of these shortfalls:
+With `once` names heard from one source and `twice` from two, a sector is estimated to have `once × (once − 1) / (2 × (twice + 1))` names that nobody has given yet, rounded up. That's Chao's estimate. It tends to be low when some people are much better known than others, and it can't see a group that no source knows. A sector is `well_covered` when it has none of these shortfalls:
 
 | Shortfall | Means |
 |-|-|
@@ -78,31 +78,36 @@ A candidate's **referees** are whom to ring for a reference: those who recommend
 A **bar** is on an organization, or on one person in one search. At the level `source_only` someone is never a candidate but may be asked for names or a reference, and at `no_contact` neither. The strictest that applies wins. A bar on an organization applies to anyone with an entry, merged or not, whose `organization` begins with its name's whole words, so `Quay` covers "Quay Holdings Ltd" but not "Quayside Marine". What barred people said, and their own names, still count toward coverage.
 
 ## Take care
-- **A blank or differently spelled organization escapes a bar.** `Quay Holdings` doesn't cover "The Quay Holdings Group", "Quay Hldgs" or an entry with no organization, and nothing warns you. List each spelling, and look at `/barred` to see who was caught. Anyone in the firm can correct an organization, so to be sure of one person, rule them out too.
+- **A blank or differently spelled organization escapes a bar.** `Quay Holdings` doesn't cover "The Quay Holdings Group", "Quay Hldgs" or an entry with no organization, and nothing warns you. List each spelling, and look at `/barred` to see who was caught. Anyone in the firm can correct an organization, so rule a person out as `no_contact` too if they must never be rung. A ruling doesn't cover a second entry for them until the two are merged.
 - **Merging a barred person with an excepted one frees both from that bar,** since an exception for any of a person's ids will do. Anyone in the firm can merge, and a merge can't be undone. A partner restores the bar by taking the exception out.
 - **Record calls in the order that they were made.** A call has no date of its own. If you make someone a starting source so as to record their call before the one that named them, they count as an independent chain, and a sector can be called well covered too soon.
 - **Don't respell a sector or a kind of experience,** even by its case. Its history stays under the old name, so its candidates and its coverage leave the reports without a warning. Putting the old spelling back restores them.
 - **A full server only takes a decline that saves little,** about 2 KB. A declining call with long notes or many names, or a merge of long entries, gets 507 and records nothing, so that person is still offered. Use `POST /people/:id/decline` then. That's refused too for someone with more than about ten merged entries, until the server has more memory.
 
 ## What's proved, and what's tested
-| Rule | Proved | Only tested, or checked at run time |
+In this table, a person is an entry and those that were merged into it. A duplicate that nobody has merged counts as someone else, so it can add a recommendation, begin a second chain or escape a bar.
+
+| Rule | Proved | Only tested |
 |-|-|-|
-| A source counts once | In both lists, `recommendations` is the number of different other people who named that person in a current sector. A tally's `sources`, `names`, `heard_once`, `heard_twice` and `heard_across_chains` count each person once. Every report reads all of the search's calls, in order, with the kept entry in place of each merged one. A merge moves every entry of the duplicate and nobody else's, and no route splits a person up | That the merge route merges the two people who were asked for, and that a call is saved as it was sent. The number of `chains` that's shown, and a circle's counts |
-| A decline is final | No route can undo a decline. A call that ends in one marks its source, and a person's entries all carry the mark, through any merge. The next sources, the candidates and their referees never include someone who is marked | That the decline route marks them. Leaving those who declined out of a circle's `members` |
-| A lookalike is held back | The next sources, the candidates and their referees never include someone who shares a name or an address with a declined entry, unless that very one is settled between the two people. Marking a namesake settles exactly those that they share then | Which names and addresses count as the same, which misses another spelling. That the namesake route marks the two people who were asked for, and that nothing else settles a likeness, apart from the upgrade of old marks. That upgrade, and the `held_back` list |
-| A bar is kept | No candidate has a bar that applies to them, under any of their entries. No next source or referee has a `no_contact` one, and each next source is marked `source_only` exactly when they're barred | That nobody is passed over without a bar that applies, and that someone `source_only` is still offered as a source and a referee. Splitting a name and an organization into words, which misses another spelling. That the routes save the list or the ruling that was sent, for the search and person that were asked for. `/barred`, and leaving people out of `resting`, a circle's `members`, `needs_new_sources` and a question's count |
-| A bar changes nothing else | The counts of a tally that are proved above, and whether a sector is well covered, depend on the calls and the merges alone. The rules on declines and lookalikes hold whatever is barred, excepted or lifted | The rest of `/coverage`, including `held_back` |
-| A merge loses no details | A merge changes no entry's details but the kept one's, and the `merged` list has every other entry of the person as it's stored | Which of the kept entry's details are filled. The list's order, and that the route sends it |
-| One chain never covers a sector | A source's chain in a sector is the one that NOTES.md defines. A sector isn't well covered if all who gave names in it are in one chain of the whole search, or if all but one had already been named in that sector. It's well covered exactly when its tally meets NOTES.md's figures, and `/next` says `is_finished` exactly when every sector is | Refusing a call with an unknown source, who would look like a new chain. That leads are ordered by the sector's chains. Which `shortfalls` are listed, the `percent_heard` that's shown, and `needs_new_sources`. How good the estimate is on a real field is only tried on an invented one |
-| Circles come last | `/next` only lists a lead that's marked `from_circle` after every other lead who could be called now, and only falls short of its limit when none is left. Someone who may be contacted, is known in an open sector and hasn't been called yet is always a lead | Finding the circles, and so the mark itself. Whether someone who has been called is still a lead, or is resting. The rest of the order, and the questions |
-| No candidate is lost | The ranking has everyone who may be contacted, isn't barred and was said to have some wanted experience, once each | Its order and its pages. Reading the experience and the starting sources from the store, and that nobody is held back without cause |
-| A referee said what's shown | Every referee is someone else who named that candidate in this search, in a current sector. Each kind that's shown is a wanted one that they themselves said the candidate has, in such a sector | That the list has the best three, once each and in order, with all that they vouched for and their own details |
-| No call is lost or doubled | | Tested under simulated crashes and disk faults, as are declines and merges. A retry is only recognized by its `Idempotency-Key`, and for a day |
-| Strangers and researchers are kept to their place | Every route but `/login` and `/healthz` asks for an account, and no route lets a researcher add a search, change its title, sectors or experience, change an off-limits list, or change or remove a `no_contact` ruling | Signing in, and who may add or remove a colleague. That no reply to a stranger, or to someone who has left, depends on the firm's people or calls |
+| A source counts once | In `/next` and `/candidates`, `recommendations` is the number of different other people who named that person in a current sector. A tally's `sources`, `names`, `heard_once`, `heard_twice` and `heard_across_chains` count each person once. These counts use all of the search's calls. A merge joins all the entries of two people and nobody else's, and no route splits a person up | The number of `chains` that's shown, and a circle's counts |
+| A decline is final | No route can undo a decline. A saved call that ends in one marks its source as declined, and the mark survives any merge. Nobody who is marked is a next source, a candidate or a referee | That the decline route marks them, and that they're left out of a circle's `members` |
+| A lookalike is held back | Nobody is a next source, a candidate or a referee while they share a name or an address with someone who declined, unless a namesake mark has settled that name or address between the two. A mark settles just what they share at the time | Picking the addresses out of `email`, and deciding which names and addresses are the same. That only a namesake mark settles a likeness, the upgrade of old marks, and the `held_back` list |
+| A bar is kept | No candidate has a bar that applies to them. No next source or referee has a `no_contact` one, and a next source is marked `source_only` exactly when they're barred | Splitting an organization into words, which decides whom its bar applies to. `/barred`, and leaving people out of `resting`, a circle's `members`, `needs_new_sources` and the choice of question |
+| A bar doesn't change coverage or undo a decline | No bar, exception or lifting changes whether a sector is well covered, or the five counts of a tally above. Nor does it bring back someone who declined or is held back | That the rest of a sector's coverage, and `held_back`, stay the same |
+| A merge loses no details | A merge changes no entry's details but the kept one's, and the `merged` list has each of the person's other entries as it's stored | That the kept entry keeps its own details, and only has its blanks filled. The list's order |
+| One chain never covers a sector | A source's chain in a sector is the one that NOTES.md defines. A sector isn't well covered if all who gave names in it are in one chain of the whole search, or if all but one of them had been named there before they gave any. It's well covered exactly when its tally meets the figures under "How it judges", and `/next` says `is_finished` exactly when every sector is | Refusing a call with an unknown source, who would look like a new chain. Which `shortfalls` are listed, the `percent_heard` that's shown, and `needs_new_sources`. The estimate's accuracy is only tried on an invented field |
+| Circles come last | `/next` lists a lead marked `from_circle` only after every other lead who could be called now, and stops short of its limit only when none is left. Anyone on the search's list of people who may be contacted is a lead, if they're known in an open sector and haven't been called yet | Finding the circles, and so who gets that mark. Whether someone who has been called is still a lead, or is resting. The rest of the order, and the questions |
+| No candidate is lost | Anyone on that same list is ranked, once, if they aren't barred and were said to have some wanted experience | That `/candidates` and its `total` show the whole ranking, in order. Each candidate's own `experience` and `sectors`, and that nobody is listed without wanted experience |
+| A referee said what's shown | Every referee is someone else who named that candidate in this search, in a current sector. Each kind shown with them is a wanted one that they themselves said the candidate has, in such a sector | That the referees are the best three, once each and in order, with all that they vouched for |
+| No call is lost or doubled | Nothing | Calls, declines and merges are tested under simulated crashes and disk faults. A retry is only recognized by its `Idempotency-Key`, from the same colleague and within a day |
+| Strangers and researchers are kept to their place | Every route but `/login` and `/healthz` asks for an account. No route lets a researcher add or edit a search, change an off-limits list, or change or remove a `no_contact` ruling. They can still change whom a list covers, as "Take care" warns | Signing in, and who may add or remove a colleague. That no reply to a stranger, or to someone who has left, depends on the firm's people or calls |
 
 Where the proofs stop:
+- **It's proved that the wrong people are kept out, but only tested that all the right ones get in.** No proof says that a search's list of people who may be contacted is complete, or that every starting source and every mention of experience is read from the store. Reports that offered nobody would meet every proof above.
+- It's only tested that a route saves what it was sent, for the search and the people that were asked for. That goes for calls, merges, namesakes, lists and rulings.
+- It's only tested that a route sends the answer that was worked out, and that each person is shown with their own details.
 - Chains are traced in the order that calls were recorded, which may not be the order that they were made in.
-- They assume that the store and the HTTP library work as documented, and they're about requests that finish. They end at the record that a reply's JSON is made from. That the coverage route sends the proved report is only tested.
+- The proofs assume that the store and the HTTP library work as documented, and they're about requests that finish.
 - That a person's entries stay together and share a decline is proved of a new store, and of each change from there on. Nothing checks data that came from anywhere else.
 - The limits on entries, searches, starting sources, calls and rulings are checked on each change, and aren't proved.
 
