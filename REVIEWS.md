@@ -45,3 +45,32 @@ Each was tried. They follow the rules as written, but could hurt.
 - **A merged name can't be looked up.** After Jane Maiden is merged into Jane Wed, `/people?name=Jane Maiden` is empty, which invites a new duplicate.
 - **Respelling ports as Ports empties the candidate list** and makes the sector `unexplored`, with no warning in the reply.
 - **Correcting a call replaces its `recorded_by`** with whoever corrected it, but keeps its `at`. Who took the call is lost, and no page says so.
+
+## 2027-01-09, second review, at 688c926
+One new bug was seen in the built server. The code hasn't changed since the review above, so its four bugs are still open, and they and its gaps aren't repeated here.
+
+### What was tried
+- **The other reports.** 3,600 random steps (calls, missed calls, declines, starting sources, merges, rulings, dropped sectors), against a separate model written from NOTES.md and README.md. Tallies, shortfalls, circles, the order of leads and of candidates, the kind of question and `/barred` agreed after every step. Twelve invented fields were also worked by following `/next` to its end.
+- **Accounts.** Who can remove whom, odd names and passwords, a reused name, a changed password, logging out, and restarts with other owner settings.
+- **Text and dates.** About 70 more pairs of names, addresses and organizations, and an `until` of yesterday, today and tomorrow.
+- **Storage.** Eight stops and kills while eight callers recorded keyed calls, with the data reached through a link. After the retries, every call was there once. A limit on the size of files gave 507, still took a decline, and lost nothing. A key was still recognized after 12,000 others, and eight `POST /sample` at once added one sample.
+- **Size.** One chain 2,000 calls deep, naming 100,000 people with long Cyrillic details, nearly all with a merged entry, and both lists full. Reports took under 3 seconds, or under 7 with eight at once, and declines weren't held up.
+- **Not tried.** Moving the clock, so the end of a day's rest and a key's expiry weren't seen.
+
+### The bug
+**5. Nobody can remove an owner's account, so an owner who leaves keeps all of the firm's data.**
+- Input: start with `OWNER_NAME=owner`, add a partner, and add Ivo with a phone. The owner changes their password and leaves the firm, or a thief who has the password changes it. Restart with `OWNER_NAME=owner2`, sign in as owner2, and send `DELETE /colleagues/:id` for owner.
+- Right: that, or some other step open to the firm, ends the account. Rule 6 says that only the firm's own people see its data. README.md says that the owner can remove a partner, and `/colleagues` lists this account as a `partner`.
+- Seen: 403 `outranked`, for owner2, for the partner, and for the owner removing themselves. Restarting with the old name and a new `OWNER_PASSWORD` doesn't reset it. The old owner then logged in, read Ivo's phone, replaced the firm's off-limits list and removed the partner.
+
+### For the owner to decide
+Each was tried. They follow the rules as written, or could have been meant, but could hurt.
+- **Correcting a merged entry overwrites the kept one instead.** Merge "I Mrash" into Ivo Marsh, who has a title, an address, a phone and a barred organization. `PUT /people/:id` with the duplicate's id and `{"name": "I Marsh"}` gives 200. It renames Ivo, wipes those four details for good and makes him a candidate, while the duplicate keeps its typo. This can happen to anyone who's correcting an entry while a colleague merges it. It also means that a merged entry's wrong address or organization can never be corrected, and goes on holding the person back or barring them. Should such a `PUT` be refused, or correct that entry?
+- **Someone who declined is offered again on the same phone.** Robert Vane declines, and Bob Vane, with the same number and organization, is the next source. Only a comment in the code says that phones aren't compared. Nor does a decline cover a name and address that were corrected beforehand: a duplicate that still has the old ones stays a candidate.
+- **Two partners who edit an off-limits list at once lose a bar.** The second `PUT` replaces the first's with 200, even with an `If-Match` header, and nothing shows what was dropped.
+- **A bar depends on the spaces around punctuation.** `AT&T` misses "AT & T", and `J.P. Morgan` misses "J. P. Morgan". `三菱` misses "三菱商事", which has no spaces. The other way, `H&M` bars "HM Treasury". These are close to bug 1, so settle them with it.
+- **One closed circle can finish a search.** Two starting sources name the same three people, the second names the first, and those three name all the others. Ports is `well_covered` at 100% and `/next` says `is_finished`, though that circle has no recommendation outside it and ten other starting sources were never rung. Should either keep a sector open?
+- **`needs_new_sources` can stay empty when the known people can't finish.** Bob's chain gives one name and ends, and Ann's gives twelve others. Everyone left to ask is in Ann's chain, so `little_overlap` can't clear, but researchers are still sent to them with no warning.
+- **Starting sources can't be read back.** Making Ann a source for rail silently ends her being one for ports, unless both are sent, and no route shows what she had. After three missed calls she's gone from `/next`, even if she's made a starting source again.
+- **A full server stops giving the larger reports, and refuses a researcher's ruling.** With `STET_MEMORY=128M` and memory full, `/next` gave 503 for a search of 500 calls with five names each. A restart didn't help a larger search, and people can't be deleted to make room. A researcher's `no_contact` ruling gets 507, though a partner's is taken. README.md only warns about declines.
+- **A removed colleague's calls lose their author's name.** `recorded_by` is an id, which no route can turn into a name once they're gone.
