@@ -32,6 +32,7 @@ table Name   | typed: Str    | mark: Str {
   ada        | "Ada Quill"   | "ada"
   ada_spaced | " ada  QUILL" | "ada"
   bo         | "Bo Wren"     | "bo"
+  addy       | "Addy Quill"  | "addy"
 }
 
 table Email   | typed: Str         | mark: Str? {
@@ -46,12 +47,17 @@ table Email   | typed: Str         | mark: Str? {
 type Filling = empty | spaces | given
 type Fillings = [Filling; 3]
 
-fn Filling.typed(self, entry: Who) -> Text {
+fn Filling.typed(self, given: Str) -> Text {
   match self {
     :empty => ""
     :spaces => " \u{a0}"
-    :given => "from P{entry}"
+    :given => given
   }
+}
+
+// Most entries are given the same phone number, but no two write it the same way.
+fn given_to(entry: Who) -> List<Text> {
+  ["from P{entry}", "from P{entry}", "555{"-".repeat(entry)}010{entry / 5}"]
 }
 
 const all_empty: Fillings = [:empty, :empty, :empty]
@@ -140,7 +146,9 @@ fn Firm.set_starter(edit self, which: Which, entry: Who, sectors: [Sector]) {
 fn Firm.has_declined(self, person: Who) -> Bool { @declined.any(who => @person_of[who] == person) }
 
 fn Firm.marks_of(self, person: Who) -> List<Text> {
-  everyone().filter(entry => @person_of[entry] == person).flat_map(entry => @marks[entry])
+  everyone()
+    .filter(entry => @person_of[entry] == person)
+    .flat_map(entry => @marks[entry] + plain.phone_marks(@details[entry][0], @details[entry][4]))
 }
 
 fn Firm.in_common(self, person: Who, other: Who) -> List<Text> {
@@ -224,7 +232,8 @@ fn Firm.rule(edit self, role: Role, which: Which, entry: Who, bar: Bar?) {
 }
 
 fn Firm.edit_entry(edit self, entry: Who, name: Name, email: Email, rest: Fillings) {
-  details = [Text(name.typed), Text(email.typed)][..] + rest.map(filling => filling.typed(entry))
+  filled = List.filled_by(3, at => rest[at].typed(given_to(entry)[at]))
+  details = [Text(name.typed), Text(email.typed)][..] + filled
   body = json.encode(Map.of_pairs(List.filled_by(5, at => (fields[at], details[at]))))
   (status, person) = (@owner.put("/people/{@ids[entry]}", body).status(), @person_of[entry])
   expect status == if @has_declined(person) { 409 } else { 200 }

@@ -19,6 +19,13 @@ pub type Names = List<Named> where it.size <= 6
 pub data Call { source: Who, sector: Sector, outcome: Outcome, named: Names }
 pub data Logged { id: Text, call: Call, hour: Int }
 
+// An entry's phone and its name's last word count together, if the phone has seven digits.
+pub fn phone_marks(name: Str, phone: Str) -> List<Text> {
+  digits = phone.bytes.filter(byte => byte.is_digit())
+  last_word = name.words().last() else return []
+  if digits.size < 7 { [] } else { ["{last_word.lower_ascii()} on {digits.utf8_lossy()}"] }
+}
+
 pub type Level = source_only | no_contact
 pub type Reason = client | asked | placed
 pub data Bar { level: Level, reason: Reason }
