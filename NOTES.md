@@ -10,7 +10,7 @@
 4. While there's anyone else worth calling now, we aren't sent back into a circle that recommends itself. A circle's lead may be offered while everyone else is resting.
 5. A call that the service accepted is never lost, and a retry doesn't record it twice. A retry is recognized only by its `Idempotency-Key`, and for a day.
 6. Only the firm's own people see its data, and only a partner says what a search wants.
-7. Nobody is offered while they share a name or an address with someone who declined, unless that very likeness was marked as a namesake's.
+7. Nobody is offered while they have a likeness to someone who declined, unless that very likeness was marked as a namesake's. A likeness is a shared name, a shared address, or a shared phone along with the name's last word.
 8. A merge never puts a person's details out of reach.
 9. While a bar applies to someone, they're never a candidate in that search, and under `no_contact` never offered as a source or a referee, whichever duplicate entries are merged.
 10. Only a partner changes an off-limits list, or weakens a `no_contact` ruling.
@@ -30,10 +30,11 @@
 - A call that's refused, as at a search's limit, records no decline, so use the decline route then. A server that's short of memory still takes a new decline by any route, if it saves little: a call with more than a few lines of notes or a few names may get 507.
 - Correcting or deleting a call doesn't undo its decline. A declined entry can't be corrected.
 - An entry with the name or email address of someone who declined isn't offered, until it's marked as a namesake or corrected. Case, accents, spacing, invisible characters and a name's punctuation don't matter, but another spelling isn't recognized until the two are merged.
+- Nor is an entry offered that has both the phone and the name's last word of one entry of someone who declined. Phones are the same if their digits are, in any script, and there are at least seven. A name's words are those of the directory.
 - An entry's `email` is free text. Each address in it counts, and text with no address, such as "n/a", holds nobody back.
 - Looking a name up in the directory ignores the same things, apart from where its words break. A hyphen counts as a space.
-- Marking a namesake settles only the names and addresses that the two people share at that moment, and those stay settled. If a correction or a merge, on either side, gives them another in common, the entry is held back until it's marked again.
-- A mark that an earlier release saved settles no address, and only the names that the two share when it's upgraded, at the first start. It doesn't settle a name that they come to share later.
+- Marking a namesake settles only the likenesses that the two people have at that moment, and those stay settled. If a correction or a merge, on either side, gives them another in common, the entry is held back until it's marked again.
+- A mark settles no likeness that the release which saved it didn't recognize, such as a phone. One from a release that didn't save what was shared settles only the names that the two share when it's upgraded, at the first start.
 - `/coverage` reports everyone who's held back as a lookalike and hasn't declined, if they're a starting source for a current sector or were named in one by someone else. It gives no contact details.
 - A merge fills each blank `title`, `organization`, `email` and `phone` of the kept entry from the duplicate, even if the kept entry has declined. Blank means empty or only spaces. Where both have one, the kept entry's stays. Merges that an earlier release made filled nothing.
 - A merge can't be undone, and the ids of merged entries go on working. People and searches can't be deleted.

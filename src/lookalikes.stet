@@ -1,5 +1,5 @@
-// Who is held back for having the name or the email address of someone who declined, and the
-// namesakes who aren't.
+// Who is held back for looking like someone who declined, and the namesakes who aren't.
+// `Details.marks` says what two entries can have in common.
 import ./directory { entries_of, entry, has_declined, person_of }
 import ./state { is_name, State }
 
@@ -9,9 +9,9 @@ pub fn may_contact(state: State, person: Str) -> Bool {
   not entry(state, person).has_declined and declined_lookalike(state, person) is none
 }
 
-// Returns someone else who declined contact, and has a name or an email address of this person's
-// that isn't settled. They may be one person with two entries, so this one isn't offered until
-// somebody has said which it is.
+// Returns someone else who declined contact, and has a mark of this person's that isn't settled.
+// They may be one person with two entries, so this one isn't offered until somebody has said which
+// it is.
 pub fn declined_lookalike(state: State, person: Str) -> Text? {
   claim if result is some(other) {
     resembles(state, person, other)

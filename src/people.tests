@@ -112,12 +112,17 @@ test "a mark from an earlier release settles the names that were shared, and no 
   })
 }
 
-test "the longest name and address can be settled" with scenarios {
+test "the longest name, address and phone can be settled" with scenarios {
   with_server(() => {
     owner = log_in("owner")
 
     // No character grows more than this one as it's made plain.
-    details = Details { name: "\u{fdfa}".repeat(120), email: "a@{"\u{fdfa}".repeat(198)}" }
+    details = Details {
+      name: "\u{fdfa}".repeat(120),
+      email: "a@b.{"\u{fdfa}".repeat(196)}",
+      phone: "5".repeat(200),
+    }
+
     (declined, second) = (add(owner, details), add(owner, details))
     client.decline(owner, declined)
     marked = owner.post("/people/{second}/namesake", json.object().put("of", declined).finish())

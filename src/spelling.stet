@@ -1,4 +1,4 @@
-// What's left of a name or an email address once the way that it was typed is taken out.
+// What's left of a name, a phone or an email address once the way that it was typed is taken out.
 import text_search
 import unicode
 
@@ -35,6 +35,18 @@ pub fn directory_key(name: Str) -> Text { words(name).join(" ") }
 // Ends the last word with a space too, so that one name's is a prefix of another's only if its
 // whole words are.
 pub fn whole_words(name: Str) -> Text { directory_key(name) + " " }
+
+const min_phone_digits = 7
+
+// Returns a phone's digits as 0 to 9, or none if they're too few to be a whole number.
+pub fn phone_number(field: Str) -> Text? {
+  var digits = ""
+  for c in field.chars {
+    if unicode.digit_value(c) is some(digit) { digits.add_int(digit) }
+  }
+
+  if digits.size < min_phone_digits { none } else { digits }
+}
 
 // Returns the addresses in an email field, which may also hold a name, a remark or just "n/a". A
 // space may end an address or be a slip inside one, so it's read both ways.

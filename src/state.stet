@@ -44,11 +44,19 @@ fn filled(own: Line, other: Line) -> Line {
 
 fn is_blank(line: Str) -> Bool { unicode.trim(line).is_empty() }
 
-// What would give away another entry as the same person's. A phone number isn't among them, since
-// colleagues often share one.
+// What would give away another entry as the same person's. A phone number only counts along with
+// the name's last word, since colleagues often share one. Namesake marks save these, so changing
+// how one is written would unsettle it.
 pub fn Details.marks(self) -> List<Text> {
-  ["name {spelling.words(@name).join("")}"]
-    + spelling.addresses(@email).map(address => "email {address}")
+  words = spelling.words(@name)
+  var marks =
+    ["name {words.join("")}"] + spelling.addresses(@email).map(address => "email {address}")
+
+  if spelling.phone_number(@phone) is some(number) and words.last() is some(last_word) {
+    marks.push("phone {number} {last_word}")
+  }
+
+  marks
 }
 
 pub fn is_name(mark: Str) -> Bool { mark.starts_with("name ") }
