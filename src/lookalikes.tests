@@ -30,3 +30,32 @@ test "someone with a declined phone and last name is held back until he's marked
     expect scene.standing(bob) == :offered and scene.becomes_referee(bob)
   })
 }
+
+test "a declined address is recognized beside a remark or another address" with scenarios {
+  with_server(() => {
+    scene = Scene()
+    joanna = scene.declined(Details { name: "Joanna Reed", email: "jo@quay.example" })
+    for email in [
+      "jo@quay.example—work",
+      "work–jo@quay.example",
+      "jo@quay.example…ask first",
+      "jo@quay.example&pa@dock.example",
+      "pa@dock.example&jo@quay.example",
+      "jo@ quay.example or ring her PA",
+    ] {
+      expect scene.standing(scene.named(Details { name: "Jo Reed", email })) == :held_back(joanna)
+    }
+
+    for email in ["mary-jo@quay.example", "r&jo@quay.example", "jo@quay.example.uk"] {
+      expect scene.standing(scene.named(Details { name: "Jo Reed", email })) == :offered
+    }
+  })
+}
+
+test "a remark with an @ in it holds no stranger back" with scenarios {
+  with_server(() => {
+    (scene, email) = (Scene(), "via PA @ head office")
+    scene.declined(Details { name: "Xan", email })
+    expect scene.standing(scene.named(Details { name: "Yul", email })) == :offered
+  })
+}
