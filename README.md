@@ -81,6 +81,7 @@ A **bar** is on an organization, or on one person in one search. At the level `s
 
 ## Take care
 - **A phone only gives someone away if it has all the same digits, and their name ends in the same word.** "020 7946 0101" isn't "+44 20 7946 0101", and an extension or a second number in the field makes it another phone. "Vane, Bob", "Bob Vane Jr" and "B.Vane" don't end in the word "Vane". The other way, two Vanes on one switchboard look alike until one is marked as a namesake.
+- **The addresses in `email` are a guess.** One is missed if a hyphen, a dot or an `_` joins it to a remark, as in "jo@quay.example-work", if an & joins a remark to its front, or if it has a stray space away from its @ and only a space parts it from a remark. So is one that has more than two long dashes in it and is set off by another. The other way, "mary–jo@quay.example" with a long dash also counts as jo@quay.example, and "PA @ head office. Ask first" counts as an address, since it has a dot. Commas between addresses and remarks are always safe.
 - **A blank or differently spelled organization escapes a bar.** `Quay Holdings` doesn't cover "The Quay Holdings Group", "Quay Hldgs" or an entry with no organization, and nothing warns you. List each spelling, and look at `/barred` to see who was caught. Anyone in the firm can correct an organization, so rule a person out as `no_contact` too if they must never be rung. A ruling doesn't cover a second entry for them until the two are merged.
 - **Merging a barred person with an excepted one frees both from that bar,** since an exception for any of a person's ids will do. Anyone in the firm can merge, and a merge can't be undone. A partner restores the bar by taking the exception out.
 - **Record calls in the order that they were made.** A call has no date of its own. If you make someone a starting source so as to record their call before the one that named them, they count as an independent chain, and a sector can be called well covered too soon.

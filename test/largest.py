@@ -60,13 +60,13 @@ def new_call(source, number):
 
 
 def largest_person():
-    """Merges 100 entries, each with as many addresses as fit. Every such person has the same."""
+    """Merges 100 entries, full of addresses that can be read many ways. All such people are alike."""
     line = "\U0001F600" * 200
     ids = []
     for entry in range(100):
-        email = ",".join(f"{chr(0x4E00 + entry)}@{chr(0x4E00 + n)}" for n in range(50))
+        email = "–".join(f"{chr(0x4E00 + entry)}@{chr(0x4E00 + n)}.x" for n in range(33))
         details = {"name": chr(0x4E00 + entry) * 120, "title": line, "organization": line,
-                   "email": email, "phone": line}
+                   "email": email, "phone": "\U0001D7D7" * 200}
         ids.append(send("POST", "/people", details, 201)["id"])
         send("POST", f"/people/{ids[-1]}/merge", {"into": ids[0]})
     return ids[0]
