@@ -6,6 +6,8 @@ import server/scenarios { TestClient }
 import ./client {
   Bar, call_body, decline, hire, list_body, log_in, merge, put_bars, rule_out, with_server,
 }
+import ./named
+import ./state { Details }
 
 // Ann is a search's starting source, and has named the other four.
 type Scene {
@@ -299,6 +301,38 @@ test "a bar's name has to be the first whole words of the organization" with sce
       scene.correct("Ivo", organization)
       put_bars(scene.partner, "", [Bar { name }])
       expect scene.candidates().contains("Ivo") != is_barred
+    }
+  })
+}
+
+test "spaces, punctuation and symbols get nobody past a bar" with scenarios {
+  with_server(() => {
+    for (name, organization, is_barred) in [
+      ("Quay Holdings", "Quay Holdings/Dock AS", true),
+      ("Quay Holdings", "Quay Holdings,Ltd", true),
+      ("Quay Holdings", "Quay Holdings(UK) Ltd", true),
+      ("Quay Holdings", "Quay Holdings™", true),
+      ("Quay", "Quay.com, Inc.", true),
+      ("Quay", "Quay's Marine", true),
+      ("AT&T", "AT & T", true),
+      ("AT & T", "AT&T", true),
+      ("J.P. Morgan", "J. P. Morgan", true),
+      ("J.P. Morgan", "JP Morgan", true),
+      ("J.P. Morgan", "JPMorgan Chase", true),
+      ("L'Orient", "L´Orient SA", true),
+      ("L´Orient", "L'Orient SA", true),
+      ("H&M", "HM Treasury", true),
+      ("Quay", "Quayside Marine", false),
+      ("Quay", "The Quay Group", false),
+      ("Quay", "Dock AS/Quay", false),
+      ("Quay Holdings Ltd", "Quay Holdings", false),
+      ("三菱", "三菱商事", false),
+    ] {
+      scene = named.Scene()
+      ivo = scene.named(Details { name: "Ivo", organization })
+      put_bars(scene.owner, scene.search, [Bar { name }])
+      expect scene.standing(ivo) == if is_barred { :barred } else { :offered }
+      expect scene.becomes_referee(ivo) != is_barred
     }
   })
 }

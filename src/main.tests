@@ -88,6 +88,16 @@ test "a name that was pasted with a no-break space is found by typing it" with s
   })
 }
 
+test "an apostrophe that's typed as an acute accent is found as an apostrophe" with scenarios {
+  with_server(() => {
+    owner = log_in("owner")
+    (sam, tam) = (add_person(owner, "Sam O'Neil"), add_person(owner, "Tam O´Hara"))
+    for (typed, id) in [("Sam O´Neil", sam), ("Tam O'Hara", tam), ("Tam OHara", tam)] {
+      expect owner.get("/people?name={typed.percent_encode()}").contains(id)
+    }
+  })
+}
+
 test "every id of a merged person leads to the entry that was kept" with scenarios {
   with_server(() => {
     owner = log_in("owner")
