@@ -2,12 +2,14 @@
 import json
 import tasks
 import time
+import unicode
 import server/scenarios { TestClient }
 import ./client {
   Bar, call_body, decline, hire, list_body, log_in, merge, put_bars, rule_out, with_server,
 }
 import ./named
-import ./state { Details }
+import ./plain
+import ./state { Details, Line, OffLimits }
 
 // Ann is a search's starting source, and has named the other four.
 type Scene {
@@ -335,6 +337,43 @@ test "spaces, punctuation and symbols get nobody past a bar" with scenarios {
       expect scene.becomes_referee(ivo) != is_barred
     }
   })
+}
+
+fn bar_applies(name: Str, organization: Line) -> Bool {
+  var state = State {}
+  directory.add(edit state, "ivo", Details { name: "Ivo", organization })
+  bar = OrganizationBar { name, level: :no_contact, reason: "client" }
+  state.off_limits.put(whole_firm, OffLimits { organizations: [bar] })
+  in_force(state, "search", Moment.epoch()).levels(state, Set.of([Text("ivo")])).has("ivo")
+}
+
+test "every space, punctuation mark and symbol ends a word, and nothing invisible does" {
+  set_time_limit(2m)
+  for code in 0..0x20000 {
+    c = Char.of(u32(code)) else continue
+    group = unicode.category(c).label[0]
+    ends_a_word = group is 'Z' | 'P' | 'S' or c.is_space()
+    if ends_a_word or unicode.category(c).label is "Cc" | "Cf" or unicode.is_default_ignorable(c) {
+      expect bar_applies("Quay Holdings", "{c}Qu{c}ay{c}HOLDÍNGS{c}")
+      expect bar_applies("{c}Qu{c}ay{c}HOLDÍNGS{c}", "QuayHoldings Ltd")
+      expect bar_applies("Quay", "Quay{c}side") == ends_a_word
+    }
+  }
+}
+
+// Returns every text of up to this many characters, from a few that matter in different ways.
+fn short_texts(size: Int) -> List<Text> {
+  if size == 0 { return [""] }
+  [Text("")] + short_texts(size - 1).flat_map(rest => ["a{rest}", "B{rest}", " {rest}", "/{rest}"])
+}
+
+test "a bar applies to just the organizations that the plain model says" {
+  set_time_limit(2m)
+  for name in short_texts(3).filter(text => text.has('a') or text.has('B')) {
+    for organization in short_texts(4) {
+      expect bar_applies(name, organization) == plain.is_named_by(organization, name)
+    }
+  }
 }
 
 test "a circle keeps its size and its counts when a member may not be contacted" with scenarios {

@@ -2,6 +2,7 @@
 import unicode
 import server/scenarios
 import ./client { add_person, log_in, with_server }
+import ./spelling
 
 fn look_alike(one: Details, other: Details) -> Bool {
   one.marks().any(mark => other.marks().has(mark))
@@ -27,6 +28,12 @@ test "no character's case or form, and no space or punctuation, makes a name som
   }
 }
 
+test "nothing that's typed for an apostrophe breaks a name's word" {
+  for c in "'’‘`´ʼ′＇".chars {
+    expect spelling.directory_key("O{c}Neil") == spelling.directory_key("ONeil")
+  }
+}
+
 // Some of these are close, but each is a different name.
 const names: List<Text> = [
   "Ada Quill",
@@ -48,7 +55,15 @@ const names: List<Text> = [
 type NameAt = Int where 0 <= it < 14
 
 // What a keyboard, a word processor or a web page may do to a name.
-type Habit = capitals | small_letters | no_accents | loose_accents | wide_spaces | typeset | hidden
+type Habit =
+  | capitals
+  | small_letters
+  | no_accents
+  | loose_accents
+  | wide_spaces
+  | typeset
+  | acute
+  | hidden
 
 type Habits = List<Habit> where it.size <= 3
 
@@ -60,6 +75,7 @@ fn Habit.retype(self, name: Str) -> Text {
     :loose_accents => unicode.nfd(name)
     :wide_spaces => name.replace(" ", " \u{a0}")
     :typeset => name.replace("'", "’").replace("-", "\u{2011}")
+    :acute => name.replace("'", "´")
     :hidden => "\u{202a}{name}\u{1f}\u{202c}"
   }
 }

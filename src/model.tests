@@ -71,7 +71,7 @@ type Target = every_one | only(Who) | part_of_word | second_word(Who)
 fn Target.typed(self) -> Text {
   match self {
     :every_one => "From"
-    :only(who) => " FROM  p{who}"
+    :only(who) => if who % 2 == 0 { " FROM  p{who}" } else { "fromP. {who}" }
     :part_of_word => "from P"
     :second_word(who) => "P{who}"
   }
@@ -174,7 +174,7 @@ fn Firm.bars_on(self, which: Which, person: Who) -> List<Bar> {
   search = @searches[which]
   entries = everyone().filter(entry => @person_of[entry] == person)
   applying = (@off_limits + search.off_limits).filter(listed => {
-    entries.any(entry => listed.names(@details[entry][3]))
+    entries.any(entry => plain.is_named_by(@details[entry][3], listed.name))
       and not entries.any(entry => listed.except.has(entry))
       and today <= (listed.until else today)
   })

@@ -33,10 +33,19 @@ pub data Bar { level: Level, reason: Reason }
 // `until` counts days from the scene's first.
 pub data Listed { name: Text, bar: Bar, until: Int?, except: List<Who> }
 
-// The model's organizations have only letters, digits and spaces.
-pub fn Listed.names(self, organization: Str) -> Bool {
-  (own, theirs) = (@name.lower_ascii(), organization.lower_ascii())
-  theirs.words().list().first_items(own.words().count()) == own.words().list()
+// The organization begins with the bar's name, and one of its words ends there. The model's are
+// all ASCII.
+pub fn is_named_by(organization: Str, name: Str) -> Bool {
+  for end in 0..=organization.size {
+    ends_a_word = end == organization.size or letters_of(organization[end..end + 1]).is_empty()
+    if ends_a_word and letters_of(organization[..end]) == letters_of(name) { return true }
+  }
+
+  false
+}
+
+fn letters_of(text: Str) -> List<u8> {
+  text.lower_ascii().bytes.filter(byte => byte.is_letter() or byte.is_digit())
 }
 
 pub data Search {
