@@ -12,7 +12,7 @@
 6. Only the firm's own people see its data, and only a partner says what a search wants.
 7. Nobody is offered while they have a likeness to someone who declined, unless that very likeness was marked as a namesake's. A likeness is a shared name, a shared address, or a shared phone along with the name's last word.
 8. A merge never puts a person's details out of reach.
-9. While a bar applies to someone, they're never a candidate in that search, and under `no_contact` never offered as a source or a referee, whichever duplicate entries are merged.
+9. While a bar applies to someone, they're never a candidate in that search, and under `no_contact` never offered as a source or a referee, whichever duplicate entries are merged. No spacing or punctuation within or after a barred name gets anyone past its bar.
 10. Only a partner changes an off-limits list, or weakens a `no_contact` ruling.
 11. No bar, exception or lifting changes a sector's coverage, or brings back someone who declined.
 12. Every referee really recommended that candidate in that search, and is shown with only the experience that they themselves vouched for.
@@ -33,14 +33,14 @@
 - Nor is an entry offered that has both the phone and the name's last word of one entry of someone who declined. Phones are the same if their digits are, in any script, and there are at least seven. A name's words are those of the directory.
 - An entry's `email` is free text. Each address in it counts, and text with no address, such as "n/a" or "via PA @ head office", holds nobody back. An address needs a dot after its @, and an ellipsis isn't one. Spaces beside the @ don't matter.
 - A space, a long dash (— or –), an ellipsis, or the first & after an address's @ and dot may end the address or be part of it, so both readings count. A long dash in an address is a hyphen.
-- Looking a name up in the directory ignores the same things, apart from where its words break. A hyphen counts as a space.
+- Looking a name up in the directory ignores the same things, apart from where its words break. A hyphen counts as a space, and ´ as an apostrophe.
 - Marking a namesake settles only the likenesses that the two people have at that moment, and those stay settled. If a correction or a merge, on either side, gives them another in common, the entry is held back until it's marked again.
 - A mark settles no likeness that the release which saved it didn't recognize, such as a phone. One from a release that didn't save what was shared settles only the names that the two share when it's upgraded, at the first start.
 - `/coverage` reports everyone who's held back as a lookalike and hasn't declined, if they're a starting source for a current sector or were named in one by someone else. It gives no contact details.
 - A merge fills each blank `title`, `organization`, `email` and `phone` of the kept entry from the duplicate, even if the kept entry has declined. Blank means empty or only spaces. Where both have one, the kept entry's stays. Merges that an earlier release made filled nothing.
 - A merge can't be undone, and the ids of merged entries go on working. People and searches can't be deleted.
 - A bar has a reason of 1 to 200 characters, and a level. Under `source_only` a person is never a candidate but may be asked for names or a reference, and under `no_contact` neither. Where several apply, the strictest wins.
-- The firm's off-limits list applies to every search, and a search's own to that one. A bar on either applies to a person if the `organization` of any of their entries, merged ones too, begins with its name's whole words. Words are compared as in the directory.
+- The firm's off-limits list applies to every search, and a search's own to that one. A bar on either applies to a person if the `organization` of any of their entries, merged ones too, begins with its name, and a word of the organization ends there. Spaces, punctuation and symbols are ignored on both sides, except that each ends a word. Case, accents and invisible characters don't matter.
 - Such a bar applies through the day of its `until`, in UTC, and stays listed afterward. It doesn't apply to a person if any of their ids is in its own `except`, which lifts no other bar.
 - An exception survives a merge. So merging a barred person with an excepted one frees both from that bar, until a partner takes the exception out.
 - A list is read back as it was put, with the same ids. Names may repeat. It's refused whole for an impossible date, an unknown id, or a name with no visible letter or digit. Only the size of the request bounds a bar's `name` and its `except`.

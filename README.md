@@ -77,12 +77,12 @@ A candidate's **referees** are whom to ring for a reference: those who recommend
 
 A **lookalike** has a likeness to someone who declined: the same name, an address in common, or the same phone and the same last word of the name. They're held back, and listed in `/coverage`, until they're corrected or marked as a namesake.
 
-A **bar** is on an organization, or on one person in one search. At the level `source_only` someone is never a candidate but may be asked for names or a reference, and at `no_contact` neither. The strictest that applies wins. A bar on an organization applies to anyone with an entry, merged or not, whose `organization` begins with its name's whole words, so `Quay` covers "Quay Holdings Ltd" but not "Quayside Marine". What barred people said, and their own names, still count toward coverage.
+A **bar** is on an organization, or on one person in one search. At the level `source_only` someone is never a candidate but may be asked for names or a reference, and at `no_contact` neither. The strictest that applies wins. A bar on an organization applies to anyone with an entry, merged or not, whose `organization` begins with its name, and has a word that ends there. Spaces, punctuation and symbols are ignored, except that each ends a word. So `Quay` covers "Quay Holdings Ltd" and "Quay.com" but not "Quayside Marine", and `J.P. Morgan` covers "JPMorgan Chase". What barred people said, and their own names, still count toward coverage.
 
 ## Take care
 - **A phone only gives someone away if it has all the same digits, and their name ends in the same word.** "020 7946 0101" isn't "+44 20 7946 0101", and an extension or a second number in the field makes it another phone. "Vane, Bob", "Bob Vane Jr" and "B.Vane" don't end in the word "Vane". The other way, two Vanes on one switchboard look alike until one is marked as a namesake.
 - **The addresses in `email` are a guess.** One is missed if a hyphen, a dot or an `_` joins it to a remark, as in "jo@quay.example-work", if an & joins a remark to its front, or if it has a stray space away from its @ and only a space parts it from a remark. So is one that has more than two long dashes in it and is set off by another. The other way, "mary–jo@quay.example" with a long dash also counts as jo@quay.example, and "PA @ head office. Ask first" counts as an address, since it has a dot. Commas between addresses and remarks are always safe.
-- **A blank or differently spelled organization escapes a bar.** `Quay Holdings` doesn't cover "The Quay Holdings Group", "Quay Hldgs" or an entry with no organization, and nothing warns you. List each spelling, and look at `/barred` to see who was caught. Anyone in the firm can correct an organization, so rule a person out as `no_contact` too if they must never be rung. A ruling doesn't cover a second entry for them until the two are merged.
+- **A blank or differently spelled organization escapes a bar.** `Quay Holdings` doesn't cover "The Quay Holdings Group", "Dock AS/Quay Holdings", "Quay Hldgs", "Quay" or an entry with no organization, and nothing warns you. A symbol is never read as letters, so `AT&T` misses "AT and T", and `No 1` misses "№ 1". Nor is a word's end seen where nothing marks it, so `三菱` misses "三菱商事". List each spelling. A bar can also catch too many, as `H&M` does "HM Treasury", so look at `/barred` to see who was caught, and put strangers in `except`. Anyone in the firm can correct an organization, so rule a person out as `no_contact` too if they must never be rung. A ruling doesn't cover a second entry for them until the two are merged.
 - **Merging a barred person with an excepted one frees both from that bar,** since an exception for any of a person's ids will do. Anyone in the firm can merge, and a merge can't be undone. A partner restores the bar by taking the exception out.
 - **Record calls in the order that they were made.** A call has no date of its own. If you make someone a starting source so as to record their call before the one that named them, they count as an independent chain, and a sector can be called well covered too soon.
 - **Don't respell a sector or a kind of experience,** even by its case. Its history stays under the old name, so its candidates and its coverage leave the reports without a warning. Putting the old spelling back restores them.
@@ -96,7 +96,7 @@ In this table, a person is an entry and those that were merged into it. A duplic
 | A source counts once | In `/next` and `/candidates`, `recommendations` is the number of different other people who named that person in a current sector. A tally's `sources`, `names`, `heard_once`, `heard_twice` and `heard_across_chains` count each person once. These counts use all of the search's calls. A merge joins all the entries of two people and nobody else's, and no route splits a person up | The number of `chains` that's shown, and a circle's counts |
 | A decline is final | No route can undo a decline. A saved call that ends in one marks its source as declined, and the mark survives any merge. Nobody who is marked is a next source, a candidate or a referee | That the decline route marks them, and that they're left out of a circle's `members` |
 | A lookalike is held back | Nobody is a next source, a candidate or a referee while they have a likeness to someone who declined, unless a namesake mark has settled that likeness between the two. A mark settles just what they share at the time | What counts as a likeness: picking the addresses out of `email`, pairing a phone with a name's last word, and deciding which of them are the same. That only a namesake mark settles a likeness, the upgrade of old marks, and the `held_back` list |
-| A bar is kept | No candidate has a bar that applies to them. No next source or referee has a `no_contact` one, and a next source is marked `source_only` exactly when they're barred | Splitting an organization into words, which decides whom its bar applies to. `/barred`, and leaving people out of `resting`, a circle's `members`, `needs_new_sources` and the choice of question |
+| A bar is kept | No candidate has a bar that applies to them. No next source or referee has a `no_contact` one, and a next source is marked `source_only` exactly when they're barred | Comparing an organization with a bar's name, which decides whom the bar applies to. `/barred`, and leaving people out of `resting`, a circle's `members`, `needs_new_sources` and the choice of question |
 | A bar doesn't change coverage or undo a decline | No bar, exception or lifting changes whether a sector is well covered, or the five counts of a tally above. Nor does it bring back someone who declined or is held back | That the rest of a sector's coverage, and `held_back`, stay the same |
 | A merge loses no details | A merge changes no entry's details but the kept one's, and the `merged` list has each of the person's other entries as it's stored | That the kept entry keeps its own details, and only has its blanks filled. The list's order |
 | One chain never covers a sector | A source's chain in a sector is the one that NOTES.md defines. A sector isn't well covered if all who gave names in it are in one chain of the whole search, or if all but one of them had been named there before they gave any. It's well covered exactly when its tally meets the figures under "How it judges", and `/next` says `is_finished` exactly when every sector is | Refusing a call with an unknown source, who would look like a new chain. Which `shortfalls` are listed, the `percent_heard` that's shown, and `needs_new_sources`. The estimate's accuracy is only tried on an invented field |

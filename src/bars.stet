@@ -3,11 +3,11 @@ import time
 import ./directory { entries_of, entry, person_of }
 import ./fieldwork { Level }
 import ./off_limits
-import ./spelling
+import ./spelling { Organization }
 import ./state { OrganizationBar, Ruling, State, whole_firm }
 
 // A bar on an organization, in the form that it's compared in. `except` has people, not entries.
-data Listed { words: Text, level: Level, reason: Text, except: Set<Text> }
+data Listed { letters: Text, level: Level, reason: Text, except: Set<Text> }
 
 data Ruled { person: Text, ruling: Ruling }
 
@@ -52,11 +52,11 @@ fn has_expired(bar: OrganizationBar, today: time.Date) -> Bool {
 }
 
 fn prepare(state: State, bar: OrganizationBar) -> Listed {
-  claim result.level == bar.level and result.words == spelling.whole_words(bar.name)
+  claim result.level == bar.level and result.letters == Organization(bar.name).letters
   claim every person: Text { result.except.has(person) == is_excepted(state, person, bar) }
 
   Listed {
-    words: spelling.whole_words(bar.name),
+    letters: Organization(bar.name).letters,
     level: bar.level,
     reason: bar.reason,
     except: Set.of(bar.except.map(id => person_of(state, id))),
@@ -93,7 +93,12 @@ fn Bars.level_of(self, state: State, person: Str) -> Level? {
     == not (@has(state, person, :no_contact) or @has(state, person, :source_only))
 
   // Reading the organizations is the slow part, and most searches can do without it.
-  employers = if @listed.is_empty() { List<Text>() } else { organizations_of(state, person) }
+  employers: List<Organization> = if @listed.is_empty() {
+    []
+  } else {
+    organizations_of(state, person)
+  }
+
   strictest_first: [Level; 2] = [:no_contact, :source_only]
   for level in strictest_first {
     if @ruled.get(person) is some(theirs) and theirs.any(one => one.ruling.level == level) {
@@ -119,16 +124,16 @@ pub fn Bars.reasons_for(self, state: State, person: Str) -> List<Text> {
 
 pub fn Bars.ruled_people(self) -> List<Text> { @ruled.keys() }
 
-fn organizations_of(state: State, person: Str) -> List<Text> {
-  claim every words: Text {
-    result.any(employer => employer.starts_with(words)) == works_at(state, person, words)
+fn organizations_of(state: State, person: Str) -> List<Organization> {
+  claim every letters: Text {
+    result.any(employer => employer.begins_with(letters)) == works_at(state, person, letters)
   }
 
-  entries_of(state, person).map(id => spelling.whole_words(entry(state, id).details.organization))
+  entries_of(state, person).map(id => Organization(entry(state, id).details.organization))
 }
 
-fn Listed.covers(self, person: Str, employers: [Text]) -> Bool {
-  employers.any(employer => employer.starts_with(@words)) and not @except.has(person)
+fn Listed.covers(self, person: Str, employers: [Organization]) -> Bool {
+  employers.any(employer => employer.begins_with(@letters)) and not @except.has(person)
 }
 
 pub spec fn Bars.has(self, state: State, person: Str, level: Level) -> Bool {
@@ -138,7 +143,7 @@ pub spec fn Bars.has(self, state: State, person: Str, level: Level) -> Bool {
 
 spec fn has_listed(state: State, listed: [Listed], person: Str, level: Level) -> Bool {
   any bar in listed {
-    bar.level == level and works_at(state, person, bar.words) and not bar.except.has(person)
+    bar.level == level and works_at(state, person, bar.letters) and not bar.except.has(person)
   }
 }
 
@@ -164,17 +169,18 @@ spec fn is_off_limits(state: State, scope: Str, now: Moment, person: Str, level:
   state.off_limits.row(scope) is some(list) and any bar in list.organizations {
     bar.level == level
       and (if bar.until is some(last) { time.date(now) <= last })
-      and works_at(state, person, spelling.whole_words(bar.name))
+      and works_at(state, person, Organization(bar.name).letters)
       and not is_excepted(state, person, bar)
   }
 }
 
-// Whether the organization of any of a person's entries begins with these whole words.
-spec fn works_at(state: State, person: Str, words: Str) -> Bool {
+// Whether the organization of any of a person's entries begins with these letters, up to the end of
+// one of its words.
+spec fn works_at(state: State, person: Str, letters: Str) -> Bool {
   any id: Text {
     state.entries.row(id) is some(row)
       and row.person == person
-      and spelling.whole_words(row.details.organization).starts_with(words)
+      and Organization(row.details.organization).begins_with(letters)
   }
 }
 

@@ -285,7 +285,8 @@ test "8: no exception or lifting brings back someone who declined" with scenario
   })
 }
 
-test "a bar's name has to be the first whole words of the organization" with scenarios {
+test "a bar's name has to begin the organization, and end where one of its words does"
+    with scenarios {
   with_server(() => {
     scene = Scene()
     for (name, organization, is_barred) in [
@@ -296,7 +297,7 @@ test "a bar's name has to be the first whole words of the organization" with sce
       ("3M", "３Ｍ Norge", true),
       ("Quay Holdings", "Quay", false),
       ("Quay Hold", "Quay Holdings", false),
-      ("Quay Holdings", "QuayHoldings", false),
+      ("Quay Holdings", "QuayHoldings", true),
       ("Quay", "The Quay", false),
       ("Quay", " - ", false),
     ] {

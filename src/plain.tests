@@ -33,19 +33,20 @@ pub data Bar { level: Level, reason: Reason }
 // `until` counts days from the scene's first.
 pub data Listed { name: Text, bar: Bar, until: Int?, except: List<Who> }
 
-// The organization begins with the bar's name, and one of its words ends there. The model's are
-// all ASCII.
+// The organization begins with the bar's name, and one of its words ends there. The model's
+// letters are all ASCII.
 pub fn is_named_by(organization: Str, name: Str) -> Bool {
-  for end in 0..=organization.size {
-    ends_a_word = end == organization.size or letters_of(organization[end..end + 1]).is_empty()
-    if ends_a_word and letters_of(organization[..end]) == letters_of(name) { return true }
+  (theirs, own) = (organization.char_list(), name.char_list())
+  for end in 0..=theirs.size {
+    ends_a_word = letters_of(theirs[end..].first_items(1)).is_empty()
+    if ends_a_word and letters_of(theirs[..end]) == letters_of(own) { return true }
   }
 
   false
 }
 
-fn letters_of(text: Str) -> List<u8> {
-  text.lower_ascii().bytes.filter(byte => byte.is_letter() or byte.is_digit())
+fn letters_of(text: [Char]) -> List<Char> {
+  text.map(c => c.lower_ascii()).filter(c => c is 'a'..='z' | '0'..='9')
 }
 
 pub data Search {

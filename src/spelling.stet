@@ -1,4 +1,4 @@
-// What's left of a name, a phone or an email address once the way that it was typed is taken out.
+// What's left of a person's details once the way that they were typed is taken out.
 import text_search
 import unicode
 
@@ -13,10 +13,11 @@ fn is_invisible(c: Char) -> Bool {
   unicode.is_default_ignorable(c) or not (unicode.is_printable(c) or c.is_space())
 }
 
-// Returns a name's plain words, without punctuation. A hyphen counts as a space.
+// Returns a person's name as plain words, without punctuation. A hyphen counts as a space.
 pub fn words(name: Str) -> List<Text> {
+  typed = name.replace("´", "'")  // Otherwise `plain` would turn it into a space.
   unicode
-    .split_where(plain(name), c => c.is_space() or unicode.category(c) is :dash_punctuation)
+    .split_where(plain(typed), c => c.is_space() or unicode.category(c) is :dash_punctuation)
     .map(word => unicode.split_where(word, c => unicode.is_punctuation_or_symbol(c)).join(""))
     .filter(word => not word.is_empty())
 }
@@ -32,9 +33,28 @@ fn is_letter_or_digit(c: Char) -> Bool { unicode.is_letter(c) or unicode.is_digi
 // What the directory is sorted and searched by.
 pub fn directory_key(name: Str) -> Text { words(name).join(" ") }
 
-// Ends the last word with a space too, so that one name's is a prefix of another's only if its
-// whole words are.
-pub fn whole_words(name: Str) -> Text { directory_key(name) + " " }
+// An organization's plain words with nothing between them, and the offset where each one ends.
+pub data Organization { letters: Text, word_ends: List<Size> }
+
+pub fn Organization.new(name: Str) -> Organization {
+  // Symbols have to go before `plain`, which spells some out, such as ™. It can also make new ones.
+  spaced = unicode.split_where(name, c => unicode.is_punctuation_or_symbol(c)).join(" ")
+  var letters = "", word_ends = List<Size>()
+  for word in unicode.split_where(plain(spaced), c => ends_a_word(c)) {
+    if word.is_empty() { continue }
+    letters.add(word)
+    word_ends.push(letters.size)
+  }
+
+  Organization { letters, word_ends }
+}
+
+fn ends_a_word(c: Char) -> Bool { c.is_space() or unicode.is_punctuation_or_symbol(c) }
+
+// Whether it begins with another's `letters`, and one of its words ends there.
+pub fn Organization.begins_with(self, letters: Str) -> Bool {
+  @letters == letters or (@letters.starts_with(letters) and @word_ends.has(letters.size))
+}
 
 const min_phone_digits = 7
 
