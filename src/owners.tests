@@ -16,10 +16,8 @@ fn id_of(name: Str, asked_by: TestClient) -> Text {
 // Returns the reply's status.
 fn remove(name: Str, by: TestClient) -> Int { by.delete("/colleagues/{id_of(name, by)}").status() }
 
-fn login_status(name: Str, password: Str) -> Int {
-  anonymous()
-    .post("/login", json.object().put("name", name).put("password", password).finish())
-    .status()
+fn try_login(name: Str, password: Str) -> scenarios.Reply {
+  anonymous().post("/login", json.object().put("name", name).put("password", password).finish())
 }
 
 test "a start with a new owner lets the firm shut out the earlier one, and keep its data"
@@ -40,7 +38,7 @@ test "a start with a new owner lets the firm shut out the earlier one, and keep 
       if has_restarted { start_with_owner("owner") }
       expect first.get("/people/{ivo}").status() == 401
       for password in ["owner password", "nobody else knows"] {
-        expect login_status("owner", password) == 401
+        expect try_login("owner", password).status() == 401
       }
 
       expect pat.get("/people/{ivo}").text_at("name") == "Ivo"
@@ -49,5 +47,79 @@ test "a start with a new owner lets the firm shut out the earlier one, and keep 
     start_with_owner("owner3")
     expect remove("owner3", by: second) == 403
     expect remove("owner2", by: log_in("owner3")) == 204
+  })
+}
+
+// "owner" is the first owner, and "pat" is a partner whom they added.
+type Name = owner | pat | ola | uma | eve | zed
+type Drawn = Name where it != :zed
+
+// The password that a start is given.
+type Password = usual | other | short | missing
+
+type Step = start(Drawn, Password) | start_with_no_owner | removal(by: Drawn, of: Drawn)
+type Steps = List<Step> where it.size <= 10
+
+// `accounts` has everyone who has had one, with the partner first and then the owners in order.
+type Firm { accounts: List<Name>, clients: Map<Name, TestClient>, passwords: Map<Name, Text> }
+
+fn Firm.start(edit self, name: Name, kind: Password) {
+  password: Text = match kind {
+    :usual => "{name} password"
+    :other => "another password"
+    :short => "short"
+    :missing => ""
+  }
+
+  scenarios.start(["OWNER_NAME={name}", "OWNER_PASSWORD={password}"])
+  if not @accounts.has(name) and kind is :usual | :other {
+    @accounts.push(name)
+    @clients[name] = as_user(name.name).with_login(try_login(name.name, password))
+    @passwords[name] = password
+  }
+}
+
+fn Firm.remove(edit self, by: Name, of: Name) {
+  if not @clients.has(by) or not @clients.has(of) { return }
+  is_later = @accounts.find(by) is some(own) and @accounts[..own].has(of)
+  expect remove(of.name, @clients[by]) == if is_later { 204 } else { 403 }
+  if is_later {
+    expect @clients.swap_remove(of) is some(gone) and gone.get("/people").status() == 401
+    expect try_login(of.name, @passwords[of]).status() == 401
+  }
+}
+
+test "an owner can remove just those who came before, and only a new owner's start adds an account" (
+  steps: Steps,
+) with scenarios {
+  set_time_limit(2m)
+  with_server(() => {
+    owner = log_in("owner")
+    ivo = add_person(owner, "Ivo")
+    var firm = Firm {
+      accounts: [:pat, :owner],
+      clients: Map.of_pairs([(Name.pat, hire(owner, "pat", "partner")), (Name.owner, owner)]),
+      passwords: Map.of([Name.pat, Name.owner], name => (name, "{name} password")),
+    }
+
+    for step in steps {
+      match step {
+        :start(name, password) => firm.start(name, password)
+        :start_with_no_owner => scenarios.start(["OWNER_NAME=", "OWNER_PASSWORD=another password"])
+        :removal(by, of) => firm.remove(by, of)
+      }
+
+      for name, client in firm.clients {
+        expect client.get("/colleagues").int_at("colleagues.size") == firm.clients.size
+        expect client.get("/people/{ivo}").status() == 200
+        expect try_login(name.name, firm.passwords[name]).status() == 200
+      }
+    }
+
+    // Whatever has happened, a new owner is safe from everyone, and can shut them all out.
+    firm.start(:zed, :usual)
+    for name in Name.all { firm.remove(by: name, of: :zed) }
+    for name in Name.all { firm.remove(by: :zed, of: name) }
+    expect firm.clients.keys() == [:zed]
   })
 }

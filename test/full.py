@@ -1,8 +1,9 @@
 #!/usr/bin/env python3
-"""Fills the built server's memory, and checks that a researcher can still record a decline."""
+"""Fills the built server's memory, and checks that it still takes a decline, and a new owner."""
 import http.client, json, os, subprocess
 
 OWNER = {"name": "owner", "password": "a long password"}
+NEW_OWNER = {"name": "owner2", "password": "a long password"}
 RESEARCHER = {"name": "rae", "password": "a long password"}
 token = ""
 
@@ -37,14 +38,21 @@ def fill():
     raise AssertionError("the server never filled up")
 
 
-env = dict(
-    os.environ, OWNER_NAME=OWNER["name"], OWNER_PASSWORD=OWNER["password"], STET_MEMORY="64M")
-server = subprocess.Popen(
-    [env["PROGRAM"]], env=env, stdout=subprocess.PIPE, stderr=open("server.log", "a"))
-try:
-    assert server.stdout.readline(), "the server didn't start"
+def start(owner, memory):
+    global connection
+    env = dict(
+        os.environ, OWNER_NAME=owner["name"], OWNER_PASSWORD=owner["password"], STET_MEMORY=memory)
+    started = subprocess.Popen(
+        [env["PROGRAM"]], env=env, stdout=subprocess.PIPE, stderr=open("server.log", "a"))
+    assert started.stdout.readline(), "the server didn't start"
     connection = http.client.HTTPConnection("127.0.0.1", int(env["PORT"]), timeout=60)
-    token = must("POST", "/login", OWNER)["token"]
+    return started
+
+
+server = start(OWNER, "64M")
+try:
+    first_owner = must("POST", "/login", OWNER)
+    token = first_owner["token"]
     must("POST", "/colleagues", dict(RESEARCHER, role="researcher"))
     wanted = {"title": "CFO", "sectors": ["ports"], "experience": ["audit"]}
     search = "/searches/" + must("POST", "/searches", wanted)["id"]
@@ -77,5 +85,19 @@ try:
     # The store's reserve is only for small changes, so a long call needs the decline route.
     assert send("POST", f"{search}/calls", call(ed, "declined", notes="n" * 4000))[0] == 507
     assert must("POST", f"/people/{ed}/decline")["has_declined"]
+
+    # An owner can't keep their account by filling the server. With under 112 MB, the library sets
+    # none aside for logging in.
+    server.kill()
+    server.wait()
+    server = start(OWNER, "112M")
+    token = first_owner["token"]
+    fill()
+    server.kill()
+    server.wait()
+    server = start(NEW_OWNER, "112M")
+    token = must("POST", "/login", NEW_OWNER)["token"]
+    must("DELETE", f"/colleagues/{first_owner['id']}")
+    assert send("POST", "/login", OWNER)[0] == 401
 finally:
     server.kill()
