@@ -197,14 +197,23 @@ fn with_email(name: state.Name, pieces: Pieces, separator: Separator) -> Details
   Details { name, email: parts.join(separator.typed) }
 }
 
+// In "n@example.com—r&ada@example.com", the & may be what ends the first address.
+fn may_be_cut(mine: Pieces, theirs: Pieces, separator: Separator) -> Bool {
+  separator is :long_dash | :ellipsis
+    and mine.find_last_where(((piece, _)) => piece is :shared_box) is some(at)
+    and mine[..at].any(((piece, _)) => piece.typed.has('@'))
+    and theirs.any(((piece, _)) => piece is :ada)
+}
+
 test "two email fields look alike just if they share an address" (
   mine: Pieces,
   theirs: Pieces,
   separator: Separator,
 ) {
   is_shared = mine.any(((piece, _)) => piece.is_address and theirs.any(other => other.0 == piece))
-  expect look_alike(with_email("Ada", mine, separator), with_email("Bo", theirs, separator))
-    == is_shared
+  is_alike = look_alike(with_email("Ada", mine, separator), with_email("Bo", theirs, separator))
+  is_unclear = may_be_cut(mine, theirs, separator) or may_be_cut(theirs, mine, separator)
+  expect is_alike == is_shared or (is_alike and is_unclear)
 }
 
 test "a stray space doesn't hide an address" {
