@@ -16,9 +16,11 @@
 10. Only a partner changes an off-limits list, or weakens a `no_contact` ruling.
 11. No bar, exception or lifting changes a sector's coverage, or brings back someone who declined.
 12. Every referee really recommended that candidate in that search, and is shown with only the experience that they themselves vouched for.
+13. Whoever starts the server can always shut out any account, and the firm keeps all its data.
 
 ## Other rules
 - One service holds one firm. Everyone with an account sees every search, and one directory of people serves them all.
+- A start with a new `OWNER_NAME` and an `OWNER_PASSWORD` adds an owner, who can remove every earlier one, and whom none of them can remove. A name isn't new if a colleague has it, or if it had an account at an earlier start that gave it. Any other start changes no account. Earlier owners keep their access until they're removed.
 - A sector is well covered when it has at least 5 sources and 5 names, an estimated 80% of its names have been heard, and half of them were heard from two chains or more.
 - A call is refused unless its source is a starting source or was named in an earlier call, and so is a correction or a deletion that would break that.
 - A chain is a starting source, and everyone whom the search reached through them. In the whole search, someone who was named before they first gave a name is in the chain of whoever named them first, even if the firm already knew them. Their own name doesn't count as one, but a name in any sector does, even one that has since been dropped.

@@ -7,7 +7,7 @@ An HTTP service for one executive search firm. A partner says which sectors and 
     stet build
     OWNER_NAME=owner OWNER_PASSWORD='a long password' tmp/main
 
-It listens on 127.0.0.1:8080 and saves its data in data/. `HOST`, `PORT` and `DATA` change those. The two owner settings make the first account, and are only needed once.
+It listens on 127.0.0.1:8080 and saves its data in data/. `HOST`, `PORT` and `DATA` change those. The two owner settings make an owner's account the first time that a name is given, and are only needed for that start.
 
 The first start on an earlier release's data upgrades its namesake marks, and that release can't open the data once it has any mark in the new form. Nor can a release from before bars open data that has an off-limits list or a ruling.
 
@@ -29,6 +29,12 @@ Then record a call with the source that it chose:
     api $SEARCH/calls --json '{"source": "'$SOURCE'", "sector": "cold storage", "outcome": "answered",
       "suggestions": [{"person": "'$NAMED'", "experience": ["refinancing"]}]}'
 
+### If an owner's account is lost or stolen, or an owner leaves
+1. Stop the server, and start it on the same `DATA` with a new `OWNER_NAME` and an `OWNER_PASSWORD` of at least 8 characters. Use a `HOST` or a `PORT` that only you can reach, since the old account works until it's removed.
+2. Log in as the new owner. If that gets 401, the name is a colleague's or has been used for a start before, or the log has a warning that says what's wrong, so start again with another. A used name never resets a password. If it gets 503, start with a larger `STET_MEMORY`.
+3. Find the old owner's id in `GET /colleagues`, and send `DELETE /colleagues/:id`. That ends their sessions and their login for good. Everything that they recorded stays.
+4. Remove any colleague whom you don't know, since a thief may have added some, and check the off-limits lists. Then start the server as usual.
+
 ## Routes
 Bodies are JSON, and `?` marks an optional field. All but `/login` and `/healthz` need a token, and those marked P need a partner's. To retry a write safely, send an `Idempotency-Key` header, which lasts for a day. A list that has a `next` goes on at `?from=`, and takes a `limit` of up to 200.
 
@@ -37,7 +43,7 @@ Bodies are JSON, and `?` marks an optional field. All but `/login` and `/healthz
 | `POST /login`, `POST /logout` | `name`, `password` |
 | `POST /password` | `old_password`, `new_password` |
 | `POST /colleagues` P | `name`, `password`, `role` (`researcher` or `partner`) |
-| `GET /colleagues`, `DELETE /colleagues/:id` P | Only the owner can remove a partner |
+| `GET /colleagues`, `DELETE /colleagues/:id` P | Only an owner can remove a partner, and only a later owner can remove an owner. Owners are listed as partners |
 | `POST /people`, `PUT /people/:id` | `name`, `title?`, `organization?`, `email?`, `phone?` |
 | `GET /people?name=` | The directory, by the start of a name. It includes those who declined, with `has_declined` |
 | `GET /people/:id` | One person, with the `id` and details of each entry that was `merged` into them, in order of id |
@@ -104,7 +110,7 @@ In this table, a person is an entry and those that were merged into it. A duplic
 | No candidate is lost | Anyone on that same list is ranked, once, if they aren't barred and were said to have some wanted experience | That `/candidates` and its `total` show the whole ranking, in order. Each candidate's own `experience` and `sectors`, and that nobody is listed without wanted experience |
 | A referee said what's shown | Every referee is someone else who named that candidate in this search, in a current sector. Each kind shown with them is a wanted one that they themselves said the candidate has, in such a sector | That the referees are the best three, once each and in order, with all that they vouched for |
 | No call is lost or doubled | Nothing | Calls, declines and merges are tested under simulated crashes and disk faults. A retry is only recognized by its `Idempotency-Key`, from the same colleague and within a day |
-| Strangers and researchers are kept to their place | Every route but `/login` and `/healthz` asks for an account. No route lets a researcher add or edit a search, change an off-limits list, or change or remove a `no_contact` ruling. They can still change whom a list covers, as "Take care" warns | Signing in, and who may add or remove a colleague. That no reply to a stranger, or to someone who has left, depends on the firm's people or calls |
+| Strangers and researchers are kept to their place | Every route but `/login` and `/healthz` asks for an account. No route lets a researcher add or edit a search, change an off-limits list, or change or remove a `no_contact` ruling. They can still change whom a list covers, as "Take care" warns | Signing in, who may add or remove a colleague, and that a new owner can shut out every earlier one. That no reply to a stranger, or to someone who has left, depends on the firm's people or calls |
 
 Where the proofs stop:
 - **It's proved that the wrong people are kept out, but only tested that all the right ones get in.** No proof says that a search's list of people who may be contacted is complete, or that every starting source and every mention of experience is read from the store. Reports that offered nobody would meet every proof above.
@@ -115,4 +121,4 @@ Where the proofs stop:
 - That a person's entries stay together and share a decline is proved of a new store, and of each change from there on. Nothing checks data that came from anywhere else.
 - The limits on entries, searches, starting sources, calls and rulings are checked on each change, and aren't proved.
 
-src/model.tests runs every kind of change to people, searches, calls and bars through the server and through a plain model, and compares all four reports after each one. It also compares what each entry shows through runs of merges, corrections and namesakes. test/largest.py runs a search, its bars and a person at their limits through the built server, where a report takes about a second. It takes a few if every name, address or organization is as long as allowed. test/full.py records declines on a server whose memory is full.
+src/model.tests runs every kind of change to people, searches, calls and bars through the server and through a plain model, and compares all four reports after each one. It also compares what each entry shows through runs of merges, corrections and namesakes. test/largest.py runs a search, its bars and a person at their limits through the built server, where a report takes about a second. It takes a few if every name, address or organization is as long as allowed. test/full.py records declines, and replaces the owner, on a server whose memory is full.

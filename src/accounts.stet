@@ -1,5 +1,5 @@
-// The firm's own accounts. Nobody can sign up: the first account comes from the settings, and
-// partners add the rest.
+// The firm's own accounts. Nobody can sign up: owners come from the settings, and partners add the
+// rest.
 import json { Json }
 import server/account
 import server/http { Anyone, Created, NoLimit, Reply, Request, Response, SignedIn, Staff }
@@ -9,8 +9,12 @@ import ./state { database }
 
 pub const partner_role = 1
 
-// The first account is a partner who outranks the others, and so can remove one.
-pub const owner_role = 2
+// An owner is a partner who outranks every earlier account, and so can remove any of them. This
+// does nothing if the name is a colleague's, or an earlier start has used it.
+pub fn add_owner_from_settings() {
+  highest = database.members().list().items.map(member => member.role).max() else partner_role
+  members.add_admin_from_env("OWNER_NAME", "OWNER_PASSWORD", database, highest + 1)
+}
 
 pub fn add_routes(edit router: http.Router<Text>) {
   router.write("POST /logout", log_out)

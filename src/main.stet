@@ -66,7 +66,7 @@ pub fn main() {
   // Check the settings first, since opening the data may upgrade it, and that can't be undone.
   http_config.validate(host)
   with saved_state.Store = database.open() {
-    members.add_admin_from_env("OWNER_NAME", "OWNER_PASSWORD", database, accounts.owner_role)
+    accounts.add_owner_from_settings()
     upgrade_namesakes()
     cores.each(config.core_count(port), _ => {
       http.serve(

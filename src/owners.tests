@@ -61,7 +61,13 @@ type Step = start(Drawn, Password) | start_with_no_owner | removal(by: Drawn, of
 type Steps = List<Step> where it.size <= 10
 
 // `accounts` has everyone who has had one, with the partner first and then the owners in order.
-type Firm { accounts: List<Name>, clients: Map<Name, TestClient>, passwords: Map<Name, Text> }
+// `used` has the names that a start has made an account for, or found one for.
+type Firm {
+  accounts: List<Name>,
+  clients: Map<Name, TestClient>,
+  passwords: Map<Name, Text>,
+  used: Set<Name> = Set.of([Name.owner]),
+}
 
 fn Firm.start(edit self, name: Name, kind: Password) {
   password: Text = match kind {
@@ -72,7 +78,9 @@ fn Firm.start(edit self, name: Name, kind: Password) {
   }
 
   scenarios.start(["OWNER_NAME={name}", "OWNER_PASSWORD={password}"])
-  if not @accounts.has(name) and kind is :usual | :other {
+  if @clients.has(name) { @used.add(name) }
+  if kind is :usual | :other and @used.add(name) {
+    @accounts.retain(earlier => earlier != name)
     @accounts.push(name)
     @clients[name] = as_user(name.name).with_login(try_login(name.name, password))
     @passwords[name] = password
@@ -89,10 +97,7 @@ fn Firm.remove(edit self, by: Name, of: Name) {
   }
 }
 
-test "an owner can remove just those who came before, and only a new owner's start adds an account" (
-  steps: Steps,
-) with scenarios {
-  set_time_limit(2m)
+fn check_steps(steps: [Step]) {
   with_server(() => {
     owner = log_in("owner")
     ivo = add_person(owner, "Ivo")
@@ -122,4 +127,23 @@ test "an owner can remove just those who came before, and only a new owner's sta
     for name in Name.all { firm.remove(by: :zed, of: name) }
     expect firm.clients.keys() == [:zed]
   })
+}
+
+test "an owner can remove just those who came before, and only a new owner's start adds an account" (
+  steps: Steps,
+) with scenarios {
+  set_time_limit(2m)
+  check_steps(steps)
+}
+
+test "a colleague's name can be an owner's once they've left, unless a start has tried it"
+    with scenarios {
+  (start, removal) = (Step.start(:pat, :other), Step.removal(by: :owner, of: :pat))
+  check_steps([
+    :start(each(Name.pat, Name.ola), each(Password.all)),
+    removal,
+    start,
+    removal,
+    start,
+  ])
 }
