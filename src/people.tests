@@ -4,6 +4,7 @@ import server/saved_state
 import server/scenarios { TestClient }
 import ./client { add_person, add_search, add_starter, log_in, record, with_server }
 import ./main
+import ./named
 
 fn add(owner: TestClient, details: Details) -> Text {
   owner.post("/people", json.encode(details)).text_at("id")
@@ -175,6 +176,39 @@ test "a merge fills the kept entry's blanks, and the duplicates can still be rea
       person = json.parse(owner.get("/people/{id}").body)
       expect details_in(person.root()) == "Bodil Lind|CFO|Quay|bo@example.com|555 0199"
       expect merged_in(person) == [(lind, filled), (lindt, as_entered)]
+    }
+  })
+}
+
+test "a correction that's sent to a merged entry is refused, and changes nothing" with scenarios {
+  with_server(() => {
+    scene = named.Scene()
+    owner = scene.owner
+    details = Details {
+      name: "Ivo Marsh",
+      title: "CFO",
+      organization: "Quay",
+      email: "im@quay.example",
+      phone: "555 0102",
+    }
+
+    (ivo, duplicate) = (scene.named(details), add_person(owner, "I Mrash"))
+    client.put_bars(owner, scene.search, [client.Bar { name: "Quay" }])
+    client.merge(owner, duplicate, into: ivo)
+    before = owner.get("/people/{ivo}").body
+
+    refused = owner.put("/people/{duplicate}", `{"name":"I Marsh"}`)
+    expect refused.status() == 409 and refused.text_at("error") == "merged"
+    expect refused.text_at("message").contains(ivo)
+    for id in [ivo, duplicate] { expect owner.get("/people/{id}").body == before }
+    expect scene.standing(ivo) == :barred
+
+    expect owner.put("/people/{ivo}", json.encode(details)).status() == 200
+    client.decline(owner, duplicate)
+    expect owner.get("/people/{ivo}").json_at("has_declined") == "true"
+    for id in [ivo, duplicate] {
+      declined = owner.put("/people/{id}", `{"name":"I Marsh"}`)
+      expect declined.status() == 409 and declined.text_at("error") == "declined"
     }
   })
 }
