@@ -32,6 +32,14 @@ pub fn entries_of(state: State, person: Str) -> List<Text> {
 }
 
 pub fn correct(edit state: State, person: Str, details: Details) {
+  // It changes this entry's details and nothing else, or else nothing at all.
+  claim identical(state, State { ..old state, entries: state.entries })
+  claim every other: Text {
+    was = (old state).entries.row(other)
+    state.entries.row(other)
+      == if succeeds and other == person { corrected(was, details) } else { was }
+  }
+
   if entry(state, person).has_declined {
     fail error.conflict("They declined contact, so their entry is kept as it is.", code: "declined")
   }
@@ -107,6 +115,7 @@ pub fn merge(edit state: State, duplicate: Str, kept: Str) {
   if either_declined { decline(edit state, kept) }
 }
 
+spec fn corrected(row: Entry?, details: Details) -> Entry? { Entry { ..try row, details } }
 spec fn marked(row: Entry?) -> Entry? { Entry { ..try row, has_declined: true } }
 spec fn moved_to(row: Entry?, person: Str) -> Entry? { Entry { ..try row, person } }
 

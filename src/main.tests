@@ -134,6 +134,22 @@ test "two entries that are merged into each other at once become one person" wit
   })
 }
 
+test "a correction that crosses a merge changes the duplicate or nothing" with scenarios {
+  with_server(() => {
+    owner = log_in("owner")
+    (duplicate, kept) = (add_person(owner, "I Mrash"), add_person(owner, "Ivo Marsh"))
+    statuses = simulate(only: [], () => tasks.map_index(2, i => if i == 0 {
+      owner.put("/people/{duplicate}", `{"name":"I Marsh"}`).status()
+    } else {
+      owner.post("/people/{duplicate}/merge", json.object().put("into", kept).finish()).status()
+    }))
+
+    shown = owner.get("/people/{kept}")
+    expect shown.text_at("name") == "Ivo Marsh"
+    expect (statuses[0], shown.text_at("merged.0.name")) is (200, "I Marsh") | (409, "I Mrash")
+  })
+}
+
 test "a decline outlasts a merge in either direction, even one at the same moment" with scenarios {
   with_server(() => {
     owner = log_in("owner")

@@ -235,12 +235,17 @@ fn Firm.edit_entry(edit self, entry: Who, name: Name, email: Email, rest: Fillin
   filled = List.filled_by(3, at => rest[at].typed(given_to(entry)[at]))
   details = [Text(name.typed), Text(email.typed)][..] + filled
   body = json.encode(Map.of_pairs(List.filled_by(5, at => (fields[at], details[at]))))
-  (status, person) = (@owner.put("/people/{@ids[entry]}", body).status(), @person_of[entry])
-  expect status == if @has_declined(person) { 409 } else { 200 }
-  if status == 200 {
-    @details[person] = details
-    @marks[person] = [name.mark]
-    if email.mark is some(mark) { @marks[person].push(mark) }
+  (reply, person) = (@owner.put("/people/{@ids[entry]}", body), @person_of[entry])
+  if @has_declined(person) {
+    expect reply.status() == 409 and reply.text_at("error") == "declined"
+  } else if person != entry {
+    expect reply.status() == 409 and reply.text_at("error") == "merged"
+    expect reply.text_at("message").contains(@ids[person])
+  } else {
+    expect reply.status() == 200
+    @details[entry] = details
+    @marks[entry] = [name.mark]
+    if email.mark is some(mark) { @marks[entry].push(mark) }
   }
 }
 

@@ -83,6 +83,9 @@ fn merged_into(state: State, person: Str) -> List<MergedView> {
 }
 
 fn correct(caller: SignedIn<Text>, request: Request, id: Str, details: Details) -> Response {
+  // It's only ever for the entry whose id it was sent to.
+  claim before directory.correct(_, corrected, _) { corrected == id }
+
   database.write(request, caller, (state, _) => {
     person = error.found(directory.find(state, id))
     directory.correct(edit state, person, details)
