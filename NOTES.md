@@ -17,6 +17,7 @@
 11. No bar, exception or lifting changes a sector's coverage, or brings back someone who declined.
 12. Every referee really recommended that candidate in that search, and is shown with only the experience that they themselves vouched for.
 13. Whoever starts the server can always shut out any account, and the firm keeps all its data.
+14. A correction changes only the entry whose id it was sent to.
 
 ## Other rules
 - One service holds one firm. Everyone with an account sees every search, and one directory of people serves them all.
@@ -40,7 +41,7 @@
 - A mark settles no likeness that the release which saved it didn't recognize, such as a phone. One from a release that didn't save what was shared settles only the names that the two share when it's upgraded, at the first start.
 - `/coverage` reports everyone who's held back as a lookalike and hasn't declined, if they're a starting source for a current sector or were named in one by someone else. It gives no contact details.
 - A merge fills each blank `title`, `organization`, `email` and `phone` of the kept entry from the duplicate, even if the kept entry has declined. Blank means empty or only spaces. Where both have one, the kept entry's stays. Merges that an earlier release made filled nothing.
-- A merge can't be undone, and the ids of merged entries go on working. People and searches can't be deleted.
+- A merge can't be undone, and the ids of merged entries go on working, except to correct one. That gets 409 `merged`, with the kept id in its message, or `declined` if the person has. People and searches can't be deleted.
 - A bar has a reason of 1 to 200 characters, and a level. Under `source_only` a person is never a candidate but may be asked for names or a reference, and under `no_contact` neither. Where several apply, the strictest wins.
 - The firm's off-limits list applies to every search, and a search's own to that one. A bar on either applies to a person if the `organization` of any of their entries, merged ones too, begins with its name, and a word of the organization ends there. Spaces, punctuation and symbols are ignored on both sides, except that each ends a word. Case, accents and invisible characters don't matter.
 - Such a bar applies through the day of its `until`, in UTC, and stays listed afterward. It doesn't apply to a person if any of their ids is in its own `except`, which lifts no other bar.

@@ -44,7 +44,7 @@ Bodies are JSON, and `?` marks an optional field. All but `/login` and `/healthz
 | `POST /password` | `old_password`, `new_password` |
 | `POST /colleagues` P | `name`, `password`, `role` (`researcher` or `partner`) |
 | `GET /colleagues`, `DELETE /colleagues/:id` P | Only an owner can remove a partner, and only a later owner can remove an owner. Owners are listed as partners |
-| `POST /people`, `PUT /people/:id` | `name`, `title?`, `organization?`, `email?`, `phone?` |
+| `POST /people`, `PUT /people/:id` | `name`, `title?`, `organization?`, `email?`, `phone?`. A `PUT` to a merged entry's id gets 409 `merged`, whose message has the kept id |
 | `GET /people?name=` | The directory, by the start of a name. It includes those who declined, with `has_declined` |
 | `GET /people/:id` | One person, with the `id` and details of each entry that was `merged` into them, in order of id |
 | `POST /people/:id/merge` | `into`: the entry to keep, whose blanks are filled from this one |
@@ -90,6 +90,7 @@ A **bar** is on an organization, or on one person in one search. At the level `s
 - **The addresses in `email` are a guess.** One is missed if a hyphen, a dot or an `_` joins it to a remark, as in "jo@quay.example-work", if an & joins a remark to its front, or if it has a stray space away from its @ and only a space parts it from a remark. So is one that has more than two long dashes in it and is set off by another. The other way, "mary–jo@quay.example" with a long dash also counts as jo@quay.example, and "PA @ head office. Ask first" counts as an address, since it has a dot. Commas between addresses and remarks are always safe.
 - **A blank or differently spelled organization escapes a bar.** `Quay Holdings` doesn't cover "The Quay Holdings Group", "Dock AS/Quay Holdings", "Quay Hldgs", "Quay" or an entry with no organization, and nothing warns you. A symbol is never read as letters, so `AT&T` misses "AT and T", and `No 1` misses "№ 1". Nor is a word's end seen where nothing marks it, so `三菱` misses "三菱商事". List each spelling. A bar can also catch too many, as `H&M` does "HM Treasury", so look at `/barred` to see who was caught, and put strangers in `except`. Anyone in the firm can correct an organization, so rule a person out as `no_contact` too if they must never be rung. A ruling doesn't cover a second entry for them until the two are merged.
 - **Merging a barred person with an excepted one frees both from that bar,** since an exception for any of a person's ids will do. Anyone in the firm can merge, and a merge can't be undone. A partner restores the bar by taking the exception out.
+- **Correct a duplicate before you merge it.** Afterward it can't be corrected, and its name, addresses, phone and organization go on counting for lookalikes and bars.
 - **Record calls in the order that they were made.** A call has no date of its own. If you make someone a starting source so as to record their call before the one that named them, they count as an independent chain, and a sector can be called well covered too soon.
 - **Don't respell a sector or a kind of experience,** even by its case. Its history stays under the old name, so its candidates and its coverage leave the reports without a warning. Putting the old spelling back restores them.
 - **A full server only takes a decline that saves little,** about 2 KB. A declining call with long notes or many names, or a merge of long entries, gets 507 and records nothing, so that person is still offered. Use `POST /people/:id/decline` then. That's refused too for someone with more than about ten merged entries, until the server has more memory.
@@ -105,6 +106,7 @@ In this table, a person is an entry and those that were merged into it. A duplic
 | A bar is kept | No candidate has a bar that applies to them. No next source or referee has a `no_contact` one, and a next source is marked `source_only` exactly when they're barred | Comparing an organization with a bar's name, which decides whom the bar applies to. `/barred`, and leaving people out of `resting`, a circle's `members`, `needs_new_sources` and the choice of question |
 | A bar doesn't change coverage or undo a decline | No bar, exception or lifting changes whether a sector is well covered, or the five counts of a tally above. Nor does it bring back someone who declined or is held back | That the rest of a sector's coverage, and `held_back`, stay the same |
 | A merge loses no details | A merge changes no entry's details but the kept one's, and the `merged` list has each of the person's other entries as it's stored | That the kept entry keeps its own details, and only has its blanks filled. The list's order |
+| A correction stays on its entry | `PUT /people/:id` only ever corrects the entry with that id. Correcting an entry changes just its details, and a refusal changes nothing | That a merged or a declined entry is refused, and any other is taken |
 | One chain never covers a sector | A source's chain in a sector is the one that NOTES.md defines. A sector isn't well covered if all who gave names in it are in one chain of the whole search, or if all but one of them had been named there before they gave any. It's well covered exactly when its tally meets the figures under "How it judges", and `/next` says `is_finished` exactly when every sector is | Refusing a call with an unknown source, who would look like a new chain. Which `shortfalls` are listed, the `percent_heard` that's shown, and `needs_new_sources`. The estimate's accuracy is only tried on an invented field |
 | Circles come last | `/next` lists a lead marked `from_circle` only after every other lead who could be called now, and stops short of its limit only when none is left. Anyone on the search's list of people who may be contacted is a lead, if they're known in an open sector and haven't been called yet | Finding the circles, and so who gets that mark. Whether someone who has been called is still a lead, or is resting. The rest of the order, and the questions |
 | No candidate is lost | Anyone on that same list is ranked, once, if they aren't barred and were said to have some wanted experience | That `/candidates` and its `total` show the whole ranking, in order. Each candidate's own `experience` and `sectors`, and that nobody is listed without wanted experience |

@@ -31,20 +31,26 @@ pub fn entries_of(state: State, person: Str) -> List<Text> {
   state.entries.all_with_key(it => it.person, person).keys()
 }
 
-pub fn correct(edit state: State, person: Str, details: Details) {
+pub fn correct(edit state: State, id: Str, details: Details) {
   // It changes this entry's details and nothing else, or else nothing at all.
   claim identical(state, State { ..old state, entries: state.entries })
   claim every other: Text {
     was = (old state).entries.row(other)
-    state.entries.row(other)
-      == if succeeds and other == person { corrected(was, details) } else { was }
+    state.entries.row(other) == if succeeds and other == id { corrected(was, details) } else { was }
   }
 
-  if entry(state, person).has_declined {
+  Entry { person, has_declined, .. } = error.found(state.entries.get(id))
+  if has_declined {
     fail error.conflict("They declined contact, so their entry is kept as it is.", code: "declined")
   }
 
-  _ = state.entries.update(person, row => { row.details = details })
+  if person != id {
+    // The id is one that the server made, so it's safe to send and to log.
+    reason = error.any_text("This entry was merged into {person}, so correct that one.")
+    fail error.conflict(reason, code: "merged")
+  }
+
+  _ = state.entries.update(id, row => { row.details = details })
 }
 
 // Marks all of this person's entries, and changes nothing else.

@@ -1,4 +1,5 @@
-// The routes for the directory of people. Each accepts the id of any of a person's entries.
+// The routes for the directory of people. Each accepts the id of any of a person's entries, except
+// that a correction needs the kept one's.
 import error
 import format
 import json { Json }
@@ -87,9 +88,8 @@ fn correct(caller: SignedIn<Text>, request: Request, id: Str, details: Details) 
   claim before directory.correct(_, corrected, _) { corrected == id }
 
   database.write(request, caller, (state, _) => {
-    person = error.found(directory.find(state, id))
-    directory.correct(edit state, person, details)
-    http.json_of(200, view(state, person))
+    directory.correct(edit state, id, details)
+    http.json_of(200, view(state, id))
   })
 }
 
