@@ -42,7 +42,8 @@
 - `/coverage` reports everyone who's held back as a lookalike and hasn't declined, if they're a starting source for a current sector or were named in one by someone else. It gives no contact details.
 - A merge fills each blank `title`, `organization`, `email` and `phone` of the kept entry from the duplicate, even if the kept entry has declined. Blank means empty or only spaces. Where both have one, the kept entry's stays. Merges that an earlier release made filled nothing.
 - A merge can't be undone, and the ids of merged entries go on working, except to correct one. That gets 409 `merged`, with the kept id in its message, or `declined` if the person has. People and searches can't be deleted.
-- A bar has a reason of 1 to 200 characters, and a level. Under `source_only` a person is never a candidate but may be asked for names or a reference, and under `no_contact` neither. Where several apply, the strictest wins.
+- A person can't be added or corrected with a name that has no visible letter or digit. A name or a reason that an earlier release saved is still read back as it was, but a list has to have its blank reasons filled in before it can be put again.
+- A bar has a reason of 1 to 200 characters, with something visible in it, and a level. Under `source_only` a person is never a candidate but may be asked for names or a reference, and under `no_contact` neither. Where several apply, the strictest wins.
 - The firm's off-limits list applies to every search, and a search's own to that one. A bar on either applies to a person if the `organization` of any of their entries, merged ones too, begins with its name, and a word of the organization ends there. Spaces, punctuation and symbols are ignored on both sides, except that each ends a word. Case, accents and invisible characters don't matter.
 - Such a bar applies through the day of its `until`, in UTC, and stays listed afterward. It doesn't apply to a person if any of their ids is in its own `except`, which lifts no other bar.
 - An exception survives a merge. So merging a barred person with an excepted one frees both from that bar, until a partner takes the exception out.

@@ -44,7 +44,7 @@ Bodies are JSON, and `?` marks an optional field. All but `/login` and `/healthz
 | `POST /password` | `old_password`, `new_password` |
 | `POST /colleagues` P | `name`, `password`, `role` (`researcher` or `partner`) |
 | `GET /colleagues`, `DELETE /colleagues/:id` P | Only an owner can remove a partner, and only a later owner can remove an owner. Owners are listed as partners |
-| `POST /people`, `PUT /people/:id` | `name`, `title?`, `organization?`, `email?`, `phone?`. A `PUT` to a merged entry's id gets 409 `merged`, whose message has the kept id |
+| `POST /people`, `PUT /people/:id` | `name`, `title?`, `organization?`, `email?`, `phone?`. The name needs a visible letter or digit. A `PUT` to a merged entry's id gets 409 `merged`, whose message has the kept id |
 | `GET /people?name=` | The directory, by the start of a name. It includes those who declined, with `has_declined` |
 | `GET /people/:id` | One person, with the `id` and details of each entry that was `merged` into them, in order of id |
 | `POST /people/:id/merge` | `into`: the entry to keep, whose blanks are filled from this one |

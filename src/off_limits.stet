@@ -3,7 +3,7 @@ import error
 import server/http { Request, Response, SignedIn, Staff }
 import server/verbs { Verbs }
 import ./directory
-import ./spelling
+import ./legible
 import ./state { database, OffLimits, State, whole_firm }
 
 pub fn add_routes(edit router: http.Router<Text>) {
@@ -54,12 +54,8 @@ fn replace_list(edit state: State, scope: Str, list: OffLimits) {
     == if succeeds { some(list) } else { (old state).off_limits.row(scope) }
 
   for at, bar in list.organizations {
-    _ = error.check_field(
-      "organizations[{at}].name",
-      if spelling.has_letter_or_digit(bar.name) { bar.name } else { none },
-      "must have a letter or a digit",
-    )
-
+    legible.check_name("organizations[{at}].name", bar.name)
+    legible.check_reason("organizations[{at}].reason", bar.reason)
     for place, id in bar.except {
       _ = directory.find_in_field(state, id, "organizations[{at}].except[{place}]")
     }

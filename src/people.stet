@@ -6,6 +6,7 @@ import json { Json }
 import server/http { Created, Reply, Request, Response, SignedIn }
 import server/verbs { Verbs }
 import ./directory
+import ./legible
 import ./lookalikes
 import ./paging { Paging }
 import ./spelling
@@ -51,6 +52,7 @@ fn list(_: SignedIn<Text>, request: Request, prefix: NamePrefix, paging: Paging)
 
 fn create(caller: SignedIn<Text>, request: Request, details: Details) -> Response {
   database.write(request, caller, (state, tx) => {
+    legible.check_name("name", details.name)
     id = tx.new_id()
     directory.add(edit state, id, details)
     Created(view(state, id)).respond()
@@ -88,6 +90,7 @@ fn correct(caller: SignedIn<Text>, request: Request, id: Str, details: Details) 
   claim before directory.correct(_, corrected, _) { corrected == id }
 
   database.write(request, caller, (state, _) => {
+    legible.check_name("name", details.name)
     directory.correct(edit state, id, details)
     http.json_of(200, view(state, id))
   })

@@ -4,6 +4,7 @@ import server/http { Request, Response, SignedIn }
 import server/verbs { Verbs }
 import ./accounts { partner_role }
 import ./directory
+import ./legible
 import ./state { database, Ruling, State }
 
 pub fn add_routes(edit router: http.Router<Text>) {
@@ -20,6 +21,7 @@ fn rule_out(
   ruling: Ruling,
 ) -> Response {
   database.write(request, caller, (state, tx) => {
+    legible.check_reason("reason", ruling.reason)
     if not state.searches.has(id) { fail error.not_found() }
     kept = error.found(directory.find(state, person))
     _ = remove_rulings(edit state, id, kept, tx.role >= partner_role)

@@ -22,10 +22,17 @@ pub fn words(name: Str) -> List<Text> {
     .filter(word => not word.is_empty())
 }
 
-// Whether a name has a letter or a digit, both as it was typed and in its plain words. Some letters
-// are invisible, and some symbols turn into letters.
+// The blank Braille pattern is a symbol, but there's nothing to see of it.
+pub fn has_anything_visible(text: Str) -> Bool {
+  text.chars.any(c => not (is_invisible(c) or c.is_space() or c == '\u{2800}'))
+}
+
+// Whether a name has a character that's a letter or a digit, both as it was typed and once it's
+// plain. Some letters are invisible, and some symbols turn into letters.
 pub fn has_letter_or_digit(name: Str) -> Bool {
-  name.chars.any(c => is_letter_or_digit(c)) and plain(name).chars.any(c => is_letter_or_digit(c))
+  name.chars.any(
+    c => is_letter_or_digit(c) and plain("{c}").chars.any(it => is_letter_or_digit(it))
+  )
 }
 
 fn is_letter_or_digit(c: Char) -> Bool { unicode.is_letter(c) or unicode.is_digit(c) }
