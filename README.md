@@ -9,7 +9,7 @@ An HTTP service for one executive search firm. A partner says which sectors and 
 
 It listens on 127.0.0.1:8080 and saves its data in data/. `HOST`, `PORT` and `DATA` change those. The two owner settings make an owner's account the first time that a name is given, and are only needed for that start.
 
-The first start on an earlier release's data upgrades its namesake marks, and that release can't open the data once it has any mark in the new form. Nor can a release from before bars open data that has an off-limits list or a ruling.
+The first start on an earlier release's data upgrades its namesake marks, and that release can't open the data once it has any mark in the new form. Nor can a release from before bars open data that has an off-limits list or a ruling. After an upgrade, look at each search's `held_back` and `/barred`: a namesake who has a likeness that the earlier release didn't see, such as a phone, has to be marked again.
 
 To try it, load the sample search, whose people are all invented. That only works on an empty directory, and people can't be removed, so use a `DATA` folder that you'll throw away.
 
