@@ -1,7 +1,7 @@
 # Notes
 
 ## Open questions
-- **May someone under a `source_only` bar be rung for a reference?** Assumed so, since that level allows contact. Nothing marks them in `referees`, as the ticket gives no such field, so look at `/barred` first if it matters. The alternative is to leave them out, or to mark them as `/next` does.
+None.
 
 ## Rules that must always hold
 1. One source counts once for a person, however often they name them, and whichever duplicate entries are merged. Naming yourself counts for nothing.
@@ -55,6 +55,7 @@
 - A candidate is someone who isn't barred, and was said to have at least one wanted kind of experience. They're ranked by how many kinds, then by chains, then by recommendations.
 - A candidate's `referees` are up to three of the sources who recommended them in that search, in a current sector, each listed once under their kept entry. Each is shown with the wanted kinds that they said the candidate has, over all their calls, in the search's order. That may be none.
 - Whoever vouched for the most kinds is the first referee, and ties go to whoever named the candidate earliest, in the order that calls were recorded. What was said in a dropped sector, or of a dropped kind, plays no part. Nor do the rest after a call, missed calls, circles or a sector's coverage.
+- Someone under `source_only` may be a referee, and nothing marks them in `referees`.
 - Someone who declined, is held back or is under `no_contact` isn't a referee, and the next best takes their place. Their word still counts toward the candidate's `recommendations` and `experience`, so a candidate may have no referees.
 - A suggestion is in the call's sector unless it names another. Sectors and experience are spelled exactly as in the search.
 - Editing a search to drop or respell a sector or a kind of experience, even by its case, leaves its history under the old name. That history is out of the reports until the old name returns, and a call can't be corrected without removing the name.
