@@ -123,4 +123,4 @@ Where the proofs stop:
 - That a person's entries stay together and share a decline is proved of a new store, and of each change from there on. Nothing checks data that came from anywhere else.
 - The limits on entries, searches, starting sources, calls and rulings are checked on each change, and aren't proved.
 
-src/model.tests runs every kind of change to people, searches, calls and bars through the server and through a plain model, and compares all four reports after each one. It also compares what each entry shows through runs of merges, corrections and namesakes. test/largest.py runs a search, its bars and a person at their limits through the built server, where a report takes about a second. It takes a few if every name, address or organization is as long as allowed. test/full.py records declines, and replaces the owner, on a server whose memory is full.
+src/model.tests runs every kind of change to people, searches, calls and bars through the server and through a plain model, and compares all four reports after each one. It also compares what each entry shows through runs of merges, corrections and namesakes. test/largest.py runs a search, its bars and a person at their limits through the built server, where a report takes about a second. It takes a few if every name, address or organization is as long as allowed. An `email` that's packed with long dashes takes up to half a millisecond to read, so tens of thousands of those in one search would stop a report at its limit of 10 seconds. test/full.py records declines, and replaces the owner, on a server whose memory is full.
