@@ -36,7 +36,7 @@ None.
 - Nor is an entry offered that has both the phone and the name's last word of one entry of someone who declined. Phones are the same if their digits are, in any script, and there are at least seven. A name's words are those of the directory.
 - An entry's `email` is free text. Each address in it counts, and text with no address, such as "n/a" or "via PA @ head office", holds nobody back. An address needs a dot after its @, and an ellipsis isn't one. Spaces beside the @ don't matter.
 - A space, a long dash (— or –), an ellipsis, or the first & after an address's @ and dot may end the address or be part of it, so both readings count. A long dash in an address is a hyphen.
-- Looking a name up in the directory ignores the same things, apart from where its words break. A hyphen counts as a space, and ´ as an apostrophe.
+- Looking a name up in the directory ignores case, accents, invisible characters and punctuation, but not where its words break. A hyphen counts as a space, and ´ as an apostrophe.
 - Marking a namesake settles only the likenesses that the two people have at that moment, and those stay settled. If a correction or a merge, on either side, gives them another in common, the entry is held back until it's marked again.
 - A mark settles no likeness that the release which saved it didn't recognize, such as a phone. One from a release that didn't save what was shared settles only the names that the two share when it's upgraded, at the first start.
 - `/coverage` reports everyone who's held back as a lookalike and hasn't declined, if they're a starting source for a current sector or were named in one by someone else. It gives no contact details.
