@@ -1,8 +1,9 @@
 #!/usr/bin/env python3
 """Fills a search, its bars and a person to their limits, and runs the built server's routes on them."""
-import http.client, json, os, random, re, subprocess, sys, time, urllib.request
+import json, os, random, re, sys, time, urllib.request
 from concurrent.futures import ThreadPoolExecutor
 from unittest.mock import ANY
+from built_server import OWNER, Server
 
 CALLS, SUGGESTIONS, STARTERS, RULINGS, BARS = 2000, 50, 500, 2000, 200
 PEOPLE = int(os.environ.get("PEOPLE", 5000))  # Set it to 199799 to fill the directory too.
@@ -10,29 +11,8 @@ LABEL_SIZE = 50  # This brings each call close to the largest body.
 SECTORS = [f"sector {n}".ljust(LABEL_SIZE, ".") for n in range(20)]
 EXPERIENCE = [f"experience {n}".ljust(LABEL_SIZE, ".") for n in range(20)]
 GROUP = "Société Générale des Quais et des Entrepôts " * 4  # This leaves room for a number.
-OWNER = {"name": "owner", "password": "a long password"}
-token = ""
-
-
-def start():
-    global connection
-    env = dict(os.environ, OWNER_NAME=OWNER["name"], OWNER_PASSWORD=OWNER["password"])
-    started = subprocess.Popen(
-        [env["PROGRAM"]], env=env, stdout=subprocess.PIPE, stderr=open("server.log", "a"))
-    assert started.stdout.readline(), "the server didn't start"
-    connection = http.client.HTTPConnection("127.0.0.1", int(env["PORT"]), timeout=60)
-    return started
-
-
-def send(method, path, body=None, status=200):
-    headers = {"content-type": "application/json"}
-    if token:
-        headers["authorization"] = f"Bearer {token}"
-    connection.request(method, path, None if body is None else json.dumps(body), headers)
-    response = connection.getresponse()
-    text = response.read()
-    assert response.status == status, (method, path, response.status, text)
-    return json.loads(text) if text else None
+server = Server()
+send = server.send
 
 
 def timed(method, path, body=None, status=200):
@@ -46,7 +26,8 @@ def timed(method, path, body=None, status=200):
 def get_alone(path):
     """Uses a connection of its own, so that several can run at once."""
     request = urllib.request.Request(
-        f"http://127.0.0.1:{os.environ['PORT']}{path}", headers={"authorization": f"Bearer {token}"})
+        f"http://127.0.0.1:{os.environ['PORT']}{path}",
+        headers={"authorization": f"Bearer {server.token}"})
     with urllib.request.build_opener(urllib.request.ProxyHandler({})).open(request) as response:
         return json.load(response)
 
@@ -114,9 +95,9 @@ def check_bars():
 
 
 rng = random.Random(1)
-server = start()
-try:
-    token = send("POST", "/login", OWNER)["token"]
+with server:
+    server.start()
+    server.log_in(OWNER)
     wanted = {"title": "CFO", "sectors": SECTORS, "experience": EXPERIENCE}
     search = "/searches/" + send("POST", "/searches", wanted, 201)["id"]
     people = [
@@ -137,8 +118,7 @@ try:
     timed("POST", f"{search}/calls", new_call(people[0], 0), 409)
 
     server.kill()
-    server.wait()
-    server = start()
+    server.start()
 
     listed = timed("GET", f"{search}/candidates?limit=200")
     assert listed["total"] == len(sources_of)
@@ -174,7 +154,5 @@ try:
     assert report["held_back_total"] == len(held_back)
     assert [held["person"] for held in report["held_back"]] == held_back[:50]
 
-    server.terminate()
-    assert server.wait(20) == 0, "the server didn't stop cleanly"
-finally:
-    server.kill()
+    server.process.terminate()
+    assert server.process.wait(20) == 0, "the server didn't stop cleanly"
