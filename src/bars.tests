@@ -4,10 +4,10 @@ import tasks
 import time
 import unicode
 import server/scenarios { TestClient }
-import ./client {
+import ./helpers/client {
   Bar, call_body, decline, hire, list_body, log_in, merge, put_bars, rule_out, with_server,
 }
-import ./named
+import ./helpers/scene as named
 import ./plain
 import ./state { Details, Line, OffLimits }
 

@@ -1,4 +1,4 @@
-import ./sketch { at, search }
+import ./helpers/sketch { at, search }
 
 fn listed(work: Fieldwork) -> Text {
   ranked(work).map(candidate => "{candidate.person}{candidate.recommended_by.size}").join(" ")

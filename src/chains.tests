@@ -1,7 +1,7 @@
 import json
 import server/scenarios { TestClient }
-import ./client { add_person, add_search, call_body, log_in, with_server }
-import ./sketch { search }
+import ./helpers/client { add_person, add_search, call_body, log_in, with_server }
+import ./helpers/sketch { search }
 
 // Writes each person, and then their chain.
 fn traced(calls: Str) -> Text {

@@ -1,4 +1,4 @@
-import ./sketch { search }
+import ./helpers/sketch { search }
 
 fn found(calls: Str) -> List<Text> {
   find(referrals.of(search("", calls)))

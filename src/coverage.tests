@@ -1,4 +1,4 @@
-import ./sketch { search }
+import ./helpers/sketch { search }
 
 fn covered(calls: Str) -> Coverage { report(search("", calls))[0] }
 

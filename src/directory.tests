@@ -1,7 +1,7 @@
 // What makes two entries look like one person's.
 import unicode
 import server/scenarios
-import ./client { add_person, log_in, with_server }
+import ./helpers/client { add_person, log_in, with_server }
 import ./spelling
 
 fn look_alike(one: Details, other: Details) -> Bool {

@@ -1,6 +1,6 @@
 import random
 import ./fieldwork { Call, Starter, Suggestion }
-import ./sketch { at, call, search }
+import ./helpers/sketch { at, call, search }
 
 fn next_day(work: Fieldwork) -> Advice { advise(work, Moment.epoch() + 24h, 10) }
 fn first_question(work: Fieldwork) -> Question { next_day(work).steps[0].question }

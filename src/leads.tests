@@ -1,5 +1,5 @@
 import ./fieldwork { Starter }
-import ./sketch { at, call, search }
+import ./helpers/sketch { at, call, search }
 
 fn order(work: Fieldwork) -> Text {
   in_order(find(work, places.all(work.sectors)), work, coverage.report(work))

@@ -1,7 +1,9 @@
 // A person's name and a bar's reason have to have something to read in them.
 import json
 import server/scenarios { TestClient }
-import ./client { add_person, add_search, Bar, list_body, log_in, put_bars, rule_out, with_server }
+import ./helpers/client {
+  add_person, add_search, Bar, list_body, log_in, put_bars, rule_out, with_server,
+}
 
 // Tries both routes that take a name, and returns whether they took it.
 fn takes_name(owner: TestClient, name: Str) -> Bool {

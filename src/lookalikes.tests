@@ -1,7 +1,7 @@
 // Who is held back after a decline, and who isn't.
 import server/scenarios
-import ./client { with_server }
-import ./named { Scene }
+import ./helpers/client { with_server }
+import ./helpers/scene as named { Scene }
 import ./state { Details }
 
 test "someone with a declined phone and last name is held back until he's marked" with scenarios {

@@ -5,7 +5,7 @@ import server/access_test { Customer }
 import server/request_search
 import server/scenarios { anonymous, as_user }
 import server/two_worlds
-import ./client {
+import ./helpers/client {
   add_colleague, add_person, add_search, add_starter, Bar, decline, hire, log_in, merge, put_bars,
   record, rule_out, with_server,
 }

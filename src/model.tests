@@ -3,7 +3,9 @@
 import json { Json }
 import random { Rng }
 import server/scenarios { TestClient }
-import ./client { add_person, add_search, decline, hire, log_in, merge, put_bars, with_server }
+import ./helpers/client {
+  add_person, add_search, decline, hire, log_in, merge, put_bars, with_server,
+}
 import ./plain { Bar, Call, everyone, Kind, Level, Listed, Logged, Reason, Sector, Who }
 
 // Which of the firm's two searches.

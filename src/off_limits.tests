@@ -1,5 +1,7 @@
 import server/scenarios
-import ./client { add_person, add_search, Bar, hire, list_body, log_in, put_bars, with_server }
+import ./helpers/client {
+  add_person, add_search, Bar, hire, list_body, log_in, put_bars, with_server,
+}
 
 const empty = `{"organizations":[]}`
 

@@ -1,7 +1,7 @@
 // What a start of the server does to the firm's accounts.
 import json
 import server/scenarios { anonymous, as_user, TestClient }
-import ./client { add_person, hire, log_in, with_server }
+import ./helpers/client { add_person, hire, log_in, with_server }
 
 fn start_with_owner(name: Str) {
   scenarios.start(["OWNER_NAME={name}", "OWNER_PASSWORD={name} password"])

@@ -2,9 +2,9 @@
 import server/rules
 import server/saved_state
 import server/scenarios { TestClient }
-import ./client { add_person, add_search, add_starter, log_in, record, with_server }
+import ./helpers/client { add_person, add_search, add_starter, log_in, record, with_server }
 import ./main
-import ./named
+import ./helpers/scene as named
 
 fn add(owner: TestClient, details: Details) -> Text {
   owner.post("/people", json.encode(details)).text_at("id")

@@ -1,7 +1,7 @@
 // The numbered cases are those of the ticket that added referees.
 import json { Json }
 import server/scenarios { TestClient }
-import ./client { log_in, merge, with_server }
+import ./helpers/client { log_in, merge, with_server }
 
 // Ann, Bob, Cy and Di are a search's starting sources, and have each named Ivo. Di named Oda too.
 type Scene { partner: TestClient, ids: Map<Text, Text> = Map(), search: Text = "" }

@@ -1,6 +1,6 @@
 import tasks
 import server/scenarios
-import ./client {
+import ./helpers/client {
   add_person, add_search, add_starter, call_body, decline, log_in, merge, record, with_server,
 }
 

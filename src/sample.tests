@@ -1,5 +1,5 @@
 import server/scenarios
-import ./client { log_in, with_server }
+import ./helpers/client { log_in, with_server }
 
 test "the sample has a covered sector, a circle and a sector that's still to be explored"
     with scenarios {

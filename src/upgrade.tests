@@ -2,10 +2,10 @@
 import server/members
 import server/saved_state
 import server/scenarios
-import ./client { Bar, list_body, record }
+import ./helpers/client { Bar, list_body, record }
 import ./directory
 import ./main
-import ./named { Scene }
+import ./helpers/scene as named { Scene }
 import ./state { database, Details, OffLimits, OrganizationBar, State, whole_firm }
 
 fn add_old_people(edit state: State) {

@@ -1,6 +1,6 @@
 // A short way to write a search's fieldwork in a test.
-import ./fieldwork { Call, Fieldwork, Starter, Suggestion }
-import ./places { Place, Places }
+import ../fieldwork { Call, Fieldwork, Starter, Suggestion }
+import ../places { Place, Places }
 
 pub fn at(listed: [Place]) -> Places {
   var found = Places()

@@ -1,8 +1,8 @@
 // Helpers for the scenes, which call the real server.
 import json
 import server/scenarios { TestClient, anonymous, as_user }
-import ./fieldwork { Level, Outcome }
-import ./main
+import ../fieldwork { Level, Outcome }
+import ../main
 
 pub fn with_server(scene: fn()) {
   scenarios.run(main.main, settings: ["OWNER_NAME=owner", "OWNER_PASSWORD=owner password"], scene)

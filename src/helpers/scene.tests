@@ -2,7 +2,7 @@
 import json
 import server/scenarios { TestClient }
 import ./client { add_person, add_search, add_starter, log_in, record }
-import ./state { Details }
+import ../state { Details }
 
 // Ann is the search's starting source.
 pub data Scene { owner: TestClient, search: Text, ann: Text }
