@@ -310,6 +310,7 @@ test "a bar's name has to begin the organization, and end where one of its words
 
 test "spaces, punctuation and symbols get nobody past a bar" with scenarios {
   with_server(() => {
+    first = named.Scene()
     for (name, organization, is_barred) in [
       ("Quay Holdings", "Quay Holdings/Dock AS", true),
       ("Quay Holdings", "Quay Holdings,Ltd", true),
@@ -331,9 +332,9 @@ test "spaces, punctuation and symbols get nobody past a bar" with scenarios {
       ("Quay Holdings Ltd", "Quay Holdings", false),
       ("三菱", "三菱商事", false),
     ] {
-      scene = named.Scene()
-      ivo = scene.named(Details { name: "Ivo", organization })
-      put_bars(scene.owner, scene.search, [Bar { name }])
+      var scene = first.with_new_search()
+      ivo = scene.add_named(Details { name: "Ivo", organization })
+      put_bars(scene.partner, scene.search, [Bar { name }])
       expect scene.standing(ivo) == if is_barred { :barred } else { :offered }
       expect scene.becomes_referee(ivo) != is_barred
     }

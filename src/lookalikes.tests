@@ -6,16 +6,16 @@ import ./state { Details }
 
 test "someone with a declined phone and last name is held back until he's marked" with scenarios {
   with_server(() => {
-    scene = Scene()
-    robert = scene.declined(Details { name: "Robert Vane", phone: "+44 20 7946 0101" })
-    scene.declined(Details { name: "Ed Moss", phone: "ext 12" })
-    bob = scene.named(Details { name: "Bob Vane", phone: "+44 (20) 7946-0101" })
+    var scene = Scene()
+    robert = scene.add_declined(Details { name: "Robert Vane", phone: "+44 20 7946 0101" })
+    scene.add_declined(Details { name: "Ed Moss", phone: "ext 12" })
+    bob = scene.add_named(Details { name: "Bob Vane", phone: "+44 (20) 7946-0101" })
     for other in [
       Details { name: "Cy Dunn", phone: "+44 20 7946 0101" },
       Details { name: "Di Vane", phone: "+44 20 7946 0102" },
       Details { name: "Flo Moss", phone: "ext 12" },
     ] {
-      expect scene.standing(scene.named(other)) == :offered
+      expect scene.standing(scene.add_named(other)) == :offered
     }
 
     expect scene.standing(bob) == :held_back(robert)
@@ -33,8 +33,8 @@ test "someone with a declined phone and last name is held back until he's marked
 
 test "a declined address is recognized beside a remark or another address" with scenarios {
   with_server(() => {
-    scene = Scene()
-    joanna = scene.declined(Details { name: "Joanna Reed", email: "jo@quay.example" })
+    var scene = Scene()
+    joanna = scene.add_declined(Details { name: "Joanna Reed", email: "jo@quay.example" })
     for email in [
       "jo@quay.example—work",
       "work–jo@quay.example",
@@ -43,19 +43,21 @@ test "a declined address is recognized beside a remark or another address" with 
       "pa@dock.example&jo@quay.example",
       "jo@ quay.example or ring her PA",
     ] {
-      expect scene.standing(scene.named(Details { name: "Jo Reed", email })) == :held_back(joanna)
+      expect scene.standing(scene.add_named(Details { name: "Jo Reed", email }))
+        == :held_back(joanna)
     }
 
     for email in ["mary-jo@quay.example", "r&jo@quay.example", "jo@quay.example.uk"] {
-      expect scene.standing(scene.named(Details { name: "Jo Reed", email })) == :offered
+      expect scene.standing(scene.add_named(Details { name: "Jo Reed", email })) == :offered
     }
   })
 }
 
 test "a remark with an @ in it holds no stranger back" with scenarios {
   with_server(() => {
-    (scene, email) = (Scene(), "via PA @ head office")
-    scene.declined(Details { name: "Xan", email })
-    expect scene.standing(scene.named(Details { name: "Yul", email })) == :offered
+    var scene = Scene()
+    email = "via PA @ head office"
+    scene.add_declined(Details { name: "Xan", email })
+    expect scene.standing(scene.add_named(Details { name: "Yul", email })) == :offered
   })
 }

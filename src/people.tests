@@ -1,81 +1,56 @@
 // What corrections, merges and namesakes do to a person.
 import server/rules
 import server/saved_state
-import server/scenarios { TestClient }
-import ./helpers/client { add_person, add_search, add_starter, log_in, record, with_server }
+import server/scenarios
+import ./helpers/client {
+  add_entry, add_person, add_search, add_starter, log_in, record, with_server,
+}
 import ./main
-import ./helpers/scene as named
+import ./helpers/scene { Scene }
 
-fn add(owner: TestClient, details: Details) -> Text {
-  owner.post("/people", json.encode(details)).text_at("id")
-}
-
-// Ada Vale has declined, and a second Ada Vale has been named as a candidate.
-type TwoAdas { owner: TestClient, search: Text, declined: Text, second: Text }
-
-fn TwoAdas.new() -> TwoAdas {
-  owner = log_in("owner")
-  search = add_search(owner)
-  declined = add(owner, Details { name: "Ada Vale", email: "ada@example.com" })
-  client.decline(owner, declined)
-  second = add_person(owner, "Ada Vale")
-  record(owner, search, add_starter(owner, search, "Cy"), [second])
-  TwoAdas { owner, search, declined, second }
-}
-
-fn TwoAdas.mark(self) {
-  body = json.object().put("of", @declined).finish()
-  expect @owner.post("/people/{@second}/namesake", body).status() == 200
-}
-
-fn TwoAdas.correct(self, details: Details) {
-  expect @owner.put("/people/{@second}", json.encode(details)).status() == 200
-}
-
-// The two lists and her own entry have to agree about it.
-fn TwoAdas.is_offered(self) -> Bool {
-  resembled = json.parse(@owner.get("/people/{@second}").body).at("resembles_declined").opt_text()
-  expect resembled is none or resembled == @declined
-  for route in ["next", "candidates"] {
-    expect @owner.get("{@search}/{route}").contains(@second) == (resembled is none)
-  }
-
-  resembled is none
+// Two people are called Ada Vale. The scene's "Ada Vale" has declined, and Ann has named the other,
+// whom it calls what's returned.
+fn add_two_adas(edit scene: Scene) -> Text {
+  scene.add_declined(Details { name: "Ada Vale", email: "ada@example.com" })
+  scene.add_named(Details { name: "Ada Vale" })
 }
 
 test "a namesake who is given the declined person's address is held back until she's marked again"
     with scenarios {
   is_corrected = each(true, false)
   with_server(() => {
-    adas = TwoAdas()
-    adas.mark()
-    adas.correct(Details { name: "Ada Vale", phone: "555 0100" })
-    expect adas.is_offered()
+    var scene = Scene()
+    second = add_two_adas(edit scene)
+    scene.mark_namesake(second, of: "Ada Vale")
+    scene.correct(second, Details { name: "Ada Vale", phone: "555 0100" })
+    expect scene.standing(second) == :offered
 
     with_address = Details { name: "Ada Vale", email: "ada@example.com" }
     if is_corrected {
-      adas.correct(with_address)
+      scene.correct(second, with_address)
     } else {
-      client.merge(adas.owner, add(adas.owner, with_address), into: adas.second)
+      third = scene.add(with_address)
+      scene.merge(third, into: second)
     }
 
-    expect not adas.is_offered()
-    adas.mark()
-    expect adas.is_offered()
+    expect scene.standing(second) == :held_back("Ada Vale")
+    scene.mark_namesake(second, of: "Ada Vale")
+    expect scene.standing(second) == :offered
     scenarios.power_loss()
     scenarios.start([])
-    expect adas.is_offered()
+    expect scene.standing(second) == :offered
   })
 }
 
 test "a namesake is held back when a merge gives the declined person her address" with scenarios {
   with_server(() => {
-    adas = TwoAdas()
-    adas.correct(Details { name: "Ada Vale", email: "vale@example.com" })
-    adas.mark()
-    third = add(adas.owner, Details { name: "A. Vale", email: "vale@example.com" })
-    client.merge(adas.owner, third, into: adas.declined)
-    expect not adas.is_offered()
+    var scene = Scene()
+    second = add_two_adas(edit scene)
+    scene.correct(second, Details { name: "Ada Vale", email: "vale@example.com" })
+    scene.mark_namesake(second, of: "Ada Vale")
+    scene.add(Details { name: "A. Vale", email: "vale@example.com" })
+    scene.merge("A. Vale", into: "Ada Vale")
+    expect scene.standing(second) == :held_back("Ada Vale")
   })
 }
 
@@ -124,9 +99,9 @@ test "the longest name, address and phone can be settled" with scenarios {
       phone: "5".repeat(200),
     }
 
-    (declined, second) = (add(owner, details), add(owner, details))
+    (declined, second) = (add_entry(owner, details), add_entry(owner, details))
     client.decline(owner, declined)
-    marked = owner.post("/people/{second}/namesake", json.object().put("of", declined).finish())
+    marked = client.mark_namesake(owner, second, of: declined)
     expect marked.status() == 200 and not marked.contains("resembles_declined")
   })
 }
@@ -145,8 +120,8 @@ test "a merge fills the kept entry's blanks, and the duplicates can still be rea
   with_server(() => {
     owner = log_in("owner")
     search = add_search(owner)
-    lind = add(owner, Details { name: "Bo Lind", title: "CFO" })
-    lindt = add(owner, Details {
+    lind = add_entry(owner, Details { name: "Bo Lind", title: "CFO" })
+    lindt = add_entry(owner, Details {
       name: "Bo Lindt",
       title: "Finance chief",
       organization: "Quay",
@@ -169,7 +144,7 @@ test "a merge fills the kept entry's blanks, and the duplicates can still be rea
     as_entered = "Bo Lindt|Finance chief|Quay|bo@example.com|555 0100"
     expect merged_in(shown) == [(lindt, as_entered)]
 
-    bodil = add(owner, Details { name: "Bodil Lind", phone: "555 0199" })
+    bodil = add_entry(owner, Details { name: "Bodil Lind", phone: "555 0199" })
     expect owner.get("/people/{bodil}").json_at("merged") == "[]"
     client.merge(owner, lind, into: bodil)
     for id in [lind, lindt, bodil] {
@@ -182,8 +157,8 @@ test "a merge fills the kept entry's blanks, and the duplicates can still be rea
 
 test "a correction that's sent to a merged entry is refused, and changes nothing" with scenarios {
   with_server(() => {
-    scene = named.Scene()
-    owner = scene.owner
+    var scene = Scene()
+    owner = scene.partner
     details = Details {
       name: "Ivo Marsh",
       title: "CFO",
@@ -192,7 +167,8 @@ test "a correction that's sent to a merged entry is refused, and changes nothing
       phone: "555 0102",
     }
 
-    (ivo, duplicate) = (scene.named(details), add_person(owner, "I Mrash"))
+    scene.add_named(details)
+    (ivo, duplicate) = (scene.ids["Ivo Marsh"], add_person(owner, "I Mrash"))
     client.put_bars(owner, scene.search, [client.Bar { name: "Quay" }])
     client.merge(owner, duplicate, into: ivo)
     before = owner.get("/people/{ivo}").body
@@ -201,7 +177,7 @@ test "a correction that's sent to a merged entry is refused, and changes nothing
     expect refused.status() == 409 and refused.text_at("error") == "merged"
     expect refused.text_at("message").contains(ivo)
     for id in [ivo, duplicate] { expect owner.get("/people/{id}").body == before }
-    expect scene.standing(ivo) == :barred
+    expect scene.standing("Ivo Marsh") == :barred
 
     expect owner.put("/people/{ivo}", json.encode(details)).status() == 200
     client.decline(owner, duplicate)
@@ -215,27 +191,31 @@ test "a correction that's sent to a merged entry is refused, and changes nothing
 
 test "a lookalike is reported until she's marked, in the searches that know her" with scenarios {
   with_server(() => {
-    adas = TwoAdas()
-    report = adas.owner.get("{adas.search}/coverage")
-    held = json.object().put("person", adas.second).put("resembles_declined", adas.declined)
+    var scene = Scene()
+    second = add_two_adas(edit scene)
+    report = scene.get("coverage")
+    held = json.object()
+      .put("person", scene.ids[second])
+      .put("resembles_declined", scene.ids["Ada Vale"])
     expect report.int_at("held_back_total") == 1
     expect report.json_at("held_back") == "[{held.finish()}]"
-    expect adas.owner.get("{add_search(adas.owner)}/coverage").json_at("held_back") == "[]"
+    expect scene.with_new_search().get("coverage").json_at("held_back") == "[]"
 
-    adas.mark()
-    after = adas.owner.get("{adas.search}/coverage")
+    scene.mark_namesake(second, of: "Ada Vale")
+    after = scene.get("coverage")
     expect after.int_at("held_back_total") == 0 and after.json_at("held_back") == "[]"
   })
 }
 
 test "all who are held back are counted, and the first 50 by id are listed" with scenarios {
   with_server(() => {
-    adas = TwoAdas()
-    more = List.filled_by(50, _ => add_person(adas.owner, "Ada Vale"))
-    record(adas.owner, adas.search, add_starter(adas.owner, adas.search, "Di"), more.reversed())
-    report = json.parse(adas.owner.get("{adas.search}/coverage").body)
+    var scene = Scene()
+    second = add_two_adas(edit scene)
+    more = List.filled_by(50, _ => scene.add(Details { name: "Ada Vale" }))
+    scene.record("Ann", more.reversed())
+    report = json.parse(scene.get("coverage").body)
     expect report.at("held_back_total").int() == 51
     expect report.at("held_back").items().map(held => held.at("person").text())
-      == (more + [adas.second]).sorted().first_items(50)
+      == (more + [second]).map(name => scene.ids[name]).sorted().first_items(50)
   })
 }

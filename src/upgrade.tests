@@ -2,7 +2,7 @@
 import server/members
 import server/saved_state
 import server/scenarios
-import ./helpers/client { Bar, list_body, record }
+import ./helpers/client { Bar, list_body }
 import ./directory
 import ./main
 import ./helpers/scene as named { Scene }
@@ -55,9 +55,10 @@ fn main_after_last_release() -> u8 {
 test "the last release's data is read as it was, and judged by today's rules" with scenarios {
   settings = ["OWNER_NAME=owner", "OWNER_PASSWORD=owner password"]
   scenarios.run(main_after_last_release, settings: settings, () => {
-    scene = Scene()
-    Scene { owner, search, ann } = scene
-    record(owner, search, ann, ["ivo-1", "ada-2", "jo-2", "pat-2"])
+    var scene = Scene()
+    for id in ["ivo-1", "ada-1", "ada-2", "jo-1", "jo-2", "pat-2"] { scene.ids[id] = id }
+    owner = scene.partner
+    scene.record("Ann", ["ivo-1", "ada-2", "jo-2", "pat-2"])
     expect owner.get("/people/unnamed").text_at("name") == "?"
     expect owner.get("/off-limits").body == list_body([Bar { name: "Quay", reason: " " }])
     expect owner.get("/people?name=Tam+O'Hara").text_at("people.0.id") == "tam"

@@ -3,6 +3,7 @@ import json
 import server/scenarios { TestClient, anonymous, as_user }
 import ../fieldwork { Level, Outcome }
 import ../main
+import ../state { Details }
 
 pub fn with_server(scene: fn()) {
   scenarios.run(main.main, settings: ["OWNER_NAME=owner", "OWNER_PASSWORD=owner password"], scene)
@@ -24,13 +25,28 @@ pub fn hire(partner: TestClient, name: Str, role: Str) -> TestClient {
   log_in(name)
 }
 
-// Adds a search in the sectors "ports" and "rail", and returns its path.
-pub fn add_search(partner: TestClient) -> Text {
-  body = `{"title":"CFO","sectors":["ports","rail"],"experience":["audit","mergers"]}`
-  "/searches/{partner.post("/searches", body).text_at("id")}"
+pub const usual_sectors: List<Text> = ["ports", "rail"]
+pub const usual_kinds: List<Text> = ["audit", "mergers"]
+
+pub fn search_body(sectors: [Text], wanted: [Text]) -> Text {
+  json.object().put("title", "CFO").put("sectors", sectors).put("experience", wanted).finish()
+}
+
+// Adds a search, and returns its path.
+pub fn add_search(
+  partner: TestClient,
+  sectors: [Text] = usual_sectors,
+  wanted: [Text] = usual_kinds,
+) -> Text {
+  "/searches/{partner.post("/searches", search_body(sectors, wanted)).text_at("id")}"
 }
 
 // Adds a person to the directory, and returns their id.
+pub fn add_entry(client: TestClient, details: Details) -> Text {
+  client.post("/people", json.encode(details)).text_at("id")
+}
+
+// The same, sending nothing but a name.
 pub fn add_person(client: TestClient, name: Str) -> Text {
   client.post("/people", json.object().put("name", name).finish()).text_at("id")
 }
@@ -44,14 +60,23 @@ pub fn decline(client: TestClient, person: Str) {
   expect client.post("/people/{person}/decline", "").status() == 200
 }
 
+pub fn mark_namesake(client: TestClient, person: Str, of: Str) -> scenarios.Reply {
+  client.post("/people/{person}/namesake", json.object().put("of", of).finish())
+}
+
+pub fn put_starter(client: TestClient, search: Str, person: Str, sectors: [Text]) {
+  body = json.object().put("sectors", sectors).finish()
+  expect client.put("{search}/sources/{person}", body).status() == 204
+}
+
 // Adds a person as a starting source for "ports", and returns their id.
 pub fn add_starter(client: TestClient, search: Str, name: Str) -> Text {
   id = add_person(client, name)
-  expect client.put("{search}/sources/{id}", `{"sectors":["ports"]}`).status() == 204
+  put_starter(client, search, id, ["ports"])
   id
 }
 
-data Named is json.Json { person: Text, experience: List<Text> }
+pub data Named is json.Json { person: Text, experience: List<Text> }
 
 // A call in which everyone who's named is said to know "audit".
 pub fn call_body(
@@ -61,6 +86,15 @@ pub fn call_body(
   sector: Str = "ports",
 ) -> Text {
   suggestions = named.map(person => Named { person, experience: ["audit"] })
+  vouching_call_body(source, suggestions, outcome, sector)
+}
+
+pub fn vouching_call_body(
+  source: Str,
+  suggestions: [Named],
+  outcome: Outcome,
+  sector: Str,
+) -> Text {
   json.object()
     .put("source", source)
     .put("sector", sector)
