@@ -1,95 +1,52 @@
-// The numbered cases are those of the ticket that added bars.
+// Whom the off-limits lists and the rulings keep out of each report.
 import json
 import tasks
 import time
 import unicode
-import server/scenarios { TestClient }
-import ./helpers/client {
-  Bar, call_body, decline, hire, list_body, log_in, merge, put_bars, rule_out, with_server,
-}
-import ./helpers/scene as named
+import server/scenarios
+import ./helpers/client { Bar, list_body, log_in, put_bars, rule_out, with_server }
+import ./helpers/scene { Scene }
 import ./plain
-import ./state { Details, Line, OffLimits }
-
-// Ann is a search's starting source, and has named the other four.
-type Scene {
-  partner: TestClient,
-  researcher: TestClient,
-  ids: Map<Text, Text> = Map(),
-  search: Text = "",
-}
+import ./state { Details, Line, Name, OffLimits }
 
 const quay_bar = Bar { name: "QUAY", level: :no_contact, reason: "client" }
 
-fn Scene.new() -> Scene {
-  partner = log_in("owner")
-  var scene = Scene { partner, researcher: hire(partner, "rae", "researcher") }
-  scene.add("Ann", "Bank")
-  scene.add("Ivo", "Quay Holdings Ltd")
-  scene.add("Oda", "Dock AS")
-  scene.add("Pia", "Quayside Marine")
-  scene.add("Rex", "North Quay")
-  scene.search = scene.new_search(["Ivo", "Oda", "Pia", "Rex"])
+fn employee(name: Name, organization: Line) -> Details { Details { name, organization } }
+
+// Ann has named four people, in a search that has one sector and wants one kind of experience.
+fn with_four_named() -> Scene {
+  var scene = Scene(["ports"], ["refinancing"])
+  scene.correct("Ann", employee("Ann", "Bank"))
+  scene.add(employee("Ivo", "Quay Holdings Ltd"))
+  scene.add(employee("Oda", "Dock AS"))
+  scene.add(employee("Pia", "Quayside Marine"))
+  scene.add(employee("Rex", "North Quay"))
+  scene.record("Ann", ["Ivo", "Oda", "Pia", "Rex"])
   scene
 }
 
 fn with_quay_bar() -> Scene {
-  scene = Scene()
+  scene = with_four_named()
   put_bars(scene.partner, scene.search, [quay_bar])
   scene
 }
 
-fn details(name: Str, organization: Str) -> Text {
-  json.object().put("name", name).put("organization", organization).finish()
-}
-
-fn Scene.add(edit self, name: Str, organization: Str) {
-  @ids[name] = @researcher.post("/people", details(name, organization)).text_at("id")
-}
-
-fn Scene.correct(self, name: Str, organization: Str) {
-  expect @researcher.put("/people/{@ids[name]}", details(name, organization)).status() == 200
-}
-
-fn Scene.new_search(self, named: [Text]) -> Text {
-  wanted = `{"title":"CFO","sectors":["ports"],"experience":["refinancing"]}`
-  search = "/searches/{@partner.post("/searches", wanted).text_at("id")}"
-  @start_with(search, "Ann")
-  @record(search, "Ann", named)
-  search
-}
-
-fn Scene.start_with(self, search: Str, name: Str) {
-  expect @researcher.put("{search}/sources/{@ids[name]}", `{"sectors":["ports"]}`).status() == 204
-}
-
-fn Scene.record(self, search: Str, source: Str, named: [Text]) {
-  body = call_body(@ids[source], named.map(name => @ids[name])).replace("audit", "refinancing")
-  expect @researcher.post("{search}/calls", body).status() == 201
-}
-
-fn Scene.get(self, route: Str) -> scenarios.Reply { @researcher.get("{@search}/{route}") }
-
-fn Scene.candidates_of(self, search: Str) -> Text {
-  reply = json.parse(@researcher.get("{search}/candidates").body)
+fn Scene.candidates(self) -> Text {
+  reply = json.parse(@get("candidates").body)
   names = reply.at("candidates").items().map(item => item.at("person").at("name").text())
   expect reply.at("total").int() == names.size
   names.sorted().join(" ")
 }
 
-fn Scene.candidates(self) -> Text { @candidates_of(@search) }
-
 // A star marks someone who's `source_only`.
-fn Scene.sources_of(self, search: Str) -> Text {
-  reply = json.parse(@researcher.get("{search}/next?limit=20").body)
+fn Scene.sources(self) -> Text {
+  reply = json.parse(@get("next?limit=20").body)
   names = reply.at("calls").items().map(item => {
     item.at("source").at("name").text() + if item.at("source_only").bool() { "*" } else { "" }
   })
 
   names.sorted().join(" ")
 }
-
-fn Scene.sources(self) -> Text { @sources_of(@search) }
 
 // Each is like `Ivo no_contact ["client"]`.
 fn Scene.barred(self) -> List<Text> {
@@ -111,7 +68,7 @@ fn Scene.questions(self) -> List<Text> {
   reply.at("calls").items().map(item => item.at("question").at("kind").text())
 }
 
-test "1: a search's bar takes an organization's people out of that search alone" with scenarios {
+test "a search's bar takes an organization's people out of that search alone" with scenarios {
   with_server(() => {
     scene = with_quay_bar()
     expect scene.candidates() == "Oda Pia Rex" and scene.sources() == "Oda Pia Rex"
@@ -119,8 +76,9 @@ test "1: a search's bar takes an organization's people out of that search alone"
     expect scene.barred() == [ivo_is_barred]
     expect scene.get("coverage").int_at("sectors.0.tally.names") == 4
 
-    other = scene.new_search(["Ivo"])
-    expect scene.candidates_of(other) == "Ivo" and scene.sources_of(other) == "Ivo"
+    other = scene.with_new_search()
+    other.record("Ann", ["Ivo"])
+    expect other.candidates() == "Ivo" and other.sources() == "Ivo"
 
     path = "{scene.search}/off-limits"
     expect scene.researcher.put(path, list_body([])).status() == 403
@@ -132,10 +90,11 @@ test "1: a search's bar takes an organization's people out of that search alone"
   })
 }
 
-test "2: the firm's bar applies to every search, through its last day" with scenarios {
+test "the firm's bar applies to every search, through its last day" with scenarios {
   with_server(() => {
     scene = with_quay_bar()
-    other = scene.new_search(["Oda"])
+    other = scene.with_new_search()
+    other.record("Ann", ["Oda"])
     dock = Bar {
       name: "Dock",
       level: :source_only,
@@ -144,7 +103,7 @@ test "2: the firm's bar applies to every search, through its last day" with scen
     }
 
     put_bars(scene.partner, "", [dock])
-    expect scene.candidates() == "Pia Rex" and scene.candidates_of(other) == ""
+    expect scene.candidates() == "Pia Rex" and other.candidates() == ""
     expect scene.sources() == "Oda* Pia Rex"
     expect scene.questions() == ["fill_gap", "fill_gap", "fill_gap"]
 
@@ -152,16 +111,16 @@ test "2: the firm's bar applies to every search, through its last day" with scen
     scenarios.wait(midnight - Clock.now() - 1s)
     expect scene.candidates() == "Pia Rex"
     scenarios.wait(1s)
-    expect scene.candidates() == "Oda Pia Rex" and scene.candidates_of(other) == "Oda"
+    expect scene.candidates() == "Oda Pia Rex" and other.candidates() == "Oda"
     expect scene.researcher.get("/off-limits").body == list_body([dock])
   })
 }
 
-test "3: a bar follows a merged entry, and an exception lifts only its own bar" with scenarios {
+test "a bar follows a merged entry, and an exception lifts only its own bar" with scenarios {
   with_server(() => {
     var scene = with_quay_bar()
-    scene.add("Ivor", "Harbour Trust")
-    merge(scene.researcher, scene.ids["Ivo"], into: scene.ids["Ivor"])
+    scene.add(employee("Ivor", "Harbour Trust"))
+    scene.merge("Ivo", into: "Ivor")
     expect scene.barred() == [`Ivor no_contact ["client"]`]
     expect scene.candidates() == "Oda Pia Rex" and scene.sources() == "Oda Pia Rex"
 
@@ -175,28 +134,28 @@ test "3: a bar follows a merged entry, and an exception lifts only its own bar" 
   })
 }
 
-test "4: a bar follows a corrected organization" with scenarios {
+test "a bar follows a corrected organization" with scenarios {
   with_server(() => {
     scene = with_quay_bar()
-    scene.correct("Pia", "Quáy-Marine")
+    scene.correct("Pia", employee("Pia", "Quáy-Marine"))
     expect scene.candidates() == "Oda Rex" and scene.sources() == "Oda Rex"
     expect scene.barred() == [ivo_is_barred, `Pia no_contact ["client"]`]
 
-    scene.correct("Pia", "")
+    scene.correct("Pia", employee("Pia", ""))
     expect scene.candidates() == "Oda Pia Rex" and scene.sources() == "Oda Pia Rex"
   })
 }
 
-test "5: a merge keeps both people's rulings, and only a partner lifts a no_contact one"
+test "a merge keeps both people's rulings, and only a partner lifts a no_contact one"
     with scenarios {
   with_server(() => {
-    scene = Scene()
-    Scene { partner, researcher, search, ids } = scene
+    scene = with_four_named()
+    Scene { partner, researcher, search, ids, .. } = scene
     expect rule_out(researcher, search, ids["Pia"], :source_only, "not interested") == 204
     expect rule_out(researcher, search, ids["Rex"], :no_contact, "knows the chairman") == 204
     expect scene.candidates() == "Ivo Oda" and scene.sources() == "Ivo Oda Pia*"
 
-    merge(researcher, ids["Rex"], into: ids["Pia"])
+    scene.merge("Rex", into: "Pia")
     both = `Pia no_contact ["knows the chairman","not interested"]`
     expect scene.barred() == [both]
     scenarios.power_loss()
@@ -219,13 +178,12 @@ test "5: a merge keeps both people's rulings, and only a partner lifts a no_cont
   })
 }
 
-test "6: someone barred isn't left to ask, but what they say still counts" with scenarios {
+test "someone barred isn't left to ask, but what they say still counts" with scenarios {
   with_server(() => {
-    var scene = Scene()
-    scene.add("Bea", "Quay Holdings")
-    scene.start_with(scene.search, "Bea")
-    missed = call_body(scene.ids["Bea"], [], :no_answer)
-    expect scene.researcher.post("{scene.search}/calls", missed).status() == 201
+    var scene = with_four_named()
+    scene.add(employee("Bea", "Quay Holdings"))
+    scene.start_with("Bea")
+    scene.record("Bea", [], :no_answer)
     before = scene.get("next")
     expect before.int_at("resting") == 1 and before.json_at("needs_new_sources") == "[]"
 
@@ -233,7 +191,7 @@ test "6: someone barred isn't left to ask, but what they say still counts" with 
     after = scene.get("next")
     expect after.int_at("resting") == 0 and after.json_at("needs_new_sources") == `["ports"]`
 
-    scene.record(scene.search, "Bea", ["Oda"])
+    scene.record("Bea", ["Oda"])
     listed = scene.get("candidates")
     expect listed.text_at("candidates.0.person.name") == "Oda"
     expect listed.int_at("candidates.0.recommendations") == 2
@@ -248,8 +206,7 @@ fn without_referee(candidate: json.Node, name: Str) -> json.Tree {
   shown
 }
 
-test "7: bars take two of the sample's candidates out, and change none of its figures"
-    with scenarios {
+test "bars take two of the sample's candidates out, and change none of its figures" with scenarios {
   with_server(() => {
     owner = log_in("owner")
     search = "/searches/{owner.post("/sample", "").text_at("id")}"
@@ -272,10 +229,10 @@ test "7: bars take two of the sample's candidates out, and change none of its fi
   })
 }
 
-test "8: no exception or lifting brings back someone who declined" with scenarios {
+test "no exception or lifting brings back someone who declined" with scenarios {
   with_server(() => {
     scene = with_quay_bar()
-    decline(scene.researcher, scene.ids["Ivo"])
+    scene.decline("Ivo")
     expect scene.barred().is_empty()
     lists: List<List<Bar>> = [[Bar { ..quay_bar, except: [scene.ids["Ivo"]] }], []]
     for list in lists {
@@ -288,7 +245,7 @@ test "8: no exception or lifting brings back someone who declined" with scenario
 test "a bar's name has to begin the organization, and end where one of its words does"
     with scenarios {
   with_server(() => {
-    scene = Scene()
+    scene = with_four_named()
     for (name, organization, is_barred) in [
       ("Quay Holdings", "quay\u{a0} HOLDINGS, Ltd.", true),
       ("Quay Holdings", "Quay Holdings", true),
@@ -301,7 +258,7 @@ test "a bar's name has to begin the organization, and end where one of its words
       ("Quay", "The Quay", false),
       ("Quay", " - ", false),
     ] {
-      scene.correct("Ivo", organization)
+      scene.correct("Ivo", employee("Ivo", organization))
       put_bars(scene.partner, "", [Bar { name }])
       expect scene.candidates().contains("Ivo") != is_barred
     }
@@ -310,7 +267,7 @@ test "a bar's name has to begin the organization, and end where one of its words
 
 test "spaces, punctuation and symbols get nobody past a bar" with scenarios {
   with_server(() => {
-    first = named.Scene()
+    first = Scene()
     for (name, organization, is_barred) in [
       ("Quay Holdings", "Quay Holdings/Dock AS", true),
       ("Quay Holdings", "Quay Holdings,Ltd", true),
@@ -380,9 +337,9 @@ test "a bar applies to just the organizations that the plain model says" {
 
 test "a circle keeps its size and its counts when a member may not be contacted" with scenarios {
   with_server(() => {
-    scene = Scene()
-    scene.record(scene.search, "Ivo", ["Oda"])
-    scene.record(scene.search, "Oda", ["Ivo"])
+    scene = with_four_named()
+    scene.record("Ivo", ["Oda"])
+    scene.record("Oda", ["Ivo"])
     put_bars(scene.partner, "", [quay_bar, Bar { name: "Dock", level: :source_only }])
     report = scene.get("coverage")
     expect report.json_at("circles.0.members") == json.encode([scene.ids["Oda"]])
@@ -393,9 +350,9 @@ test "a circle keeps its size and its counts when a member may not be contacted"
 
 test "a bar puts nobody in held_back, and takes nobody out" with scenarios {
   with_server(() => {
-    var scene = Scene()
-    scene.add("ODA", "")
-    decline(scene.researcher, scene.ids["ODA"])
+    var scene = with_four_named()
+    scene.add(employee("ODA", ""))
+    scene.decline("ODA")
     before = scene.get("coverage")
     expect before.int_at("held_back_total") == 1
     put_bars(scene.partner, "", [quay_bar, Bar { name: "Dock" }])
@@ -406,15 +363,16 @@ test "a bar puts nobody in held_back, and takes nobody out" with scenarios {
 
 test "a ruling is for one search, and a later one replaces all of the person's" with scenarios {
   with_server(() => {
-    scene = Scene()
-    Scene { partner, researcher, search, ids } = scene
-    other = scene.new_search(["Rex"])
+    scene = with_four_named()
+    Scene { partner, researcher, search, ids, .. } = scene
+    other = scene.with_new_search()
+    other.record("Ann", ["Rex"])
     expect rule_out(researcher, search, ids["Rex"], :source_only, "asked") == 204
     expect rule_out(researcher, search, ids["Rex"], :no_contact, "asked again") == 204
-    expect scene.sources() == "Ivo Oda Pia" and scene.candidates_of(other) == "Rex"
-    expect partner.delete("{other}/ruled-out/{ids["Rex"]}").status() == 404
+    expect scene.sources() == "Ivo Oda Pia" and other.candidates() == "Rex"
+    expect partner.delete("{other.search}/ruled-out/{ids["Rex"]}").status() == 404
 
-    merge(researcher, ids["Rex"], into: ids["Pia"])
+    scene.merge("Rex", into: "Pia")
     expect rule_out(partner, search, ids[each("Pia", "Rex")], :source_only, "will talk") == 204
     expect scene.barred() == [`Pia source_only ["will talk"]`]
     expect scene.sources() == "Ivo Oda Pia*"
@@ -425,7 +383,7 @@ test "a ruling is for one search, and a later one replaces all of the person's" 
 
 test "a ruling needs a search, a person and a reason" with scenarios {
   with_server(() => {
-    scene = Scene()
+    scene = with_four_named()
     Scene { researcher, search, ids, .. } = scene
     for (path, person) in [(search, Text("nobody")), (Text("/searches/nothing"), ids["Rex"])] {
       expect rule_out(researcher, path, person, :no_contact, "asked") == 404
@@ -441,11 +399,11 @@ test "a ruling needs a search, a person and a reason" with scenarios {
 test "a researcher can't weaken a no_contact ruling by acting as it's made or merged"
     with scenarios {
   with_server(() => {
-    scene = Scene()
-    Scene { partner, researcher, search, ids } = scene
+    scene = with_four_named()
+    Scene { partner, researcher, search, ids, .. } = scene
     _ = simulate(only: [], () => tasks.map_index(4, i => match i {
       0 => expect rule_out(partner, search, ids["Rex"], :no_contact, "knows the chairman") == 204
-      1 => merge(researcher, ids["Rex"], into: ids["Pia"])
+      1 => scene.merge("Rex", into: "Pia")
       2 => expect rule_out(researcher, search, ids["Pia"], :source_only, "asked") is 204 | 403
       else =>
         expect researcher.delete("{search}/ruled-out/{ids["Pia"]}").status() is 204 | 403 | 404
@@ -459,11 +417,11 @@ test "/barred has those whom the search knows or has ruled out, with every reaso
     with scenarios {
   with_server(() => {
     var scene = with_quay_bar()
-    for name in ["Starter", "Retired", "Stranger", "Ruled"] { scene.add(name, "Quay") }
-    Scene { partner, researcher, search, ids } = scene
-    scene.start_with(search, "Starter")
-    expect researcher.put("{search}/sources/{ids["Retired"]}", `{"sectors":[]}`).status() == 204
-    scene.record(search, "Retired", ["Retired"])
+    for name in ["Starter", "Retired", "Stranger", "Ruled"] { scene.add(employee(name, "Quay")) }
+    Scene { partner, researcher, search, ids, .. } = scene
+    scene.start_with("Starter")
+    scene.start_with("Retired", [])
+    scene.record("Retired", ["Retired"])
     expect rule_out(researcher, search, ids["Ruled"], :source_only, "asked") == 204
     put_bars(partner, "", [
       Bar { name: "Quay Holdings", level: :source_only, reason: "bid" },

@@ -3,7 +3,7 @@ import json
 import server/scenarios { TestClient, anonymous, as_user }
 import ../fieldwork { Level, Outcome }
 import ../main
-import ../state { Details }
+import ../state { Details, Name }
 
 pub fn with_server(scene: fn()) {
   scenarios.run(main.main, settings: ["OWNER_NAME=owner", "OWNER_PASSWORD=owner password"], scene)
@@ -46,10 +46,7 @@ pub fn add_entry(client: TestClient, details: Details) -> Text {
   client.post("/people", json.encode(details)).text_at("id")
 }
 
-// The same, sending nothing but a name.
-pub fn add_person(client: TestClient, name: Str) -> Text {
-  client.post("/people", json.object().put("name", name).finish()).text_at("id")
-}
+pub fn add_person(client: TestClient, name: Name) -> Text { add_entry(client, Details { name }) }
 
 pub fn merge(client: TestClient, duplicate: Str, into: Str) {
   body = json.object().put("into", into).finish()
@@ -70,7 +67,7 @@ pub fn put_starter(client: TestClient, search: Str, person: Str, sectors: [Text]
 }
 
 // Adds a person as a starting source for "ports", and returns their id.
-pub fn add_starter(client: TestClient, search: Str, name: Str) -> Text {
+pub fn add_starter(client: TestClient, search: Str, name: Name) -> Text {
   id = add_person(client, name)
   put_starter(client, search, id, ["ports"])
   id
