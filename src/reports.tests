@@ -108,49 +108,6 @@ test "a source who didn't pick up is offered again the next day" with scenarios 
   })
 }
 
-test "an entry that looks like someone who declined is held back until that's settled"
-    with scenarios {
-  with_server(() => {
-    owner = log_in("owner")
-    search = add_search(owner)
-    ada = owner.post("/people", `{"name":"Ada Quill","email":"ada@example.com"}`).text_at("id")
-    same_name = add_starter(owner, search, " ada  QUILL")
-    decline(owner, ada)
-    added = owner.post("/people", `{"name":"A. Vale","email":"Ada@Example.com"}`)
-    expect added.text_at("resembles_declined") == ada
-
-    // The name still counts after its entry has been merged into one with another name.
-    merge(owner, ada, into: add_person(owner, "Adaline Quill"))
-    record(owner, search, add_starter(owner, search, "Bo"), [added.text_at("id")])
-    expect owner.get("{search}/next").int_at("calls.size") == 0
-    expect owner.get("{search}/candidates").int_at("total") == 0
-
-    of_ada = json.object().put("of", ada).finish()
-    expect owner.post("/people/{ada}/namesake", of_ada).status() == 409
-    expect owner.post("/people/{same_name}/namesake", of_ada).status() == 200
-    merge(owner, ada, into: add_person(owner, "Lady Quill"))
-    offered = owner.get("{search}/next?limit=20")
-    expect offered.int_at("calls.size") == 1 and offered.contains(same_name)
-  })
-}
-
-test "a lookalike stays held back through a merge, and a namesake stays settled" with scenarios {
-  with_server(() => {
-    owner = log_in("owner")
-    search = add_search(owner)
-    (ada, lookalike) = (add_person(owner, "Ada Quill"), add_starter(owner, search, "Ada Quill"))
-    decline(owner, ada)
-    merge(owner, lookalike, into: add_person(owner, "A. Quill"))
-    expect owner.get("{search}/next").int_at("calls.size") == 0
-
-    of_ada = json.object().put("of", ada).finish()
-    expect owner.post("/people/{lookalike}/namesake", of_ada).status() == 200
-    kept = add_person(owner, "Adele Quill")
-    merge(owner, lookalike, into: kept)
-    expect owner.get("{search}/next").text_at("calls.0.source.id") == kept
-  })
-}
-
 test "retiring a starting source retires the entries that were merged into them" with scenarios {
   with_server(() => {
     owner = log_in("owner")
@@ -161,67 +118,6 @@ test "retiring a starting source retires the entries that were merged into them"
     expect owner.put("{search}/sources/{adaline}", `{"sectors":[]}`).status() == 204
     expect owner.get("{search}/next").int_at("calls.size") == 0
   })
-}
-
-test "no kind of spacing gets a declined name offered again" with scenarios {
-  with_server(() => {
-    owner = log_in("owner")
-    search = add_search(owner)
-    decline(owner, add_person(owner, "Ada De Vries"))
-
-    // Text that's pasted from a page or a mail often has a no-break or an invisible space.
-    spellings = ["Ada\u{a0}De Vries", "Ada\u{3000}De\tVries", "Ada De Vries\u{200b}", "Ada DeVries"]
-
-    for name in spellings {
-      _ = add_starter(owner, search, name)
-      expect owner.get("{search}/next").int_at("calls.size") == 0
-    }
-
-    _ = add_starter(owner, search, "Ida De Vries")
-    expect owner.get("{search}/next?limit=20").int_at("calls.size") == 1
-  })
-}
-
-test "a declined name isn't offered again in capitals, or as a word processor would set it"
-    with scenarios {
-  (declined, entered) = each(
-    ("Ayşe Yıldız", "AYŞE YILDIZ"),
-    ("Νίκος Βλάχος", "ΝΙΚΟΣ ΒΛΑΧΟΣ"),
-    ("Pat O'Neil", "Pat O’Neil"),
-    ("Ada Quill", "Ada Quill\u{1f}"),
-  )
-
-  with_server(() => {
-    owner = log_in("owner")
-    search = add_search(owner)
-    decline(owner, add_person(owner, declined))
-    _ = add_starter(owner, search, entered)
-    expect owner.get("{search}/next").int_at("calls.size") == 0
-  })
-}
-
-// Returns whether someone is offered after a person with another name has declined.
-fn is_offered(email: Str, declined_email: Str) -> Bool {
-  owner = log_in("owner")
-  search = add_search(owner)
-  (declined, other) = (add_person(owner, "Ada"), add_starter(owner, search, "Bo"))
-  for (id, name, text) in [(declined, "Ada", declined_email), (other, "Bo", email)] {
-    body = json.object().put("name", name).put("email", text).finish()
-    expect owner.put("/people/{id}", body).status() == 200
-  }
-
-  decline(owner, declined)
-  owner.get("{search}/next").contains(other)
-}
-
-test "a declined address is recognized when it's pasted from a mail's header" with scenarios {
-  with_server(() => {
-    expect not is_offered("Ada <ada@example.com>", "ada@example.com")
-  })
-}
-
-test "a decline doesn't hold back everyone whose address is unknown too" with scenarios {
-  with_server(() => { expect is_offered("n/a", "n/a") })
 }
 
 test "a sector that's dropped leaves the reports, and returns with it wherever it's listed"

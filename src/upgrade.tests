@@ -1,14 +1,47 @@
-// What the last release saved, before phones were compared and blank text was refused.
+// Starts the server on data as earlier releases saved it.
 import server/members
+import server/rules
 import server/saved_state
 import server/scenarios
-import ./helpers/client { Bar, list_body }
+import ./helpers/client { add_person, Bar, list_body, log_in }
 import ./directory
 import ./main
 import ./helpers/scene as named { Scene }
 import ./state { database, Details, OffLimits, OrganizationBar, State, whole_firm }
 
-fn add_old_people(edit state: State) {
+// Ada has two namesakes, from when a mark had just the two ids and not what they shared.
+fn main_on_marks_with_only_ids() -> u8 {
+  with saved_state.Store = database.open() {
+    database.change(rules.no_caller(), (state, _) => {
+      if state.entries.has("ada") { return }
+      directory.add(edit state, "ada", Details { name: "Ada Vale", email: "ada@example.com" })
+      directory.add(edit state, "name", Details { name: "Ada Vale" })
+      directory.add(edit state, "both", Details { name: "Ada Vale", email: "ada@example.com" })
+      directory.decline(edit state, "ada")
+      for id in ["name", "both"] { state.old_namesakes.put((id, "ada"), "rae") }
+    })
+  } catch _ {
+    return 1
+  }
+
+  main.main()
+}
+
+test "a mark that has only ids settles the names that were shared, and no more" with scenarios {
+  scenarios.run(main_on_marks_with_only_ids, settings: client.owner_settings, () => {
+    owner = log_in("owner")
+    expect not owner.get("/people/name").contains("resembles_declined")
+    expect owner.get("/people/both").text_at("resembles_declined") == "ada"
+
+    client.merge(owner, add_person(owner, "Ada Quill"), into: "ada")
+    client.merge(owner, add_person(owner, "Ada Quill"), into: "name")
+    scenarios.kill()
+    scenarios.start([])
+    expect owner.get("/people/name").text_at("resembles_declined") == "ada"
+  })
+}
+
+fn add_people_from_before_phones(edit state: State) {
   ada = Details { name: "Ada Vale", phone: "555 0100" }
   for (id, details) in [
     ("unnamed", Details { name: "?" }),
@@ -32,7 +65,8 @@ fn add_old_people(edit state: State) {
   }
 }
 
-fn main_after_last_release() -> u8 {
+// This data is from before phones were compared and blank text was refused.
+fn main_on_data_from_before_phones() -> u8 {
   with saved_state.Store = database.open() {
     members.add_admin_from_env_with(
       "OWNER_NAME",
@@ -40,7 +74,7 @@ fn main_after_last_release() -> u8 {
       database,
       2,
       (saved_state.Draft { state, .. }, _) => {
-        add_old_people(edit state)
+        add_people_from_before_phones(edit state)
         bar = OrganizationBar { name: "Quay", level: :no_contact, reason: " " }
         state.off_limits.put(whole_firm, OffLimits { organizations: [bar] })
       },
@@ -52,9 +86,9 @@ fn main_after_last_release() -> u8 {
   main.main()
 }
 
-test "the last release's data is read as it was, and judged by today's rules" with scenarios {
-  settings = ["OWNER_NAME=owner", "OWNER_PASSWORD=owner password"]
-  scenarios.run(main_after_last_release, settings: settings, () => {
+test "data from before phones were compared is read as it was, and judged by today's rules"
+    with scenarios {
+  scenarios.run(main_on_data_from_before_phones, settings: client.owner_settings, () => {
     var scene = Scene()
     for id in ["ivo-1", "ada-1", "ada-2", "jo-1", "jo-2", "pat-2"] { scene.ids[id] = id }
     owner = scene.partner

@@ -5,9 +5,9 @@ import ../fieldwork { Level, Outcome }
 import ../main
 import ../state { Details, Name }
 
-pub fn with_server(scene: fn()) {
-  scenarios.run(main.main, settings: ["OWNER_NAME=owner", "OWNER_PASSWORD=owner password"], scene)
-}
+pub const owner_settings: List<Text> = ["OWNER_NAME=owner", "OWNER_PASSWORD=owner password"]
+
+pub fn with_server(scene: fn()) { scenarios.run(main.main, settings: owner_settings, scene) }
 
 pub fn log_in(name: Str) -> TestClient {
   as_user(name)

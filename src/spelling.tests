@@ -1,8 +1,8 @@
-// What makes two entries look like one person's.
+// Which ways of typing a name, a phone or an address come to the same thing.
 import unicode
 import server/scenarios
 import ./helpers/client { add_person, log_in, with_server }
-import ./spelling
+import ./state { Details }
 
 fn look_alike(one: Details, other: Details) -> Bool {
   one.marks().any(mark => other.marks().has(mark))
@@ -29,9 +29,7 @@ test "no character's case or form, and no space or punctuation, makes a name som
 }
 
 test "nothing that's typed for an apostrophe breaks a name's word" {
-  for c in "'’‘`´ʼ′＇".chars {
-    expect spelling.directory_key("O{c}Neil") == spelling.directory_key("ONeil")
-  }
+  for c in "'’‘`´ʼ′＇".chars { expect directory_key("O{c}Neil") == directory_key("ONeil") }
 }
 
 // Some of these are close, but each is a different name.
