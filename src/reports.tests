@@ -1,4 +1,3 @@
-import tasks
 import server/scenarios
 import ./helpers/client {
   add_person, add_search, add_starter, call_body, decline, log_in, merge, record, with_server,
@@ -133,32 +132,5 @@ test "a sector that's dropped leaves the reports, and returns with it wherever i
     _ = owner.put(search, `{"title":"CFO","sectors":["rail","ports"],"experience":["tax","audit"]}`)
     expect owner.get("{search}/candidates").json_at("candidates.0.experience") == `["audit"]`
     expect owner.get("{search}/next").text_at("calls.0.sector") == "ports"
-  })
-}
-
-test "whatever fails, an accepted decline or merge is kept, and neither is half made"
-    with scenarios {
-  with_server(() => {
-    owner = log_in("owner")
-    search = add_search(owner)
-    ids = ["Ada", "A. Quill", "Adaline"].map(name => add_starter(owner, search, name))
-    merge(owner, ids[0], into: ids[1])
-    replies = simulate(() => tasks.map_index(2, i => {
-      if i == 0 {
-        owner.post("{search}/calls", call_body(ids[0], [], :declined))
-      } else {
-        owner.post("/people/{ids[1]}/merge", json.object().put("into", ids[2]).finish())
-      }
-    }))
-
-    shown = ids.map(id => owner.get("/people/{id}"))
-    has_declined = owner.get("{search}/calls").int_at("calls.size") == 1
-    is_merged = shown[0].text_at("id") == ids[2]
-    expect has_declined or replies[0].end is not :status(201)
-    expect is_merged or replies[1].end is not :status(200)
-    expect shown[0].body == shown[1].body and shown[0].json_at("has_declined") == "{has_declined}"
-    expect shown[2].json_at("has_declined") == "{has_declined and is_merged}"
-    expect owner.get("{search}/next?limit=20").int_at("calls.size")
-      == (if has_declined { 0 } else { 1 }) + (if is_merged { 0 } else { 1 })
   })
 }

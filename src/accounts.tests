@@ -1,0 +1,33 @@
+// Logging in, and who may add or remove a colleague. owners.tests has what a start does to
+// accounts.
+import server/scenarios { as_user }
+import ./helpers/client { hire, with_server }
+
+test "partners add and remove researchers, and only the owner removes a partner" with scenarios {
+  with_server(() => {
+    owner = client.log_in("owner")
+    (pat_id, rae_id) = (
+      client.add_colleague(owner, "pat", "partner"),
+      client.add_colleague(owner, "rae", "researcher"),
+    )
+    (pat, rae) = (client.log_in("pat"), client.log_in("rae"))
+    expect rae.get("/colleagues").text_at("colleagues.1.role") == "partner"
+    expect rae.post("/colleagues", `{"name":"x","password":"x password","role":"partner"}`).status()
+      == 403
+
+    expect pat.delete("/colleagues/{rae_id}").status() == 204
+    expect rae.get("/colleagues").status() == 401
+    expect hire(owner, "pia", "partner").delete("/colleagues/{pat_id}").status() == 403
+    expect owner.delete("/colleagues/{pat_id}").status() == 204
+  })
+}
+
+test "a new password ends the old sessions" with scenarios {
+  with_server(() => {
+    owner = client.log_in("owner")
+    changed =
+      owner.post("/password", `{"old_password":"owner password","new_password":"a better one"}`)
+    expect owner.get("/colleagues").status() == 401
+    expect as_user("owner").with_login(changed).get("/colleagues").status() == 200
+  })
+}
