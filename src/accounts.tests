@@ -31,3 +31,16 @@ test "a new password ends the old sessions" with scenarios {
     expect as_user("owner").with_login(changed).get("/colleagues").status() == 200
   })
 }
+
+test "logging out ends that one session, for good" with scenarios {
+  with_server(() => {
+    first = hire(client.log_in("owner"), "sol", "researcher")
+    second = client.log_in("sol")
+    expect second.post("/logout", "").status() == 204
+    for has_restarted in [false, true] {
+      if has_restarted { scenarios.start([]) }
+      expect second.get("/colleagues").status() == 401
+      expect first.get("/colleagues").status() == 200
+    }
+  })
+}

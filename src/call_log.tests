@@ -1,8 +1,9 @@
 import tasks
 import server/scenarios { TestClient }
 import ./helpers/client {
-  add_person, add_search, add_starter, call_body, log_in, merge, record, with_server,
+  add_person, add_search, add_starter, call_body, hire, log_in, merge, record, with_server,
 }
+import ./helpers/scene { Scene }
 
 test "a call is recorded with a starting source, or with someone who has been named"
     with scenarios {
@@ -47,6 +48,37 @@ test "a call has to fit its search" with scenarios {
   })
 }
 
+fn with_notes(source: Str, notes: Str) -> Text {
+  json.object()
+    .put("source", source)
+    .put("sector", "ports")
+    .put("outcome", "answered")
+    .put("notes", notes)
+    .finish()
+}
+
+test "a call can have 4,000 characters of notes and 50 suggestions, and no more" with scenarios {
+  (extra, status) = each((0, 201), (1, 400))
+  with_server(() => {
+    scene = Scene()
+    ann = scene.ids["Ann"]
+    named = List.filled_by(50 + extra, at => add_person(scene.researcher, "Bo {at}"))
+    for body in [with_notes(ann, "é".repeat(4_000 + extra)), call_body(ann, named)] {
+      expect scene.researcher.post("{scene.search}/calls", body).status() == status
+    }
+  })
+}
+
+test "calls are listed a page at a time, oldest first" with scenarios {
+  with_server(() => {
+    scene = Scene()
+    Scene { researcher, search, ids, .. } = scene
+    for _ in 0..2 { _ = add_search(scene.partner) }
+    paths = List.filled_by(3, _ => record(researcher, search, ids["Ann"], []))
+    expect client.pages_of_two(researcher, "{search}/calls", "calls") == [paths[..2], paths[2..]]
+  })
+}
+
 test "a call that ends in a decline is a decline" with scenarios {
   with_server(() => {
     owner = log_in("owner")
@@ -76,6 +108,32 @@ test "a call can be corrected or deleted, unless that cuts a later call off from
     expect owner.put(second, call_body(bo, [], :declined)).status() == 200
     expect owner.delete(second).status() == 204 and owner.delete(second).status() == 404
     expect owner.get("/people/{bo}").json_at("has_declined") == "true"
+  })
+}
+
+test "a corrected call keeps its place, id and time, and is recorded by whoever corrected it"
+    with scenarios {
+  with_server(() => {
+    scene = Scene()
+    Scene { partner, researcher, search, ids, .. } = scene
+    sol_id = client.add_colleague(partner, "sol", "researcher")
+    rae_id = client.colleague_id("rae", partner)
+    first = record(researcher, search, ids["Ann"], [])
+    scenarios.wait(1m)
+    scene.record("Ann", [])
+    before = scene.get("calls")
+
+    scenarios.wait(1m)
+    expect log_in("sol").put(first, with_notes(ids["Ann"], "Ring after 5")).status() == 200
+    expect partner.delete("/colleagues/{rae_id}").status() == 204
+    after = partner.get("{search}/calls")
+    for field in ["size", "0.id", "0.at", "1.id", "1.at"] {
+      expect after.text_at("calls.{field}") == before.text_at("calls.{field}")
+    }
+
+    expect after.text_at("calls.0.notes") == "Ring after 5"
+    expect after.text_at("calls.0.recorded_by") == sol_id
+    expect after.text_at("calls.1.recorded_by") == rae_id
   })
 }
 
@@ -131,5 +189,18 @@ test "a retry is recognized after a power cut, for a day" with scenarios {
     scenarios.wait(23h + 59m)
     expect record_once(owner, search, ada, 0).text_at("id") == first
     expect owner.get("{search}/calls").int_at("calls.size") == 1
+  })
+}
+
+test "a key only recognizes a retry by the colleague who first sent it" with scenarios {
+  with_server(() => {
+    scene = Scene()
+    sol = hire(scene.partner, "sol", "researcher")
+    ids = [sol, sol, scene.partner].map(sender => {
+      record_once(sender, scene.search, scene.ids["Ann"], 0).text_at("id")
+    })
+
+    expect ids[0] == ids[1] and ids[2] != ids[0]
+    expect scene.get("calls").int_at("calls.size") == 2
   })
 }

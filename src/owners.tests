@@ -1,20 +1,16 @@
 // What a start of the server does to the firm's accounts.
 import json
 import server/scenarios { anonymous, as_user, TestClient }
-import ./helpers/client { add_person, hire, log_in, with_server }
+import ./helpers/client { add_person, colleague_id, hire, log_in, with_server }
 
 fn start_with_owner(name: Str) {
   scenarios.start(["OWNER_NAME={name}", "OWNER_PASSWORD={name} password"])
 }
 
-fn id_of(name: Str, asked_by: TestClient) -> Text {
-  listed = json.parse(asked_by.get("/colleagues").body)
-  found = listed.at("colleagues").items().first_where(item => item.at("name").text() == name)
-  (found else panic("{name} has no account")).at("id").text()
-}
-
 // Returns the reply's status.
-fn remove(name: Str, by: TestClient) -> Int { by.delete("/colleagues/{id_of(name, by)}").status() }
+fn remove(name: Str, by: TestClient) -> Int {
+  by.delete("/colleagues/{colleague_id(name, by)}").status()
+}
 
 fn try_login(name: Str, password: Str) -> scenarios.Reply {
   anonymous().post("/login", json.object().put("name", name).put("password", password).finish())

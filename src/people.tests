@@ -16,6 +16,20 @@ test "only someone who has logged in can add a person, who needs a name" with sc
   })
 }
 
+test "a name can have 120 characters and a title 200, and no more" with scenarios {
+  (extra, status) = each((0, 201), (1, 400))
+  with_server(() => {
+    owner = log_in("owner")
+    for (name, title) in [
+      ("é".repeat(120 + extra), Text("")),
+      (Text("Ada"), "é".repeat(200 + extra)),
+    ] {
+      body = json.object().put("name", name).put("title", title).finish()
+      expect owner.post("/people", body).status() == status
+    }
+  })
+}
+
 test "people are found by the start of their name, and can be corrected" with scenarios {
   with_server(() => {
     owner = log_in("owner")
@@ -61,6 +75,28 @@ test "every id of a merged person leads to the entry that was kept" with scenari
     for id in ids { expect owner.get("/people/{id}").text_at("id") == ids[2] }
     expect owner.get("/people").int_at("people.size") == 1
     expect owner.post("/people/{ids[0]}/merge", `{"into":"nobody"}`).status() == 400
+  })
+}
+
+test "a merged name can't be looked up, and a correction blanks what it leaves out" with scenarios {
+  with_server(() => {
+    owner = log_in("owner")
+    wed = add_entry(owner, Details { name: "Jane Wed", title: "CFO", phone: "555 0100" })
+    maiden = add_person(owner, "Jane Maiden")
+    for (refused, code) in [
+      (owner.post("/sample", ""), "not_empty"),
+      (client.mark_namesake(owner, maiden, of: wed), "not_alike"),
+    ] {
+      expect refused.status() == 409 and refused.text_at("error") == code
+    }
+
+    client.merge(owner, maiden, into: wed)
+    expect owner.get("/people?name=Jane+Maiden").int_at("people.size") == 0
+    found = owner.get("/people?name=Jane")
+    expect found.int_at("people.size") == 1 and found.text_at("people.0.id") == wed
+
+    expect owner.put("/people/{wed}", `{"name":"Jane Wed"}`).status() == 200
+    expect details_in(json.parse(owner.get("/people/{wed}").body).root()) == "Jane Wed||||"
   })
 }
 

@@ -2,6 +2,7 @@ import server/scenarios
 import ./helpers/client {
   add_person, add_search, add_starter, call_body, decline, log_in, merge, record, with_server,
 }
+import ./helpers/scene { Scene }
 
 test "a source counts once after duplicates are merged, on either side of the call" with scenarios {
   with_server(() => {
@@ -104,6 +105,47 @@ test "a source who didn't pick up is offered again the next day" with scenarios 
     expect owner.get("{search}/next").int_at("resting") == 1
     scenarios.wait(24h)
     expect owner.get("{search}/next").text_at("calls.0.source.id") == ada
+  })
+}
+
+test "a source who has missed three calls is dropped until they answer one" with scenarios {
+  with_server(() => {
+    scene = Scene(wanted: ["listing"])
+    for resting in [1, 1, 0] {
+      scene.record("Ann", [], :no_answer)
+      next = scene.get("next")
+      expect next.int_at("calls.size") == 0 and next.int_at("resting") == resting
+    }
+
+    scene.start_with("Ann")
+    expect scene.get("next").int_at("resting") == 0
+    scene.record("Ann", [], sector: "rail")
+    expect scene.get("next").int_at("resting") == 1
+  })
+}
+
+test "the first question is open, and a circle's lead is asked to look outside it" with scenarios {
+  with_server(() => {
+    var scene = Scene(wanted: ["listing"])
+    expect scene.get("next").text_at("calls.0.question.text")
+      == "Who stands out in ports, and whom else should we call?"
+
+    scene.add_named(Details { name: "Bo" })
+    scene.add(Details { name: "Cy" })
+    scene.record("Bo", ["Ann", "Cy"])
+    next = scene.get("next?limit=20")
+    expect next.int_at("calls.size") == 1 and next.text_at("calls.0.source.name") == "Cy"
+    expect next.text_at("calls.0.question.text")
+      == "Outside the people you usually work with, whom should we call in ports about listing?"
+  })
+}
+
+test "/next takes a limit of 1 to 20" with scenarios {
+  with_server(() => {
+    scene = Scene()
+    for (limit, status) in [(0, 400), (1, 200), (20, 200), (21, 400)] {
+      expect scene.get("next?limit={limit}").status() == status
+    }
   })
 }
 

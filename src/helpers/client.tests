@@ -25,6 +25,12 @@ pub fn hire(partner: TestClient, name: Str, role: Str) -> TestClient {
   log_in(name)
 }
 
+pub fn colleague_id(name: Str, asked_by: TestClient) -> Text {
+  listed = json.parse(asked_by.get("/colleagues").body)
+  found = listed.at("colleagues").items().first_where(item => item.at("name").text() == name)
+  (found else panic("{name} has no account")).at("id").text()
+}
+
 pub const usual_sectors: List<Text> = ["ports", "rail"]
 pub const usual_kinds: List<Text> = ["audit", "mergers"]
 
@@ -103,6 +109,17 @@ pub fn vouching_call_body(
 // Records a call, and returns its path.
 pub fn record(client: TestClient, search: Str, source: Str, named: [Text]) -> ignorable Text {
   "{search}/calls/{client.post("{search}/calls", call_body(source, named)).text_at("id")}"
+}
+
+// Follows a list's `next` to its end, and returns the paths of the items on each page.
+pub fn pages_of_two(client: TestClient, path: Str, field: Str) -> List<List<Text>> {
+  var pages = List<List<Text>>(), query: Text = "limit=2"
+  loop {
+    page = json.parse(client.get("{path}?{query}").body)
+    pages.push(page.at(field).items().map(item => "{path}/{item.at("id").text()}"))
+    next = page.at("next").opt_text() else return pages
+    query = "limit=2&from={next}"
+  }
 }
 
 pub data Bar is json.Json {
