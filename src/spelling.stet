@@ -4,7 +4,7 @@ import unicode
 
 // Leaves out case, accents and anything invisible. Accents go with case, since capitals drop them
 // in Greek and often in French, and Turkish has its own capitals for i and ı.
-fn plain(text: Str) -> Text {
+pub fn plain(text: Str) -> Text {
   visible = unicode.split_where(text, c => is_invisible(c)).join("")
   text_search.fold(unicode.name_key(unicode.nfkc(visible)))
 }
@@ -73,78 +73,4 @@ pub fn phone_number(field: Str) -> Text? {
   }
 
   if digits.size < min_phone_digits { none } else { digits }
-}
-
-// Returns the addresses in an email field, which may also hold a name, a remark or just "n/a". A
-// space, a long dash, an ellipsis or an & may end an address or be inside one, so each is read both
-// ways.
-pub fn addresses(field: Str) -> Set<Text> {
-  var found = Set<Text>()
-  for piece in pieces(field) {
-    for reading in readings(piece) {
-      address = unicode.trim_where(reading, c => unicode.is_punctuation_or_symbol(c))
-      if address.cut('@').1 is some(host) and has_dot(host) { found.add(address) }
-    }
-  }
-
-  found
-}
-
-fn has_dot(host: Str) -> Bool { host.split_text("...").any(part => part.has('.')) }
-
-// Returns the plain parts of a field that have an @, and nothing that's sure to end an address.
-fn pieces(field: Str) -> Set<Text> {
-  var found = Set<Text>()
-  for stretch in cut_at_long_dashes(field) {
-    for piece in unicode.split_where(plain(stretch), c => ends_an_address(c)) {
-      for part in [piece][..] + piece.split_text("...") {
-        if part.has('@') { found.add(part) }
-      }
-    }
-  }
-
-  found
-}
-
-// With no bound, a field that's full of long dashes would have thousands of addresses.
-const max_long_dashes_kept = 2
-
-// Returns the whole field, and each stretch from one long dash to another, or to an end. This has
-// to come before `plain`, which turns them into hyphens.
-fn cut_at_long_dashes(field: Str) -> Set<Text> {
-  parts = unicode.split_where(field, c => c is '—' | '–')
-  var found = Set.of([parts.join("-")])
-  for start in 0..parts.size {
-    for kept in 0..=max_long_dashes_kept {
-      found.add(parts[start..].first_items(kept + 1).join("-"))
-    }
-  }
-
-  found
-}
-
-// Returns a piece without its spaces, each of its words, and the two words around each @.
-fn readings(piece: Str) -> List<Text> {
-  words = unicode.words(piece)
-  var found = [words.join("")] + words.map(word => Text(word))
-  sides = piece.split('@').map(side => unicode.words(side))
-  for at in 1..sides.size {
-    (before, after) = (sides[at - 1].last() else continue, sides[at].first() else continue)
-    follows_an_address = at > 1 and sides[at - 1].size == 1
-    mailbox = if follows_an_address { cut_host(before).1 else before } else { before }
-    for host in [after, cut_host(after).0] { found.push("{mailbox}@{host}") }
-  }
-
-  found
-}
-
-// Splits the word that follows an @ at the first & that could end the address, which needs a dot.
-fn cut_host(word: Str) -> (Str, Str?) {
-  dot = word.find_or_end('.')
-  (ending, rest) = word[dot..].cut('&')
-  (word[..dot + ending.size], rest)
-}
-
-fn ends_an_address(c: Char) -> Bool {
-  unicode.is_punctuation_or_symbol(c) and c is not '@' | '.' | '-' | '_' | '+' | '\'' | '&'
 }

@@ -5,6 +5,7 @@ import unicode
 import server/saved_state { Tx }
 import server/store
 import ./accounts { partner_role }
+import ./addresses
 import ./fieldwork { Level, Outcome }
 import ./spelling
 
@@ -50,7 +51,7 @@ fn is_blank(line: Str) -> Bool { unicode.trim(line).is_empty() }
 pub fn Details.marks(self) -> List<Text> {
   words = spelling.words(@name)
   var marks =
-    ["name {words.join("")}"] + spelling.addresses(@email).map(address => "email {address}")
+    ["name {words.join("")}"] + addresses.in_field(@email).map(address => "email {address}")
 
   if spelling.phone_number(@phone) is some(number) and words.last() is some(last_word) {
     marks.push("phone {number} {last_word}")
