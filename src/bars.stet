@@ -3,7 +3,7 @@ import time
 import ./directory { entries_of, entry, person_of }
 import ./fieldwork { Level }
 import ./off_limits
-import ./spelling { Organization }
+import ./organizations { Organization }
 import ./state { OrganizationBar, Ruling, State, whole_firm }
 
 // A bar on an organization, in the form that it's compared in. `except` has people, not entries.

@@ -8,8 +8,8 @@ import server/verbs { Verbs }
 import ./directory
 import ./legible
 import ./lookalikes
+import ./names
 import ./paging { Paging }
-import ./spelling
 import ./state { database, Details, Line, State }
 
 pub fn add_routes(edit router: http.Router<Text>) {
@@ -44,7 +44,7 @@ data PersonPage is Json { people: List<PersonView>, next: Text? }
 
 fn list(_: SignedIn<Text>, request: Request, prefix: NamePrefix, paging: Paging) -> PersonPage {
   database.read(request, state => {
-    named = state.entries.all_by(it => it.name).with_prefix(spelling.directory_key(prefix.name))
+    named = state.entries.all_by(it => it.name).with_prefix(names.directory_key(prefix.name))
     page = named.page(paging.from, paging.limit, (id, _) => view(state, id))
     PersonPage { people: page.items, next: page.next }
   })

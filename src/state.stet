@@ -7,7 +7,8 @@ import server/store
 import ./accounts { partner_role }
 import ./addresses
 import ./fieldwork { Level, Outcome }
-import ./spelling
+import ./names
+import ./phones
 
 pub const max_entries = 200_000
 pub const max_searches = 10_000
@@ -49,11 +50,11 @@ fn is_blank(line: Str) -> Bool { unicode.trim(line).is_empty() }
 // the name's last word, since colleagues often share one. Namesake marks save these, so changing
 // how one is written would unsettle it.
 pub fn Details.marks(self) -> List<Text> {
-  words = spelling.words(@name)
+  words = names.words(@name)
   var marks =
     ["name {words.join("")}"] + addresses.in_field(@email).map(address => "email {address}")
 
-  if spelling.phone_number(@phone) is some(number) and words.last() is some(last_word) {
+  if phones.number(@phone) is some(number) and words.last() is some(last_word) {
     marks.push("phone {number} {last_word}")
   }
 
@@ -86,7 +87,7 @@ pub EntryIndexes is store.Indexes<Text, Entry> {
     }
 
     @person.add(entry.person)
-    if entry.person == id { @name.add(spelling.directory_key(entry.details.name)) }
+    if entry.person == id { @name.add(names.directory_key(entry.details.name)) }
     if entry.has_declined {
       marks = entry.details.marks()
       for done, mark in marks {
