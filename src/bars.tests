@@ -38,7 +38,7 @@ fn Scene.candidates(self) -> Text {
   names.sorted().join(" ")
 }
 
-// A star marks someone who's `source_only`.
+// A star follows someone who's `source_only`.
 fn Scene.sources(self) -> Text {
   reply = json.parse(@get("next?limit=20").body)
   names = reply.at("calls").items().map(item => {

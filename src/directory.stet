@@ -53,19 +53,19 @@ pub fn correct(edit state: State, id: Str, details: Details) {
   _ = state.entries.update(id, row => { row.details = details })
 }
 
-// Marks all of this person's entries, and changes nothing else.
+// Records a decline on all of this person's entries, and changes nothing else.
 pub fn decline(edit state: State, person: Str) {
   claim identical(state, State { ..old state, entries: state.entries })
   claim every id: Text {
     was = (old state).entries.row(id)
-    state.entries.row(id) == if was?.person == person { marked(was) } else { was }
+    state.entries.row(id) == if was?.person == person { declined(was) } else { was }
   }
 
   ids = entries_of(state, person)
   for done, id in ids {
     invariant every other: Text {
       was = (old state).entries.row(other)
-      state.entries.row(other) == if ids[..done].has(other) { marked(was) } else { was }
+      state.entries.row(other) == if ids[..done].has(other) { declined(was) } else { was }
     }
 
     _ = state.entries.update(id, row => { row.has_declined = true })
@@ -93,7 +93,7 @@ pub fn merge(edit state: State, duplicate: Str, kept: Str) {
         == if was?.person != duplicate and was?.person != kept {
           was
         } else if has_declined(old state, duplicate) or has_declined(old state, kept) {
-          marked(moved_to(was, kept))
+          declined(moved_to(was, kept))
         } else {
           moved_to(was, kept)
         }
@@ -122,7 +122,7 @@ pub fn merge(edit state: State, duplicate: Str, kept: Str) {
 }
 
 spec fn corrected(row: Entry?, details: Details) -> Entry? { Entry { ..try row, details } }
-spec fn marked(row: Entry?) -> Entry? { Entry { ..try row, has_declined: true } }
+spec fn declined(row: Entry?) -> Entry? { Entry { ..try row, has_declined: true } }
 spec fn moved_to(row: Entry?, person: Str) -> Entry? { Entry { ..try row, person } }
 
 spec fn filled_from(row: Entry?, other: Entry?) -> Entry? {

@@ -1,7 +1,28 @@
-// Who is held back for looking like someone who declined, and the namesakes who aren't.
-// `Details.marks` says what two entries can have in common.
+// Who is held back for looking like someone who declined, and the namesakes who aren't. A likeness
+// is something that two entries can have in common. A colleague marks someone as a namesake, which
+// settles the likenesses that the two share.
+import ./addresses
 import ./directory { entries_of, entry, has_declined, person_of }
-import ./state { is_name, State }
+import ./names
+import ./phones
+import ./state { Details, State }
+
+// What would give away another entry as the same person's. A phone number only counts along with
+// the name's last word, since colleagues often share one. `State.settled` saves these texts, so
+// changing how one is written would hold its namesakes back again.
+pub fn likenesses_in(details: Details) -> List<Text> {
+  words = names.words(details.name)
+  var found =
+    ["name {words.join("")}"] + addresses.in_field(details.email).map(address => "email {address}")
+
+  if phones.number(details.phone) is some(number) and words.last() is some(last_word) {
+    found.push("phone {number} {last_word}")
+  }
+
+  found
+}
+
+fn is_by_name(likeness: Str) -> Bool { likeness.starts_with("name ") }
 
 pub fn may_contact(state: State, person: Str) -> Bool {
   claim result == not (has_declined(state, person) or is_lookalike(state, person))
@@ -9,9 +30,9 @@ pub fn may_contact(state: State, person: Str) -> Bool {
   not entry(state, person).has_declined and declined_lookalike(state, person) is none
 }
 
-// Returns someone else who declined contact, and has a mark of this person's that isn't settled.
-// They may be one person with two entries, so this one isn't offered until somebody has said which
-// it is.
+// Returns someone else who declined contact, and has a likeness of this person's that isn't
+// settled. They may be one person with two entries, so this one isn't offered until somebody has
+// said which it is.
 pub fn declined_lookalike(state: State, person: Str) -> Text? {
   claim if result is some(other) {
     resembles(state, person, other)
@@ -24,16 +45,16 @@ pub fn declined_lookalike(state: State, person: Str) -> Text? {
   for done, id in own {
     invariant every earlier in own[..done] {
       state.entries.row(earlier) is some(row)
-        and every mark in row.details.marks() { is_clear(state, person, mark) }
+        and every likeness in likenesses_in(row.details) { is_clear(state, person, likeness) }
     }
 
-    marks = entry(state, id).details.marks()
-    for at, mark in marks {
-      invariant every earlier in marks[..at] { is_clear(state, person, earlier) }
+    likenesses = likenesses_in(entry(state, id).details)
+    for at, likeness in likenesses {
+      invariant every earlier in likenesses[..at] { is_clear(state, person, earlier) }
 
-      for row in state.entries.all_with_key(it => it.declined_mark, mark) {
+      for row in state.entries.all_with_key(it => it.declined_likeness, likeness) {
         other = row.value().person
-        if other != person and not settled.has((other, mark)) { return other }
+        if other != person and not settled.has((other, likeness)) { return other }
       }
     }
   }
@@ -41,17 +62,18 @@ pub fn declined_lookalike(state: State, person: Str) -> Text? {
   none
 }
 
-// Returns each declined person and mark that any of this person's `own` entries has settled.
+// Returns each declined person and likeness that any of this person's `own` entries has settled.
 fn settled_for(state: State, person: Str, own: [Text]) -> Set<(Text, Text)> {
   proved require every id: Text { own.has(id) == (state.entries.row(id)?.person == person) }
-  claim every other: Text, mark: Text {
-    result.has((other, mark)) == is_settled(state, person, other, mark)
+  claim every other: Text, likeness: Text {
+    result.has((other, likeness)) == is_settled(state, person, other, likeness)
   }
 
   var settled = Set<(Text, Text)>()
   for done, id in own {
-    invariant every other: Text, mark: Text {
-      settled.has((other, mark)) == any one in own[..done] { has_settled(state, one, other, mark) }
+    invariant every other: Text, likeness: Text {
+      settled.has((other, likeness))
+        == any one in own[..done] { has_settled(state, one, other, likeness) }
     }
 
     settled.extend(settled_by(state, id))
@@ -61,34 +83,34 @@ fn settled_for(state: State, person: Str, own: [Text]) -> Set<(Text, Text)> {
 }
 
 fn settled_by(state: State, id: Text) -> List<(Text, Text)> {
-  claim every other: Text, mark: Text {
-    result.has((other, mark)) == has_settled(state, id, other, mark)
+  claim every other: Text, likeness: Text {
+    result.has((other, likeness)) == has_settled(state, id, other, likeness)
   }
 
   keys = state.settled.all().under(id).keys()
   prove every key in keys { key.0 == id and state.settled.row(key) is not none }
 
-  keys.map(((_, other, mark)) => (person_of(state, other), mark))
+  keys.map(((_, other, likeness)) => (person_of(state, other), likeness))
 }
 
 // Settles what this person has in common with `other` now, and nothing that they come to share.
 pub fn mark_namesake(edit state: State, person: Str, other: Str, marked_by: Str) {
   claim identical(state, State { ..old state, settled: state.settled })
-  claim every one: Text, of: Text, mark: Text {
-    (state.settled.row((one, of, mark)) is not none)
-      == ((old state).settled.row((one, of, mark)) is not none
+  claim every one: Text, of: Text, likeness: Text {
+    (state.settled.row((one, of, likeness)) is not none)
+      == ((old state).settled.row((one, of, likeness)) is not none
         or (one == person
           and of == other
-          and has_mark(old state, person, mark)
-          and has_mark(old state, other, mark)))
+          and has_likeness(old state, person, likeness)
+          and has_likeness(old state, other, likeness)))
   }
 
-  marks = shared_marks(state, person, other)
-  for done, shared in marks {
-    invariant every one: Text, of: Text, mark: Text {
-      (state.settled.row((one, of, mark)) is not none)
-        == ((old state).settled.row((one, of, mark)) is not none
-          or (one == person and of == other and marks[..done].has(mark)))
+  likenesses = shared_likenesses(state, person, other)
+  for done, shared in likenesses {
+    invariant every one: Text, of: Text, likeness: Text {
+      (state.settled.row((one, of, likeness)) is not none)
+        == ((old state).settled.row((one, of, likeness)) is not none
+          or (one == person and of == other and likenesses[..done].has(likeness)))
     }
 
     state.settled.put((person, other, shared), marked_by)
@@ -99,80 +121,87 @@ pub fn mark_namesake(edit state: State, person: Str, other: Str, marked_by: Str)
 pub fn upgrade_namesake(edit state: State, ids: (Text, Text)) {
   marked_by = state.old_namesakes.get(ids) else return
   (person, other) = (person_of(state, ids.0), person_of(state, ids.1))
-  for mark in shared_marks(state, person, other) {
-    if is_name(mark) { state.settled.put((person, other, mark), marked_by) }
+  for likeness in shared_likenesses(state, person, other) {
+    if is_by_name(likeness) { state.settled.put((person, other, likeness), marked_by) }
   }
 
   state.old_namesakes.remove(ids)
 }
 
-fn shared_marks(state: State, person: Str, other: Str) -> List<Text> {
-  claim every mark: Text {
-    result.has(mark) == (has_mark(state, person, mark) and has_mark(state, other, mark))
+fn shared_likenesses(state: State, person: Str, other: Str) -> List<Text> {
+  claim every likeness: Text {
+    result.has(likeness)
+      == (has_likeness(state, person, likeness) and has_likeness(state, other, likeness))
   }
 
-  marks_of(state, person).intersection(marks_of(state, other)).keys()
+  likenesses_of(state, person).intersection(likenesses_of(state, other)).keys()
 }
 
-fn marks_of(state: State, person: Str) -> Set<Text> {
-  claim every mark: Text { result.has(mark) == has_mark(state, person, mark) }
+fn likenesses_of(state: State, person: Str) -> Set<Text> {
+  claim every likeness: Text {
+    result.has(likeness) == has_likeness(state, person, likeness)
+  }
 
   ids = entries_of(state, person)
-  var marks = Set<Text>()
+  var likenesses = Set<Text>()
   for done, id in ids {
-    invariant every mark: Text {
-      marks.has(mark) == any one in ids[..done] {
-        state.entries.row(one) is some(row) and row.details.marks().has(mark)
+    invariant every likeness: Text {
+      likenesses.has(likeness) == any one in ids[..done] {
+        state.entries.row(one) is some(row) and likenesses_in(row.details).has(likeness)
       }
     }
 
-    marks.extend(entry(state, id).details.marks())
+    likenesses.extend(likenesses_in(entry(state, id).details))
   }
 
-  marks
+  likenesses
 }
 
 pub spec fn is_lookalike(state: State, person: Str) -> Bool {
   any other: Text { resembles(state, person, other) }
 }
 
-// Whether this person shares a mark with a declined entry of `other`'s, and that very mark hasn't
-// been settled between them.
+// Whether this person shares a likeness with a declined entry of `other`'s, and that very likeness
+// hasn't been settled between them.
 spec fn resembles(state: State, person: Str, other: Str) -> Bool {
-  other != person and any id: Text, mark: Text {
-    has_mark(state, person, mark)
+  other != person and any id: Text, likeness: Text {
+    has_likeness(state, person, likeness)
       and state.entries.row(id) is some(row)
       and row.person == other
       and row.has_declined
-      and row.details.marks().has(mark)
-      and not is_settled(state, person, other, mark)
+      and likenesses_in(row.details).has(likeness)
+      and not is_settled(state, person, other, likeness)
   }
 }
 
-spec fn is_settled(state: State, person: Str, other: Str, mark: Text) -> Bool {
+spec fn is_settled(state: State, person: Str, other: Str, likeness: Text) -> Bool {
   any id: Text {
-    state.entries.row(id)?.person == person and has_settled(state, id, other, mark)
+    state.entries.row(id)?.person == person and has_settled(state, id, other, likeness)
   }
 }
 
-spec fn has_settled(state: State, id: Text, other: Str, mark: Text) -> Bool {
+spec fn has_settled(state: State, id: Text, other: Str, likeness: Text) -> Bool {
   any other_id: Text {
-    state.settled.row((id, other_id, mark)) is not none
+    state.settled.row((id, other_id, likeness)) is not none
       and state.entries.row(other_id)?.person == other
   }
 }
 
-// Whether this mark is no reason to hold the person back.
-spec fn is_clear(state: State, person: Str, mark: Text) -> Bool {
+// Whether this likeness is no reason to hold the person back.
+spec fn is_clear(state: State, person: Str, likeness: Text) -> Bool {
   every id: Text {
-    if state.entries.row(id) is some(row) and row.has_declined and row.details.marks().has(mark) {
-      row.person == person or is_settled(state, person, row.person, mark)
+    if state.entries.row(id) is some(row)
+        and row.has_declined
+        and likenesses_in(row.details).has(likeness) {
+      row.person == person or is_settled(state, person, row.person, likeness)
     }
   }
 }
 
-spec fn has_mark(state: State, person: Str, mark: Text) -> Bool {
+spec fn has_likeness(state: State, person: Str, likeness: Text) -> Bool {
   any id: Text {
-    state.entries.row(id) is some(row) and row.person == person and row.details.marks().has(mark)
+    state.entries.row(id) is some(row)
+      and row.person == person
+      and likenesses_in(row.details).has(likeness)
   }
 }

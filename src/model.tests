@@ -28,16 +28,16 @@ fn Choice.pick<T: Copy>(self, all: [T]) -> List<T> {
   }
 }
 
-// What an entry may be corrected to. Those with the same `mark` are spellings of one name, or of
-// one address.
-table Name   | typed: Str    | mark: Str {
+// What an entry may be corrected to. Those with the same `likeness` are spellings of one name, or
+// of one address.
+table Name   | typed: Str    | likeness: Str {
   ada        | "Ada Quill"   | "ada"
   ada_spaced | " ada  QUILL" | "ada"
   bo         | "Bo Wren"     | "bo"
   addy       | "Addy Quill"  | "addy"
 }
 
-table Email   | typed: Str         | mark: Str? {
+table Email   | typed: Str         | likeness: Str? {
   blank       | ""                 | none
   spaces      | " "                | none
   cfo         | "cfo@example.com"  | "cfo"
@@ -112,7 +112,7 @@ type Firm {
   person_of: List<Who> = everyone(),
   declined: List<Who> = [],
   details: List<List<Text>> = everyone().map(entry => ["P{entry}", "", "", "", ""]),
-  marks: List<List<Text>> = everyone().map(entry => ["P{entry}"]),
+  likenesses: List<List<Text>> = everyone().map(entry => ["P{entry}"]),
   settled: List<(Who, Who, Text)> = [],  // a namesake, who declined, and what they shared
   off_limits: List<Listed> = [],
   hour: Int = 0,
@@ -147,21 +147,23 @@ fn Firm.set_starter(edit self, which: Which, entry: Who, sectors: [Sector]) {
 
 fn Firm.has_declined(self, person: Who) -> Bool { @declined.any(who => @person_of[who] == person) }
 
-fn Firm.marks_of(self, person: Who) -> List<Text> {
+fn Firm.likenesses_of(self, person: Who) -> List<Text> {
   everyone()
     .filter(entry => @person_of[entry] == person)
-    .flat_map(entry => @marks[entry] + plain.phone_marks(@details[entry][0], @details[entry][4]))
+    .flat_map(
+      entry => @likenesses[entry] + plain.phone_likenesses(@details[entry][0], @details[entry][4])
+    )
 }
 
 fn Firm.in_common(self, person: Who, other: Who) -> List<Text> {
-  @marks_of(person).filter(mark => @marks_of(other).has(mark))
+  @likenesses_of(person).filter(likeness => @likenesses_of(other).has(likeness))
 }
 
 fn Firm.lookalikes(self, person: Who) -> List<Who> {
-  settled = @settled.map(((one, of, mark)) => (@person_of[one], @person_of[of], mark))
+  settled = @settled.map(((one, of, likeness)) => (@person_of[one], @person_of[of], likeness))
   everyone().filter(other => {
     @has_declined(other)
-      and @in_common(person, other).any(mark => not settled.has((person, other, mark)))
+      and @in_common(person, other).any(likeness => not settled.has((person, other, likeness)))
   })
 }
 
@@ -246,8 +248,8 @@ fn Firm.edit_entry(edit self, entry: Who, name: Name, email: Email, rest: Fillin
   } else {
     expect reply.status() == 200
     @details[entry] = details
-    @marks[entry] = [name.mark]
-    if email.mark is some(mark) { @marks[entry].push(mark) }
+    @likenesses[entry] = [name.likeness]
+    if email.likeness is some(likeness) { @likenesses[entry].push(likeness) }
   }
 }
 
@@ -287,7 +289,7 @@ fn Firm.mark_namesake(edit self, entry: Who) {
   (person, other) = (@person_of[entry], @look_up(entry) else return)
   body = json.object().put("of", @ids[other]).finish()
   expect @owner.post("/people/{@ids[entry]}/namesake", body).status() == 200
-  for mark in @in_common(person, other) { @settled.push((person, other, mark)) }
+  for likeness in @in_common(person, other) { @settled.push((person, other, likeness)) }
 }
 
 data Suggestion is Json { person: Text, sector: Sector?, experience: List<Kind> }

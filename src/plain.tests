@@ -20,7 +20,7 @@ pub data Call { source: Who, sector: Sector, outcome: Outcome, named: Names }
 pub data Logged { id: Text, call: Call, hour: Int }
 
 // An entry's phone and its name's last word count together, if the phone has seven digits.
-pub fn phone_marks(name: Str, phone: Str) -> List<Text> {
+pub fn phone_likenesses(name: Str, phone: Str) -> List<Text> {
   digits = phone.bytes.filter(byte => byte.is_digit())
   last_word = name.words().last() else return []
   if digits.size < 7 { [] } else { ["{last_word.lower_ascii()} on {digits.utf8_lossy()}"] }

@@ -5,10 +5,9 @@ import unicode
 import server/saved_state { Tx }
 import server/store
 import ./accounts { partner_role }
-import ./addresses
 import ./fieldwork { Level, Outcome }
+import ./lookalikes { likenesses_in }
 import ./names
-import ./phones
 
 pub const max_entries = 200_000
 pub const max_searches = 10_000
@@ -46,23 +45,6 @@ fn filled(own: Line, other: Line) -> Line {
 
 fn is_blank(line: Str) -> Bool { unicode.trim(line).is_empty() }
 
-// What would give away another entry as the same person's. A phone number only counts along with
-// the name's last word, since colleagues often share one. Namesake marks save these, so changing
-// how one is written would unsettle it.
-pub fn Details.marks(self) -> List<Text> {
-  words = names.words(@name)
-  var marks =
-    ["name {words.join("")}"] + addresses.in_field(@email).map(address => "email {address}")
-
-  if phones.number(@phone) is some(number) and words.last() is some(last_word) {
-    marks.push("phone {number} {last_word}")
-  }
-
-  marks
-}
-
-pub fn is_name(mark: Str) -> Bool { mark.starts_with("name ") }
-
 // An entry in the firm's directory of people, which all searches share. `person` is the id of the
 // entry that stands for this one, which is its own until it's merged into another. Entries are
 // never removed, so an id works for good.
@@ -71,7 +53,7 @@ pub data Entry { details: Details, person: Text, has_declined: Bool = false }
 pub data EntryIndexes {
   person: store.Index<Text>,
   name: store.Index<Text>,
-  declined_mark: store.Index<Text>,
+  declined_likeness: store.Index<Text>,
 }
 
 pub EntryIndexes is store.Indexes<Text, Entry> {
@@ -80,22 +62,23 @@ pub EntryIndexes is store.Indexes<Text, Entry> {
       @person.has(key) == ((old @person).has(key) or key == entry.person)
     }
 
-    claim every mark: Text {
-      @declined_mark.has(mark)
-        == ((old @declined_mark).has(mark)
-          or (entry.has_declined and entry.details.marks().has(mark)))
+    claim every likeness: Text {
+      @declined_likeness.has(likeness)
+        == ((old @declined_likeness).has(likeness)
+          or (entry.has_declined and likenesses_in(entry.details).has(likeness)))
     }
 
     @person.add(entry.person)
     if entry.person == id { @name.add(names.directory_key(entry.details.name)) }
     if entry.has_declined {
-      marks = entry.details.marks()
-      for done, mark in marks {
+      likenesses = likenesses_in(entry.details)
+      for done, likeness in likenesses {
         invariant every key: Text {
-          @declined_mark.has(key) == ((old @declined_mark).has(key) or marks[..done].has(key))
+          @declined_likeness.has(key)
+            == ((old @declined_likeness).has(key) or likenesses[..done].has(key))
         }
 
-        @declined_mark.add(mark)
+        @declined_likeness.add(likeness)
       }
     }
   }
@@ -150,8 +133,8 @@ pub data Ruling is Json { level: Level, reason: Reason }
 pub type State {
   pub entries: store.Table<Text, Entry, store.InMemory, EntryIndexes> = store.Table(),
 
-  // Who said that an entry is a different person from a declined one, by their two ids and each of
-  // the marks that they shared then.
+  // Who marked an entry as a namesake of a declined one, by their two ids and each of the
+  // likenesses that they shared then.
   pub settled: store.Table<(Text, Text, Text), Text> = store.Table(),
 
   // The same, from releases that didn't save what was shared. Startup moves these to `settled`.
@@ -174,7 +157,7 @@ pub type State {
 
 pub State is store.Tables { old_namesakes as "namesakes" }
 
-pub spec fn State.is_valid(self) -> Bool { @has_whole_people() and @has_declines_marked() }
+pub spec fn State.is_valid(self) -> Bool { @has_whole_people() and @has_declines_from_calls() }
 
 // Every entry leads straight to one that isn't merged, and agrees with it about a decline.
 spec fn State.has_whole_people(self) -> Bool {
@@ -187,7 +170,7 @@ spec fn State.has_whole_people(self) -> Bool {
   }
 }
 
-spec fn State.has_declines_marked(self) -> Bool {
+spec fn State.has_declines_from_calls(self) -> Bool {
   every search: Text, id: Text {
     if @calls.row((search, id)) is some(call) and call.outcome is :declined {
       @entries.row(call.source)?.has_declined == true
@@ -253,12 +236,12 @@ pub State is saved_state.Stored {
 
     tx.guard_rule("a decline follows its entry through a merge", declines_follow)
 
-    declines_are_marked = calls.all_changes(before.calls, (_, _, now) => {
+    calls_decline = calls.all_changes(before.calls, (_, _, now) => {
       call = now else return true
       call.outcome is not :declined or entries.get(call.source)?.has_declined == true
     })
 
-    tx.guard_rule("a call that ends in a decline marks its source", declines_are_marked)
+    tx.guard_rule("a source who declines in a call has declined", calls_decline)
 
     // A full server has to take a decline, by any route, or it would go on offering that person.
     // The store only allows that for a small change.
@@ -273,7 +256,7 @@ pub State is saved_state.Stored {
       proved require if before.is_valid() { after.is_valid() }
       proved require if before.is_valid() { stay_together }
       proved require if before.is_valid() { declines_follow }
-      proved require if before.is_valid() { declines_are_marked }
+      proved require if before.is_valid() { calls_decline }
     }
 
     is_partner = tx.role >= partner_role

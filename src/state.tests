@@ -85,7 +85,7 @@ test "a declined entry's blanks can be filled, but its details can't be changed 
   }
 }
 
-test "a call that ends in a decline marks its source" {
+test "a source who declines in a call has declined" {
   call = LoggedCall {
     source: "b",
     sector: "ports",

@@ -60,8 +60,8 @@ fn add_people_from_before_phones(edit state: State) {
   for id in ["ada-1", "jo-1", "pat-1"] { directory.decline(edit state, id) }
   state.settled.put(("ada-2", "ada-1", "name adavale"), "rae")
   state.settled.put(("jo-2", "jo-1", "name joreed"), "rae")
-  for mark in ["name patoneil", "email pat@quay.example"] {
-    state.settled.put(("pat-2", "pat-1", mark), "rae")
+  for likeness in ["name patoneil", "email pat@quay.example"] {
+    state.settled.put(("pat-2", "pat-1", likeness), "rae")
   }
 }
 

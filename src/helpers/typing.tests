@@ -1,9 +1,10 @@
 // Ways to type the same details, and whether two entries then look alike.
 import unicode
+import ../lookalikes { likenesses_in }
 import ../state { Details }
 
 pub fn look_alike(one: Details, other: Details) -> Bool {
-  one.marks().any(mark => other.marks().has(mark))
+  likenesses_in(one).any(likeness => likenesses_in(other).has(likeness))
 }
 
 // What a keyboard, a word processor or a web page may do to a name.
