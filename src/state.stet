@@ -186,130 +186,159 @@ pub State is saved_state.Stored {
   keeps_members = true
 
   fn rules(before: State, after: State, edit tx: Tx) {
-    // A new table won't compile until it's listed here.
+    // A new table won't compile until it's listed here, so that its rules aren't forgotten.
     State {
-      entries,
+      entries: _,
       settled: _,
       old_namesakes: _,
-      searches,
-      starters,
-      calls,
-      off_limits,
-      rulings,
+      searches: _,
+      starters: _,
+      calls: _,
+      off_limits: _,
+      rulings: _,
     } = after
 
-    // So finding the person for an entry always takes one step.
-    is_flat = entries.all_changes(before.entries, (id, _, new) => {
-      entry = new else return false
-      entries.get(entry.person)?.person == entry.person
-        and (entry.person == id or entries.count_by(it => it.person, id) == 0)
-    })
+    entry_rules(before, after, edit tx)
+    decline_rules(before, after, edit tx)
+    role_rules(before, after, edit tx)
+    limit_rules(before, after, edit tx)
 
-    tx.guard_rule("an entry stays, and leads straight to one that isn't merged", is_flat)
-
-    stay_together = entries.all_changes(before.entries, (_, was, now) => {
-      earlier = was else return true
-      now is some(later) and entries.get(earlier.person)?.person == later.person
-    })
-
-    tx.guard_rule("a person's entries only move together", stay_together)
-
-    // The details stay too, so that the entry can't be turned into someone else's. Only its blanks
-    // can be filled.
-    declines_stay = entries.all_changes(before.entries, (_, was, now) => {
-      if was is some(earlier) and earlier.has_declined {
-        now is some(later)
-          and later.has_declined
-          and later.details == earlier.details.filled_from(later.details)
-      } else {
-        true
-      }
-    })
-
-    kept_declines_stay = tx.keeps_rule("a decline is never undone", declines_stay)
-    proved require kept_declines_stay
-
-    declines_follow = entries.all_changes(before.entries, (_, _, now) => {
-      entry = now else return true
-      not entry.has_declined or entries.get(entry.person)?.has_declined == true
-    })
-
-    tx.guard_rule("a decline follows its entry through a merge", declines_follow)
-
-    calls_decline = calls.all_changes(before.calls, (_, _, now) => {
-      call = now else return true
-      call.outcome is not :declined or entries.get(call.source)?.has_declined == true
-    })
-
-    tx.guard_rule("a source who declines in a call has declined", calls_decline)
-
-    // A full server has to take a decline, by any route, or it would go on offering that person.
-    // The store only allows that for a small change.
-    has_no_new_decline = entries.all_changes(before.entries, (_, was, now) => {
-      was?.has_declined == true or now?.has_declined != true
-    })
-
-    if not has_no_new_decline { tx.allow_when_full() }
-
-    // A new directory is valid, so these hold for good.
+    // A new directory is valid, so it stays that way for good.
     if not tx.skips_proof {
       proved require if before.is_valid() { after.is_valid() }
-      proved require if before.is_valid() { stay_together }
-      proved require if before.is_valid() { declines_follow }
-      proved require if before.is_valid() { calls_decline }
     }
 
-    is_partner = tx.role >= partner_role
-    only_partners = searches.all_changes(before.searches, (_, _, _) => is_partner)
-    kept_only_partners = tx.keeps_rule("only a partner says what a search wants", only_partners)
-    proved require kept_only_partners
-
-    lists_stay = off_limits.all_changes(before.off_limits, (_, _, _) => is_partner)
-    kept_lists_stay = tx.keeps_rule("only a partner changes an off-limits list", lists_stay)
-    proved require kept_lists_stay
-
-    rulings_stay =
-      rulings.all_old_rows(before.rulings, ruling => is_partner or ruling.level is :source_only)
-    kept_rulings_stay = tx.keeps_rule("only a partner changes a no_contact ruling", rulings_stay)
-    proved require kept_rulings_stay
-
-    tx.guard_rule(
-      "the directory has at most 200,000 entries",
-      entries.size() <= max_entries,
-      message: "The directory is full.",
-    )
-
-    tx.guard_rule(
-      "there are at most 10,000 searches",
-      searches.size() <= max_searches,
-      message: "There are too many searches.",
-    )
-
-    tx.guard_rule(
-      "a search has at most 500 starting sources",
-      starters.all_changes(
-        before.starters,
-        ((search, _), _, _) => starters.count_under(search) <= max_starters_per_search,
-      ),
-      message: "This search has too many starting sources.",
-    )
-
-    tx.guard_rule(
-      "a search has at most 2,000 calls",
-      calls.all_changes(
-        before.calls,
-        ((search, _), _, _) => calls.count_under(search) <= max_calls_per_search,
-      ),
-      message: "This search has too many calls.",
-    )
-
-    tx.guard_rule(
-      "a search has at most 2,000 rulings",
-      rulings.all_changes(
-        before.rulings,
-        ((search, _), _, _) => rulings.count_under(search) <= max_rulings_per_search,
-      ),
-      message: "This search has too many rulings.",
-    )
+    // A full server would otherwise go on offering that person. The store still only takes a small
+    // change.
+    if has_new_decline(before, after) { tx.allow_when_full() }
   }
+}
+
+fn has_new_decline(before: State, after: State) -> Bool {
+  // A table can only be asked about all of its changes.
+  not after.entries.all_changes(before.entries, (_, was, now) => not is_new_decline(was, now))
+}
+
+fn is_new_decline(was: Entry?, now: Entry?) -> Bool {
+  now?.has_declined == true and was?.has_declined != true
+}
+
+fn entry_rules(before: State, after: State, edit tx: Tx) {
+  State { entries, .. } = after
+
+  // So finding the person for an entry always takes one step.
+  is_flat = entries.all_changes(before.entries, (id, _, new) => {
+    entry = new else return false
+    entries.get(entry.person)?.person == entry.person
+      and (entry.person == id or entries.count_by(it => it.person, id) == 0)
+  })
+
+  tx.guard_rule("an entry stays, and leads straight to one that isn't merged", is_flat)
+
+  stay_together = entries.all_changes(before.entries, (_, was, now) => {
+    earlier = was else return true
+    now is some(later) and entries.get(earlier.person)?.person == later.person
+  })
+
+  tx.guard_rule("a person's entries only move together", stay_together)
+  if not tx.skips_proof {
+    proved require if before.is_valid() { stay_together }
+  }
+}
+
+fn decline_rules(before: State, after: State, edit tx: Tx) {
+  State { entries, calls, .. } = after
+
+  // The details stay too, so that the entry can't be turned into someone else's. Only its blanks
+  // can be filled.
+  declines_stay = entries.all_changes(before.entries, (_, was, now) => {
+    if was is some(earlier) and earlier.has_declined {
+      now is some(later)
+        and later.has_declined
+        and later.details == earlier.details.filled_from(later.details)
+    } else {
+      true
+    }
+  })
+
+  kept_declines_stay = tx.keeps_rule("a decline is never undone", declines_stay)
+  proved require kept_declines_stay
+
+  declines_follow = entries.all_changes(before.entries, (_, _, now) => {
+    entry = now else return true
+    not entry.has_declined or entries.get(entry.person)?.has_declined == true
+  })
+
+  tx.guard_rule("a decline follows its entry through a merge", declines_follow)
+
+  sources_have_declined = calls.all_changes(before.calls, (_, _, now) => {
+    call = now else return true
+    call.outcome is not :declined or entries.get(call.source)?.has_declined == true
+  })
+
+  tx.guard_rule("a source who declines in a call has declined", sources_have_declined)
+
+  if not tx.skips_proof {
+    proved require if before.is_valid() { declines_follow }
+    proved require if before.is_valid() { sources_have_declined }
+  }
+}
+
+fn role_rules(before: State, after: State, edit tx: Tx) {
+  State { searches, off_limits, rulings, .. } = after
+  is_partner = tx.role >= partner_role
+  only_partners = searches.all_changes(before.searches, (_, _, _) => is_partner)
+  kept_only_partners = tx.keeps_rule("only a partner says what a search wants", only_partners)
+  proved require kept_only_partners
+
+  lists_stay = off_limits.all_changes(before.off_limits, (_, _, _) => is_partner)
+  kept_lists_stay = tx.keeps_rule("only a partner changes an off-limits list", lists_stay)
+  proved require kept_lists_stay
+
+  rulings_stay =
+    rulings.all_old_rows(before.rulings, ruling => is_partner or ruling.level is :source_only)
+  kept_rulings_stay = tx.keeps_rule("only a partner changes a no_contact ruling", rulings_stay)
+  proved require kept_rulings_stay
+}
+
+fn limit_rules(before: State, after: State, edit tx: Tx) {
+  State { entries, searches, starters, calls, rulings, .. } = after
+  tx.guard_rule(
+    "the directory has at most 200,000 entries",
+    entries.size() <= max_entries,
+    message: "The directory is full.",
+  )
+
+  tx.guard_rule(
+    "there are at most 10,000 searches",
+    searches.size() <= max_searches,
+    message: "There are too many searches.",
+  )
+
+  tx.guard_rule(
+    "a search has at most 500 starting sources",
+    starters.all_changes(
+      before.starters,
+      ((search, _), _, _) => starters.count_under(search) <= max_starters_per_search,
+    ),
+    message: "This search has too many starting sources.",
+  )
+
+  tx.guard_rule(
+    "a search has at most 2,000 calls",
+    calls.all_changes(
+      before.calls,
+      ((search, _), _, _) => calls.count_under(search) <= max_calls_per_search,
+    ),
+    message: "This search has too many calls.",
+  )
+
+  tx.guard_rule(
+    "a search has at most 2,000 rulings",
+    rulings.all_changes(
+      before.rulings,
+      ((search, _), _, _) => rulings.count_under(search) <= max_rulings_per_search,
+    ),
+    message: "This search has too many rulings.",
+  )
 }
