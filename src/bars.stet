@@ -2,7 +2,6 @@
 import time
 import ./directory { entries_of, entry, person_of }
 import ./fieldwork { Level }
-import ./off_limits
 import ./organizations { Organization }
 import ./state { OrganizationBar, Ruling, State, whole_firm }
 
@@ -42,7 +41,7 @@ fn listed_in(state: State, scope: Str, now: Moment) -> List<Listed> {
     has_listed(state, result, person, level) == is_off_limits(state, scope, now, person, level)
   }
 
-  off_limits.list_for(state, scope).organizations
+  state.off_limits_for(scope).organizations
     .filter(bar => not has_expired(bar, time.date(now)))
     .map(bar => prepare(state, bar))
 }

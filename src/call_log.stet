@@ -190,7 +190,7 @@ pub fn add_call(edit state: State, edit tx: Tx, id: Str, new: NewCall) -> (Text,
 
 fn list(_: SignedIn<Text>, request: Request, id: Str, paging: Paging) -> CallPage {
   database.read(request, state => {
-    if not state.searches.has(id) { fail error.not_found() }
+    state.check_search(id)
     rows = state.calls.all().under(id)
     page =
       rows.page(paging.from, paging.limit, ((_, call_id), logged) => view(state, call_id, logged))

@@ -1,5 +1,4 @@
 // The routes for the lists of organizations that are off limits: the firm's, and each search's.
-import error
 import server/http { Request, Response, SignedIn, Staff }
 import server/verbs { Verbs }
 import ./directory
@@ -20,16 +19,12 @@ pub fn add_routes(edit router: http.Router<Text>) {
   })
 }
 
-fn show_for_firm(_: SignedIn<Text>) -> OffLimits { list_for(database.state(), whole_firm) }
+fn show_for_firm(_: SignedIn<Text>) -> OffLimits { database.state().off_limits_for(whole_firm) }
 
 fn show_for_search(_: SignedIn<Text>, id: Str) -> OffLimits {
   state = database.state()
-  if not state.searches.has(id) { fail error.not_found() }
-  list_for(state, id)
-}
-
-pub fn list_for(state: State, scope: Str) -> OffLimits {
-  state.off_limits.get(scope) else OffLimits { organizations: [] }
+  state.check_search(id)
+  state.off_limits_for(id)
 }
 
 fn put_for_firm(caller: Staff<Text>, request: Request, list: OffLimits) -> Response {
@@ -41,7 +36,7 @@ fn put_for_firm(caller: Staff<Text>, request: Request, list: OffLimits) -> Respo
 
 fn put_for_search(caller: Staff<Text>, request: Request, id: Str, list: OffLimits) -> Response {
   database.write(request, caller, (state, _) => {
-    if not state.searches.has(id) { fail error.not_found() }
+    state.check_search(id)
     replace_list(edit state, id, list)
     http.json_of(200, list)
   })

@@ -22,7 +22,7 @@ fn rule_out(
 ) -> Response {
   database.write(request, caller, (state, tx) => {
     legible.check_reason("reason", ruling.reason)
-    if not state.searches.has(id) { fail error.not_found() }
+    state.check_search(id)
     kept = error.found(directory.find(state, person))
     _ = remove_rulings(edit state, id, kept, tx.role >= partner_role)
     state.rulings.insert((id, kept), ruling)

@@ -44,7 +44,7 @@ fn show(_: SignedIn<Text>, id: Str) -> SearchView {
 
 fn revise(caller: Staff<Text>, request: Request, id: Str, search: Search) -> Response {
   database.write(request, caller, (state, _) => {
-    if not state.searches.has(id) { fail error.not_found() }
+    state.check_search(id)
     state.searches.put(id, search)
     http.json_of(200, view(id, search))
   })

@@ -1,4 +1,5 @@
 // The stored data, and the rules that every change to it follows.
+import error
 import json { Json }
 import time
 import unicode
@@ -156,6 +157,16 @@ pub type State {
 }
 
 pub State is store.Tables { old_namesakes as "namesakes" }
+
+// Fails with 404 unless there's such a search.
+pub fn State.check_search(self, id: Str) {
+  if not @searches.has(id) { fail error.not_found() }
+}
+
+// `scope` is a search's id, or `whole_firm`.
+pub fn State.off_limits_for(self, scope: Str) -> OffLimits {
+  @off_limits.get(scope) else OffLimits { organizations: [] }
+}
 
 pub spec fn State.is_valid(self) -> Bool { @has_whole_people() and @has_declines_from_calls() }
 
