@@ -13,6 +13,8 @@ data Ruled { person: Text, ruling: Ruling }
 // `ruled` is by person.
 pub type Bars { listed: List<Listed>, ruled: Map<Text, List<Ruled>> }
 
+pub fn Bars.empty() -> Bars { Bars { listed: [], ruled: Map() } }
+
 pub fn in_force(state: State, search: Str, now: Moment) -> Bars {
   claim every person: Text, level: Level {
     result.has(state, person, level) == has_bar(state, search, now, person, level)
@@ -62,31 +64,8 @@ fn prepare(state: State, bar: OrganizationBar) -> Listed {
   }
 }
 
-// Returns each of these people who's barred, with the level of the strictest bar that applies.
-pub fn Bars.levels(self, state: State, people: Set<Text>) -> Map<Text, Level> {
-  claim every person, level in result { people.has(person) and @has(state, person, level) }
-  claim every person in people {
-    (result.get(person) == :no_contact) == @has(state, person, :no_contact)
-      and (result.has(person) or not @has(state, person, :source_only))
-  }
-
-  var found = Map<Text, Level>()
-  for person in people {
-    invariant every done, level in found { people.has(done) and @has(state, done, level) }
-    invariant every done in people {
-      if not _rest.has(done) {
-        (found.get(done) == :no_contact) == @has(state, done, :no_contact)
-          and (found.has(done) or not @has(state, done, :source_only))
-      }
-    }
-
-    if @level_of(state, person) is some(level) { found[person] = level }
-  }
-
-  found
-}
-
-fn Bars.level_of(self, state: State, person: Str) -> Level? {
+// Returns the level of the strictest bar that applies to this person.
+pub fn Bars.level_of(self, state: State, person: Str) -> Level? {
   claim (result == :no_contact) == @has(state, person, :no_contact)
   claim (result is none)
     == not (@has(state, person, :no_contact) or @has(state, person, :source_only))

@@ -303,7 +303,7 @@ fn bar_applies(name: Str, organization: Line) -> Bool {
   directory.add(edit state, "ivo", Details { name: "Ivo", organization })
   bar = OrganizationBar { name, level: :no_contact, reason: "client" }
   state.off_limits.put(whole_firm, OffLimits { organizations: [bar] })
-  in_force(state, "search", Moment.epoch()).levels(state, Set.of([Text("ivo")])).has("ivo")
+  in_force(state, "search", Moment.epoch()).level_of(state, "ivo") is not none
 }
 
 test "every space, punctuation mark and symbol ends a word, and nothing invisible does" {

@@ -69,7 +69,7 @@ pub fn find(work: Fieldwork, sectors: [Place]) -> List<Lead> {
   }
 
   heard = referrals.of(work)
-  known = known_people(work, sectors, heard)
+  known = known_in_sectors(work, sectors, heard)
   prove every sector in sectors {
     every person in work.contactable {
       if is_known_in(work, sector, person) { known.has((person, sector)) }
@@ -125,7 +125,8 @@ pub fn find(work: Fieldwork, sectors: [Place]) -> List<Lead> {
   found
 }
 
-fn known_people(work: Fieldwork, sectors: [Place], heard: [Referral]) -> Set<(Text, Place)> {
+// Pairs each person with each sector that they're a starting source for, or were named in.
+fn known_in_sectors(work: Fieldwork, sectors: [Place], heard: [Referral]) -> Set<(Text, Place)> {
   claim every starter in work.starters {
     every sector in sectors {
       result.has((starter.person, sector)) or not starter.sectors.has(sector)

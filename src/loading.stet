@@ -1,10 +1,10 @@
 // Turns a search's stored rows into the plain values that the reports work on. This is where
 // merges, declines and bars take effect.
 import error
-import ./bars { has_bar, is_barred }
+import ./bars { Bars, has_bar, is_barred }
 import ./directory { has_declined, person_of }
-import ./fieldwork { Call, Fieldwork, Starter, Suggestion }
-import ./lookalikes { is_lookalike }
+import ./fieldwork { Call, Fieldwork, Obstacle, Starter, Suggestion }
+import ./lookalikes { is_lookalike, resembles }
 import ./places { Place, Places }
 import ./state { LoggedCall, State }
 
@@ -18,16 +18,20 @@ pub fn load(state: State, id: Str, now: Moment) -> Fieldwork {
   claim if succeeds {
     every person in result.contactable {
       not has_bar(state, id, now, person, :no_contact)
-        and result.barred.has(person) == is_barred(state, id, now, person)
+        and result.obstacles.has(person) == is_barred(state, id, now, person)
     }
   }
 
-  // Nobody is barred without cause.
+  // Nobody is kept out without cause.
   claim if succeeds {
-    every person, level in result.barred {
-      has_bar(state, id, now, person, level)
-        and not has_declined(state, person)
-        and not is_lookalike(state, person)
+    every person, obstacle in result.obstacles {
+      match obstacle {
+        :declined => has_declined(state, person)
+        :lookalike(other) => resembles(state, person, other) and not has_declined(state, person)
+        :barred(level) => has_bar(state, id, now, person, level)
+          and not has_declined(state, person)
+          and not is_lookalike(state, person)
+      }
     }
   }
 
@@ -64,10 +68,48 @@ pub fn load(state: State, id: Str, now: Moment) -> Fieldwork {
 
   in_force = bars.in_force(state, id, now)
   people.extend(in_force.ruled_people())
-  willing = people.filter(person => lookalikes.may_contact(state, person))
-  barred = in_force.levels(state, willing)
-  contactable = willing.filter(person => barred.get(person) != :no_contact)
-  Fieldwork { sectors, experience, starters, calls, contactable, barred }
+  obstacles = find_obstacles(state, in_force, people)
+  contactable = people.filter(person => obstacles.get(person) is none | some(:barred(:source_only)))
+  Fieldwork { sectors, experience, starters, calls, contactable, obstacles, bars: in_force }
+}
+
+fn find_obstacles(state: State, in_force: Bars, people: Set<Text>) -> Map<Text, Obstacle> {
+  claim every person, _ in result { people.has(person) }
+  claim every person in people { explains(result.get(person), state, in_force, person) }
+
+  var found = Map<Text, Obstacle>()
+  for person in people {
+    invariant every done, _ in found { people.has(done) and not _rest.has(done) }
+    invariant every done in people {
+      if not _rest.has(done) { explains(found.get(done), state, in_force, done) }
+    }
+
+    if obstacle_for(state, in_force, person) is some(obstacle) { found[person] = obstacle }
+  }
+
+  found
+}
+
+// This is the one place that decides why someone isn't offered.
+fn obstacle_for(state: State, in_force: Bars, person: Str) -> Obstacle? {
+  claim explains(result, state, in_force, person)
+
+  if directory.entry(state, person).has_declined { return :declined }
+  if lookalikes.declined_lookalike(state, person) is some(other) { return :lookalike(other) }
+  :barred(try in_force.level_of(state, person))
+}
+
+// Whether this is the first obstacle that the person has, or is none because they have none.
+spec fn explains(obstacle: Obstacle?, state: State, in_force: Bars, person: Str) -> Bool {
+  is_willing = not has_declined(state, person) and not is_lookalike(state, person)
+  may_ring = is_willing and not in_force.has(state, person, :no_contact)
+  match obstacle {
+    some(:declined) => has_declined(state, person)
+    some(:lookalike(other)) => resembles(state, person, other) and not has_declined(state, person)
+    some(:barred(:no_contact)) => is_willing and in_force.has(state, person, :no_contact)
+    some(:barred(:source_only)) => may_ring and in_force.has(state, person, :source_only)
+    none => may_ring and not in_force.has(state, person, :source_only)
+  }
 }
 
 fn load_call(state: State, call: LoggedCall, sectors: [Text], experience: [Text]) -> Call {

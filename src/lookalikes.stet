@@ -2,7 +2,7 @@
 // is something that two entries can have in common. A colleague marks someone as a namesake, which
 // settles the likenesses that the two share.
 import ./addresses
-import ./directory { entries_of, entry, has_declined, person_of }
+import ./directory { entries_of, entry, person_of }
 import ./names
 import ./phones
 import ./state { Details, State }
@@ -23,12 +23,6 @@ pub fn likenesses_in(details: Details) -> List<Text> {
 }
 
 fn is_by_name(likeness: Str) -> Bool { likeness.starts_with("name ") }
-
-pub fn may_contact(state: State, person: Str) -> Bool {
-  claim result == not (has_declined(state, person) or is_lookalike(state, person))
-
-  not entry(state, person).has_declined and declined_lookalike(state, person) is none
-}
 
 // Returns someone else who declined contact, and has a likeness of this person's that isn't
 // settled. They may be one person with two entries, so this one isn't offered until somebody has
@@ -163,7 +157,7 @@ pub spec fn is_lookalike(state: State, person: Str) -> Bool {
 
 // Whether this person shares a likeness with a declined entry of `other`'s, and that very likeness
 // hasn't been settled between them.
-spec fn resembles(state: State, person: Str, other: Str) -> Bool {
+pub spec fn resembles(state: State, person: Str, other: Str) -> Bool {
   other != person and any id: Text, likeness: Text {
     has_likeness(state, person, likeness)
       and state.entries.row(id) is some(row)

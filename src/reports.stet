@@ -105,7 +105,7 @@ fn next_calls(state: State, id: Str, now: Moment, limit: StepCount) -> AdviceVie
       question: step.question,
       recommendations,
       from_circle,
-      source_only: work.barred.has(person),
+      source_only: not work.may_recruit(person),
     })
   }
 
@@ -246,33 +246,29 @@ fn show_coverage(_: SignedIn<Text>, request: Request, id: Str) -> CoverageReport
       recommendations_outside: circle.outside,
     })
 
-    held = held_back(state, work, heard)
+    held = held_back(work, in_current_sectors(work, heard))
     CoverageReport {
       sectors: coverage.report(work),
       circles: views,
       held_back_total: held.size,
-      held_back: held.first_items(max_held_back_listed).map(person => HeldBackView {
-        person,
-        resembles_declined: lookalikes.declined_lookalike(state, person)
-          else panic("whoever is held back resembles someone"),
-      }),
+      held_back: held.first_items(max_held_back_listed),
     }
   })
 }
 
-// Returns those whom the search knows and couldn't offer even with no bars, though they haven't
-// declined, in order of id.
-fn held_back(state: State, work: Fieldwork, heard: [Referral]) -> List<Text> {
-  known = known_people(work, heard)
-  Set.of(known.filter(person => not work.contactable.has(person) and not work.barred.has(person)))
-    .keys()
-    .filter(person => not directory.entry(state, person).has_declined)
-    .sorted()
+// Returns the lookalikes among these people, once each and in order of id.
+fn held_back(work: Fieldwork, people: [Text]) -> List<HeldBackView> {
+  var found = Map<Text, Text>()
+  for person in people {
+    if work.obstacles.get(person) is some(:lookalike(other)) { found[person] = other }
+  }
+
+  found.keys().sorted().map(person => HeldBackView { person, resembles_declined: found[person] })
 }
 
 // Returns the starting sources for a current sector, and those whom someone else named in one. It
 // may have repeats.
-fn known_people(work: Fieldwork, heard: [Referral]) -> List<Text> {
+fn in_current_sectors(work: Fieldwork, heard: [Referral]) -> List<Text> {
   starting = work.starters.filter(one => not one.sectors.is_empty()).map(one => one.person)
   starting + heard.map(referral => referral.person)
 }
@@ -285,14 +281,18 @@ data BarredList is Json { total: Int, barred: List<BarredView> }
 fn show_barred(_: SignedIn<Text>, request: Request, id: Str, window: Window) -> BarredList {
   now = Clock.now()
   database.read(request, state => {
-    (work, in_force) = (load(state, id, now), bars.in_force(state, id, now))
-    covered = known_people(work, referrals.of(work)) + in_force.ruled_people()
-    passed_over = Set.of(covered.filter(person => work.barred.has(person))).keys().sorted()
+    work = load(state, id, now)
+    var levels = Map<Text, Level>()
+    for person in in_current_sectors(work, referrals.of(work)) + work.bars.ruled_people() {
+      if work.obstacles.get(person) is some(:barred(level)) { levels[person] = level }
+    }
+
+    passed_over = levels.keys().sorted()
     views = window.of(passed_over).map(person => BarredView {
       person,
       name: directory.entry(state, person).details.name,
-      level: work.barred[person],
-      reasons: in_force.reasons_for(state, person),
+      level: levels[person],
+      reasons: work.bars.reasons_for(state, person),
     })
 
     BarredList { total: passed_over.size, barred: views }
