@@ -71,6 +71,7 @@ proof fn names_add_up(
     people.has(person) and times_heard(calls, sector, person) > 0
   }
 
+  // Anyone who is missing from `names` was named by nobody, so leaving them out changes no count.
   prove every person in people {
     names.has(person) or every source in people { not named_in(calls, sector, source, person) }
   }
