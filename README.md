@@ -68,7 +68,7 @@ If `once` names were heard from one source and `twice` from two, a sector is est
 | `little_overlap` | Under half of the names were heard from two chains or more. |
 
 ### Sources, candidates and referees
-The next source is someone who hasn't yet been asked about a sector that's still open. Those in a circle, or named only by circles' members, come last.
+The next source is a **lead**, which is someone who hasn't yet been asked about a sector that's still open. Those in a circle, or named only by circles' members, come last.
 
 A **candidate** is someone who was said to have at least one wanted kind of experience. Candidates are ranked by how many kinds they have, then by chains, and then by recommendations.
 

@@ -130,7 +130,7 @@ pub spec fn is_barred(state: State, search: Str, now: Moment, person: Str) -> Bo
     or has_bar(state, search, now, person, :source_only)
 }
 
-// Whether a bar of just this level applies to a person, as NOTES.md defines it.
+// Whether a bar of just this level applies to a person, as README.md defines it.
 pub spec fn has_bar(state: State, search: Str, now: Moment, person: Str, level: Level) -> Bool {
   is_ruled_out(state, search, person, level)
     or is_off_limits(state, whole_firm, now, person, level)

@@ -44,8 +44,8 @@ spec fn takes_part(call: Call, scope: Scope, person: Str) -> Bool {
   names(call, scope, person) or (call.source == person and names_anyone(call, scope))
 }
 
-// NOTES.md's definition. Find the first call in which this person gave a name or was named. If they
-// gave one, they began a chain, and otherwise they're in the chain of whoever named them.
+// README.md's definition. Find the first call in which this person gave a name or was named. If
+// they gave one, they began a chain, and otherwise they're in the chain of whoever named them.
 pub spec fn traced(calls: [Call], scope: Scope, person: Str) -> Text {
   claim result == person or gave_names(calls, scope, result)
 

@@ -8,7 +8,7 @@ import ./fieldwork { Call, Fieldwork }
 import ./places { Place }
 import ./referrals { everyone, named_in, Referral }
 
-// These figures are in NOTES.md.
+// These figures are in README.md.
 pub const enough_sources = 5
 const enough_names = 5
 const enough_percent = 80
@@ -77,7 +77,7 @@ spec fn Tally.is_right(self, calls: [Call], sector: Place) -> Bool {
       == people.count(person => is_heard_across_chains(calls, sector, person))
 }
 
-// NOTES.md's figures, written out again so that a slip in the code's own can't change them. 80%
+// README.md's figures, written out again so that a slip in the code's own can't change them. 80%
 // have been heard if the estimate of those unheard is at most a quarter of those heard.
 spec fn Tally.is_enough(self) -> Bool {
   @sources >= 5
