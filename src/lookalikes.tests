@@ -4,7 +4,7 @@ import server/scenarios
 import ./helpers/client {
   add_entry, add_person, add_search, add_starter, decline, log_in, merge, record, with_server,
 }
-import ./helpers/scene as named { Scene }
+import ./helpers/scene { Scene }
 import ./state { Details }
 
 test "someone with a declined phone and last name is held back until he's marked" with scenarios {

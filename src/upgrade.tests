@@ -3,10 +3,10 @@ import server/members
 import server/rules
 import server/saved_state
 import server/scenarios
-import ./helpers/client { add_person, Bar, list_body, log_in }
 import ./directory
+import ./helpers/client { add_person, Bar, list_body, log_in }
+import ./helpers/scene { Scene }
 import ./main
-import ./helpers/scene as named { Scene }
 import ./state { database, Details, OffLimits, OrganizationBar, State, whole_firm }
 
 // Ada has two namesakes, from when a mark had just the two ids and not what they shared.
